@@ -1,0 +1,71 @@
+// The family tree: who each tree's parents are, as far as the records go.
+
+// A tree's place in the pedigree.
+pub type TreeId = Size
+
+// A founder was collected from a wild population of its own, so its parents are `wild`, and are
+// known to be no relation of any other tree. An `unknown` parent could be any older tree.
+pub type Parent = tree(TreeId) | wild | unknown
+
+pub type Role = mother | father
+
+pub data Parents { mother: Parent, father: Parent }
+
+pub fn Parents.get(self, role: Role) -> Parent {
+  if role == :mother { @mother } else { @father }
+}
+
+fn Parent.is_older_than(self, child: TreeId) -> Bool {
+  if self is :tree(parent) { parent < child } else { true }
+}
+
+// Parents always come before their seedlings, so no tree can be its own ancestor.
+pub type Pedigree { entries: List<Parents> }
+  claim every tree, parents in @entries {
+    parents.mother.is_older_than(tree) and parents.father.is_older_than(tree)
+  }
+
+// Returns none if a tree is listed before one of its parents.
+pub fn Pedigree.of(entries: [Parents]) -> Pedigree? {
+  for tree, parents in entries {
+    if not (parents.mother.is_older_than(tree) and parents.father.is_older_than(tree)) {
+      return none
+    }
+  }
+
+  Pedigree { entries }
+}
+
+// Nothing is known about the parents of a tree that the pedigree doesn't list.
+pub fn Pedigree.parents(self, tree: TreeId) -> Parents {
+  @entries.get(tree) else Parents { mother: :unknown, father: :unknown }
+}
+
+// Whether the records lead from `tree` back to `ancestor`. A tree's line includes the tree itself.
+pub fn Pedigree.has_in_line(self, tree: TreeId, ancestor: TreeId) -> Bool {
+  claim terminates
+  claim if result { ancestor <= tree }
+  decreases tree
+
+  parents = @parents(tree)
+  tree == ancestor
+    or (parents.mother is :tree(mother) and @has_in_line(mother, ancestor))
+    or (parents.father is :tree(father) and @has_in_line(father, ancestor))
+}
+
+pub fn Pedigree.lacks_a_parent(self, tree: TreeId) -> Bool {
+  @parents(tree).mother == :unknown or @parents(tree).father == :unknown
+}
+
+// Whether a parent is unknown anywhere in the tree's line, however far back.
+pub fn Pedigree.has_gap(self, tree: TreeId) -> Bool {
+  claim terminates
+  claim result
+    == any ancestor: TreeId { @has_in_line(tree, ancestor) and @lacks_a_parent(ancestor) }
+  decreases tree
+
+  parents = @parents(tree)
+  @lacks_a_parent(tree)
+    or (parents.mother is :tree(mother) and @has_gap(mother))
+    or (parents.father is :tree(father) and @has_gap(father))
+}

@@ -1,0 +1,44 @@
+// What's proved about relatedness, for every pedigree.
+import ./pedigree { Pedigree, TreeId }
+import ./relatedness { between, whole }
+
+pub proof fn is_the_same_in_either_direction(pedigree: Pedigree, a: TreeId, b: TreeId) {
+  claim between(pedigree, a, b) == between(pedigree, b, a)
+}
+
+// A pair is flagged just when a parent is unknown somewhere in the line of either tree.
+pub proof fn unknown_ancestry_is_flagged(pedigree: Pedigree, a: TreeId, b: TreeId) {
+  claim between(pedigree, a, b).is_flagged() == any ancestor: TreeId {
+    pedigree.lacks_a_parent(ancestor)
+      and (pedigree.has_in_line(a, ancestor) or pedigree.has_in_line(b, ancestor))
+  }
+}
+
+// Two trees with an ancestor in common never come out at 0%, however far back it is.
+pub proof fn relatives_are_never_unrelated(
+  pedigree: Pedigree,
+  a: TreeId,
+  b: TreeId,
+  ancestor: TreeId,
+) {
+  require pedigree.has_in_line(a, ancestor) and pedigree.has_in_line(b, ancestor)
+
+  claim between(pedigree, a, b).share() > 0
+  decreases max(a, b)
+
+  (older, younger) = (min(a, b), max(a, b))
+  if older == younger { return }
+  parents = pedigree.parents(younger)
+  if parents.mother is :tree(mother) and pedigree.has_in_line(mother, ancestor) {
+    relatives_are_never_unrelated(pedigree, older, mother, ancestor)
+  } else if parents.father is :tree(father) {
+    relatives_are_never_unrelated(pedigree, older, father, ancestor)
+  }
+}
+
+pub proof fn a_parent_shares_at_least_half(pedigree: Pedigree, parent: TreeId, seedling: TreeId) {
+  require pedigree.parents(seedling).mother == :tree(parent)
+    or pedigree.parents(seedling).father == :tree(parent)
+
+  claim between(pedigree, parent, seedling).share() >= whole / 2
+}
