@@ -1,0 +1,101 @@
+// The farm's records. Every tree, parent and figure here is made up.
+import ./rules/pedigree { Parent, Parents, Pedigree, TreeId }
+import ./rules/tree { Flowering, Level, Month, Tree }
+
+// Founders are named for their wild populations, the first crosses for Ghana's rivers, and the
+// trees that still stand for Adinkra symbols. Parents are listed before their seedlings.
+table Entry | label: Str  | generation: Size | mother: Str | father: Str {
+  amelonado | "Amelonado" | 0                | "wild"      | "wild"
+  nanay     | "Nanay"     | 0                | "wild"      | "wild"
+  scavina   | "Scavina"   | 0                | "wild"      | "wild"
+  iquitos   | "Iquitos"   | 0                | "wild"      | "wild"
+  parinari  | "Parinari"  | 0                | "wild"      | "wild"
+  guiana    | "Guiana"    | 0                | "wild"      | "wild"
+  criollo   | "Criollo"   | 0                | "wild"      | "wild"
+  purus     | "Purús"     | 0                | "wild"      | "wild"
+  pra       | "Pra"       | 1                | "amelonado" | "nanay"
+  volta     | "Volta"     | 1                | "amelonado" | "scavina"
+  densu     | "Densu"     | 1                | "nanay"     | "iquitos"
+  tano      | "Tano"      | 1                | "scavina"   | "parinari"
+  offin     | "Offin"     | 1                | "iquitos"   | "guiana"
+  birim     | "Birim"     | 1                | "parinari"  | "criollo"
+  ankobra   | "Ankobra"   | 1                | "criollo"   | "purus"
+  afram     | "Afram"     | 1                | "purus"     | "unknown"
+  denkyem   | "Denkyem"   | 2                | "pra"       | "volta"
+  akoma     | "Akoma"     | 2                | "volta"     | "densu"
+  aya       | "Aya"       | 2                | "volta"     | "densu"
+  bese      | "Bese"      | 2                | "pra"       | "tano"
+  fofo      | "Fofo"      | 2                | "tano"      | "offin"
+  mako      | "Mako"      | 2                | "offin"     | "birim"
+  nsaa      | "Nsaa"      | 2                | "birim"     | "ankobra"
+  owia      | "Owia"      | 2                | "offin"     | "afram"
+  sankofa   | "Sankofa"   | 3                | "denkyem"   | "bese"
+  dua       | "Dua"       | 3                | "denkyem"   | "akoma"
+  sika      | "Sika"      | 3                | "aya"       | "fofo"
+  wawa      | "Wawa"      | 3                | "bese"      | "unknown"
+  tabono    | "Tabono"    | 3                | "aya"       | "mako"
+  nsoroma   | "Nsoroma"   | 3                | "fofo"      | "nsaa"
+  kete      | "Kete"      | 3                | "mako"      | "nsaa"
+  hene      | "Hene"      | 3                | "unknown"   | "unknown"
+}
+
+pub const records: Pedigree = pedigree_of_entries()
+
+pub const all_ids: List<TreeId> = Entry.all.map(entry => Int(entry))
+pub const founders: List<TreeId> = all_ids.filter(id => generation(id) == 0)
+
+// The trees that can be crossed. Their scores are for black pod, swollen shoot, yield, bean weight
+// and flavour, in that order.
+pub const orchard: List<Tree> = [
+  standing(:denkyem, (4, 3, 1900, 105, 6), :march, :july),
+  standing(:akoma, (8, 5, 1450, 110, 5), :april, :august),
+  standing(:aya, (5, 7, 1850, 125, 4), :may, :september),
+  standing(:bese, (7, 4, 1300, 100, 7), :march, :june),
+  standing(:fofo, (9, 6, 1150, 95, 6), :april, :september),
+  standing(:mako, (5, 8, 1750, 135, 7), :june, :october),
+  standing(:nsaa, (3, 5, 1700, 150, 9), :february, :june),
+  standing(:owia, (7, 7, 1400, 120, 6), :may, :august),
+  standing(:sankofa, (7, 4, 1550, 110, 7), :may, :september),
+  standing(:dua, (4, 6, 2250, 115, 4), :april, :july),
+  standing(:sika, (8, 7, 2050, 115, 5), :march, :august),
+  standing(:wawa, (5, 3, 2100, 130, 6), :april, :august),
+  standing(:tabono, (6, 9, 1600, 125, 5), :october, :february),
+  standing(:nsoroma, (8, 5, 1250, 120, 8), :march, :july),
+  standing(:kete, (4, 6, 1800, 145, 8), :april, :august),
+  standing(:hene, (7, 8, 1350, 90, 5), :november, :april),
+]
+
+pub fn name(id: TreeId) -> Str { Entry.all[id].label }
+
+// The founders are generation 0.
+pub fn generation(id: TreeId) -> Size { Entry.all[id].generation }
+
+pub fn standing_tree(id: TreeId) -> Tree? { orchard.first_where(it => it.id == id) }
+
+pub fn id_of(tree_name: Str) -> TreeId {
+  Entry.all.find_where(entry => entry.label == tree_name) else panic("no tree has this name")
+}
+
+fn pedigree_of_entries() -> Pedigree {
+  entries = Entry.all.map(it => Parents { mother: parent(it.mother), father: parent(it.father) })
+  Pedigree.of(entries) else panic("parents are listed before their seedlings")
+}
+
+fn parent(word: Str) -> Parent {
+  match word {
+    "wild" => :wild
+    "unknown" => :unknown
+    else => :tree(Int(Entry.from_name(word) else panic("every named parent is listed")))
+  }
+}
+
+fn standing(
+  entry: Entry,
+  levels: (Level, Level, Level, Level, Level),
+  first: Month,
+  last: Month,
+) -> Tree {
+  (black_pod, swollen_shoot, harvest, bean_weight, flavour) = levels
+  flowering = Flowering { first, last }
+  Tree { id: Int(entry), black_pod, swollen_shoot, harvest, bean_weight, flavour, flowering }
+}

@@ -1,0 +1,66 @@
+// What's recorded about a tree that stands in the orchard.
+import ./pedigree { TreeId }
+
+// A measurement, in the steps that its Measure is recorded in.
+pub type Level = Int where 0 <= it <= 10_000
+
+// A `good` level is the one that a breeder would usually ask for. Bean weight is in centigrams.
+pub table Measure | label: Str                | lowest: Level | highest: Level | step: Level | good: Level {
+  black_pod       | "black pod resistance"    | 1             | 9              | 1           | 7
+  swollen_shoot   | "swollen shoot tolerance" | 1             | 9              | 1           | 6
+  harvest         | "yield"                   | 800           | 2400           | 50          | 1700
+  bean_weight     | "bean weight"             | 80            | 160            | 5           | 110
+  flavour         | "flavour"                 | 1             | 9              | 1           | 7
+}
+
+pub table Month | label: Str {
+  january       | "January"
+  february      | "February"
+  march         | "March"
+  april         | "April"
+  may           | "May"
+  june          | "June"
+  july          | "July"
+  august        | "August"
+  september     | "September"
+  october       | "October"
+  november      | "November"
+  december      | "December"
+}
+
+// The months that a tree flowers in, with both ends included. They may run over the new year.
+pub data Flowering { first: Month, last: Month }
+
+pub fn Flowering.has(self, month: Month) -> Bool {
+  // A month is included if, counting on from the first, it comes no later than the last.
+  spec span = (Int(@last) - Int(@first)).floor_mod(12)
+  claim result == ((Int(month) - Int(@first)).floor_mod(12) <= span)
+
+  (has_begun, has_not_ended) = (Int(month) >= Int(@first), Int(month) <= Int(@last))
+  if Int(@first) <= Int(@last) { has_begun and has_not_ended } else { has_begun or has_not_ended }
+}
+
+pub data Tree {
+  key id: TreeId,
+  black_pod: Level,
+  swollen_shoot: Level,
+  harvest: Level,
+  bean_weight: Level,
+  flavour: Level,
+  flowering: Flowering,
+}
+
+pub fn Tree.level(self, measure: Measure) -> Level {
+  match measure {
+    :black_pod => @black_pod
+    :swollen_shoot => @swollen_shoot
+    :harvest => @harvest
+    :bean_weight => @bean_weight
+    :flavour => @flavour
+  }
+}
+
+// The months in which both trees are in flower, from January on.
+pub fn shared_months(a: Tree, b: Tree) -> List<Month> {
+  Month.all.filter(month => a.flowering.has(month) and b.flowering.has(month))
+}
