@@ -1,9 +1,8 @@
 import ./rules/relatedness { Relatedness, whole }
 import ./rules/tree { Measure, shared_months }
+import ./samples { named }
 
 fn related(a: Str, b: Str) -> Relatedness { relatedness.between(records, id_of(a), id_of(b)) }
-
-fn named(tree_name: Str) -> Tree { standing_tree(id_of(tree_name)) else panic("it's standing") }
 
 test "some of the farm's relationships, worked out by hand" {
   expect related("Akoma", "Nsaa") == :exactly(0)
