@@ -1,0 +1,64 @@
+// Tests every pairing in the orchard, and counts what each rule does.
+import ./clause { Pair }
+import ./pedigree { Pedigree }
+import ./relatedness { Relatedness }
+import ./tree { Tree }
+import ./verdict { Rule, Verdict, judge }
+
+pub data Cross { pair: Pair, relatedness: Relatedness, verdict: Verdict }
+
+pub fn assess(rules: [Rule], pedigree: Pedigree, pair: Pair) -> Cross {
+  Cross { pair, relatedness: pair.relatedness(pedigree), verdict: judge(rules, pedigree, pair) }
+}
+
+// Each way to pick two trees, with the older one first.
+pub fn pairings(trees: [Tree]) -> List<Pair> {
+  claim every pair in result {
+    trees.has(pair.first) and trees.has(pair.second) and pair.first.id < pair.second.id
+  }
+
+  claim every first in trees {
+    every second in trees {
+      if first.id < second.id { result.has(Pair { first, second }) }
+    }
+  }
+
+  var pairs = List<Pair>()
+  for first in trees {
+    for second in trees {
+      if first.id < second.id { pairs.push(Pair { first, second }) }
+    }
+  }
+
+  pairs
+}
+
+pub fn survey(rules: [Rule], pedigree: Pedigree, trees: [Tree]) -> List<Cross> {
+  pairings(trees).map(pair => assess(rules, pedigree, pair))
+}
+
+pub data Tally { permitted: Size, unsure: Size, ruled_out: Size }
+
+pub fn tally(crosses: [Cross]) -> Tally {
+  claim result.permitted + result.unsure + result.ruled_out == crosses.size
+
+  Tally {
+    permitted: crosses.count(cross => cross.verdict == :permitted),
+    unsure: crosses.count(cross => cross.verdict is :unsure(_)),
+    ruled_out: crosses.count(cross => cross.verdict is :ruled_out(_)),
+  }
+}
+
+// What one rule does. It `holds_back` the crosses that would be permitted but for it.
+pub data Effect { rules_out: Size, leaves_unsure: Size, holds_back: Size }
+
+// `crosses` has to be the survey by these same rules.
+pub fn effect(at: Size, rules: [Rule], pedigree: Pedigree, crosses: [Cross]) -> Effect {
+  others = rules[..at] + rules[at + 1..]
+  blamed = crosses.filter(it => it.verdict == :ruled_out(at) or it.verdict == :unsure(at))
+  Effect {
+    rules_out: blamed.count(cross => cross.verdict == :ruled_out(at)),
+    leaves_unsure: blamed.count(cross => cross.verdict == :unsure(at)),
+    holds_back: blamed.count(cross => judge(others, pedigree, cross.pair) == :permitted),
+  }
+}

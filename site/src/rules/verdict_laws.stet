@@ -1,0 +1,40 @@
+// What's proved about verdicts, for every list of rules.
+import ./clause { Pair, Sixteenths }
+import ./clause_laws
+import ./pedigree { Pedigree }
+import ./relatedness_laws
+import ./verdict { Rule, judge }
+
+pub proof fn the_order_of_the_trees_is_ignored(rules: [Rule], pedigree: Pedigree, pair: Pair) {
+  claim judge(rules, pedigree, pair) == judge(rules, pedigree, pair.swapped())
+
+  prove every rule in rules {
+    rule.ask(pedigree, pair) == rule.ask(pedigree, pair.swapped())
+  } by {
+    clause_laws.the_order_of_the_trees_is_ignored(rule.clause, pedigree, pair)
+  }
+}
+
+// The harm that a limit below 50% is there to prevent: whatever the other rules say, a tree is
+// never crossed with its own parent, or with one whose parent nobody knows.
+pub proof fn a_limit_keeps_a_tree_from_its_parent(
+  rules: [Rule],
+  pedigree: Pedigree,
+  pair: Pair,
+  rule: Rule,
+  limit: Sixteenths,
+) {
+  require rules.has(rule) and rule.is_on and rule.clause == :related_at_most(limit) and limit < 8
+
+  spec parents = pedigree.parents(pair.second.id)
+
+  claim if [parents.mother, parents.father].any(
+    it => it == :tree(pair.first.id) or it == :unknown
+  ) {
+    judge(rules, pedigree, pair) != :permitted
+  }
+
+  if parents.mother == :tree(pair.first.id) or parents.father == :tree(pair.first.id) {
+    relatedness_laws.a_parent_shares_at_least_half(pedigree, pair.first.id, pair.second.id)
+  }
+}
