@@ -1,0 +1,98 @@
+// Puts figures and clauses into words. In a sentence, asterisks surround the parts to stress.
+import ./farm
+import ./rules/clause { Clause, Pair, Sixteenths, share_of }
+import ./rules/quality { Profile, Quality }
+import ./rules/relatedness { Relatedness, Share, whole }
+import ./rules/tree { Flowering, Level, Measure }
+import ./rules/verdict { Verdict }
+
+// The letter of the clause at this position.
+pub fn letter(at: Size) -> Text { "{Char(u8('A' + at))}" }
+
+pub fn pair_name(pair: Pair) -> Text { "{farm.name(pair.first.id)} × {farm.name(pair.second.id)}" }
+
+// Joins items as in "a, b and c".
+pub fn listed(items: [Text]) -> Text {
+  if items.size < 2 { return items.join("") }
+  "{items[..items.size - 1].join(", ")} and {items[items.size - 1]}"
+}
+
+pub fn capitalized(text: Str) -> Text { text[..1].upper_ascii() + text[1..] }
+
+pub fn unstressed(sentence: Str) -> Text { sentence.replace("*", "") }
+
+// Writes hundredths as a decimal, without zeros at its end.
+fn decimal(hundredths: Int) -> Text {
+  (units, rest) = ((hundredths / 100).with_commas(), hundredths % 100)
+  if rest == 0 { return units }
+  if rest % 10 == 0 { "{units}.{rest / 10}" } else { "{units}.{rest.zero_pad(2)}" }
+}
+
+// It's cut off at two places and not rounded, so that "at least" stays true.
+pub fn percent(share: Share) -> Text { "{decimal(share * 10_000 / whole)}%" }
+
+pub fn how_related(related: Relatedness) -> Text {
+  match related {
+    :exactly(0) => "unrelated"
+    :exactly(share) => "{percent(share)} related"
+    :at_least(0) => "relatedness unknown"
+    :at_least(share) => "at least {percent(share)} related"
+  }
+}
+
+// The relationship that gives this figure in a family with no inbreeding.
+pub table like_relatives(limit: Sixteenths) -> Str? {
+  0    => "no shared ancestor"
+  1    => "half cousins"
+  2    => "first cousins"
+  4    => "half siblings"
+  8    => "full siblings"
+  else => none
+}
+
+pub fn amount(measure: Measure, level: Level) -> Text { average(measure, level, level) }
+
+pub fn average(measure: Measure, a: Level, b: Level) -> Text {
+  match measure {
+    :harvest => "{decimal((a + b) * 50)} kg/ha"
+    :bean_weight => "{(F64(a + b) / 200.0).to_fixed(if (a + b) % 2 == 0 { 2 } else { 3 })} g"
+    else => decimal((a + b) * 50)
+  }
+}
+
+pub fn season(flowering: Flowering) -> Text { "{flowering.first.label} to {flowering.last.label}" }
+
+// What follows "has", as in "One parent has …".
+pub fn wanted(profile: Profile) -> Text { listed(profile.map(it => "*{quality_phrase(it)}*")) }
+
+pub fn quality_phrase(quality: Quality) -> Text {
+  match quality {
+    :at_least(measure, level) => "{measure.label} of {amount(measure, level)} or more"
+    :at_most(measure, level) => "{measure.label} of {amount(measure, level)} or less"
+    :flowers_in(month) => "flowers in {month.label}"
+    :descends_from(founder) => "{farm.name(founder)} ancestry"
+    :free_of(founder) => "no {farm.name(founder)} ancestry"
+    :fully_recorded => "fully recorded ancestry"
+  }
+}
+
+pub fn sentence(clause: Clause) -> Text {
+  match clause {
+    :either_parent(profile) => "Either parent has {wanted(profile)}."
+    :both_parents(profile) => "Both parents have {wanted(profile)}."
+    :one_and_other(one, other) => "One parent has {wanted(one)}, and the other has {wanted(other)}."
+    :related_at_most(0) => "The pair are *unrelated*."
+    :related_at_most(limit) => "The pair are *at most {percent(share_of(limit))} related*."
+    :flower_together(count) => "The pair *flower together for {count.with_noun("month")}* or more."
+    :average_at_least(measure, level) =>
+      "The pair's *average {measure.label} is {amount(measure, level)}* or more."
+  }
+}
+
+pub fn ruling(verdict: Verdict) -> Text {
+  match verdict {
+    :permitted => "permitted"
+    :unsure(at) => "unsure on clause {letter(at)}"
+    :ruled_out(at) => "ruled out by clause {letter(at)}"
+  }
+}

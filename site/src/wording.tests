@@ -1,0 +1,27 @@
+test "percentages" {
+  expect [0, whole / 64, whole / 16, whole / 8, whole].map(it => percent(it))
+    == ["0%", "1.56%", "6.25%", "12.5%", "100%"]
+}
+
+test "a pair with unknown ancestry is never called unrelated, or given a bare figure" (
+  share: Share,
+) {
+  words = how_related(:at_least(share))
+  expect words == "relatedness unknown" or words.starts_with("at least ")
+}
+
+test "amounts and averages" {
+  expect amount(:harvest, 1700) == "1,700 kg/ha"
+  expect amount(:bean_weight, 110) == "1.10 g"
+  expect average(:bean_weight, 110, 125) == "1.175 g"
+  expect average(:black_pod, 7, 8) == "7.5"
+}
+
+test "clauses read as sentences" {
+  expect unstressed(sentence(:both_parents([
+    :flowers_in(:may), :free_of(6), :at_most(:flavour, 4),
+  ]))) == "Both parents have flowers in May, no Criollo ancestry and flavour of 4 or less."
+  expect sentence(:flower_together(1)) == "The pair *flower together for 1 month* or more."
+  expect sentence(:related_at_most(3)) == "The pair are *at most 18.75% related*."
+  expect sentence(:related_at_most(0)) == "The pair are *unrelated*."
+}
