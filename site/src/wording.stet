@@ -1,5 +1,6 @@
 // Puts figures and clauses into words. In a sentence, asterisks surround the parts to stress.
 import ./farm
+import ./lineage { Gap }
 import ./rules/clause { Clause, Pair, Sixteenths, share_of }
 import ./rules/quality { Profile, Quality }
 import ./rules/relatedness { Relatedness, Share, whole }
@@ -10,6 +11,8 @@ import ./rules/verdict { Verdict }
 pub fn letter(at: Size) -> Text { "{Char(u8('A' + at))}" }
 
 pub fn pair_name(pair: Pair) -> Text { "{farm.name(pair.first.id)} × {farm.name(pair.second.id)}" }
+
+pub fn gap_name(gap: Gap) -> Text { "{farm.name(gap.tree)}'s {gap.role.name}" }
 
 // Joins items as in "a, b and c".
 pub fn listed(items: [Text]) -> Text {
