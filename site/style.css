@@ -9,11 +9,15 @@
   --paper: light-dark(#f7f0e3, #1b1512);
   --sheet: light-dark(#fffdf8, #261e19);
   --line: light-dark(#e5d8c3, #40342b);
-  --leaf: light-dark(#25753f, #4cb370);
-  --leaf-ink: light-dark(#fff, #0d2414);
+  --leaf: light-dark(#25753f, #2f8a4e);
+  --leaf-ink: #fff;
   --flag: light-dark(#d98700, #f2b53c);
   --flag-soft: light-dark(#fdeab8, #4d3a12);
   --flag-ink: light-dark(#744600, #f9d98d);
+
+  /* The two trees of the chosen pair keep these colors everywhere. */
+  --first: light-dark(#b23c17, #f59267);
+  --second: light-dark(#22629e, #7db8ee);
 }
 
 body { background: var(--paper) }
@@ -43,7 +47,7 @@ h1, h2, h3 { font-family: var(--font-heading); letter-spacing: 0 }
   line-height: 1;
 }
 
-.mark svg { width: 72%; height: 72% }
+.mark svg { width: 76%; height: 76% }
 .mark.permitted { background: var(--leaf); color: var(--leaf-ink) }
 
 .mark.lettered {
@@ -62,3 +66,6 @@ h1, h2, h3 { font-family: var(--font-heading); letter-spacing: 0 }
   background: var(--flag);
   clip-path: polygon(0 0, 100% 0, 100% 100%);
 }
+
+.pod { fill: var(--pod, #fbc94c) }
+.pod .ribs { fill: none; stroke: var(--ribs, #b5661b); stroke-width: .9; stroke-linecap: round }

@@ -31,10 +31,21 @@
 
 main {
   display: grid;
-  grid-template-columns: clamp(19rem, 26vw, 24rem) minmax(0, 1fr);
+  grid-template-columns: clamp(19rem, 24vw, 23rem) minmax(0, 1fr);
   align-items: start;
   gap: 1.1rem;
   padding: 1.1rem max(1.25rem, 50vw - 48rem) 2rem;
+}
+
+.results {
+  display: grid;
+  grid-template-columns: minmax(0, 1fr) clamp(19rem, 23vw, 22rem);
+  align-items: start;
+  gap: inherit;
+}
+
+@media (width < 78rem) {
+  .results { grid-template-columns: minmax(0, 1fr) }
 }
 
 @media (width < 56rem) {

@@ -4,13 +4,17 @@ import widgets/tooltips
 import ./session
 import ./views/clause_list { ClauseList }
 import ./views/grid { CrossingGrid }
+import ./views/inspector { Inspector }
 
 view Page() {
   <div class="page">
     <Masthead/>
     <main>
       <ClauseList/>
-      <section class="panel results" aria-label="Results"><CrossingGrid/></section>
+      <div class="results">
+        <section class="panel" aria-label="Results"><CrossingGrid/></section>
+        <Inspector/>
+      </div>
     </main>
     <tooltips.Tooltips/>
   </div>

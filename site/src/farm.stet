@@ -1,4 +1,5 @@
 // The farm's records. Every tree, parent and figure here is made up.
+import ./rules/clause { Pair }
 import ./rules/pedigree { Parent, Parents, Pedigree, TreeId }
 import ./rules/tree { Flowering, Level, Month, Tree }
 
@@ -71,6 +72,10 @@ pub fn name(id: TreeId) -> Str { Entry.all[id].label }
 pub fn generation(id: TreeId) -> Size { Entry.all[id].generation }
 
 pub fn standing_tree(id: TreeId) -> Tree? { orchard.first_where(it => it.id == id) }
+
+pub fn pair(first: TreeId, second: TreeId) -> Pair? {
+  Pair.of(try standing_tree(first), try standing_tree(second))
+}
 
 pub fn id_of(tree_name: Str) -> TreeId {
   Entry.all.find_where(entry => entry.label == tree_name) else panic("no tree has this name")

@@ -1,5 +1,6 @@
 // Reads back what the page shows.
 import test_tabs { BrowserTab, css }
+import ./farm
 
 pub fn totals(tab: BrowserTab) -> Text { tab.texts(css(".totals")).join("") }
 
@@ -12,4 +13,14 @@ table square(text: Str) -> Text {
   ""                        => "*"
   "Not crossed with itself" => "-"
   else                      => text
+}
+
+// The names that are picked out along the grid's two edges.
+pub fn chosen_pair(tab: BrowserTab) -> Text {
+  (tab.texts(css("tbody th.chosen")) + tab.texts(css("thead th.chosen"))).join(" × ")
+}
+
+// Clicks the grid's square for two trees.
+pub fn choose(tab: BrowserTab, first: Str, second: Str) {
+  tab.click(css("#cell-{farm.id_of(first)}-{farm.id_of(second)}"))
 }

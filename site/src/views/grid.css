@@ -17,6 +17,12 @@ tbody td { padding: 1px }
 .cell { position: relative; display: block; width: 100%; min-height: 0; padding: 0; border-radius: 5px; aspect-ratio: 1 }
 .cell :global(.mark) { position: absolute; inset: 0; width: 100%; height: 100%; transition: background-color .2s }
 .cell:hover { outline: 2px solid var(--input) }
+.cell.mirror { z-index: 1; outline: 2px dashed var(--foreground); outline-offset: 0 }
+.cell[aria-pressed="true"] { z-index: 1; outline: 3px solid var(--foreground); outline-offset: 0 }
+.cell:focus-visible { outline-color: var(--ring) }
+
+tbody th.chosen { color: var(--first); font-weight: 700 }
+thead th.chosen { color: var(--second); font-weight: 700 }
 
 .legend {
   display: flex;

@@ -3,17 +3,22 @@ import ../farm
 import ../rules/clause { Pair }
 import ../rules/survey { Cross, assess }
 import ../rules/tree { Tree }
+import ../selection
 import ../session
 import ../wording
-import ./marks { Pod, VerdictMark }
+import ./marks { VerdictMark }
 
 pub view CrossingGrid() {
   <div class="scroller">
-    <table class="crossings" aria-label="Every pairing">
+    <table class="crossings" role="grid" aria-label="Every pairing" on.keydown={move_by_key(event)}>
       <thead>
         <tr>
           <td></td>
-          for tree in farm.orchard { <th scope="col"><span>{farm.name(tree.id)}</span></th> }
+          for tree in farm.orchard {
+            <th scope="col" class.chosen={tree.id == selection.pair.second.id}>
+              <span>{farm.name(tree.id)}</span>
+            </th>
+          }
         </tr>
       </thead>
       <tbody>
@@ -26,7 +31,9 @@ pub view CrossingGrid() {
 
 view Row(first: Tree) {
   <tr>
-    <th scope="row"><span>{farm.name(first.id)}</span></th>
+    <th scope="row" class.chosen={first.id == selection.pair.first.id}>
+      <span>{farm.name(first.id)}</span>
+    </th>
     for second in farm.orchard {
       if Pair.of(first, second) is some(pair) {
         <Cell cross={assess(session.rules, session.pedigree, pair)}/>
@@ -38,14 +45,19 @@ view Row(first: Tree) {
 }
 
 view Cell(cross: Cross) {
+  live is_chosen = cross.pair == selection.pair
   live summary = "{wording.pair_name(cross.pair)}: {wording.ruling(cross.verdict)}, {wording.how_related(cross.relatedness)}"
 
   <td>
     <button
       class="plain cell"
-      id="cell-{cross.pair.first.id}-{cross.pair.second.id}"
+      id={cell_id(cross.pair)}
       aria-label={@summary}
       data-tip={@summary}
+      aria-pressed={@is_chosen}
+      tabindex={if @is_chosen { 0 } else { -1 }}
+      class.mirror={cross.pair.swapped() == selection.pair}
+      on.click={selection.choose(cross.pair.first.id, cross.pair.second.id)}
     >
       <VerdictMark verdict={cross.verdict} is_flagged={cross.relatedness.is_flagged()}/>
     </button>
@@ -59,4 +71,30 @@ view Legend() {
     <li><span class="mark unsure">"?"</span>"The records can't say"</li>
     <li><span class="mark flagged"></span>"Unknown ancestry"</li>
   </ul>
+}
+
+fn cell_id(pair: Pair) -> HtmlName { "cell-{pair.first.id}-{pair.second.id}" }
+
+table direction(key: Str) -> (Int, Int)? {
+  "ArrowUp"    => (-1, 0)
+  "ArrowDown"  => (1, 0)
+  "ArrowLeft"  => (0, -1)
+  "ArrowRight" => (0, 1)
+  else         => none
+}
+
+fn move_by_key(event: KeyEvent) {
+  (down, across) = direction(event.key) else return
+  event.prevent_default()
+  next = neighbour(selection.pair, down, across) else return
+  selection.choose(next.first.id, next.second.id)
+  Window.focus(cell_id(next))
+}
+
+// The next square in a direction, stepping over the diagonal. It's none at the grid's edge.
+fn neighbour(pair: Pair, down: Int, across: Int) -> Pair? {
+  row = (try farm.orchard.find(pair.first)) + down
+  column = (try farm.orchard.find(pair.second)) + across
+  (skip_down, skip_across) = if row == column { (down, across) } else { (0, 0) }
+  Pair.of(try farm.orchard.get(row + skip_down), try farm.orchard.get(column + skip_across))
 }

@@ -22,19 +22,15 @@ pub view VerdictMark(verdict: Verdict, is_flagged: Bool = false) {
 }
 
 pub view Pod() {
-  <svg viewBox="0 0 24 24" aria-hidden="true">
-    <g
-      transform="rotate(32 12 12)"
-      fill="none"
-      stroke="currentColor"
-      stroke-width="1.5"
-      stroke-linecap="round"
-      stroke-linejoin="round"
-    >
-      <path d="M12 .5V3c4.5.5 6.5 4.5 6.5 8.5 0 5.5-4 9-6.5 12-2.5-3-6.5-6.5-6.5-12C5.5 7.5 7.5 3.5 12 3"/>
-      <path d="M12 3c-3 4-3 13 0 20M12 3c3 4 3 13 0 20" stroke-width="1.1"/>
-    </g>
-  </svg>
+  <svg viewBox="-12 -12 24 24" aria-hidden="true"><PodShape/></svg>
+}
+
+// A cocoa pod that's 24 units long, centered on the origin.
+pub view PodShape() {
+  <g class="pod" transform="rotate(32)">
+    <path d="M-1-12h2v2.2c3.8 1 5.3 4.8 5.3 8.8 0 6-3.3 9.5-6.3 13-3-3.5-6.3-7-6.3-13 0-4 1.5-7.8 5.3-8.8z"/>
+    <path class="ribs" d="M0-8V9.5M-2-7.5c-2.2 4-2 9.5 0 14M2-7.5c2.2 4 2 9.5 0 14"/>
+  </g>
 }
 
 pub view Sentence(text: Str) {
