@@ -20,7 +20,7 @@
   --second: light-dark(#22629e, #7db8ee);
 }
 
-body { background: var(--paper) }
+html, body { background: var(--paper) }
 
 h1, h2, h3 { font-family: var(--font-heading); letter-spacing: 0 }
 

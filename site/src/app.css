@@ -29,6 +29,8 @@
 .totals span:nth-child(1) strong { color: #8fdc9f }
 .totals span:nth-child(2) strong { color: #f7c55b }
 
+.history { display: flex; margin-left: auto; padding-left: .6rem; background: none }
+
 main {
   display: grid;
   grid-template-columns: clamp(19rem, 24vw, 23rem) minmax(0, 1fr);

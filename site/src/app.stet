@@ -1,13 +1,31 @@
 // A page on which a cocoa breeder writes clauses about pairs of trees, and sees which crosses they
 // permit.
+import icons { Icon }
+import widgets/shortcuts { Command }
 import widgets/tooltips
 import ./session
 import ./views/clause_list { ClauseList }
 import ./views/grid { CrossingGrid }
 import ./views/inspector { Inspector }
 
+type Shortcut = undo | redo
+
+const commands: List<Command<Shortcut>> = [
+  Command { id: :undo, label: "Undo", keys: "mod+z" },
+  Command { id: :redo, label: "Redo", keys: "mod+shift+z" },
+]
+
 view Page() {
-  <div class="page">
+  var listener = shortcuts.Listener()
+
+  fn run_shortcut(key: KeyEvent) {
+    match (@listener.press(key, commands) else return) {
+      :undo => session.step_back()
+      :redo => session.step_forward()
+    }
+  }
+
+  <div class="page" on.keydown={run_shortcut(event)}>
     <Masthead/>
     <main>
       <ClauseList/>
@@ -36,5 +54,25 @@ view Masthead() {
       " "
       <span><strong>"{session.totals.ruled_out}"</strong>" ruled out"</span>
     </p>
+    <div class="history dark">
+      <button
+        class="ghost icon"
+        aria-label="Undo"
+        data-tip="Undo"
+        disabled={not session.can_undo}
+        on.click={session.step_back()}
+      >
+        <Icon name={icons.undo_2}/>
+      </button>
+      <button
+        class="ghost icon"
+        aria-label="Redo"
+        data-tip="Redo"
+        disabled={not session.can_redo}
+        on.click={session.step_forward()}
+      >
+        <Icon name={icons.redo_2}/>
+      </button>
+    </div>
   </header>
 }

@@ -7,3 +7,22 @@ pub const hardy_and_heavy: List<Clause> = [
   :related_at_most(2),
   :either_parent([:at_least(:swollen_shoot, 6)]),
 ]
+
+// The kinds of clause that can be added, and what each says at first.
+pub table Kind  | label: Str                  | hint: Str {
+  one_and_other | "One parent, and the other" | "Two trees that complement each other"
+  either_parent | "Either parent"             | "A quality that one of them is enough for"
+  both_parents  | "Both parents"              | "A quality that neither may lack"
+  relatedness   | "The pair's relatedness"    | "Keep close kin apart"
+  flowering     | "The pair's flowering"      | "Months in flower together"
+  average       | "The pair's average"        | "What their seedlings can be expected to score"
+}
+
+pub table first_draft(kind: Kind) -> Clause {
+  :one_and_other => :one_and_other([:at_least(:swollen_shoot, 6)], [:at_least(:flavour, 7)])
+  :either_parent => :either_parent([:at_least(:flavour, 7)])
+  :both_parents  => :both_parents([:at_least(:bean_weight, 110)])
+  :relatedness   => :related_at_most(2)
+  :flowering     => :flower_together(3)
+  :average       => :average_at_least(:harvest, 1700)
+}

@@ -1,28 +1,91 @@
 // The breeder's clauses, each with what it does to the grid.
+import icons { Icon }
+import extra/sortable { Sortable }
+import widgets/menus
+import ../presets { Kind }
 import ../rules/survey { Effect, effect }
 import ../rules/verdict { Rule }
 import ../session
 import ../wording
 import ./marks { ClauseMark, Sentence }
 
+// A rule with its position, which gives it its letter.
+data Card { at: Size, rule: Rule }
+
 pub view ClauseList() {
-  <section class="clauses" aria-label="Clauses">
-    <h2>"A cross is permitted if…"</h2>
-    <ul>
-      for at, rule in session.rules { <li><ClauseCard at={at} rule={rule}/></li> }
-    </ul>
+  live cards = List.filled_by(session.rules.size, at => Card { at, rule: session.rules[at] })
+
+  <section class="clauses" aria-label="Clauses" tabindex="-1">
+    <header><h2>"A cross is permitted if…"</h2></header>
+    if @cards.is_empty() {
+      <p class="empty">
+        "There are no clauses, so every cross is permitted, even between close kin."
+      </p>
+    }
+    <Sortable
+      items={@cards}
+      id={card => card.rule.id}
+      name={card => "clause {wording.letter(card.at)}"}
+      label="Clauses, in the order they're tried"
+      by_handle_only={true}
+      on.move={session.change(work => value.apply(edit work.rules, rule => rule.id))}
+    >
+      view row(card) { <ClauseCard at={card.at} rule={card.rule}/> }
+    </Sortable>
+    <AddMenu/>
   </section>
 }
 
 view ClauseCard(at: Size, rule: Rule) {
-  <div class="clause">
+  live name = "clause {wording.letter(at)}"
+
+  <div class="clause" class.off={not rule.is_on}>
     <ClauseMark at={at}/>
     <p class="sentence"><Sentence text={wording.sentence(rule.clause)}/></p>
-    <p class="effect">{describe(effect(at, session.rules, session.pedigree, session.crosses))}</p>
+    <input
+      type="checkbox"
+      role="switch"
+      aria-label="Use {@name}"
+      checked={rule.is_on}
+      on.change={session.change(work => work.update_rule(Rule { ..rule, is_on: checked }))}
+    />
+    <footer>
+      <p class="effect">{describe(at)}</p>
+      <button
+        class="ghost icon small"
+        aria-label="Remove {@name}"
+        data-tip="Remove"
+        on.click={session.change(work => work.remove_rule(rule.id))}
+      >
+        <Icon name={icons.trash_2}/>
+      </button>
+    </footer>
   </div>
 }
 
-fn describe(effect: Effect) -> Text {
-  unsure = if effect.leaves_unsure > 0 { ", unsure of {effect.leaves_unsure}" } else { "" }
-  "Rules out {effect.rules_out}{unsure} · sole obstacle to {effect.holds_back}"
+fn describe(at: Size) -> Text {
+  if not (session.rules.get(at)?.is_on else false) { return "Switched off" }
+  does = effect(at, session.rules, session.pedigree, session.crosses)
+  unsure = if does.leaves_unsure > 0 { ", unsure of {does.leaves_unsure}" } else { "" }
+  "Rules out {does.rules_out}{unsure} · sole obstacle to {does.holds_back}"
+}
+
+view AddMenu() {
+  <menus.Menu class="add" disabled={not session.work.has_room()}>
+    view label() {
+      if session.work.has_room() {
+        <Icon name={icons.plus}/>"Add a clause"
+      } else {
+        "Every letter is taken"
+      }
+    }
+    for kind in Kind.all {
+      <menus.MenuItem
+        aria-label={kind.label}
+        on.click={session.change(work => work.add_rule(presets.first_draft(kind)))}
+      >
+        <span class="choice">{kind.label}<small>{kind.hint}</small></span>
+      </menus.MenuItem>
+    }
+  </menus.Menu>
 }

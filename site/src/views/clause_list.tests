@@ -1,0 +1,93 @@
+import test_tabs { BrowserTab, css, open_tab }
+import ../reading { totals }
+
+with test_tabs
+
+const at_first = "13 permitted 7 unsure 100 ruled out"
+
+fn add(tab: BrowserTab, kind: Str) {
+  tab.click("Add a clause")
+  tab.click(kind)
+}
+
+test "a clause that's switched off stops nothing" {
+  tab = open_tab("/")
+  tab.click("Use clause C")
+  expect totals(tab) == "40 permitted 0 unsure 80 ruled out"
+  expect tab.texts(css(".effect"))[2] == "Switched off"
+  expect tab.count(css(".checks li")) == 3
+
+  // Unknown ancestry is flagged even when no clause asks about it.
+  expect tab.is_visible("Owia × Wawa: permitted, relatedness unknown")
+  expect tab.count(css("td .flagged")) == 84
+}
+
+test "removing every clause permits every cross, and says so" {
+  tab = open_tab("/")
+  for _ in 0..4 { tab.click("Remove clause A") }
+  expect totals(tab) == "120 permitted 0 unsure 0 ruled out"
+  expect tab.is_visible(
+    "There are no clauses, so every cross is permitted, even between close kin."
+  )
+}
+
+test "a new clause goes last" {
+  tab = open_tab("/")
+  add(tab, "Both parents")
+  expect tab.texts(css(".sentence"))[4] == "Both parents have bean weight of 1.10 g or more."
+
+  // Fofo's four permitted crosses go, as do Bese × Kete and three unsure ones.
+  expect tab.texts(css(".effect"))[4] == "Rules out 8 · sole obstacle to 5"
+}
+
+test "moving a clause changes which is named, but not what's permitted" {
+  tab = open_tab("/")
+  tab.press_in(css(".clauses li:first-child > button"), "space")
+  for key in ["down", "space"] { tab.press(key) }
+  expect tab.texts(css(".sentence"))[0] == "The pair flower together for 3 months or more."
+  expect tab.texts(css(".effect"))[0] == "Rules out 38 · sole obstacle to 1"
+  expect totals(tab) == at_first
+}
+
+test "changes can be undone and redone, by button or by key" {
+  tab = open_tab("/")
+  expect tab.is_disabled("Undo")
+  tab.click("Remove clause C")
+  tab.press("ctrl+z")
+  expect totals(tab) == at_first
+  tab.click("Redo")
+  expect totals(tab) == "40 permitted 0 unsure 80 ruled out"
+  expect tab.is_disabled("Redo")
+}
+
+test "the clauses outlast a reload, and reach another tab, whose Undo can't erase them" {
+  (tab, other) = (open_tab("/"), open_tab("/"))
+  other.click("Use clause A")
+  tab.click("Remove clause D")
+  expect other.count(css(".clause")) == 3 and other.is_disabled("Undo")
+  tab.reload()
+  expect tab.count(css(".clause")) == 3 and not tab.is_checked("Use clause A")
+}
+
+test "the page goes on working when nothing can be saved" {
+  tab = open_tab("/")
+  tab.set_storage_full(true)
+  tab.click("Remove clause C")
+  expect totals(tab) == "40 permitted 0 unsure 80 ruled out"
+}
+
+test "saved clauses that name a tree which doesn't exist aren't loaded" {
+  tab = open_tab("/")
+  saved = `{"rules":[{"id":0,"clause":{"both_parents":[{"free_of":6}]}}]}`
+  tab.store(:local, "cocoa-crossing", saved)
+  expect tab.texts(css(".sentence")) == ["Both parents have no Criollo ancestry."]
+  tab.store(:local, "cocoa-crossing", saved.replace("6", "600"))
+  tab.reload()
+  expect totals(tab) == at_first
+}
+
+test "clauses can be added until the alphabet runs out" {
+  tab = open_tab("/")
+  for _ in 4..26 { add(tab, "The pair's flowering") }
+  expect tab.is_visible("Remove clause Z") and tab.is_disabled("Every letter is taken")
+}

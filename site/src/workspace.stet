@@ -1,0 +1,64 @@
+// Everything that the breeder has made, as one value that can be saved and undone.
+import json { Json }
+import ./farm
+import ./rules/clause { Clause }
+import ./rules/quality { Quality }
+import ./rules/verdict { Rule }
+
+// Each clause has a letter of the alphabet to go by.
+pub const max_rules = 26
+
+// The condition keeps out saved text that was damaged, or written by hand.
+pub data Workspace { rules: List<Rule> = [] } where are_usable(rules)
+
+pub Workspace is Json
+
+fn are_usable(rules: [Rule]) -> Bool {
+  rules.size <= max_rules
+    and Set.of(rules.map(rule => rule.id)).size == rules.size
+    and rules.all(rule => qualities(rule.clause).all(it => names_only_founders(it)))
+}
+
+fn qualities(clause: Clause) -> List<Quality> {
+  match clause {
+    :either_parent(profile) | :both_parents(profile) => profile
+    :one_and_other(one, other) => one + other
+    else => []
+  }
+}
+
+fn names_only_founders(quality: Quality) -> Bool {
+  match quality {
+    :descends_from(id) | :free_of(id) => farm.founders.has(id)
+    else => true
+  }
+}
+
+pub fn Workspace.starting_with(clauses: [Clause]) -> Workspace {
+  var work = Workspace {}
+  work.replace_rules(clauses)
+  work
+}
+
+pub fn Workspace.replace_rules(edit self, clauses: [Clause]) {
+  @rules = List.filled_by(clauses.size, id => Rule { id, clause: clauses[id] })
+}
+
+pub fn Workspace.has_room(self) -> Bool { @rules.size < max_rules }
+
+pub fn Workspace.unused_id(self) -> Int {
+  var id = 0
+  while @rules.any(rule => rule.id == id) { id += 1 }
+  id
+}
+
+pub fn Workspace.add_rule(edit self, clause: Clause) {
+  if @has_room() { @rules.push(Rule { id: @unused_id(), clause }) }
+}
+
+// It does nothing if no rule has this one's id, as when another tab has removed it.
+pub fn Workspace.update_rule(edit self, rule: Rule) {
+  @rules = @rules.map(it => if it.id == rule.id { rule } else { it })
+}
+
+pub fn Workspace.remove_rule(edit self, id: Int) { @rules.retain(rule => rule.id != id) }
