@@ -1,5 +1,7 @@
 // Ready-made lists of clauses to start from.
 import ./rules/clause { Clause }
+import ./rules/quality { Profile, Quality }
+import ./rules/tree { Measure }
 
 pub const hardy_and_heavy: List<Clause> = [
   :one_and_other([:at_least(:black_pod, 7)], [:at_least(:harvest, 1700)]),
@@ -25,4 +27,12 @@ pub table first_draft(kind: Kind) -> Clause {
   :relatedness   => :related_at_most(2)
   :flowering     => :flower_together(3)
   :average       => :average_at_least(:harvest, 1700)
+}
+
+// A good level of some measure that the profile doesn't set a least level for yet.
+pub fn another_quality(profile: Profile) -> Quality {
+  unused = Measure.all.first_where(
+    measure => not profile.any(it => it is :at_least(used, _) and used == measure)
+  )
+  if unused is some(measure) { :at_least(measure, measure.good) } else { :fully_recorded }
 }

@@ -12,7 +12,7 @@ var history = undo.History<Workspace>.new()
 live store = storage.slot(
   "cocoa-crossing",
   Workspace.starting_with(presets.hardy_and_heavy),
-  on.outside_change: @history.clear(),
+  on.outside_change: forget_history(),
 )
 
 pub live work = @store.value
@@ -23,19 +23,48 @@ pub live totals = tally(@crosses)
 pub live can_undo = @history.can_undo()
 pub live can_redo = @history.can_redo()
 
+// A slider sends many changes in one drag, and they count as one step to undo.
+type Slide = idle | moving(has_step: Bool) | paused
+
+var slide = Slide.idle
+
 // Makes a change as one step that can be undone.
 pub fn change(make_change: fn(edit Workspace)) {
   var changed = copy @work
-  @history.change(edit changed, make_change)
-  @store.set(changed)
+  if @slide == :moving(true) {
+    make_change(edit changed)
+  } else {
+    @history.change(edit changed, make_change)
+  }
+
+  save(changed)
 }
+
+// Runs the handler for one movement of a slider, which joins the step of the movement before it.
+pub fn as_part_of_slide(handle: fn()) {
+  @slide = :moving(@slide == :paused)
+  handle()
+  @slide = :paused
+}
+
+pub fn end_slide() { @slide = :idle }
 
 pub fn step_back() {
   var earlier = copy @work
-  if @history.undo(edit earlier) { @store.set(earlier) }
+  if @history.undo(edit earlier) { save(earlier) }
 }
 
 pub fn step_forward() {
   var later = copy @work
-  if @history.redo(edit later) { @store.set(later) }
+  if @history.redo(edit later) { save(later) }
+}
+
+fn save(changed: Workspace) {
+  end_slide()
+  @store.set(changed)
+}
+
+fn forget_history() {
+  end_slide()
+  @history.clear()
 }

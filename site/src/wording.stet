@@ -43,16 +43,6 @@ pub fn how_related(related: Relatedness) -> Text {
   }
 }
 
-// The relationship that gives this figure in a family with no inbreeding.
-pub table like_relatives(limit: Sixteenths) -> Str? {
-  0    => "no shared ancestor"
-  1    => "half cousins"
-  2    => "first cousins"
-  4    => "half siblings"
-  8    => "full siblings"
-  else => none
-}
-
 pub fn amount(measure: Measure, level: Level) -> Text { average(measure, level, level) }
 
 pub fn average(measure: Measure, a: Level, b: Level) -> Text {

@@ -19,7 +19,21 @@ p { margin: 0 }
 
 footer { display: flex; grid-column: 1 / -1; align-items: center }
 .effect { flex: 1; color: var(--muted-foreground); font-size: .75rem }
+.editor { display: grid; grid-column: 1 / -1; gap: .7rem; margin-left: -1.1rem; padding: .65rem 0 .4rem; border-top: 1px solid var(--line) }
 
 .add { justify-content: center; border: 1px dashed var(--input); border-radius: 12px; background: none; box-shadow: none }
 .choice { display: grid; padding-block: .15rem; text-align: start }
 .choice small { color: var(--muted-foreground) }
+
+/* The clauses scroll by themselves, so that the grid stays in view while the last one is edited. */
+@media screen and (width >= 56rem) {
+  .clauses {
+    position: sticky;
+    top: 1rem;
+    max-height: calc(100dvh - 7rem);
+    margin: -4px;
+    padding: 4px;
+    overflow-y: auto;
+    scrollbar-width: thin;
+  }
+}

@@ -7,10 +7,21 @@ import ../rules/survey { Effect, effect }
 import ../rules/verdict { Rule }
 import ../session
 import ../wording
+import ./clause_editor { ClauseEditor }
 import ./marks { ClauseMark, Sentence }
 
 // A rule with its position, which gives it its letter.
 data Card { at: Size, rule: Rule }
+
+// The id of the rule whose editor is showing.
+var editing: Int? = none
+
+fn add_and_edit(kind: Kind) {
+  @editing = session.work.unused_id()
+  session.change(work => work.add_rule(presets.first_draft(kind)))
+}
+
+fn update(rule: Rule) { session.change(work => work.update_rule(rule)) }
 
 pub view ClauseList() {
   live cards = List.filled_by(session.rules.size, at => Card { at, rule: session.rules[at] })
@@ -38,6 +49,7 @@ pub view ClauseList() {
 
 view ClauseCard(at: Size, rule: Rule) {
   live name = "clause {wording.letter(at)}"
+  live is_open = @editing == rule.id
 
   <div class="clause" class.off={not rule.is_on}>
     <ClauseMark at={at}/>
@@ -47,10 +59,19 @@ view ClauseCard(at: Size, rule: Rule) {
       role="switch"
       aria-label="Use {@name}"
       checked={rule.is_on}
-      on.change={session.change(work => work.update_rule(Rule { ..rule, is_on: checked }))}
+      on.change={update(Rule { ..rule, is_on: checked })}
     />
     <footer>
       <p class="effect">{describe(at)}</p>
+      <button
+        class="ghost icon small"
+        aria-label="Edit {@name}"
+        aria-expanded={@is_open}
+        data-tip={if @is_open { "Done" } else { "Edit" }}
+        on.click={@editing = if @is_open { none } else { rule.id }}
+      >
+        <Icon name={if @is_open { icons.chevron_up } else { icons.pencil }}/>
+      </button>
       <button
         class="ghost icon small"
         aria-label="Remove {@name}"
@@ -60,6 +81,11 @@ view ClauseCard(at: Size, rule: Rule) {
         <Icon name={icons.trash_2}/>
       </button>
     </footer>
+    if @is_open {
+      <div class="editor">
+        <ClauseEditor clause={rule.clause} on.edit={update(Rule { ..rule, clause: value })}/>
+      </div>
+    }
   </div>
 }
 
@@ -80,10 +106,7 @@ view AddMenu() {
       }
     }
     for kind in Kind.all {
-      <menus.MenuItem
-        aria-label={kind.label}
-        on.click={session.change(work => work.add_rule(presets.first_draft(kind)))}
-      >
+      <menus.MenuItem aria-label={kind.label} on.click={add_and_edit(kind)}>
         <span class="choice">{kind.label}<small>{kind.hint}</small></span>
       </menus.MenuItem>
     }

@@ -1,5 +1,8 @@
+import json
 import test_tabs { BrowserTab, css, open_tab }
 import ../reading { totals }
+import ../rules/clause { Clause }
+import ../workspace { Workspace }
 
 with test_tabs
 
@@ -88,6 +91,8 @@ test "saved clauses that name a tree which doesn't exist aren't loaded" {
 
 test "clauses can be added until the alphabet runs out" {
   tab = open_tab("/")
-  for _ in 4..26 { add(tab, "The pair's flowering") }
+  all_but_one = Workspace.starting_with(List.filled(25, Clause.flower_together(1)))
+  tab.store(:local, "cocoa-crossing", json.encode(all_but_one))
+  add(tab, "The pair's flowering")
   expect tab.is_visible("Remove clause Z") and tab.is_disabled("Every letter is taken")
 }

@@ -1,0 +1,92 @@
+import test_tabs { BrowserTab, css, open_tab }
+import ../farm
+import ../reading { totals }
+
+with test_tabs
+
+fn sentence(tab: BrowserTab, at: Int) -> Text { tab.texts(css(".sentence"))[at] }
+
+test "the grid follows the limit on relatedness" {
+  tab = open_tab("/")
+  tab.click("Edit clause C")
+  tab.type("Most relatedness", "4")
+  expect sentence(tab, 2) == "The pair are at most 25% related."
+  expect totals(tab) == "18 permitted 10 unsure 92 ruled out"
+}
+
+test "a clause can be about both parents instead" {
+  tab = open_tab("/")
+  tab.click("Edit clause A")
+  tab.click("One and the other")
+  expect tab.is_disabled("Undo")
+  tab.click("Both")
+  expect sentence(tab, 0) == "Both parents have black pod resistance of 7 or more."
+  expect totals(tab) == "1 permitted 2 unsure 117 ruled out"
+}
+
+test "each half has its own qualities, and lists the trees that fit it" {
+  tab = open_tab("/")
+  tab.click("Edit clause A")
+  tab.type("One parent, quality 1: level", "9")
+  tab.click("The other: add a quality")
+  tab.type("The other, quality 2", "No ancestry from")
+  tab.type("The other, quality 2: founder", "Scavina")
+  expect sentence(tab, 0)
+    == "One parent has black pod resistance of 9 or more, and the other has yield of 1,700 kg/ha or more and no Scavina ancestry."
+  expect tab.texts(css(".fitting")) == ["Only Fofo fits.", "3 trees fit: Mako, Nsaa and Kete."]
+
+  tab.click("The other, quality 1: remove")
+  expect tab.value("The other, quality 1: founder") == "{farm.id_of("Scavina")}"
+  expect tab.texts(css(".fitting"))[1] == "3 trees fit: Mako, Nsaa and Kete. Owia and Hene might."
+
+  // The last quality can't be removed.
+  expect not tab.is_visible("The other, quality 1: remove")
+}
+
+test "another measure starts at a level on its own scale" {
+  tab = open_tab("/")
+  tab.click("Edit clause D")
+  tab.type("Either parent, quality 1", "Yield")
+  expect tab.value("Either parent, quality 1: level") == "1700"
+  tab.type("Either parent, quality 1: bound", "at most")
+  tab.type("Either parent, quality 1: level", "1100")
+  expect sentence(tab, 3) == "Either parent has yield of 1,100 kg/ha or less."
+  expect tab.texts(css(".fitting")) == ["No tree is known to fit."]
+
+  tab.type("Either parent, quality 1", "Flowers in")
+  tab.type("Either parent, quality 1: month", "January")
+  expect tab.texts(css(".fitting")) == ["2 trees fit: Tabono and Hene."]
+}
+
+test "a new clause opens for editing" {
+  tab = open_tab("/")
+  tab.click("Add a clause")
+  tab.click("The pair's average")
+  tab.type("What's averaged", "Flavour")
+  expect sentence(tab, 4) == "The pair's average flavour is 7 or more."
+  expect totals(tab) == "5 permitted 1 unsure 114 ruled out"
+}
+
+// Drags a slider's thumb through these fractions of its length.
+fn drag(tab: BrowserTab, slider: Str, stops: [F64]) {
+  length = tab.bounding_box(slider).width - 16.0
+  for at, stop in stops {
+    tab.point_at(slider, 8.0 + stop * length, 8.0)
+    if at == 0 { tab.pointer_down() }
+  }
+
+  tab.pointer_up()
+}
+
+test "one drag of a slider is one step to undo, and the next drag is another" {
+  tab = open_tab("/")
+  tab.click("Edit clause B")
+  slider = "Least months together"
+  drag(tab, slider, [0.4, 1.0, 0.6])
+  drag(tab, slider, [0.6, 0.2, 0.0])
+  expect tab.value(slider) == "1"
+  tab.click("Undo")
+  expect tab.value(slider) == "4"
+  tab.click("Undo")
+  expect tab.value(slider) == "3" and tab.is_disabled("Undo")
+}
