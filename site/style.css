@@ -55,6 +55,15 @@ h1, h2, h3 { font-family: var(--font-heading); letter-spacing: 0 }
   color: light-dark(oklch(.47 .11 var(--hue)), oklch(.8 .08 var(--hue)));
 }
 
+.mark.shaded {
+  background: color-mix(in oklch, light-dark(#6b2a10, #f0a36a) var(--depth), light-dark(#fbf1dc, #30251e));
+  color: light-dark(#1f0f06, #fff);
+  font-size: .72rem;
+  font-weight: 500;
+}
+
+.mark.deep { color: light-dark(#fff, #1f0f06) }
+
 .mark.unsure { background: var(--flag-soft); color: var(--flag-ink); box-shadow: inset 0 0 0 1px var(--flag) }
 
 .mark.flagged::after {

@@ -39,17 +39,6 @@ main {
   padding: 1.1rem max(1.25rem, 50vw - 48rem) 2rem;
 }
 
-.results {
-  display: grid;
-  grid-template-columns: minmax(0, 1fr) clamp(19rem, 23vw, 22rem);
-  align-items: start;
-  gap: inherit;
-}
-
-@media (width < 78rem) {
-  .results { grid-template-columns: minmax(0, 1fr) }
-}
-
 @media (width < 56rem) {
   .masthead { padding-inline: .75rem }
   main { grid-template-columns: minmax(0, 1fr); padding-inline: .75rem }

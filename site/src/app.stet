@@ -5,8 +5,7 @@ import widgets/shortcuts { Command }
 import widgets/tooltips
 import ./session
 import ./views/clause_list { ClauseList }
-import ./views/grid { CrossingGrid }
-import ./views/inspector { Inspector }
+import ./views/results { Results }
 
 type Shortcut = undo | redo
 
@@ -29,10 +28,7 @@ view Page() {
     <Masthead/>
     <main>
       <ClauseList/>
-      <div class="results">
-        <section class="panel" aria-label="Results"><CrossingGrid/></section>
-        <Inspector/>
-      </div>
+      <Results/>
     </main>
     <tooltips.Tooltips/>
   </div>

@@ -31,15 +31,24 @@ fn decimal(hundredths: Int) -> Text {
   if rest % 10 == 0 { "{units}.{rest / 10}" } else { "{units}.{rest.zero_pad(2)}" }
 }
 
-// It's cut off at two places and not rounded, so that "at least" stays true.
-pub fn percent(share: Share) -> Text { "{decimal(share * 10_000 / whole)}%" }
+pub fn percent(share: Share) -> Text { "{decimal((share * 10_000 + whole / 2) / whole)}%" }
 
+// A lower limit is rounded down, so that "at least" stays true.
 pub fn how_related(related: Relatedness) -> Text {
   match related {
     :exactly(0) => "unrelated"
     :exactly(share) => "{percent(share)} related"
     :at_least(0) => "relatedness unknown"
-    :at_least(share) => "at least {percent(share)} related"
+    :at_least(share) => "at least {decimal(share * 10_000 / whole)}% related"
+  }
+}
+
+// The same in whole percent, for a square of the grid.
+pub fn how_related_briefly(related: Relatedness) -> Text {
+  match related {
+    :exactly(share) => "{(share * 100 + whole / 2) / whole}"
+    :at_least(0) => "?"
+    :at_least(share) => "{share * 100 / whole}+"
   }
 }
 

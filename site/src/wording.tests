@@ -10,6 +10,13 @@ test "a pair with unknown ancestry is never called unrelated, or given a bare fi
   expect words == "relatedness unknown" or words.starts_with("at least ")
 }
 
+test "a figure is rounded to the nearest, and a lower limit downward" {
+  expect how_related(:exactly(whole * 3 / 32)) == "9.38% related"
+  expect how_related(:at_least(whole * 3 / 32)) == "at least 9.37% related"
+  expect how_related_briefly(:exactly(whole * 3 / 16)) == "19"
+  expect how_related_briefly(:at_least(whole * 3 / 16)) == "18+"
+}
+
 test "amounts and averages" {
   expect amount(:harvest, 1700) == "1,700 kg/ha"
   expect amount(:bean_weight, 110) == "1.10 g"

@@ -1,14 +1,17 @@
 // The grid of every pairing, with a row and a column for each tree.
 import ../farm
 import ../rules/clause { Pair }
+import ../rules/relatedness { whole }
 import ../rules/survey { Cross, assess }
 import ../rules/tree { Tree }
 import ../selection
 import ../session
 import ../wording
-import ./marks { VerdictMark }
+import ./marks { RelatednessMark, VerdictMark }
 
-pub view CrossingGrid() {
+pub type Layer = verdicts | relatedness
+
+pub view CrossingGrid(layer: Layer) {
   <div class="scroller">
     <table class="crossings" role="grid" aria-label="Every pairing" on.keydown={move_by_key(event)}>
       <thead>
@@ -22,21 +25,21 @@ pub view CrossingGrid() {
         </tr>
       </thead>
       <tbody>
-        for first in farm.orchard { <Row first={first}/> }
+        for first in farm.orchard { <Row first={first} layer={layer}/> }
       </tbody>
     </table>
   </div>
-  <Legend/>
+  if layer == :verdicts { <VerdictLegend/> } else { <RelatednessLegend/> }
 }
 
-view Row(first: Tree) {
+view Row(first: Tree, layer: Layer) {
   <tr>
     <th scope="row" class.chosen={first.id == selection.pair.first.id}>
       <span>{farm.name(first.id)}</span>
     </th>
     for second in farm.orchard {
       if Pair.of(first, second) is some(pair) {
-        <Cell cross={assess(session.rules, session.pedigree, pair)}/>
+        <Cell cross={assess(session.rules, session.pedigree, pair)} layer={layer}/>
       } else {
         <td class="itself"><span class="sr-only">"Not crossed with itself"</span></td>
       }
@@ -44,7 +47,7 @@ view Row(first: Tree) {
   </tr>
 }
 
-view Cell(cross: Cross) {
+view Cell(cross: Cross, layer: Layer) {
   live is_chosen = cross.pair == selection.pair
   live summary = "{wording.pair_name(cross.pair)}: {wording.ruling(cross.verdict)}, {wording.how_related(cross.relatedness)}"
 
@@ -59,17 +62,32 @@ view Cell(cross: Cross) {
       class.mirror={cross.pair.swapped() == selection.pair}
       on.click={selection.choose(cross.pair.first.id, cross.pair.second.id)}
     >
-      <VerdictMark verdict={cross.verdict} is_flagged={cross.relatedness.is_flagged()}/>
+      match layer {
+        :verdicts => <VerdictMark
+          verdict={cross.verdict}
+          is_flagged={cross.relatedness.is_flagged()}
+        />
+        :relatedness => <RelatednessMark related={cross.relatedness}/>
+      }
     </button>
   </td>
 }
 
-view Legend() {
+view VerdictLegend() {
   <ul class="legend">
     <li><VerdictMark verdict={:permitted}/>"Permitted"</li>
     <li><VerdictMark verdict={:ruled_out(0)}/>"First clause it breaks"</li>
     <li><span class="mark unsure">"?"</span>"The records can't say"</li>
     <li><span class="mark flagged"></span>"Unknown ancestry"</li>
+  </ul>
+}
+
+view RelatednessLegend() {
+  <ul class="legend">
+    <li><RelatednessMark related={:exactly(whole / 8)}/>"% for first cousins"</li>
+    <li><RelatednessMark related={:exactly(whole / 2)}/>"% for siblings"</li>
+    <li><RelatednessMark related={:at_least(whole / 16)}/>"% or more"</li>
+    <li><RelatednessMark related={:at_least(0)}/>"Unknown"</li>
   </ul>
 }
 

@@ -1,5 +1,6 @@
 // The small pieces that every view shares: the squares that stand for clauses and verdicts, and
 // sentences with stressed parts.
+import ../rules/relatedness { Relatedness, whole }
 import ../rules/verdict { Verdict }
 import ../wording
 
@@ -21,7 +22,22 @@ pub view VerdictMark(verdict: Verdict, is_flagged: Bool = false) {
   }
 }
 
-pub view Pod() {
+// The square darkens as the trees get closer, until they're as close as siblings.
+pub view RelatednessMark(related: Relatedness) {
+  live depth = min(100, related.share() * 200 / whole)
+
+  <span
+    class="mark shaded"
+    class.deep={@depth >= 65}
+    class.flagged={related.is_flagged()}
+    class.unsure={related == :at_least(0)}
+    style.--depth="{@depth}%"
+  >
+    {wording.how_related_briefly(related)}
+  </span>
+}
+
+view Pod() {
   <svg viewBox="-12 -12 24 24" aria-hidden="true"><PodShape/></svg>
 }
 
