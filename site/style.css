@@ -78,3 +78,16 @@ h1, h2, h3 { font-family: var(--font-heading); letter-spacing: 0 }
 
 .pod { fill: var(--pod, #fbc94c) }
 .pod .ribs { fill: none; stroke: var(--ribs, #b5661b); stroke-width: .9; stroke-linecap: round }
+
+.legend {
+  display: flex;
+  flex-wrap: wrap;
+  gap: .4rem 1.1rem;
+  margin: .9rem 0 0;
+  padding: 0;
+  color: var(--muted-foreground);
+  font-size: .8rem;
+  list-style: none;
+}
+
+.legend li { display: flex; align-items: center; gap: .4rem; margin: 0 }

@@ -23,16 +23,3 @@ tbody td { padding: 1px }
 
 tbody th.chosen { color: var(--first); font-weight: 700 }
 thead th.chosen { color: var(--second); font-weight: 700 }
-
-.legend {
-  display: flex;
-  flex-wrap: wrap;
-  gap: .4rem 1.1rem;
-  margin: .9rem 0 0;
-  padding: 0;
-  color: var(--muted-foreground);
-  font-size: .8rem;
-  list-style: none;
-}
-
-.legend li { display: flex; align-items: center; gap: .4rem; margin: 0 }

@@ -1,11 +1,13 @@
 // The tabs that show what the clauses lead to, with the chosen cross beside them.
 import widgets/tabs
+import ./family_tree { FamilyTree }
 import ./grid { CrossingGrid }
 import ./inspector { Inspector }
 
 table Tab     | label: Str {
   crosses     | "Crosses"
   relatedness | "Relatedness"
+  family      | "Family tree"
 }
 
 pub view Results() {
@@ -26,6 +28,7 @@ pub view Results() {
         match @tab {
           :crosses => <CrossingGrid layer={:verdicts}/>
           :relatedness => <CrossingGrid layer={:relatedness}/>
+          :family => <FamilyTree/>
         }
       </tabs.Panel>
     </section>
