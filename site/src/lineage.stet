@@ -11,6 +11,11 @@ pub fn gaps(pedigree: Pedigree) -> List<Gap> {
   places.filter(gap => pedigree.parents(gap.tree).get(gap.role) == :unknown)
 }
 
+// The trees that could fill a gap, which are those of any earlier generation.
+pub fn possible_parents(gap: Gap) -> List<TreeId> {
+  farm.all_ids.filter(id => farm.generation(id) < farm.generation(gap.tree))
+}
+
 pub fn gaps_behind(pedigree: Pedigree, pair: Pair) -> List<Gap> {
   gaps(pedigree).filter(gap => side_of(pedigree, pair, gap.tree) != :neither)
 }

@@ -17,7 +17,7 @@ live store = storage.slot(
 
 pub live work = @store.value
 pub live rules = @work.rules
-pub live pedigree = farm.records
+pub live pedigree = @work.pedigree()
 pub live crosses = survey(@rules, @pedigree, farm.orchard)
 pub live totals = tally(@crosses)
 pub live can_undo = @history.can_undo()

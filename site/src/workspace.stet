@@ -1,6 +1,8 @@
 // Everything that the breeder has made, as one value that can be saved and undone.
 import json { Json }
 import ./farm
+import ./lineage { Gap }
+import ./rules/pedigree { Pedigree, TreeId }
 import ./rules/clause { Clause }
 import ./rules/quality { Quality }
 import ./rules/verdict { Rule }
@@ -8,10 +10,17 @@ import ./rules/verdict { Rule }
 // Each clause has a letter of the alphabet to go by.
 pub const max_rules = 26
 
-// The condition keeps out saved text that was damaged, or written by hand.
-pub data Workspace { rules: List<Rule> = [] } where are_usable(rules)
+// A parent that the farm's records lack, but that the breeder has identified.
+pub data Finding { gap: Gap, parent: TreeId } where is_possible(gap, parent)
+
+// The conditions keep out saved text that was damaged, or written by hand.
+pub data Workspace { rules: List<Rule> = [], findings: List<Finding> = [] } where are_usable(rules)
 
 pub Workspace is Json
+
+fn is_possible(gap: Gap, parent: TreeId) -> Bool {
+  lineage.gaps(farm.records).has(gap) and lineage.possible_parents(gap).has(parent)
+}
 
 fn are_usable(rules: [Rule]) -> Bool {
   rules.size <= max_rules
@@ -62,3 +71,23 @@ pub fn Workspace.update_rule(edit self, rule: Rule) {
 }
 
 pub fn Workspace.remove_rule(edit self, id: Int) { @rules.retain(rule => rule.id != id) }
+
+pub fn Workspace.parent_found_for(self, gap: Gap) -> TreeId? {
+  @findings.first_where(finding => finding.gap == gap)?.parent
+}
+
+// With none, the parent is unknown again.
+pub fn Workspace.record_parent(edit self, gap: Gap, parent: TreeId?) {
+  @findings.retain(finding => finding.gap != gap)
+  if parent is some(id) { @findings.push(Finding { gap, parent: id }) }
+}
+
+// The farm's records, with the findings filled in.
+pub fn Workspace.pedigree(self) -> Pedigree {
+  var filled = farm.records
+  for finding in @findings {
+    filled.fill_gap(finding.gap.tree, finding.gap.role, finding.parent)
+  }
+
+  filled
+}

@@ -69,3 +69,23 @@ pub fn Pedigree.has_gap(self, tree: TreeId) -> Bool {
     or (parents.mother is :tree(mother) and @has_gap(mother))
     or (parents.father is :tree(father) and @has_gap(father))
 }
+
+// Whether this pedigree says all that `earlier` does. It may name parents that were unknown there.
+pub spec fn Pedigree.builds_on(self, earlier: Pedigree) -> Bool {
+  every tree: TreeId {
+    (before, after) = (earlier.parents(tree), @parents(tree))
+    (before.mother == :unknown or after.mother == before.mother)
+      and (before.father == :unknown or after.father == before.father)
+  }
+}
+
+// Names a parent that was unknown. It does nothing if that one is known, or isn't the older tree.
+pub fn Pedigree.fill_gap(edit self, tree: TreeId, role: Role, parent: TreeId) {
+  claim @builds_on(old self)
+
+  if tree >= @entries.size or parent >= tree or @entries[tree].get(role) != :unknown { return }
+  match role {
+    :mother => @entries[tree].mother = :tree(parent)
+    :father => @entries[tree].father = :tree(parent)
+  }
+}

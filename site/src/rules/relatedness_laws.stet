@@ -42,3 +42,52 @@ pub proof fn a_parent_shares_at_least_half(pedigree: Pedigree, parent: TreeId, s
 
   claim between(pedigree, parent, seedling).share() >= whole / 2
 }
+
+// Whoever the unknown parents turn out to be, an exact figure stays as it is, and a lower limit was
+// never too high.
+pub proof fn filling_gaps_bears_the_figure_out(
+  before: Pedigree,
+  after: Pedigree,
+  a: TreeId,
+  b: TreeId,
+) {
+  require after.builds_on(before)
+
+  claim between(after, a, b).share() >= between(before, a, b).share()
+  claim if not between(before, a, b).is_flagged() { between(after, a, b) == between(before, a, b) }
+  decreases max(a, b)
+
+  (older, younger) = (min(a, b), max(a, b))
+  parents = before.parents(younger)
+  if older == younger {
+    if parents.mother is :tree(mother) and parents.father is :tree(father) {
+      filling_gaps_bears_the_figure_out(before, after, mother, father)
+    }
+  } else {
+    if parents.mother is :tree(mother) {
+      filling_gaps_bears_the_figure_out(before, after, older, mother)
+    }
+
+    if parents.father is :tree(father) {
+      filling_gaps_bears_the_figure_out(before, after, older, father)
+    }
+  }
+
+  a_recorded_line_stays_so(before, after, a)
+  a_recorded_line_stays_so(before, after, b)
+}
+
+proof fn a_recorded_line_stays_so(before: Pedigree, after: Pedigree, tree: TreeId) {
+  require after.builds_on(before)
+
+  claim if not before.has_gap(tree) { not after.has_gap(tree) }
+  decreases tree
+
+  if before.parents(tree).mother is :tree(mother) {
+    a_recorded_line_stays_so(before, after, mother)
+  }
+
+  if before.parents(tree).father is :tree(father) {
+    a_recorded_line_stays_so(before, after, father)
+  }
+}

@@ -9,6 +9,7 @@
 
 .link { fill: none; stroke: var(--side); stroke-width: 2.5; stroke-linecap: round }
 .side-neither .link { stroke-width: 1; opacity: .7 }
+.link.found { stroke-dasharray: 2 5 }
 
 .node { --pod: var(--side); --ribs: var(--sheet) }
 .node circle { fill: var(--sheet); stroke: var(--side); stroke-width: 1.5 }
@@ -25,3 +26,8 @@
 .missing text { fill: var(--flag-ink); font-size: 12px; font-weight: 700 }
 
 .swatch { width: 1.1rem; height: 4px; border-radius: 2px; background: var(--side) }
+
+/* This keeps the zoom buttons off the bottom row when the drawing is small. */
+@media (width < 40rem) {
+  .family { padding-bottom: 2rem }
+}

@@ -6,6 +6,7 @@ import ../rules/pedigree { Role, TreeId }
 import ../selection
 import ../session
 import ../wording
+import ./findings { Findings }
 import ./marks { PodShape }
 
 const column_width = 82
@@ -45,11 +46,16 @@ pub view FamilyTree() {
     </svg>
   </Zoomable>
   <Key/>
+  <Findings/>
 }
 
 view ParentLink(child: TreeId, role: Role) {
   match session.pedigree.parents(child).get(role) {
-    :tree(parent) => <path class="link" d={curve(place(parent), place(child))}>
+    :tree(parent) => <path
+      class="link"
+      class.found={farm.records.parents(child).get(role) == :unknown}
+      d={curve(place(parent), place(child))}
+    >
       <title>"{farm.name(parent)} is {farm.name(child)}'s {role.name}"</title>
     </path>
     :unknown => <MissingParent gap={Gap { tree: child, role }}/>
@@ -61,7 +67,10 @@ view ParentLink(child: TreeId, role: Role) {
 fn curve(parent: Point, child: Point) -> Text {
   (top, bottom) = (parent.y + 40, child.y - 19)
   middle = (top + bottom) / 2
-  "M{parent.x} {top}C{parent.x} {middle} {child.x} {middle} {child.x} {bottom}"
+
+  // One that skips a generation bows out, so that it doesn't seem to come from the tree between.
+  bow = if bottom - top > row_height { column_width * 2 / 3 } else { 0 }
+  "M{parent.x} {top}C{parent.x - bow} {middle} {child.x - bow} {middle} {child.x} {bottom}"
 }
 
 view MissingParent(gap: Gap) {

@@ -1,0 +1,56 @@
+import test_tabs { BrowserTab, css, open_tab }
+import ../reading { choose, totals }
+
+with test_tabs
+
+fn look_into(first: Str, second: Str) -> BrowserTab {
+  tab = open_tab("/")
+  choose(tab, first, second)
+  tab.click("Family tree")
+  tab
+}
+
+fn ruling(tab: BrowserTab) -> Text { tab.texts(css(".ruling strong, .kinship strong")).join(": ") }
+
+test "naming a parent settles an unsure cross, one way or the other" {
+  tab = look_into("Owia", "Denkyem")
+  expect ruling(tab) == "Unsure on clause C: Relatedness unknown."
+  tab.type("Afram's father", "Criollo")
+  expect ruling(tab) == "Permitted: Unrelated."
+  expect not tab.is_visible(css(".flag"))
+
+  // Amelonado would make up half of Denkyem and a quarter of Owia.
+  tab.type("Afram's father", "Amelonado")
+  expect ruling(tab) == "Permitted: 12.5% related."
+  expect tab.count(css(".link.found")) == 1 and tab.count(css(".missing")) == 3
+
+  tab.type("Afram's father", "Unknown")
+  expect ruling(tab) == "Unsure on clause C: Relatedness unknown."
+  expect totals(tab) == "13 permitted 7 unsure 100 ruled out"
+}
+
+test "a parent with unknown ancestry passes the flag on" {
+  tab = look_into("Hene", "Nsaa")
+  tab.type("Hene's mother", "Volta")
+  expect tab.has_text(css(".flag"), "There's no record of Hene's father.")
+  tab.type("Hene's father", "Owia")
+  expect tab.has_text(css(".flag"), "There's no record of Afram's father.")
+  tab.type("Hene's father", "Nsaa")
+  expect ruling(tab) == "Ruled out by clause C: 56.25% related."
+}
+
+test "only trees of an earlier generation are offered" {
+  tab = look_into("Owia", "Denkyem")
+  expect tab.texts(css(".gaps label:first-child option")).join(" ")
+    == "Unknown Amelonado Nanay Scavina Iquitos Parinari Guiana Criollo Purús"
+}
+
+test "a finding is saved, and can be undone" {
+  tab = look_into("Owia", "Denkyem")
+  tab.type("Wawa's father", "Fofo")
+  tab.type("Wawa's father", "Mako")
+  tab.click("Undo")
+  tab.reload()
+  tab.click("Family tree")
+  expect tab.value("Wawa's father") == "{farm.id_of("Fofo")}"
+}
