@@ -3,7 +3,7 @@ import storage
 import extra/undo
 import ./farm
 import ./presets
-import ./rules/survey { survey, tally }
+import ./rules/survey { assess, survey, tally }
 import ./workspace { Workspace }
 
 var history = undo.History<Workspace>.new()
@@ -20,6 +20,13 @@ pub live rules = @work.rules
 pub live pedigree = @work.pedigree()
 pub live crosses = survey(@rules, @pedigree, farm.orchard)
 pub live totals = tally(@crosses)
+pub live plan = @work.plan
+
+// The planned crosses are judged by the clauses as they are now, which may have changed since.
+pub live planned = @plan.crosses
+  .filter_map(it => farm.pair(it.older, it.younger))
+  .map(pair => assess(@rules, @pedigree, pair))
+
 pub live can_undo = @history.can_undo()
 pub live can_redo = @history.can_redo()
 

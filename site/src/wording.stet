@@ -4,7 +4,8 @@ import ./lineage { Gap }
 import ./rules/clause { Clause, Pair, Sixteenths, share_of }
 import ./rules/quality { Profile, Quality }
 import ./rules/relatedness { Relatedness, Share, whole }
-import ./rules/tree { Flowering, Level, Measure }
+import ./rules/survey { Cross }
+import ./rules/tree { Flowering, Level, Measure, shared_months }
 import ./rules/verdict { Verdict }
 
 // The letter of the clause at this position.
@@ -97,4 +98,16 @@ pub fn ruling(verdict: Verdict) -> Text {
     :unsure(at) => "unsure on clause {letter(at)}"
     :ruled_out(at) => "ruled out by clause {letter(at)}"
   }
+}
+
+// What a breeder should know before pollinating a cross.
+pub fn concerns(cross: Cross) -> List<Text> {
+  var found = List<Text>()
+  if cross.verdict != :permitted { found.push(capitalized(ruling(cross.verdict))) }
+  if cross.relatedness.is_flagged() { found.push("Unknown ancestry") }
+  if shared_months(cross.pair.first, cross.pair.second).is_empty() {
+    found.push("Never in flower together")
+  }
+
+  found
 }

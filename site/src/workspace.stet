@@ -4,6 +4,7 @@ import ./farm
 import ./lineage { Gap }
 import ./rules/pedigree { Pedigree, TreeId }
 import ./rules/clause { Clause }
+import ./rules/plan { Plan }
 import ./rules/quality { Quality }
 import ./rules/verdict { Rule }
 
@@ -14,12 +15,17 @@ pub const max_rules = 26
 pub data Finding { gap: Gap, parent: TreeId } where is_possible(gap, parent)
 
 // The conditions keep out saved text that was damaged, or written by hand.
-pub data Workspace { rules: List<Rule> = [], findings: List<Finding> = [] } where are_usable(rules)
+pub data Workspace { rules: List<Rule> = [], findings: List<Finding> = [], plan: Plan = Plan() }
+  where are_usable(rules) and is_in_orchard(plan)
 
 pub Workspace is Json
 
 fn is_possible(gap: Gap, parent: TreeId) -> Bool {
   lineage.gaps(farm.records).has(gap) and lineage.possible_parents(gap).has(parent)
+}
+
+fn is_in_orchard(plan: Plan) -> Bool {
+  plan.crosses.all(it => farm.pair(it.older, it.younger) is not none)
 }
 
 fn are_usable(rules: [Rule]) -> Bool {

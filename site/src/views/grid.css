@@ -23,3 +23,14 @@ tbody td { padding: 1px }
 
 tbody th.chosen { color: var(--first); font-weight: 700 }
 thead th.chosen { color: var(--second); font-weight: 700 }
+
+.planned::after {
+  content: "";
+  position: absolute;
+  inset: auto 2px 2px auto;
+  width: 10px;
+  height: 10px;
+  border: 2px solid #35190d;
+  border-radius: 50%;
+  background: #fff;
+}

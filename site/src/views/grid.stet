@@ -48,8 +48,9 @@ view Row(first: Tree, layer: Layer) {
 }
 
 view Cell(cross: Cross, layer: Layer) {
+  live is_planned = session.plan.has(cross.pair)
   live is_chosen = cross.pair == selection.pair
-  live summary = "{wording.pair_name(cross.pair)}: {wording.ruling(cross.verdict)}, {wording.how_related(cross.relatedness)}"
+  live summary = summarize(cross, @is_planned)
 
   <td>
     <button
@@ -59,6 +60,7 @@ view Cell(cross: Cross, layer: Layer) {
       data-tip={@summary}
       aria-pressed={@is_chosen}
       tabindex={if @is_chosen { 0 } else { -1 }}
+      class.planned={@is_planned}
       class.mirror={cross.pair.swapped() == selection.pair}
       on.click={selection.choose(cross.pair.first.id, cross.pair.second.id)}
     >
@@ -73,12 +75,18 @@ view Cell(cross: Cross, layer: Layer) {
   </td>
 }
 
+fn summarize(cross: Cross, is_planned: Bool) -> Text {
+  findings = "{wording.ruling(cross.verdict)}, {wording.how_related(cross.relatedness)}"
+  "{wording.pair_name(cross.pair)}: {findings}{if is_planned { ", planned" } else { "" }}"
+}
+
 view VerdictLegend() {
   <ul class="legend">
     <li><VerdictMark verdict={:permitted}/>"Permitted"</li>
     <li><VerdictMark verdict={:ruled_out(0)}/>"First clause it breaks"</li>
     <li><span class="mark unsure">"?"</span>"The records can't say"</li>
     <li><span class="mark flagged"></span>"Unknown ancestry"</li>
+    if not session.planned.is_empty() { <li><span class="mark planned"></span>"Planned"</li> }
   </ul>
 }
 

@@ -11,6 +11,7 @@ import ../session
 import ../wording
 import ./comparison { FloweringMonths, Scores }
 import ./marks { ClauseMark, VerdictMark }
+import ./season { PlanButton }
 
 pub view Inspector() {
   live pair = selection.pair
@@ -39,6 +40,7 @@ pub view Inspector() {
         if rule.is_on { <Check at={at} rule={rule}/> }
       }
     </ul>
+    <PlanButton cross={selection.cross}/>
     <section><h3>"Family"</h3><Kinship cross={selection.cross}/></section>
     <section><h3>"Scores"</h3><Scores pair={@pair}/></section>
     <section><h3>"In flower"</h3><FloweringMonths pair={@pair}/></section>

@@ -3,11 +3,13 @@ import widgets/tabs
 import ./family_tree { FamilyTree }
 import ./grid { CrossingGrid }
 import ./inspector { Inspector }
+import ./season { PlanCount, Season }
 
 table Tab     | label: Str {
   crosses     | "Crosses"
   relatedness | "Relatedness"
   family      | "Family tree"
+  season      | "This season"
 }
 
 pub view Results() {
@@ -22,13 +24,17 @@ pub view Results() {
         selected={@tab}
         on.select={@tab = value}
       >
-        view label(it) { {it.label} }
+        view label(it) {
+          {it.label}
+          if it == :season { <PlanCount/> }
+        }
       </tabs.Tabs>
       <tabs.Panel id="views">
         match @tab {
           :crosses => <CrossingGrid layer={:verdicts}/>
           :relatedness => <CrossingGrid layer={:relatedness}/>
           :family => <FamilyTree/>
+          :season => <Season/>
         }
       </tabs.Panel>
     </section>

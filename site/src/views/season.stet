@@ -1,0 +1,130 @@
+// The season's plan: the few crosses to pollinate by hand, and when each can be made.
+import icons { Icon }
+import ../rules/plan { Planned, most_places }
+import ../rules/survey { Cross }
+import ../selection
+import ../session
+import ../wording
+import ./comparison { FloweringMonths }
+import ./marks { VerdictMark }
+
+pub view Season() {
+  <div class="season" tabindex="-1">
+    <Toolbar/>
+    <ol>
+      for cross in session.planned key Planned.of(cross.pair) { <PlannedCross cross={cross}/> }
+      for place in session.planned.size..session.plan.places {
+        <li class="free">"A free place"</li>
+      }
+    </ol>
+    <p class="advice">{advice()}</p>
+  </div>
+}
+
+fn can_suggest() -> Bool {
+  not session.plan.is_full() and session.plan.suggestion(session.crosses) is not none
+}
+
+fn suggest() {
+  crosses = copy session.crosses
+  session.change(work => work.plan.fill(crosses))
+}
+
+fn advice() -> Str {
+  if session.plan.is_full() { return "Every place is taken." }
+  if can_suggest() {
+    "Add crosses from the grid, or ask for suggestions. Those favour the trees that the plan uses least, and then the least related pairs."
+  } else {
+    "There's nothing more to suggest. A suggestion has to be permitted, flower together and have fully recorded ancestry."
+  }
+}
+
+view Toolbar() {
+  <header>
+    <label>
+      "There's time for"
+      <select
+        aria-label="Places this season"
+        value={session.plan.places}
+        on.change={session.change(work => work.plan.set_places(value))}
+      >
+        for count in 1..=most_places {
+          <option value={count} disabled={count < session.planned.size}>
+            {count.with_noun("cross", "crosses")}
+          </option>
+        }
+      </select>
+    </label>
+    <button disabled={not can_suggest()} on.click={suggest()}>
+      <Icon name={icons.sparkles}/>"Suggest crosses"
+    </button>
+  </header>
+}
+
+view PlannedCross(cross: Cross) {
+  live name = wording.pair_name(cross.pair)
+
+  <li class="planned-cross" class.chosen={Planned.of(cross.pair) == Planned.of(selection.pair)}>
+    <span aria-hidden="true">
+      <VerdictMark verdict={cross.verdict} is_flagged={cross.relatedness.is_flagged()}/>
+    </span>
+    <div>
+      <button class="link" on.click={selection.choose(cross.pair.first.id, cross.pair.second.id)}>
+        {@name}
+      </button>
+      <small>{wording.capitalized(wording.how_related(cross.relatedness))}</small>
+      for concern in wording.concerns(cross) { <small class="concern">{concern}</small> }
+    </div>
+    <div class="calendar"><FloweringMonths pair={cross.pair}/></div>
+    <button
+      class="ghost icon small"
+      aria-label="Drop {@name}"
+      data-tip="Drop"
+      on.click={session.change(work => work.plan.remove(cross.pair))}
+    >
+      <Icon name={icons.x}/>
+    </button>
+  </li>
+}
+
+// How many places are taken. It turns amber while any planned cross is a cause for concern.
+pub view PlanCount() {
+  live has_concerns = session.planned.any(cross => not wording.concerns(cross).is_empty())
+
+  <span class="badge count" class.warning={@has_concerns}>
+    if @has_concerns { <Icon name={icons.triangle_alert}/> }
+    "{session.planned.size}/{session.plan.places}"
+  </span>
+}
+
+// An unsure cross can be planned, since that's the breeder's risk to take, and it stays flagged.
+pub view PlanButton(cross: Cross) {
+  live is_planned = session.plan.has(cross.pair)
+  live is_full = session.plan.is_full()
+
+  fn toggle() {
+    if @is_planned {
+      session.change(work => work.plan.remove(cross.pair))
+    } else {
+      session.change(work => work.plan.add(cross.pair))
+    }
+  }
+
+  if @is_planned or cross.verdict is not :ruled_out(_) {
+    <button
+      class="toggle"
+      class.primary={not @is_planned and not @is_full and cross.verdict == :permitted}
+      disabled={@is_full and not @is_planned}
+      on.click={toggle()}
+    >
+      if @is_planned {
+        <Icon name={icons.calendar_minus}/>"Drop from this season"
+      } else if @is_full {
+        "This season is full"
+      } else {
+        <Icon name={icons.calendar_plus}/>
+        if cross.verdict == :permitted { "Plan for this season" } else { "Plan it anyway" }
+      }
+    </button>
+  }
+}

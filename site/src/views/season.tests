@@ -1,0 +1,75 @@
+import test_tabs { BrowserTab, css, open_tab }
+import ../reading { choose, chosen_pair }
+
+with test_tabs
+
+fn open_season(tab: BrowserTab) { tab.click(css("[role=tab]:has(.count)")) }
+
+fn listed(tab: BrowserTab) -> List<Text> { tab.texts(css(".planned-cross .link")) }
+
+test "a cross is planned once, and both of its squares show it" {
+  tab = open_tab("/")
+  choose(tab, "Kete", "Bese")
+  tab.click("Plan for this season")
+  choose(tab, "Bese", "Kete")
+  expect tab.is_visible("Drop from this season") and tab.count(css("td .planned")) == 2
+  expect tab.is_visible("Kete × Bese: permitted, 6.25% related, planned")
+
+  tab.reload()
+  open_season(tab)
+  expect listed(tab) == ["Bese × Kete"] and tab.count(css(".free")) == 4
+  expect tab.texts(css(".count")) == ["1/5"]
+  expect tab.texts(css(".calendar .shared")) == ["A", "M", "J"]
+  tab.click("Drop Bese × Kete")
+  expect listed(tab).is_empty()
+}
+
+test "a cross that's ruled out can't be planned, and an unsure one stays flagged" {
+  tab = open_tab("/")
+  choose(tab, "Akoma", "Aya")
+  expect tab.count(css(".toggle")) == 0
+  choose(tab, "Owia", "Wawa")
+  tab.click("Plan it anyway")
+  open_season(tab)
+  expect tab.texts(css(".concern")) == ["Unsure on clause C", "Unknown ancestry"]
+}
+
+test "suggestions fill the free places with ten different trees" {
+  tab = open_tab("/")
+  open_season(tab)
+  tab.click("Suggest crosses")
+  expect listed(tab)
+    == ["Akoma × Kete", "Mako × Sankofa", "Nsaa × Sika", "Dua × Nsoroma", "Denkyem × Fofo"]
+  expect tab.is_disabled("Suggest crosses")
+  expect tab.count(css(".season option[disabled]")) == 4
+
+  tab.click("Mako × Sankofa")
+  tab.click("Crosses")
+  expect chosen_pair(tab) == "Mako × Sankofa"
+  choose(tab, "Aya", "Fofo")
+  expect tab.is_disabled("This season is full")
+}
+
+test "a planned cross that a later clause rules out is kept, with a warning" {
+  tab = open_tab("/")
+  tab.click("Plan for this season")
+  expect not tab.is_visible(css(".count.warning"))
+  tab.click("Edit clause C")
+  tab.type("Most relatedness", "1")
+  expect tab.is_visible(css(".count.warning")) and tab.is_visible("Drop from this season")
+  open_season(tab)
+  expect listed(tab) == ["Fofo × Dua"] and tab.texts(css(".concern")) == ["Ruled out by clause C"]
+}
+
+test "suggestions stop when the permitted crosses run out" {
+  tab = open_tab("/")
+  tab.click("Edit clause C")
+  tab.type("Most relatedness", "1")
+  open_season(tab)
+  tab.type("Places this season", "12 crosses")
+  tab.click("Suggest crosses")
+
+  // Three of the 13 permitted crosses were more than 6.25% related.
+  expect tab.texts(css(".count")) == ["10/12"]
+  expect tab.has_text(css(".advice"), "There's nothing more to suggest.")
+}
