@@ -1,5 +1,7 @@
 // The season's plan: the few crosses to pollinate by hand, and when each can be made.
+import browser
 import icons { Icon }
+import ../field_sheet
 import ../rules/plan { Planned, most_places }
 import ../rules/survey { Cross }
 import ../selection
@@ -30,6 +32,10 @@ fn suggest() {
   session.change(work => work.plan.fill(crosses))
 }
 
+fn download() {
+  Files.download(File([field_sheet.as_csv(session.planned)], "crosses.csv"))
+}
+
 fn advice() -> Str {
   if session.plan.is_full() { return "Every place is taken." }
   if can_suggest() {
@@ -57,6 +63,9 @@ view Toolbar() {
     </label>
     <button disabled={not can_suggest()} on.click={suggest()}>
       <Icon name={icons.sparkles}/>"Suggest crosses"
+    </button>
+    <button disabled={session.planned.is_empty()} on.click={download()}>
+      <Icon name={icons.download}/>"Field sheet"
     </button>
   </header>
 }

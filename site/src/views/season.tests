@@ -1,3 +1,4 @@
+import csv
 import test_tabs { BrowserTab, css, open_tab }
 import ../reading { choose, chosen_pair }
 
@@ -72,4 +73,23 @@ test "suggestions stop when the permitted crosses run out" {
   // Three of the 13 permitted crosses were more than 6.25% related.
   expect tab.texts(css(".count")) == ["10/12"]
   expect tab.has_text(css(".advice"), "There's nothing more to suggest.")
+}
+
+test "the field sheet lists the plan, with its concerns" {
+  tab = open_tab("/")
+  open_season(tab)
+  expect tab.is_disabled("Field sheet")
+  for letter in ["A", "B", "C"] { tab.click("Use clause {letter}") }
+  tab.click("Plan for this season")
+  tab.type("First parent", "Wawa")
+  tab.type("Second parent", "Tabono")
+  tab.click("Plan for this season")
+  tab.click("Field sheet")
+
+  expect tab.downloads()[0].name == "crosses.csv"
+  expect csv.rows(tab.downloads()[0].text(), ',') == [
+    ["Parent", "Other parent", "Pollinate in", "Relatedness", "Concerns"],
+    ["Fofo", "Dua", "April, May, June and July", "9.38% related", ""],
+    ["Wawa", "Tabono", "", "at least 6.25% related", "Unknown ancestry. Never in flower together"],
+  ]
 }
