@@ -11,3 +11,4 @@
 
 .views { display: grid; grid-template-columns: minmax(0, 1fr); gap: .7rem; padding-top: .4rem }
 .views :global([role="tabpanel"]) { margin: 0; padding: 0 }
+.views:only-child { grid-column: 1 / -1 }

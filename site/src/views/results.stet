@@ -3,12 +3,14 @@ import widgets/tabs
 import ./family_tree { FamilyTree }
 import ./grid { CrossingGrid }
 import ./inspector { Inspector }
+import ./orchard { Orchard }
 import ./season { PlanCount, Season }
 
 table Tab     | label: Str {
   crosses     | "Crosses"
   relatedness | "Relatedness"
   family      | "Family tree"
+  orchard     | "Trees"
   season      | "This season"
 }
 
@@ -34,10 +36,11 @@ pub view Results() {
           :crosses => <CrossingGrid layer={:verdicts}/>
           :relatedness => <CrossingGrid layer={:relatedness}/>
           :family => <FamilyTree/>
+          :orchard => <Orchard/>
           :season => <Season/>
         }
       </tabs.Panel>
     </section>
-    <Inspector/>
+    if @tab != :orchard { <Inspector/> }
   </div>
 }

@@ -1,0 +1,8 @@
+.orchard { --row-background: var(--sheet); font-size: .88rem }
+.orchard :global(:is(td, th)) { white-space: nowrap }
+p { margin: .7rem 0 0; color: var(--muted-foreground); font-size: .8rem }
+strong { font-family: var(--font-heading); font-size: 1rem }
+
+.gap { margin-left: .4rem; color: var(--flag) }
+.score { color: var(--muted-foreground) }
+.score.good { color: var(--success); font-weight: 700 }

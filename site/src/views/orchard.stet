@@ -1,0 +1,94 @@
+// A table of the standing trees, to sort by any score.
+import fields
+import icons { Icon }
+import extra/data_table { column }
+import ../farm
+import ../rules/pedigree { Parent, TreeId }
+import ../rules/tree { Level, Measure, Month, Tree }
+import ../session
+import ../wording
+
+data Line {
+  id: TreeId,
+  name: Text,
+  parents: Text,
+  black_pod: Level,
+  swollen_shoot: Level,
+  harvest: Level,
+  bean_weight: Level,
+  flavour: Level,
+  first_flowers: Month,
+  partners: Size,
+}
+
+Line is fields.Fields
+
+fn line_for(tree: Tree) -> Line {
+  parents = session.pedigree.parents(tree.id)
+  permitted = session.crosses.filter(cross => cross.verdict == :permitted)
+  Line {
+    id: tree.id,
+    name: farm.name(tree.id),
+    parents: "{parent_name(parents.mother)} × {parent_name(parents.father)}",
+    black_pod: tree.black_pod,
+    swollen_shoot: tree.swollen_shoot,
+    harvest: tree.harvest,
+    bean_weight: tree.bean_weight,
+    flavour: tree.flavour,
+    first_flowers: tree.flowering.first,
+    partners: permitted.count(cross => cross.pair.first == tree or cross.pair.second == tree),
+  }
+}
+
+fn parent_name(parent: Parent) -> Text {
+  if parent is :tree(id) { farm.name(id) } else { parent.name }
+}
+
+pub view Orchard() {
+  live columns = [
+    column("name", "Tree"),
+    column("parents", "Parents"),
+    column("black_pod", "Black pod", numeric: true),
+    column("swollen_shoot", "Swollen shoot", numeric: true),
+    column("harvest", "Yield", numeric: true),
+    column("bean_weight", "Bean", numeric: true),
+    column("flavour", "Flavour", numeric: true),
+    column("first_flowers", "In flower"),
+    column("partners", "Partners", numeric: true),
+  ]
+  live lines = farm.orchard.map(tree => line_for(tree))
+  live table = data_table.table(@lines, line => line.name, @columns)
+
+  <div class="orchard">
+    <data_table.Table table={@table} label="The standing trees">
+      view cell(line, field) { <Cell line={line} field={field}/> }
+    </data_table.Table>
+    <p>
+      "Resistance to black pod, tolerance of swollen shoot and flavour are scored from 1 to 9, where 9 is best. Good scores are in bold. Partners are the trees that your clauses permit it to be crossed with."
+    </p>
+  </div>
+}
+
+view Cell(line: Line, field: Str) {
+  tree = farm.standing_tree(line.id) else return
+
+  match field {
+    "name" => <strong>{line.name}</strong>
+    "parents" => {
+      {line.parents}
+      if session.pedigree.has_gap(line.id) {
+        <span class="gap" role="img" aria-label="Unknown ancestry" data-tip="Unknown ancestry">
+          <Icon name={icons.flag}/>
+        </span>
+      }
+    }
+    "first_flowers" => "{tree.flowering.first.label[..3]}–{tree.flowering.last.label[..3]}"
+    "partners" => <span class="badge" class.success={line.partners > 0}>"{line.partners}"</span>
+    else => {
+      measure = Measure.from_name(field) else return
+      <span class="score" class.good={tree.level(measure) >= measure.good}>
+        {wording.amount(measure, tree.level(measure))}
+      </span>
+    }
+  }
+}
