@@ -1,14 +1,46 @@
-// Ready-made lists of clauses to start from.
+// Ready-made clauses, and lists of them, to start from.
+import ./farm
 import ./rules/clause { Clause }
 import ./rules/quality { Profile, Quality }
 import ./rules/tree { Measure }
 
-pub const hardy_and_heavy: List<Clause> = [
-  :one_and_other([:at_least(:black_pod, 7)], [:at_least(:harvest, 1700)]),
-  :flower_together(3),
-  :related_at_most(2),
-  :either_parent([:at_least(:swollen_shoot, 6)]),
-]
+pub table Goal    | label: Str        | hint: Str {
+  hardy_and_heavy | "Hardy and heavy" | "Disease resistance crossed with yield"
+  fine_flavour    | "Fine flavour"    | "Criollo's taste on a tougher tree"
+  replanting      | "Replanting"      | "For farms lost to swollen shoot"
+  wide_crosses    | "Wide crosses"    | "Bring distant lines together"
+  blank           | "Blank"           | "No clauses at all"
+}
+
+pub fn Goal.clauses(self) -> List<Clause> {
+  (criollo, scavina) = (farm.id_of("Criollo"), farm.id_of("Scavina"))
+  match self {
+    :hardy_and_heavy => [
+      :one_and_other([:at_least(:black_pod, 7)], [:at_least(:harvest, 1700)]),
+      :flower_together(3),
+      :related_at_most(2),
+      :either_parent([:at_least(:swollen_shoot, 6)]),
+    ]
+    :fine_flavour => [
+      :one_and_other([:at_least(:flavour, 7), :descends_from(criollo)], [:at_least(:black_pod, 7)]),
+      :average_at_least(:bean_weight, 125),
+      :flower_together(2),
+      :related_at_most(2),
+    ]
+    :replanting => [
+      :both_parents([:at_least(:swollen_shoot, 6)]),
+      :average_at_least(:harvest, 1600),
+      :flower_together(1),
+      :related_at_most(4),
+    ]
+    :wide_crosses => [
+      :related_at_most(1),
+      :one_and_other([:descends_from(scavina)], [:free_of(scavina)]),
+      :flower_together(3),
+    ]
+    :blank => []
+  }
+}
 
 // The kinds of clause that can be added, and what each says at first.
 pub table Kind  | label: Str                  | hint: Str {

@@ -11,7 +11,7 @@ var history = undo.History<Workspace>.new()
 // Undo mustn't erase what another tab has done, so a change from outside clears the history.
 live store = storage.slot(
   "cocoa-crossing",
-  Workspace.starting_with(presets.hardy_and_heavy),
+  Workspace.starting_with(presets.Goal.hardy_and_heavy.clauses()),
   on.outside_change: forget_history(),
 )
 

@@ -2,7 +2,7 @@
 import icons { Icon }
 import extra/sortable { Sortable }
 import widgets/menus
-import ../presets { Kind }
+import ../presets { Goal, Kind }
 import ../rules/survey { Effect, effect }
 import ../rules/verdict { Rule }
 import ../session
@@ -27,7 +27,7 @@ pub view ClauseList() {
   live cards = List.filled_by(session.rules.size, at => Card { at, rule: session.rules[at] })
 
   <section class="clauses" aria-label="Clauses" tabindex="-1">
-    <header><h2>"A cross is permitted if…"</h2></header>
+    <header><h2>"A cross is permitted if…"</h2><GoalMenu/></header>
     if @cards.is_empty() {
       <p class="empty">
         "There are no clauses, so every cross is permitted, even between close kin."
@@ -44,6 +44,7 @@ pub view ClauseList() {
       view row(card) { <ClauseCard at={card.at} rule={card.rule}/> }
     </Sortable>
     <AddMenu/>
+    if session.totals.permitted == 0 { <p class="alert warning">{way_out()}</p> }
   </section>
 }
 
@@ -111,4 +112,34 @@ view AddMenu() {
       </menus.MenuItem>
     }
   </menus.Menu>
+}
+
+view GoalMenu() {
+  fn start_from(goal: Goal) {
+    @editing = none
+    session.change(work => work.replace_rules(goal.clauses()))
+  }
+
+  <menus.Menu class="ghost small">
+    view label() { "Start from" <Icon name={icons.chevron_down}/> }
+    for goal in Goal.all {
+      <menus.MenuItem aria-label={goal.label} on.click={start_from(goal)}>
+        <span class="choice">{goal.label}<small>{goal.hint}</small></span>
+      </menus.MenuItem>
+    }
+  </menus.Menu>
+}
+
+// Advice for when the clauses permit nothing.
+fn way_out() -> Text {
+  gains = List.filled_by(
+    session.rules.size,
+    at => effect(at, session.rules, session.pedigree, session.crosses).holds_back,
+  )
+  most = gains.max() else 0
+  if most > 0 and gains.find(most) is some(at) {
+    return "No cross is permitted. Switching off clause {wording.letter(at)} would permit {most}."
+  }
+
+  "No cross is permitted, and it would take a change to more than one clause to permit any."
 }

@@ -96,3 +96,35 @@ test "clauses can be added until the alphabet runs out" {
   add(tab, "The pair's flowering")
   expect tab.is_visible("Remove clause Z") and tab.is_disabled("Every letter is taken")
 }
+
+fn start_from(tab: BrowserTab, goal: Str) -> Text {
+  tab.click("Start from")
+  tab.click(goal)
+  totals(tab)
+}
+
+test "each goal replaces the clauses, in one step that can be undone" {
+  tab = open_tab("/")
+  expect start_from(tab, "Fine flavour") == "7 permitted 1 unsure 112 ruled out"
+  expect start_from(tab, "Replanting") == "7 permitted 6 unsure 107 ruled out"
+  expect start_from(tab, "Wide crosses") == "15 permitted 11 unsure 94 ruled out"
+  expect start_from(tab, "Blank") == "120 permitted 0 unsure 0 ruled out"
+  tab.click("Undo")
+  expect totals(tab) == "15 permitted 11 unsure 94 ruled out"
+}
+
+test "when nothing is permitted, the page says which clause to relax" {
+  tab = open_tab("/")
+  expect not tab.is_visible(css(".alert"))
+  tab.click("Edit clause C")
+  tab.type("Most relatedness", "0")
+  expect tab.texts(css(".alert"))
+    == ["No cross is permitted. Switching off clause C would permit 40."]
+
+  // No two trees share six months or average 2,400 kg/ha.
+  tab.click("Edit clause B")
+  tab.type("Least months together", "6")
+  add(tab, "The pair's average")
+  tab.type("Least average", "2400")
+  expect tab.has_text(css(".alert"), "a change to more than one clause")
+}
