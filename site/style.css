@@ -22,6 +22,11 @@
 
 html, body { background: var(--paper) }
 
+/* On a small screen, bars stick to the top and the bottom, and mustn't cover what has the focus. */
+@media (width < 78rem) {
+  html { scroll-padding-block: 4rem }
+}
+
 h1, h2, h3 { font-family: var(--font-heading); letter-spacing: 0 }
 
 .panel {

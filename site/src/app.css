@@ -36,10 +36,21 @@ main {
   grid-template-columns: clamp(19rem, 24vw, 23rem) minmax(0, 1fr);
   align-items: start;
   gap: 1.1rem;
-  padding: 1.1rem max(1.25rem, 50vw - 48rem) 2rem;
+  padding: 1.1rem max(1.25rem, 50vw - 48rem);
 }
 
+.colophon { margin: 0; padding: 0 max(1.25rem, 50vw - 48rem) 1.5rem; color: var(--muted-foreground); font-size: .8rem }
+
 @media (width < 56rem) {
-  .masthead { padding-inline: .75rem }
-  main { grid-template-columns: minmax(0, 1fr); padding-inline: .75rem }
+  main { grid-template-columns: minmax(0, 1fr) }
+  .masthead, main, .colophon { padding-inline: .75rem }
+
+  /* The title scrolls away and the totals stay, since the grid is out of sight of the clauses. */
+  .masthead { position: sticky; top: -5.6rem; z-index: 5; gap: 0 .6rem; padding-block: 0 .7rem }
+  .masthead hgroup { flex-basis: calc(100% - 4rem); height: 5.6rem; align-content: center }
+  .masthead h1 { font-size: 1.5rem }
+  .masthead hgroup p { font-size: .8rem }
+  .totals { gap: .7rem; padding-top: .3rem; font-size: .8rem }
+  .totals strong { font-size: 1.25rem }
+  .history { padding: .3rem 0 0 }
 }

@@ -30,6 +30,9 @@ view Page() {
       <ClauseList/>
       <Results/>
     </main>
+    <footer class="colophon">
+      "The farm and its trees are made up. Its eight founders came from separate wild populations, and count as unrelated. Your work is saved in this browser."
+    </footer>
     <tooltips.Tooltips/>
   </div>
 }

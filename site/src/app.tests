@@ -1,5 +1,5 @@
-import test_tabs { css, open_tab }
-import ./reading { grid_row, totals }
+import test_tabs { css, open_tab, wait }
+import ./reading { choose, grid_row, totals }
 
 with test_tabs
 
@@ -60,4 +60,35 @@ test "the grid of relatedness gives a figure only where the records can" {
   expect grid_row(tab, 7) == "? 6+ 6+ ? 25+ 25+ 6+ - ? 3+ 15+ ? 15+ 15+ 15+ ?"
   expect grid_row(tab, 10) == "22 31 56 22 56 19 3 15+ 22 27 - 10+ 38 30 11 ?"
   expect grid_row(tab, 15) == "? ? ? ? ? ? ? ? ? ? ? ? ? ? ? -"
+}
+
+test "every view fits a phone" {
+  set_time_limit(120s)
+  tab = open_tab("/")
+  tab.resize(360, 740)
+  tab.click("Edit clause A")
+  tab.click("Plan for this season")
+  for at in 1..=5 {
+    tab.click(css("[role=tab]:nth-of-type({at})"))
+    expect not tab.overflows_horizontally(css("html"))
+  }
+}
+
+test "on a phone, the chosen cross is named under the grid, with a way to its reasons" {
+  set_time_limit(120s)
+  tab = open_tab("/")
+  tab.resize(360, 740)
+  choose(tab, "Aya", "Akoma")
+  expect tab.texts(css(".pointer span")) == ["Aya × Akoma: ruled out by clause C"]
+  choose(tab, "Aya", "Wawa")
+  expect tab.texts(css(".pointer span"))
+    == ["Aya × Wawa: ruled out by clause A, with unknown ancestry"]
+  tab.click("See why")
+  wait(1s)
+  expect 0.0 < tab.bounding_box(css(".ruling")).y < 400.0
+}
+
+test "no mix of clicks and keys breaks the page" {
+  set_time_limit(120s)
+  open_tab("/").run_random_steps(80)
 }

@@ -79,7 +79,7 @@ fn fact(pedigree: Pedigree, tree: Tree, quality: Quality) -> Text {
 pub fn missing_parents(pedigree: Pedigree, pair: Pair) -> Text? {
   gaps = lineage.gaps_behind(pedigree, pair)
   if gaps.is_empty() { return none }
-  "There's no record of {listed(gaps.map(gap => wording.gap_name(gap)))}."
+  "The records lack {listed(gaps.map(gap => wording.gap_name(gap)))}."
 }
 
 pub fn shared_ancestry(pedigree: Pedigree, pair: Pair) -> Text {

@@ -63,7 +63,12 @@ view ClauseCard(at: Size, rule: Rule) {
       on.change={update(Rule { ..rule, is_on: checked })}
     />
     <footer>
-      <p class="effect">{describe(at)}</p>
+      <p
+        class="effect"
+        data-tip="A cross is counted under the first clause that it breaks. If this clause is its sole obstacle, switching it off permits the cross."
+      >
+        {describe(at)}
+      </p>
       <button
         class="ghost icon small"
         aria-label="Edit {@name}"

@@ -32,9 +32,9 @@ test "naming a parent settles an unsure cross, one way or the other" {
 test "a parent with unknown ancestry passes the flag on" {
   tab = look_into("Hene", "Nsaa")
   tab.type("Hene's mother", "Volta")
-  expect tab.has_text(css(".flag"), "There's no record of Hene's father.")
+  expect tab.has_text(css(".flag"), "The records lack Hene's father.")
   tab.type("Hene's father", "Owia")
-  expect tab.has_text(css(".flag"), "There's no record of Afram's father.")
+  expect tab.has_text(css(".flag"), "The records lack Afram's father.")
   tab.type("Hene's father", "Nsaa")
   expect ruling(tab) == "Ruled out by clause C: 56.25% related."
 }

@@ -1,4 +1,4 @@
-.scroller { overflow-x: auto; padding: 0 3px 3px 0 }
+.scroller { position: relative; overflow-x: auto; padding: 0 3px 3px 0 }
 
 table { width: 100%; min-width: 31rem; table-layout: fixed; border-collapse: separate; border-spacing: 0 }
 tr, th, td { height: auto; padding: 0; border: 0; background: none }

@@ -98,7 +98,7 @@ view Kinship(cross: Cross) {
   if reasons.missing_parents(session.pedigree, cross.pair) is some(missing) {
     <p class="flag">
       <Icon name={icons.flag}/>
-      <span>"{missing} They may be closer kin than the records show."</span>
+      <span>"{missing} These two may be closer kin than they seem."</span>
     </p>
   }
 }

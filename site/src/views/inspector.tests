@@ -45,7 +45,7 @@ test "unknown ancestry is named, and isn't called unrelated" {
   expect answers(tab) == ["Met", "Met", "Can't tell", "Met"]
   expect tab.texts(css(".kinship")) == ["Relatedness unknown. No shared ancestor is on record."]
   expect tab.texts(css(".flag")) == [
-    "There's no record of Afram's father and Wawa's father. They may be closer kin than the records show.",
+    "The records lack Afram's father and Wawa's father. These two may be closer kin than they seem.",
   ]
 }
 

@@ -4,8 +4,8 @@ import ../rules/relatedness { Relatedness, whole }
 import ../rules/verdict { Verdict }
 import ../wording
 
-// Green and amber are left out, since they mean permitted and unsure.
-const hues = [25, 250, 315, 195, 55, 280, 350, 220, 10, 265, 330, 180]
+// Neighbouring clauses get hues that are far apart. Amber is kept for what's unsure.
+const hues = [25, 250, 315, 195, 120, 280, 350, 220, 10, 265, 330, 180]
 
 pub view ClauseMark(at: Size, ...span) {
   <span class="mark lettered" style.--hue={hues[at % hues.size]} ...>{wording.letter(at)}</span>

@@ -1,17 +1,19 @@
 // The tabs that show what the clauses lead to, with the chosen cross beside them.
 import widgets/tabs
+import ../selection
+import ../wording
 import ./family_tree { FamilyTree }
 import ./grid { CrossingGrid }
 import ./inspector { Inspector }
 import ./orchard { Orchard }
 import ./season { PlanCount, Season }
 
-table Tab     | label: Str {
-  crosses     | "Crosses"
-  relatedness | "Relatedness"
-  family      | "Family tree"
-  orchard     | "Trees"
-  season      | "This season"
+table Tab     | label: Str    | short_label: Str {
+  crosses     | "Crosses"     | "Crosses"
+  relatedness | "Relatedness" | "Related"
+  family      | "Family tree" | "Family"
+  orchard     | "Trees"       | "Trees"
+  season      | "This season" | "Season"
 }
 
 pub view Results() {
@@ -27,7 +29,8 @@ pub view Results() {
         on.select={@tab = value}
       >
         view label(it) {
-          {it.label}
+          <span class="wide-only">{it.label}</span>
+          <span class="narrow-only">{it.short_label}</span>
           if it == :season { <PlanCount/> }
         }
       </tabs.Tabs>
@@ -40,7 +43,21 @@ pub view Results() {
           :season => <Season/>
         }
       </tabs.Panel>
+      if @tab != :orchard { <Pointer/> }
     </section>
     if @tab != :orchard { <Inspector/> }
   </div>
+}
+
+// Shows only where the window is too narrow to have the chosen cross in view.
+view Pointer() {
+  live cross = selection.cross
+  live flag = if @cross.relatedness.is_flagged() { ", with unknown ancestry" } else { "" }
+
+  <p class="pointer">
+    <span>
+      <strong>{wording.pair_name(@cross.pair)}</strong>": {wording.ruling(@cross.verdict)}{@flag}"
+    </span>
+    <button class="small" on.click={Window.scroll_to("chosen-cross")}>"See why"</button>
+  </p>
 }
