@@ -73,8 +73,9 @@ pub proof fn filling_gaps_bears_the_figure_out(
     }
   }
 
+  // An exact figure stays exact, since neither line can gain a gap.
   a_recorded_line_stays_so(before, after, a)
-  a_recorded_line_stays_so(before, after, b)
+  a_recorded_line_stays_so(before, after, b)  // The same goes for the other tree.
 }
 
 proof fn a_recorded_line_stays_so(before: Pedigree, after: Pedigree, tree: TreeId) {

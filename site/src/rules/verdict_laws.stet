@@ -35,6 +35,7 @@ pub proof fn a_limit_keeps_a_tree_from_its_parent(
   }
 
   if parents.mother == :tree(pair.first.id) or parents.father == :tree(pair.first.id) {
+    // A parent is at least 50% related, which is over the limit.
     relatedness_laws.a_parent_shares_at_least_half(pedigree, pair.first.id, pair.second.id)
   }
 }
