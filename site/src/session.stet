@@ -16,6 +16,7 @@ live store = storage.slot(
 )
 
 pub live work = @store.value
+pub live is_unreadable = @store.is_unreadable
 pub live rules = @work.rules
 pub live pedigree = @work.pedigree()
 pub live crosses = survey(@rules, @pedigree, farm.orchard)

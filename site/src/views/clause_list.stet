@@ -3,7 +3,7 @@ import icons { Icon }
 import extra/sortable { Sortable }
 import widgets/menus
 import ../presets { Goal, Kind }
-import ../rules/survey { Effect, effect }
+import ../rules/survey { effect }
 import ../rules/verdict { Rule }
 import ../session
 import ../wording
@@ -28,6 +28,11 @@ pub view ClauseList() {
 
   <section class="clauses" aria-label="Clauses" tabindex="-1">
     <header><h2>"A cross is permitted if…"</h2><GoalMenu/></header>
+    if session.is_unreadable {
+      <p class="alert danger">
+        "Your saved work couldn't be read, so these are the example clauses."
+      </p>
+    }
     if @cards.is_empty() {
       <p class="empty">
         "There are no clauses, so every cross is permitted, even between close kin."

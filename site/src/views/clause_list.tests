@@ -87,6 +87,9 @@ test "saved clauses that name a tree which doesn't exist aren't loaded" {
   tab.store(:local, "cocoa-crossing", saved.replace("6", "600"))
   tab.reload()
   expect totals(tab) == at_first
+  expect tab.has_text(css(".alert"), "Your saved work couldn't be read")
+  tab.click("Use clause A")
+  expect not tab.is_visible(css(".alert"))
 }
 
 test "clauses can be added until the alphabet runs out" {

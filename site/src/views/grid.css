@@ -9,7 +9,7 @@ thead th { padding-bottom: .4rem; text-align: center; vertical-align: bottom }
 thead th span { display: inline-block; writing-mode: vertical-rl; rotate: 180deg }
 
 thead td, tbody th { position: sticky; left: 0; z-index: 2; background: var(--sheet) }
-tbody th { padding-right: .45rem; text-align: right }
+tbody th { padding-right: .3rem; border-right: 3px solid transparent; background-clip: padding-box; text-align: right }
 tbody td { padding: 1px }
 
 .itself { background: radial-gradient(circle, var(--line) 0 2.5px, transparent 3px) }
