@@ -90,3 +90,18 @@ test "one drag of a slider is one step to undo, and the next drag is another" {
   tab.click("Undo")
   expect tab.value(slider) == "3" and tab.is_disabled("Undo")
 }
+
+test "a clause stays about the same parents while its qualities change" {
+  tab = open_tab("/")
+  tab.click("Edit clause D")
+  tab.click("Both")
+  tab.type("Each parent, quality 1", "Ancestry from")
+  tab.type("Each parent, quality 1: founder", "Guiana")
+  expect sentence(tab, 3) == "Both parents have Guiana ancestry."
+  tab.click("One and the other")
+  tab.type("The other, quality 1", "Fully recorded ancestry")
+  expect sentence(tab, 3)
+    == "One parent has Guiana ancestry, and the other has fully recorded ancestry."
+  tab.click("Either")
+  expect sentence(tab, 3) == "Either parent has Guiana ancestry."
+}

@@ -11,10 +11,14 @@ test "each tree is listed with its parents, its scores and how many partners it 
   expect tab.texts(css("td:has(.gap)")) == ["Offin × Afram", "Bese × unknown", "unknown × unknown"]
 }
 
-test "yields sort as numbers" {
+test "each column sorts by its own figures" {
   tab = open_tab("/")
   tab.click("Trees")
-  tab.click(role(:button, "Yield"))
-  names = tab.texts(css("tbody strong"))
-  expect (names[0], names[15]) == ("Fofo", "Dua")
+  for (heading, last) in [
+    ("Black pod", "Fofo"), ("Swollen shoot", "Tabono"), ("Yield", "Dua"), ("Bean", "Nsaa"),
+    ("Flavour", "Nsaa"), ("In flower", "Hene"),
+  ] {
+    tab.click(role(:button, heading))
+    expect tab.texts(css("tbody strong"))[15] == last
+  }
 }
