@@ -24,6 +24,7 @@ reloaded, or another tab changes it.
 ## The rules that it keeps
 
 These are proved for every family tree, every pair and every list of clauses, in site/src/rules.
+They say nothing of a call that panics, and it isn't proved that none does.
 
 **One tree can't satisfy both halves.** "One parent has this, and the other has that" is met just
 when the two halves can go to two different trees. A tree that fits both doesn't make up for a
@@ -48,6 +49,7 @@ permitted and unflagged.
 
 - The relatedness figures themselves. They're compared with textbook cases, and with Wright's path
   counting on generated family trees.
+- The tracing of a tree's line through its parents, by which the claims on ancestry are stated.
 - Whether a tree has a given score or founder, whether a pair meets a clause on flowering or on an
   average, and the counts under each clause.
 - Which crosses are suggested first, and the filling of a plan with them.

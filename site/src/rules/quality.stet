@@ -15,6 +15,8 @@ pub type Quality =
 pub type Profile = List<Quality> where it.size >= 1
 
 pub fn has_quality(pedigree: Pedigree, tree: Tree, quality: Quality) -> Answer {
+  claim if pedigree.has_gap(tree.id) and quality is :free_of(_) { result != :yes }
+
   match quality {
     :at_least(measure, level) => Answer.of(tree.level(measure) >= level)
     :at_most(measure, level) => Answer.of(tree.level(measure) <= level)

@@ -17,8 +17,10 @@ pub type Verdict = permitted | unsure(Size) | ruled_out(Size)
 // The first rule that the pair breaks rules it out. If it breaks none, the first that the records
 // can't answer leaves it unsure.
 pub fn judge(rules: [Rule], pedigree: Pedigree, pair: Pair) -> Verdict {
-  claim (result == :permitted) == every rule in rules { rule.ask(pedigree, pair) == :yes }
-  claim (result is :ruled_out(_)) == any rule in rules { rule.ask(pedigree, pair) == :no }
+  claim (result == :permitted)
+    == every rule in rules { not rule.is_on or rule.clause.ask(pedigree, pair) == :yes }
+  claim (result is :ruled_out(_))
+    == any rule in rules { rule.is_on and rule.clause.ask(pedigree, pair) == :no }
   claim if result is :ruled_out(at) { is_first(rules, at, :no, pedigree, pair) }
   claim if result is :unsure(at) { is_first(rules, at, :unsure, pedigree, pair) }
 
