@@ -24,3 +24,9 @@ pub fn chosen_pair(tab: BrowserTab) -> Text {
 pub fn choose(tab: BrowserTab, first: Str, second: Str) {
   tab.click(css("#cell-{farm.id_of(first)}-{farm.id_of(second)}"))
 }
+
+// The mark inside an element, with * for a permitted cross, and then ! if it's flagged.
+pub fn mark_in(tab: BrowserTab, place: Str) -> Text {
+  flag = if tab.count(css("{place} .mark.flagged")) > 0 { "!" } else { "" }
+  tab.texts(css("{place} .mark")).map(it => square(it)).join("") + flag
+}

@@ -54,3 +54,16 @@ test "a finding is saved, and can be undone" {
   tab.click("Family tree")
   expect tab.value("Wawa's father") == "{farm.id_of("Fofo")}"
 }
+
+test "setting a parent back to unknown forgets no other" {
+  tab = look_into("Hene", "Nsaa")
+  tab.type("Wawa's father", "Fofo")
+  tab.type("Hene's mother", "Volta")
+  tab.type("Hene's father", "Nsaa")
+  tab.type("Hene's mother", "Unknown")
+  expect tab.value("Hene's mother") == ""
+  expect tab.value("Hene's father") == "{farm.id_of("Nsaa")}"
+  expect tab.value("Wawa's father") == "{farm.id_of("Fofo")}"
+  expect ruling(tab) == "Ruled out by clause C: At least 56.25% related."
+  expect tab.has_text(css(".flag"), "The records lack Hene's mother.")
+}

@@ -82,8 +82,8 @@ fn summarize(cross: Cross, is_planned: Bool) -> Text {
 
 view VerdictLegend() {
   <ul class="legend">
-    <li><VerdictMark verdict={:permitted}/>"Permitted"</li>
-    <li><VerdictMark verdict={:ruled_out(0)}/>"First clause it breaks"</li>
+    <li><VerdictMark verdict={:permitted} is_flagged={false}/>"Permitted"</li>
+    <li><VerdictMark verdict={:ruled_out(0)} is_flagged={false}/>"First clause it breaks"</li>
     <li><span class="mark unsure">"?"</span>"The records can't say"</li>
     <li><span class="mark flagged"></span>"Unknown ancestry"</li>
     if not session.planned.is_empty() { <li><span class="mark planned"></span>"Planned"</li> }

@@ -11,8 +11,9 @@ pub view ClauseMark(at: Size, ...span) {
   <span class="mark lettered" style.--hue={hues[at % hues.size]} ...>{wording.letter(at)}</span>
 }
 
-// A corner of the square is turned down if the pair's ancestry is partly unknown.
-pub view VerdictMark(verdict: Verdict, is_flagged: Bool = false) {
+// A corner of the square is turned down if the pair's ancestry is partly unknown. The flag has no
+// default, so that no view can leave it out by mistake.
+pub view VerdictMark(verdict: Verdict, is_flagged: Bool) {
   match verdict {
     :permitted => <span class="mark permitted" class.flagged={is_flagged}><Pod/></span>
     :unsure(at) => <span class="mark unsure" class.flagged={is_flagged}>

@@ -1,6 +1,6 @@
 import csv
 import test_tabs { BrowserTab, css, open_tab }
-import ../reading { choose, chosen_pair }
+import ../reading { choose, chosen_pair, mark_in }
 
 with test_tabs
 
@@ -92,4 +92,59 @@ test "the field sheet lists the plan, with its concerns" {
     ["Fofo", "Dua", "April, May, June and July", "9.38% related", ""],
     ["Wawa", "Tabono", "", "at least 6.25% related", "Unknown ancestry. Never in flower together"],
   ]
+}
+
+// The marks of the planned crosses and then of the chosen one, with ! for a flag.
+fn marks(tab: BrowserTab) -> List<Text> {
+  rows = List.filled_by(listed(tab).size, at => Text(".planned-cross:nth-child({at + 1})"))
+  (rows + [".ruling"]).map(place => mark_in(tab, place))
+}
+
+test "the mark of a planned or chosen cross carries its flag, whatever its verdict" {
+  tab = open_tab("/")
+  tab.click("Plan for this season")
+  choose(tab, "Owia", "Wawa")
+  tab.click("Plan it anyway")
+  open_season(tab)
+  expect marks(tab) == ["*", "C?!", "C?!"]
+  tab.click("Use clause C")
+  expect marks(tab) == ["*", "*!", "*!"]
+  tab.click("Edit clause B")
+  tab.type("Least months together", "5")
+  expect marks(tab) == ["B", "B!", "B!"]
+  tab.click("Fofo × Dua")
+  expect marks(tab) == ["B", "B!", "B"]
+}
+
+test "a named parent that makes a planned pair close kin reaches the list and the field sheet" {
+  tab = open_tab("/")
+  choose(tab, "Owia", "Wawa")
+  tab.click("Plan it anyway")
+  tab.click("Family tree")
+  tab.type("Wawa's father", "Owia")
+  open_season(tab)
+  expect tab.texts(css(".planned-cross small"))
+    == ["At least 50% related", "Ruled out by clause C", "Unknown ancestry"]
+
+  // Criollo is no relation of Wawa's mother, so this closes the last gap and adds nothing.
+  tab.click("Family tree")
+  tab.type("Afram's father", "Criollo")
+  open_season(tab)
+  expect tab.texts(css(".planned-cross small")) == ["50% related", "Ruled out by clause C"]
+  expect marks(tab) == ["C", "C"] and tab.is_visible(css(".count.warning"))
+  tab.click("Field sheet")
+  expect csv.rows(tab.downloads()[0].text(), ',')[1..]
+    == [["Owia", "Wawa", "May, June, July and August", "50% related", "Ruled out by clause C"]]
+}
+
+test "dropping a cross leaves the others, in their order" {
+  tab = open_tab("/")
+  open_season(tab)
+  tab.click("Suggest crosses")
+  tab.click("Drop Mako × Sankofa")
+  expect listed(tab) == ["Akoma × Kete", "Nsaa × Sika", "Dua × Nsoroma", "Denkyem × Fofo"]
+  tab.click("Akoma × Kete")
+  tab.click("Drop from this season")
+  expect listed(tab) == ["Nsaa × Sika", "Dua × Nsoroma", "Denkyem × Fofo"]
+  expect tab.texts(css(".count")) == ["3/5"]
 }
