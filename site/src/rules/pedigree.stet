@@ -27,6 +27,16 @@ pub type Pedigree { entries: List<Parents> }
 
 // Returns none if a tree is listed before one of its parents.
 pub fn Pedigree.of(entries: [Parents]) -> Pedigree? {
+  claim (result is none) == any tree, parents in entries {
+    (parents.mother is :tree(mother) and mother >= tree)
+      or (parents.father is :tree(father) and father >= tree)
+  }
+
+  claim if result is some(pedigree) {
+    pedigree.size() == entries.size
+      and every tree, parents in entries { pedigree.parents(tree) == parents }
+  }
+
   for tree, parents in entries {
     if not (parents.mother.is_older_than(tree) and parents.father.is_older_than(tree)) {
       return none
@@ -36,8 +46,13 @@ pub fn Pedigree.of(entries: [Parents]) -> Pedigree? {
   Pedigree { entries }
 }
 
+// How many trees are listed.
+pub spec fn Pedigree.size(self) -> Size { @entries.size }
+
 // Nothing is known about the parents of a tree that the pedigree doesn't list.
 pub fn Pedigree.parents(self, tree: TreeId) -> Parents {
+  claim if tree >= @size() { result.mother == :unknown and result.father == :unknown }
+
   @entries.get(tree) else Parents { mother: :unknown, father: :unknown }
 }
 
@@ -54,6 +69,8 @@ pub fn Pedigree.has_in_line(self, tree: TreeId, ancestor: TreeId) -> Bool {
 }
 
 pub fn Pedigree.lacks_a_parent(self, tree: TreeId) -> Bool {
+  claim result == any role: Role { @parents(tree).get(role) == :unknown }
+
   @parents(tree).mother == :unknown or @parents(tree).father == :unknown
 }
 
@@ -81,6 +98,19 @@ pub spec fn Pedigree.builds_on(self, earlier: Pedigree) -> Bool {
 
 // Names a parent that was unknown. It does nothing if that one is known, or isn't the older tree.
 pub fn Pedigree.fill_gap(edit self, tree: TreeId, role: Role, parent: TreeId) {
+  spec before = (old self).parents(tree)
+  spec is_named = parent < tree < (old self).size() and before.get(role) == :unknown
+  claim @parents(tree) == match role {
+    :mother if is_named => Parents { ..before, mother: :tree(parent) }
+    :father if is_named => Parents { ..before, father: :tree(parent) }
+    else => before
+  }
+
+  claim every other: TreeId {
+    other == tree or @parents(other) == (old self).parents(other)
+  }
+
+  claim @size() == (old self).size()
   claim @builds_on(old self)
 
   if tree >= @entries.size or parent >= tree or @entries[tree].get(role) != :unknown { return }
