@@ -15,7 +15,23 @@ pub type Quality =
 pub type Profile = List<Quality> where it.size >= 1
 
 pub fn has_quality(pedigree: Pedigree, tree: Tree, quality: Quality) -> Answer {
-  claim if pedigree.has_gap(tree.id) and quality is :free_of(_) { result != :yes }
+  spec has_gap = pedigree.has_gap(tree.id)
+  claim if has_gap and quality is :free_of(_) { result != :yes }
+  claim (result == :yes) == match quality {
+    :at_least(measure, level) => tree.level(measure) >= level
+    :at_most(measure, level) => tree.level(measure) <= level
+    :flowers_in(month) => tree.flowering.has(month)
+    :descends_from(ancestor) => pedigree.has_in_line(tree.id, ancestor)
+    :free_of(ancestor) => not has_gap and not pedigree.has_in_line(tree.id, ancestor)
+    :fully_recorded => not has_gap
+  }
+
+  // All that's left in doubt is whether a gap hides an ancestor.
+  claim (result == :unsure) == match quality {
+    :descends_from(ancestor) | :free_of(ancestor) =>
+      has_gap and not pedigree.has_in_line(tree.id, ancestor)
+    else => false
+  }
 
   match quality {
     :at_least(measure, level) => Answer.of(tree.level(measure) >= level)

@@ -62,5 +62,9 @@ pub fn Tree.level(self, measure: Measure) -> Level {
 
 // The months in which both trees are in flower, from January on.
 pub fn shared_months(a: Tree, b: Tree) -> List<Month> {
+  claim every month: Month {
+    result.has(month) == (a.flowering.has(month) and b.flowering.has(month))
+  }
+
   Month.all.filter(month => a.flowering.has(month) and b.flowering.has(month))
 }
