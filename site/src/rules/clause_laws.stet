@@ -1,8 +1,10 @@
 // What's proved about clauses, for every pedigree and every pair of trees.
 import ./clause { Clause, MonthCount, Pair, Sixteenths }
 import ./pedigree { Pedigree }
-import ./quality { Profile, has_quality }
+import ./pedigree_laws
+import ./quality { Profile, Quality, fits, has_quality }
 import ./relatedness { whole }
+import ./relatedness_laws
 import ./tree { Level, Measure, Month, Tree }
 
 spec fn has_all(pedigree: Pedigree, tree: Tree, profile: Profile) -> Bool {
@@ -109,4 +111,69 @@ pub proof fn an_average_is_never_rounded_up(
 // No clause is left unanswered without a flag to say why.
 pub proof fn only_a_flagged_pair_is_unsure(clause: Clause, pedigree: Pedigree, pair: Pair) {
   claim if clause.ask(pedigree, pair) == :unsure { pair.relatedness(pedigree).is_flagged() }
+}
+
+// A tree that lacks "fully recorded ancestry" gains it once its missing parents are named.
+pub spec fn asks_for_full_records(clause: Clause) -> Bool {
+  match clause {
+    :either_parent(profile) | :both_parents(profile) => profile.has(:fully_recorded)
+    :one_and_other(one, other) => one.has(:fully_recorded) or other.has(:fully_recorded)
+    else => false
+  }
+}
+
+// Whoever the unknown parents turn out to be, a clause that was met stays met, and one that was
+// broken stays broken.
+pub proof fn filling_gaps_bears_the_answer_out(
+  clause: Clause,
+  before: Pedigree,
+  after: Pedigree,
+  pair: Pair,
+) {
+  require after.builds_on(before)
+
+  claim if clause.ask(before, pair) == :yes { clause.ask(after, pair) == :yes }
+  claim if clause.ask(before, pair) == :no and not asks_for_full_records(clause) {
+    clause.ask(after, pair) == :no
+  }
+
+  match clause {
+    :either_parent(profile) | :both_parents(profile) => {
+      a_fit_is_borne_out(before, after, pair.first, profile)
+      a_fit_is_borne_out(before, after, pair.second, profile)
+    }
+    :one_and_other(one, other) => {
+      a_fit_is_borne_out(before, after, pair.first, one)
+      a_fit_is_borne_out(before, after, pair.second, one)
+      a_fit_is_borne_out(before, after, pair.first, other)
+      a_fit_is_borne_out(before, after, pair.second, other)
+    }
+    :related_at_most(_) => relatedness_laws.filling_gaps_bears_the_figure_out(
+      before, after, pair.first.id, pair.second.id,
+    )
+    else => {}
+  }
+}
+
+proof fn a_fit_is_borne_out(before: Pedigree, after: Pedigree, tree: Tree, profile: Profile) {
+  require after.builds_on(before)
+
+  claim if fits(before, tree, profile) == :yes { fits(after, tree, profile) == :yes }
+  claim if fits(before, tree, profile) == :no and not profile.has(:fully_recorded) {
+    fits(after, tree, profile) == :no
+  }
+
+  prove every quality in profile { is_borne_out(before, after, tree, quality) } by {
+    pedigree_laws.a_recorded_line_stays_so(before, after, tree.id)
+    if quality is :descends_from(ancestor) | :free_of(ancestor) {
+      pedigree_laws.filling_gaps_only_adds_to_a_line(before, after, tree.id, ancestor)
+    }
+  }
+}
+
+spec fn is_borne_out(before: Pedigree, after: Pedigree, tree: Tree, quality: Quality) -> Bool {
+  was = has_quality(before, tree, quality)
+  was == :unsure
+    or (was == :no and quality == :fully_recorded)
+    or has_quality(after, tree, quality) == was
 }

@@ -81,3 +81,18 @@ pub proof fn filling_gaps_only_adds_to_a_line(
     filling_gaps_only_adds_to_a_line(before, after, father, ancestor)
   }
 }
+
+pub proof fn a_recorded_line_stays_so(before: Pedigree, after: Pedigree, tree: TreeId) {
+  require after.builds_on(before)
+
+  claim if not before.has_gap(tree) { not after.has_gap(tree) }
+  decreases tree
+
+  if before.parents(tree).mother is :tree(mother) {
+    a_recorded_line_stays_so(before, after, mother)
+  }
+
+  if before.parents(tree).father is :tree(father) {
+    a_recorded_line_stays_so(before, after, father)
+  }
+}

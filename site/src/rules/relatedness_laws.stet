@@ -1,5 +1,6 @@
 // What's proved about relatedness, for every pedigree.
 import ./pedigree { Pedigree, TreeId }
+import ./pedigree_laws
 import ./relatedness { between, whole }
 
 pub proof fn is_the_same_in_either_direction(pedigree: Pedigree, a: TreeId, b: TreeId) {
@@ -74,21 +75,6 @@ pub proof fn filling_gaps_bears_the_figure_out(
   }
 
   // An exact figure stays exact, since neither line can gain a gap.
-  a_recorded_line_stays_so(before, after, a)
-  a_recorded_line_stays_so(before, after, b)  // The same goes for the other tree.
-}
-
-proof fn a_recorded_line_stays_so(before: Pedigree, after: Pedigree, tree: TreeId) {
-  require after.builds_on(before)
-
-  claim if not before.has_gap(tree) { not after.has_gap(tree) }
-  decreases tree
-
-  if before.parents(tree).mother is :tree(mother) {
-    a_recorded_line_stays_so(before, after, mother)
-  }
-
-  if before.parents(tree).father is :tree(father) {
-    a_recorded_line_stays_so(before, after, father)
-  }
+  pedigree_laws.a_recorded_line_stays_so(before, after, a)
+  pedigree_laws.a_recorded_line_stays_so(before, after, b)  // The same goes for the other tree.
 }

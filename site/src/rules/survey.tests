@@ -48,3 +48,11 @@ test "switching a rule off permits just as many more as it held back" (first: Ru
     expect gained == effect(at, rules, farm.records, crosses).holds_back
   }
 }
+
+test "naming its parents can rescue a cross that only lacked full records" {
+  rules = [Rule { id: 0, clause: :both_parents([:fully_recorded]) }]
+  var filled = farm.records
+  filled.fill_gap(farm.id_of("Wawa"), :father, farm.id_of("Mako"))
+  expect verdict_on(rules, "Wawa", "Aya") == :ruled_out(0)
+  expect judge(rules, filled, pair_of("Wawa", "Aya")) == :permitted
+}

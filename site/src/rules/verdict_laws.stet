@@ -39,3 +39,34 @@ pub proof fn a_limit_keeps_a_tree_from_its_parent(
     relatedness_laws.a_parent_shares_at_least_half(pedigree, pair.first.id, pair.second.id)
   }
 }
+
+// No DNA test can bring bad news about a permitted cross, even one that's flagged. Nor can it
+// rescue one that's ruled out, unless the clause that's named asks for fully recorded ancestry.
+pub proof fn filling_gaps_bears_the_verdict_out(
+  rules: [Rule],
+  before: Pedigree,
+  after: Pedigree,
+  pair: Pair,
+) {
+  require after.builds_on(before)
+
+  claim if judge(rules, before, pair) == :permitted { judge(rules, after, pair) == :permitted }
+  claim if judge(rules, before, pair) is :ruled_out(at) {
+    clause_laws.asks_for_full_records(rules[at].clause)
+      or judge(rules, after, pair) is :ruled_out(_)
+  }
+
+  prove every rule in rules {
+    if rule.ask(before, pair) == :yes { rule.ask(after, pair) == :yes }
+  } by {
+    clause_laws.filling_gaps_bears_the_answer_out(rule.clause, before, after, pair)
+  }
+
+  if judge(rules, before, pair) is :ruled_out(at) {
+    clause_laws.filling_gaps_bears_the_answer_out(rules[at].clause, before, after, pair)
+  }
+}
+
+pub proof fn only_a_flagged_cross_is_unsure(rules: [Rule], pedigree: Pedigree, pair: Pair) {
+  claim if judge(rules, pedigree, pair) is :unsure(_) { pair.relatedness(pedigree).is_flagged() }
+}
