@@ -3,12 +3,15 @@ import json { Json }
 import ./clause { Pair }
 import ./pedigree { TreeId }
 import ./survey { Cross }
-import ./tree { shared_months }
+import ./tree { Month, shared_months }
 
 // A pair is the same cross whichever way round it was chosen.
 pub data Planned { older: TreeId, younger: TreeId } where older < younger
 
 pub fn Planned.of(pair: Pair) -> Planned {
+  claim (result.older, result.younger) == (pair.first.id, pair.second.id)
+    or (result.older, result.younger) == (pair.second.id, pair.first.id)
+
   (a, b) = (pair.first.id, pair.second.id)
   Planned { older: min(a, b), younger: max(a, b) }
 }
@@ -35,7 +38,11 @@ pub fn Plan.new() -> Plan { Plan { places: 5, crosses: [] } }
 
 pub fn Plan.has(self, pair: Pair) -> Bool { @crosses.has(Planned.of(pair)) }
 
-pub fn Plan.is_full(self) -> Bool { @crosses.size == @places }
+pub fn Plan.is_full(self) -> Bool {
+  claim result == (@crosses.size >= @places)
+
+  @crosses.size == @places
+}
 
 pub fn Plan.add(edit self, pair: Pair) {
   spec is_added = not (old self).has(pair) and not (old self).is_full()
@@ -47,6 +54,8 @@ pub fn Plan.add(edit self, pair: Pair) {
 
 pub fn Plan.remove(edit self, pair: Pair) {
   claim not @has(pair)
+  claim @crosses == (old @crosses).filter(it => it != Planned.of(pair))
+  claim @places == old @places
 
   if @crosses.find(Planned.of(pair)) is some(at) { @crosses.remove(at) }
 }
@@ -54,12 +63,22 @@ pub fn Plan.remove(edit self, pair: Pair) {
 // No cross is dropped to make the plan fit, so there are always places for those that it has.
 pub fn Plan.set_places(edit self, places: Places) {
   claim @crosses == old @crosses
+  claim @places == if places >= @crosses.size { places } else { @crosses.size }
 
   @places = max(places, @crosses.size)
 }
 
 // The page suggests only a cross that can be made, and that there's no doubt about.
+spec fn is_worth_suggesting(cross: Cross) -> Bool {
+  (first, second) = (cross.pair.first.flowering, cross.pair.second.flowering)
+  cross.verdict == :permitted
+    and cross.relatedness is :exactly(_)
+    and any month: Month { first.has(month) and second.has(month) }
+}
+
 fn is_safe_to_suggest(cross: Cross) -> Bool {
+  claim result == is_worth_suggesting(cross)
+
   cross.verdict == :permitted
     and not cross.relatedness.is_flagged()
     and not shared_months(cross.pair.first, cross.pair.second).is_empty()
@@ -89,5 +108,18 @@ fn Plan.uses(self, tree: TreeId) -> Size {
 
 // Fills the free places with suggestions, for as long as there are any.
 pub fn Plan.fill(edit self, crosses: [Cross]) {
+  claim never panics
+
+  spec kept = old @crosses
+  claim @places == old @places
+  claim @crosses.size >= kept.size and @crosses[..kept.size] == kept
+  claim every planned in @crosses {
+    kept.has(planned) or any cross in crosses {
+      planned == Planned.of(cross.pair) and is_worth_suggesting(cross)
+    }
+  }
+
+  claim @is_full() or every cross in crosses { @has(cross.pair) or not is_worth_suggesting(cross) }
+
   for _ in @crosses.size..@places { @add((@suggestion(crosses) else return).pair) }
 }

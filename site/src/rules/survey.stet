@@ -8,6 +8,13 @@ import ./verdict { Rule, Verdict, judge }
 pub data Cross { pair: Pair, relatedness: Relatedness, verdict: Verdict }
 
 pub fn assess(rules: [Rule], pedigree: Pedigree, pair: Pair) -> Cross {
+  claim never panics except ["deep recursion"]
+  claim result.pair == pair
+  claim result.verdict == judge(rules, pedigree, pair)
+  claim result.relatedness == relatedness.between(pedigree, pair.first.id, pair.second.id)
+  claim result.relatedness.is_flagged()
+    == (pedigree.has_gap(pair.first.id) or pedigree.has_gap(pair.second.id))
+
   Cross { pair, relatedness: pair.relatedness(pedigree), verdict: judge(rules, pedigree, pair) }
 }
 
@@ -36,6 +43,7 @@ pub fn pairings(trees: [Tree]) -> List<Pair> {
 pub fn survey(rules: [Rule], pedigree: Pedigree, trees: [Tree]) -> List<Cross> {
   claim result.map(cross => cross.pair) == pairings(trees)
   claim every cross in result { cross.verdict == judge(rules, pedigree, cross.pair) }
+  claim every cross in result { cross == assess(rules, pedigree, cross.pair) }
 
   pairings(trees).map(pair => assess(rules, pedigree, pair))
 }
@@ -44,6 +52,8 @@ pub data Tally { permitted: Size, unsure: Size, ruled_out: Size }
 
 pub fn tally(crosses: [Cross]) -> Tally {
   claim result.permitted + result.unsure + result.ruled_out == crosses.size
+  claim result.permitted == crosses.count(cross => cross.verdict == :permitted)
+  claim result.unsure == crosses.count(cross => cross.verdict is :unsure(_))
 
   Tally {
     permitted: crosses.count(cross => cross.verdict == :permitted),
@@ -57,6 +67,9 @@ pub data Effect { rules_out: Size, leaves_unsure: Size, holds_back: Size }
 
 // `crosses` has to be the survey by these same rules.
 pub fn effect(at: Size, rules: [Rule], pedigree: Pedigree, crosses: [Cross]) -> Effect {
+  claim result.rules_out == crosses.count(cross => cross.verdict == :ruled_out(at))
+  claim result.leaves_unsure == crosses.count(cross => cross.verdict == :unsure(at))
+
   others = rules[..at] + rules[at + 1..]
   blamed = crosses.filter(it => it.verdict == :ruled_out(at) or it.verdict == :unsure(at))
   Effect {
