@@ -3,7 +3,7 @@ import storage
 import extra/undo
 import ./farm
 import ./presets
-import ./rules/survey { assess, survey, tally }
+import ./rules/survey { survey, tally }
 import ./workspace { Workspace }
 
 var history = undo.History<Workspace>.new()
@@ -22,11 +22,7 @@ pub live pedigree = @work.pedigree()
 pub live crosses = survey(@rules, @pedigree, farm.orchard)
 pub live totals = tally(@crosses)
 pub live plan = @work.plan
-
-// The planned crosses are judged by the clauses as they are now, which may have changed since.
-pub live planned = @plan.crosses
-  .filter_map(it => farm.pair(it.older, it.younger))
-  .map(pair => assess(@rules, @pedigree, pair))
+pub live planned = @work.planned()
 
 pub live can_undo = @history.can_undo()
 pub live can_redo = @history.can_redo()

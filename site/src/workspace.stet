@@ -4,8 +4,9 @@ import ./farm
 import ./lineage { Gap }
 import ./rules/pedigree { Pedigree, TreeId }
 import ./rules/clause { Clause }
-import ./rules/plan { Plan }
+import ./rules/plan { Plan, Planned }
 import ./rules/quality { Quality }
+import ./rules/survey { Cross, assess }
 import ./rules/verdict { Rule }
 
 // Each clause has a letter of the alphabet to go by.
@@ -84,16 +85,59 @@ pub fn Workspace.parent_found_for(self, gap: Gap) -> TreeId? {
 
 // With none, the parent is unknown again.
 pub fn Workspace.record_parent(edit self, gap: Gap, parent: TreeId?) {
+  claim @parent_found_for(gap) == parent
+  claim every other: Gap {
+    other == gap or @parent_found_for(other) == (old self).parent_found_for(other)
+  }
+
+  claim @rules == old @rules and @plan == old @plan
+
   @findings.retain(finding => finding.gap != gap)
   if parent is some(id) { @findings.push(Finding { gap, parent: id }) }
 }
 
 // The farm's records, with the findings filled in.
 pub fn Workspace.pedigree(self) -> Pedigree {
+  claim result.builds_on(farm.records)
+  claim every gap: Gap {
+    result.parents(gap.tree).get(gap.role) == match @parent_found_for(gap) {
+      some(id) => :tree(id)
+      none => farm.records.parents(gap.tree).get(gap.role)
+    }
+  }
+
   var filled = farm.records
-  for finding in @findings {
+  for at, finding in @findings {
+    invariant filled.size() == farm.records.size() and filled.builds_on(farm.records)
+    invariant every gap: Gap {
+      filled.parents(gap.tree).get(gap.role)
+        == match @findings[..at].first_where(it => it.gap == gap) {
+          some(found) => :tree(found.parent)
+          none => farm.records.parents(gap.tree).get(gap.role)
+        }
+    }
+
+    prove finding.parent < finding.gap.tree < farm.records.size()
+    prove farm.records.parents(finding.gap.tree).get(finding.gap.role) == :unknown
     filled.fill_gap(finding.gap.tree, finding.gap.role, finding.parent)
   }
 
   filled
+}
+
+// The planned crosses are judged by the clauses and findings as they are now, which may have
+// changed since.
+pub fn Workspace.planned(self) -> List<Cross> {
+  claim result.map(cross => Planned.of(cross.pair)) == @plan.crosses
+  claim every cross in result {
+    farm.orchard.has(cross.pair.first)
+      and farm.orchard.has(cross.pair.second)
+      and cross == assess(@rules, @pedigree(), cross.pair)
+  }
+
+  filled = @pedigree()
+  @plan.crosses.map(it => {
+    pair = farm.pair(it.older, it.younger) else panic("only standing trees are planned")
+    assess(@rules, filled, pair)
+  })
 }
