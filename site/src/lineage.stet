@@ -7,6 +7,16 @@ import ./rules/pedigree { Pedigree, Role, TreeId }
 pub data Gap { tree: TreeId, role: Role }
 
 pub fn gaps(pedigree: Pedigree) -> List<Gap> {
+  claim every gap in result {
+    farm.all_ids.has(gap.tree) and pedigree.parents(gap.tree).get(gap.role) == :unknown
+  }
+
+  claim every tree in farm.all_ids {
+    every role in Role.all {
+      if pedigree.parents(tree).get(role) == :unknown { result.has(Gap { tree, role }) }
+    }
+  }
+
   places = farm.all_ids.flat_map(tree => Role.all.map(role => Gap { tree, role }))
   places.filter(gap => pedigree.parents(gap.tree).get(gap.role) == :unknown)
 }
@@ -17,13 +27,38 @@ pub fn possible_parents(gap: Gap) -> List<TreeId> {
 }
 
 pub fn gaps_behind(pedigree: Pedigree, pair: Pair) -> List<Gap> {
-  gaps(pedigree).filter(gap => side_of(pedigree, pair, gap.tree) != :neither)
+  claim every gap: Gap {
+    result.has(gap)
+      == (farm.all_ids.has(gap.tree)
+        and pedigree.parents(gap.tree).get(gap.role) == :unknown
+        and (pedigree.has_in_line(pair.first.id, gap.tree)
+          or pedigree.has_in_line(pair.second.id, gap.tree)))
+  }
+
+  // The page warns of the gaps that are listed, so it has to list one just when there's a flag.
+  claim if farm.all_ids.has(pair.first.id) and farm.all_ids.has(pair.second.id) {
+    result.is_empty() == not pair.relatedness(pedigree).is_flagged()
+  }
+
+  behind = gaps(pedigree).filter(gap => side_of(pedigree, pair, gap.tree) != :neither)
+  prove every tree: TreeId {
+    if farm.all_ids.has(tree)
+        and pedigree.lacks_a_parent(tree)
+        and side_of(pedigree, pair, tree) != :neither {
+      behind.has(Gap { tree, role: :mother }) or behind.has(Gap { tree, role: :father })
+    }
+  }
+
+  behind
 }
 
 // Whose line a tree is in.
 pub type Side = first | second | shared | neither
 
 pub fn side_of(pedigree: Pedigree, pair: Pair, tree: TreeId) -> Side {
+  claim (result is :first | :shared) == pedigree.has_in_line(pair.first.id, tree)
+  claim (result is :second | :shared) == pedigree.has_in_line(pair.second.id, tree)
+
   match (pedigree.has_in_line(pair.first.id, tree), pedigree.has_in_line(pair.second.id, tree)) {
     (true, true) => :shared
     (true, false) => :first

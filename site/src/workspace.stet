@@ -57,29 +57,53 @@ pub fn Workspace.starting_with(clauses: [Clause]) -> Workspace {
 }
 
 pub fn Workspace.replace_rules(edit self, clauses: [Clause]) {
+  claim @rules.map(rule => rule.clause) == clauses and @rules.all(rule => rule.is_on)
+  claim @findings == old @findings and @plan == old @plan
+
   @rules = List.filled_by(clauses.size, id => Rule { id, clause: clauses[id] })
 }
 
 pub fn Workspace.has_room(self) -> Bool { @rules.size < max_rules }
 
 pub fn Workspace.unused_id(self) -> Int {
+  claim every rule in @rules { rule.id != result }
+
   var id = 0
   while @rules.any(rule => rule.id == id) { id += 1 }
   id
 }
 
 pub fn Workspace.add_rule(edit self, clause: Clause) {
+  spec kept = old @rules
+  claim @rules.size == min(kept.size + 1, 26) and @rules[..kept.size] == kept
+  claim every added in @rules[kept.size..] { added.clause == clause and added.is_on }
+  claim @findings == old @findings and @plan == old @plan
+
   if @has_room() { @rules.push(Rule { id: @unused_id(), clause }) }
 }
 
 // It does nothing if no rule has this one's id, as when another tab has removed it.
 pub fn Workspace.update_rule(edit self, rule: Rule) {
+  claim @rules.size == old @rules.size
+  claim every at, was in old @rules {
+    @rules[at] == if was.id == rule.id { rule } else { was }
+  }
+
+  claim @findings == old @findings and @plan == old @plan
+
   @rules = @rules.map(it => if it.id == rule.id { rule } else { it })
 }
 
-pub fn Workspace.remove_rule(edit self, id: Int) { @rules.retain(rule => rule.id != id) }
+pub fn Workspace.remove_rule(edit self, id: Int) {
+  claim @rules == (old @rules).filter(rule => rule.id != id)
+  claim @findings == old @findings and @plan == old @plan
+
+  @rules.retain(rule => rule.id != id)
+}
 
 pub fn Workspace.parent_found_for(self, gap: Gap) -> TreeId? {
+  claim if result is not none { farm.records.parents(gap.tree).get(gap.role) == :unknown }
+
   @findings.first_where(finding => finding.gap == gap)?.parent
 }
 
@@ -123,6 +147,28 @@ pub fn Workspace.pedigree(self) -> Pedigree {
   }
 
   filled
+}
+
+// So the laws about filling gaps apply each time that the breeder names one more parent.
+pub proof fn more_findings_build_on_fewer(before: Workspace, after: Workspace) {
+  require every gap: Gap {
+    before.parent_found_for(gap) is none
+      or after.parent_found_for(gap) == before.parent_found_for(gap)
+  }
+
+  claim after.pedigree().builds_on(before.pedigree())
+
+  (earlier, later) = (before.pedigree(), after.pedigree())
+  prove every tree: TreeId {
+    (was, now) = (earlier.parents(tree), later.parents(tree))
+    (was.mother == :unknown or now.mother == was.mother)
+      and (was.father == :unknown or now.father == was.father)
+  } by {
+    prove every gap in [Gap { tree, role: :mother }, Gap { tree, role: :father }] {
+      before.parent_found_for(gap) is none
+        or after.parent_found_for(gap) == before.parent_found_for(gap)
+    }
+  }
 }
 
 // The planned crosses are judged by the clauses and findings as they are now, which may have

@@ -37,11 +37,49 @@ pub proof fn relatives_are_never_unrelated(
   }
 }
 
+// And two with none in common never come out above it.
+pub proof fn strangers_are_never_related(pedigree: Pedigree, a: TreeId, b: TreeId) {
+  require every tree: TreeId {
+    not (pedigree.has_in_line(a, tree) and pedigree.has_in_line(b, tree))
+  }
+
+  claim between(pedigree, a, b).share() == 0
+  decreases max(a, b)
+
+  (older, younger) = (min(a, b), max(a, b))
+  prove pedigree.has_in_line(older, older)
+  parents = pedigree.parents(younger)
+  if parents.mother is :tree(mother) { strangers_are_never_related(pedigree, older, mother) }
+  if parents.father is :tree(father) { strangers_are_never_related(pedigree, older, father) }
+}
+
 pub proof fn a_parent_shares_at_least_half(pedigree: Pedigree, parent: TreeId, seedling: TreeId) {
   require pedigree.parents(seedling).mother == :tree(parent)
     or pedigree.parents(seedling).father == :tree(parent)
 
   claim between(pedigree, parent, seedling).share() >= whole / 2
+}
+
+// Half siblings are at least 25% related, and full siblings at least 50%.
+pub proof fn siblings_share_a_quarter_for_each_parent(pedigree: Pedigree, a: TreeId, b: TreeId) {
+  spec (ours, theirs) = (pedigree.parents(a), pedigree.parents(b))
+  spec in_common = [ours.mother, ours.father].count(
+    it => it is :tree(_) and (it == theirs.mother or it == theirs.father)
+  )
+
+  require a > b
+
+  claim between(pedigree, a, b).share() >= in_common * whole / 4
+
+  if ours.mother is :tree(mother)
+      and (ours.mother == theirs.mother or ours.mother == theirs.father) {
+    a_parent_shares_at_least_half(pedigree, mother, b)
+  }
+
+  if ours.father is :tree(father)
+      and (ours.father == theirs.mother or ours.father == theirs.father) {
+    a_parent_shares_at_least_half(pedigree, father, b)
+  }
 }
 
 // Whoever the unknown parents turn out to be, an exact figure stays as it is, and a lower limit was
