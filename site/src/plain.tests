@@ -1,0 +1,117 @@
+// A slow, plain version of the rules, for tests to compare with. It takes only the farm's data and
+// the types from the real code, so that a slip there can't be in here too.
+import ./farm
+import ./rules/answer { Answer }
+import ./rules/clause { Clause }
+import ./rules/pedigree { Parent, Role, TreeId }
+import ./rules/quality { Profile, Quality }
+import ./rules/tree { Measure, Tree }
+import ./rules/verdict { Rule, Verdict }
+import ./workspace { Finding }
+
+// Each list has an item for each tree, and `kin` is the breeders' table of relationships.
+pub data Family {
+  parents: List<List<Parent>> = [],
+  lines: List<List<TreeId>> = [],
+  has_gap: List<Bool> = [],
+  kin: List<List<F64>> = [],
+}
+
+// Works forward from the founders, where the real code works back from the pair.
+pub fn Family.with_findings(findings: [Finding]) -> Family {
+  var family = Family {}
+  for id in farm.all_ids {
+    var parents: List<Parent> = [farm.records.parents(id).mother, farm.records.parents(id).father]
+    for found in findings.filter(it => it.gap.tree == id) {
+      parents[if found.gap.role == Role.mother { 0 } else { 1 }] = :tree(found.parent)
+    }
+
+    family.add(id, parents)
+  }
+
+  family
+}
+
+fn Family.add(edit self, id: TreeId, parents: [Parent]) {
+  known: List<TreeId> = parents.filter_map(it => if it is :tree(parent) { parent } else { none })
+  line = [id] + known.flat_map(parent => copy @lines[parent])
+  has_gap = parents.has(:unknown) or known.any(parent => @has_gap[parent])
+  var row = List.filled_by(id, other => known.sum(parent => @kin[parent][other]) / 2.0)
+  for other in 0..id { @kin[other].push(row[other]) }
+  row.push(1.0 + if known.size == 2 { @kin[known[0]][known[1]] / 2.0 } else { 0.0 })
+
+  @parents.push(parents)
+  @lines.push(line)
+  @has_gap.push(has_gap)
+  @kin.push(row)
+}
+
+pub fn Family.is_flagged(self, a: Tree, b: Tree) -> Bool { @has_gap[a.id] or @has_gap[b.id] }
+
+// The months are numbered from 0, and listed from the first of the season.
+fn months(tree: Tree) -> List<Int> {
+  var open: List<Int> = [Int(tree.flowering.first)]
+  while open.last() != Int(tree.flowering.last) { open.push((open[open.size - 1] + 1) % 12) }
+  open
+}
+
+pub fn months_together(a: Tree, b: Tree) -> Int { months(a).count(it => months(b).has(it)) }
+
+fn score(tree: Tree, measure: Measure) -> Int {
+  [tree.black_pod, tree.swollen_shoot, tree.harvest, tree.bean_weight, tree.flavour][Int(measure)]
+}
+
+// An answer is ranked 0 for no, 1 for unsure or 2 for yes, so "and" is min and "or" is max.
+fn rank(holds: Bool) -> Int { if holds { 2 } else { 0 } }
+
+fn Family.descent(self, tree: Tree, founder: TreeId) -> Int {
+  if @lines[tree.id].has(founder) { 2 } else if @has_gap[tree.id] { 1 } else { 0 }
+}
+
+fn Family.has(self, tree: Tree, quality: Quality) -> Int {
+  match quality {
+    :at_least(measure, level) => rank(score(tree, measure) >= level)
+    :at_most(measure, level) => rank(score(tree, measure) <= level)
+    :flowers_in(month) => rank(months(tree).has(Int(month)))
+    :descends_from(founder) => @descent(tree, founder)
+    :free_of(founder) => 2 - @descent(tree, founder)
+    :fully_recorded => rank(not @has_gap[tree.id])
+  }
+}
+
+fn Family.fit(self, tree: Tree, profile: Profile) -> Int {
+  profile.map(quality => @has(tree, quality)).min() else panic("a profile isn't empty")
+}
+
+pub fn Family.answer(self, clause: Clause, a: Tree, b: Tree) -> Answer {
+  ranked = match clause {
+    :either_parent(profile) => max(@fit(a, profile), @fit(b, profile))
+    :both_parents(profile) => min(@fit(a, profile), @fit(b, profile))
+    :one_and_other(one, other) =>
+      max(min(@fit(a, one), @fit(b, other)), min(@fit(b, one), @fit(a, other)))
+    :related_at_most(limit) =>
+      min(rank(@kin[a.id][b.id] <= F64(limit) / 16.0), if @is_flagged(a, b) { 1 } else { 2 })
+    :flower_together(count) => rank(months_together(a, b) >= count)
+    :average_at_least(measure, level) =>
+      rank(F64(score(a, measure) + score(b, measure)) / 2.0 >= F64(level))
+  }
+
+  [Answer.no, :unsure, :yes][ranked]
+}
+
+pub fn Family.verdict(self, rules: [Rule], a: Tree, b: Tree) -> Verdict {
+  var verdict = Verdict.permitted
+  for at, rule in rules {
+    if not rule.is_on { continue }
+    answer = @answer(rule.clause, a, b)
+    if answer == :no { return :ruled_out(at) }
+    if answer == :unsure and verdict == :permitted { verdict = :unsure(at) }
+  }
+
+  verdict
+}
+
+// Every pairing of the standing trees, once each.
+pub fn all_pairs() -> List<(Tree, Tree)> {
+  farm.orchard.flat_map(a => farm.orchard.filter(b => a.id < b.id).map(b => (a, b)))
+}

@@ -1,0 +1,65 @@
+import random
+import ./plain { Family }
+import ./random_work { random_work }
+import ./rules/relatedness { whole }
+import ./rules/survey { survey }
+
+test "every cross agrees with the plain version, whatever the clauses and findings" (seed: u32) {
+  var rng = random.new(seed)
+  work = random_work(edit rng)
+  family = Family.with_findings(work.findings)
+  crosses = survey(work.rules, work.pedigree(), farm.orchard)
+  expect crosses.map(it => (it.pair.first, it.pair.second)) == plain.all_pairs()
+  for cross in crosses {
+    (a, b) = (cross.pair.first, cross.pair.second)
+    expect cross.verdict == family.verdict(work.rules, a, b)
+    expect cross.relatedness.is_flagged() == family.is_flagged(a, b)
+    expect F64(cross.relatedness.share()) / F64(whole) == family.kin[a.id][b.id]
+  }
+}
+
+test "work reads back as it was saved" (seed: u32) {
+  var rng = random.new(seed)
+  work = random_work(edit rng)
+  expect json.try_decode<Workspace>(json.encode(work)) == work
+}
+
+// Hene's father is Nsaa, and the plan has Akoma × Aya and Bese × Fofo.
+const saved = """
+  \{"rules":[
+    \{"id":0,"clause":\{"one_and_other":[[\{"descends_from":6}],[\{"free_of":7}]]}},
+    \{"id":1,"clause":\{"related_at_most":2}}],
+  "findings":[\{"gap":\{"tree":31,"role":"father"},"parent":22}],
+  "plan":\{"places":2,"crosses":[\{"older":17,"younger":18},\{"older":19,"younger":20}]}}
+  """
+
+fn is_read_with(part: Str, replacement: Str) -> Bool {
+  if not saved.contains(part) { panic("the sample has this part") }
+  json.try_decode<Workspace>(saved.replace(part, replacement)) is not none
+}
+
+test is_read_with {
+  `"parent":22`, `"parent":23`             => true
+  `"parent":22`, `"parent":24`             => false  // It's of Hene's own generation.
+  `"parent":22`, `"parent":99`             => false
+  `"tree":31`, `"tree":30`                 => false  // Kete's father is on record.
+  `"tree":31`, `"tree":99`                 => false
+  `"descends_from":6`, `"descends_from":8` => false  // Pra isn't a founder.
+  `"free_of":7`, `"free_of":8`             => false
+  `[{"free_of":7}]`, `[]`                  => false
+  `"id":1`, `"id":0`                       => false
+  `"older":17`, `"older":15`               => false  // Afram no longer stands.
+  `"older":17`, `"older":18`               => false
+  `"places":2`, `"places":1`               => false
+  `"places":2`, `"places":12`              => true
+  `"places":2`, `"places":13`              => false
+}
+
+fn is_read_with_rules(count: Size) -> Bool {
+  rules = List.filled_by(count, id => "\{\"id\":{id},\"clause\":\{\"flower_together\":1}}")
+  json.try_decode<Workspace>("\{\"rules\":[{rules.join(",")}]}") is not none
+}
+
+test "saved work with more clauses than letters isn't read" {
+  expect is_read_with_rules(26) and not is_read_with_rules(27)
+}
