@@ -1,0 +1,190 @@
+// Reads back every view of some work, and compares it with the plain version of the rules. Each
+// view finds its own way to the clauses and the named parents, so any one could fall behind.
+import csv
+import json
+import random
+import test_tabs { BrowserTab, css, open_tab }
+import ../farm
+import ../lineage { Gap }
+import ../plain { Family }
+import ../random_work { random_pair, random_work }
+import ../reading { choose, grid_row, mark_in, totals }
+import ../rules/clause { Pair }
+import ../rules/pedigree { Role }
+import ../rules/tree { Tree }
+import ../rules/verdict { Rule, Verdict }
+import ../samples { pair_of }
+import ../workspace { Finding, Workspace }
+
+with test_tabs
+
+// A run takes over two seconds, so it tries a few seeds. workspace.tests tries many, with no page.
+test "every view agrees with the plain version" {
+  set_time_limit(120s)
+  var rng = random.new(each(0..12))
+  expect_views_of(random_work(edit rng), random_pair(edit rng))
+}
+
+test "every view follows parents that close some gaps and leave another" {
+  set_time_limit(120s)
+  var work = Workspace.starting_with([
+    :related_at_most(4),
+    :either_parent([:free_of(farm.id_of("Criollo"))]),
+  ])
+  work.findings = [
+    found("Afram", :father, "Criollo"), found("Wawa", :father, "Owia"),
+    found("Hene", :mother, "Mako"),
+  ]
+  for partner in ["Owia", "Hene", "Aya"] { work.plan.add(pair_of("Wawa", partner)) }
+  expect_views_of(work, pair_of("Wawa", "Owia"))
+}
+
+fn found(tree: Str, role: Role, parent: Str) -> Finding {
+  Finding { gap: Gap { tree: farm.id_of(tree), role }, parent: farm.id_of(parent) }
+}
+
+data Expected { family: Family, rules: List<Rule> }
+
+fn Expected.verdict(self, a: Tree, b: Tree) -> Verdict { @family.verdict(@rules, a, b) }
+
+fn Expected.letter(self, a: Tree, b: Tree) -> Text {
+  match @verdict(a, b) {
+    :permitted => "*"
+    :unsure(at) => "{"ABCD"[at..at + 1]}?"
+    :ruled_out(at) => "ABCD"[at..at + 1]
+  }
+}
+
+fn Expected.mark(self, a: Tree, b: Tree) -> Text {
+  @letter(a, b) + if @family.is_flagged(a, b) { "!" } else { "" }
+}
+
+fn Expected.percent(self, a: Tree, b: Tree) -> Text {
+  percent = @family.kin[a.id][b.id] * 100.0
+  if not @family.is_flagged(a, b) { return percent.round().to_fixed(0) }
+  if percent == 0.0 { "?" } else { "{percent.floor().to_fixed(0)}+" }
+}
+
+fn Expected.count(self, is_counted: fn(Verdict) -> Bool) -> Int {
+  plain.all_pairs().count(((a, b)) => is_counted(@verdict(a, b)))
+}
+
+fn expect_views_of(work: Workspace, chosen: Pair) {
+  tab = open_tab("/")
+  tab.store(:local, "cocoa-crossing", json.encode(work))
+  expected = Expected { family: Family.with_findings(work.findings), rules: work.rules }
+  choose(tab, farm.name(chosen.first.id), farm.name(chosen.second.id))
+
+  expect_counts(tab, expected)
+  expect_chosen_cross(tab, expected, chosen.first, chosen.second)
+  expect_grid(tab, expected.family, (a, b) => expected.letter(a, b))
+  tab.click("Relatedness")
+  expect_grid(tab, expected.family, (a, b) => expected.percent(a, b))
+  tab.click("Family tree")
+  expect_lines(tab, expected.family, chosen.first, chosen.second)
+  tab.click("Trees")
+  expect_trees(tab, expected)
+  tab.click(css("[role=tab]:has(.count)"))
+  expect_season(tab, expected, work)
+}
+
+fn expect_counts(tab: BrowserTab, expected: Expected) {
+  permitted = expected.count(it => it == :permitted)
+  unsure = expected.count(it => it is :unsure(_))
+  expect totals(tab) == "{permitted} permitted {unsure} unsure {120 - permitted - unsure} ruled out"
+
+  for at, effect in tab.texts(css(".effect")) {
+    var relaxed = copy expected
+    relaxed.rules[at].is_on = false
+    gained = relaxed.count(it => it == :permitted) - permitted
+    in_doubt = expected.count(it => it == :unsure(at))
+    doubts = if in_doubt > 0 { ", unsure of {in_doubt}" } else { "" }
+    stopped = expected.count(it => it == :ruled_out(at))
+    counts = "Rules out {stopped}{doubts} · sole obstacle to {gained}"
+    expect effect == if expected.rules[at].is_on { counts } else { "Switched off" }
+  }
+}
+
+fn expect_chosen_cross(tab: BrowserTab, expected: Expected, a: Tree, b: Tree) {
+  is_flagged = expected.family.is_flagged(a, b)
+  expect mark_in(tab, ".ruling") == expected.mark(a, b)
+  expect tab.is_visible(css(".inspector .flag")) == is_flagged
+
+  in_use = expected.rules.filter(rule => rule.is_on)
+  expect tab.count(css(".checks li")) == in_use.size
+  for at, rule in in_use {
+    answer = expected.family.answer(rule.clause, a, b)
+    expect tab.count(css(".checks li:nth-child({at + 1}) .answer-{answer.name}")) == 1
+  }
+}
+
+fn expect_grid(tab: BrowserTab, family: Family, square: fn(Tree, Tree) -> Text) {
+  for at, a in farm.orchard {
+    expect grid_row(tab, at)
+      == farm.orchard.map(b => if a == b { "-" } else { square(a, b) }).join(" ")
+
+    // A tree's row and column are flagged throughout, or only where they cross such a one.
+    flags = farm.orchard.count(b => a != b and family.is_flagged(a, b))
+    expect tab.count(css(".crossings tr:nth-child({at + 1}) .flagged")) == flags
+    expect tab.count(css(".crossings td:nth-child({at + 2}) .flagged")) == flags
+  }
+}
+
+fn expect_lines(tab: BrowserTab, family: Family, a: Tree, b: Tree) {
+  for (side, place) in [
+    ("first", (true, false)), ("second", (false, true)), ("shared", (true, true)),
+  ] {
+    ids = farm.all_ids.filter(
+      it => (family.lines[a.id].has(it), family.lines[b.id].has(it)) == place
+    )
+    expect tab.texts(css(".node.side-{side}")) == ids.map(it => Text(farm.name(it)))
+  }
+
+  expect tab.count(css(".missing")) == family.parents.sum(both => both.count(it => it == :unknown))
+}
+
+fn expect_trees(tab: BrowserTab, expected: Expected) {
+  flagged = farm.orchard.filter(it => expected.family.has_gap[it.id])
+  expect tab.texts(css("tr:has(.gap) strong")) == flagged.map(it => Text(farm.name(it.id)))
+  expect tab.texts(css("tbody td:nth-child(2)")) == farm.orchard.map(tree => {
+    parents = expected.family.parents[tree.id]
+    parents.map(it => Text(if it is :tree(id) { farm.name(id) } else { "unknown" })).join(" × ")
+  })
+
+  expect tab.texts(css("tbody .badge")) == farm.orchard.map(
+    a => "{farm.orchard.count(b => a != b and expected.verdict(a, b) == :permitted)}"
+  )
+}
+
+fn name_of(a: Tree, b: Tree) -> Text { "{farm.name(a.id)} × {farm.name(b.id)}" }
+
+// Fills the plan with suggestions, and then reads the list and the field sheet.
+fn expect_season(tab: BrowserTab, expected: Expected, work: Workspace) {
+  by_hand = work.plan.crosses.map(it => "{farm.name(it.older)} × {farm.name(it.younger)}")
+  sound = plain.all_pairs().filter(((a, b)) => {
+    expected.mark(a, b) == "*"
+      and plain.months_together(a, b) > 0
+      and not by_hand.has(name_of(a, b))
+  })
+
+  expect tab.is_disabled("Suggest crosses") == sound.is_empty()
+  if not sound.is_empty() { tab.click("Suggest crosses") }
+  listed = tab.texts(css(".planned-cross .link"))
+  expect listed.size == min(work.plan.places, by_hand.size + sound.size)
+  expect listed[..by_hand.size] == by_hand
+  expect listed[by_hand.size..].all(name => sound.any(((a, b)) => name_of(a, b) == name))
+  if listed.is_empty() { return }
+
+  tab.click("Field sheet")
+  sheet = csv.rows(tab.downloads()[0].text(), ',')[1..]
+  expect sheet.map(row => "{row[0]} × {row[1]}") == listed
+  for at, name in listed {
+    (a, b) =
+      plain.all_pairs().first_where(((a, b)) => name_of(a, b) == name) else panic("it's a pair")
+    expect mark_in(tab, ".planned-cross:nth-child({at + 1})") == expected.mark(a, b)
+    concerns = sheet[at][4]
+    expect concerns.contains("Unknown ancestry") == expected.family.is_flagged(a, b)
+    expect concerns.contains("Ruled out") == (expected.verdict(a, b) is :ruled_out(_))
+    expect concerns.contains("Unsure") == (expected.verdict(a, b) is :unsure(_))
+  }
+}
