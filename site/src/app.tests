@@ -60,6 +60,9 @@ test "the grid of relatedness gives a figure only where the records can" {
   expect grid_row(tab, 7) == "? 6+ 6+ ? 25+ 25+ 6+ - ? 3+ 15+ ? 15+ 15+ 15+ ?"
   expect grid_row(tab, 10) == "22 31 56 22 56 19 3 15+ 22 27 - 10+ 38 30 11 ?"
   expect grid_row(tab, 15) == "? ? ? ? ? ? ? ? ? ? ? ? ? ? ? -"
+
+  // A square that's unknown mustn't be shaded like one that's unrelated.
+  expect tab.texts(css("td .unsure")) == tab.texts(css("td .mark")).filter(it => it == "?")
 }
 
 test "every view fits a phone" {

@@ -62,7 +62,9 @@ fn score(tree: Tree, measure: Measure) -> Int {
 }
 
 // An answer is ranked 0 for no, 1 for unsure or 2 for yes, so "and" is min and "or" is max.
-fn rank(holds: Bool) -> Int { if holds { 2 } else { 0 } }
+fn rank(holds: Bool) -> Int {
+  if holds { 2 } else { 0 }
+}
 
 fn Family.descent(self, tree: Tree, founder: TreeId) -> Int {
   if @lines[tree.id].has(founder) { 2 } else if @has_gap[tree.id] { 1 } else { 0 }

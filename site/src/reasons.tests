@@ -43,3 +43,8 @@ test "shared ancestors" {
   expect shared_ancestry(farm.records, pair_of("Akoma", "Nsaa"))
     == "No shared ancestor is on record."
 }
+
+test "a gap is admitted however far back it is" {
+  expect why(:both_parents([:fully_recorded]), "Owia", "Aya")
+    == "Owia has unknown ancestry. Aya has fully recorded ancestry."
+}

@@ -105,3 +105,26 @@ test "a clause stays about the same parents while its qualities change" {
   tab.click("Either")
   expect sentence(tab, 3) == "Either parent has Guiana ancestry."
 }
+
+test "a clause that's switched off stays off while it's edited" {
+  tab = open_tab("/")
+  tab.click("Use clause C")
+  tab.click("Edit clause C")
+  tab.type("Most relatedness", "4")
+  expect sentence(tab, 2) == "The pair are at most 25% related."
+  expect not tab.is_checked("Use clause C")
+  tab.click("Edit clause C")
+  expect not tab.is_visible("Most relatedness")
+}
+
+test "changing or removing one quality leaves those on each side of it" {
+  tab = open_tab("/")
+  tab.click("Edit clause D")
+  for _ in 0..2 { tab.click("Either parent: add a quality") }
+  tab.type("Either parent, quality 2: level", "4")
+  expect sentence(tab, 3)
+    == "Either parent has swollen shoot tolerance of 6 or more, black pod resistance of 4 or more and yield of 1,700 kg/ha or more."
+  tab.click("Either parent, quality 2: remove")
+  expect sentence(tab, 3)
+    == "Either parent has swollen shoot tolerance of 6 or more and yield of 1,700 kg/ha or more."
+}

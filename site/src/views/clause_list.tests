@@ -61,6 +61,9 @@ test "changes can be undone and redone, by button or by key" {
   tab.click("Redo")
   expect totals(tab) == "40 permitted 0 unsure 80 ruled out"
   expect tab.is_disabled("Redo")
+  tab.click("Undo")
+  tab.press("ctrl+shift+z")
+  expect totals(tab) == "40 permitted 0 unsure 80 ruled out"
 }
 
 test "the clauses outlast a reload, and reach another tab, whose Undo can't erase them" {
@@ -130,4 +133,23 @@ test "when nothing is permitted, the page says which clause to relax" {
   add(tab, "The pair's average")
   tab.type("Least average", "2400")
   expect tab.has_text(css(".alert"), "a change to more than one clause")
+}
+
+test "each kind of clause starts as what the menu calls it" {
+  tab = open_tab("/")
+  for kind in [
+    "One parent, and the other",
+    "Either parent",
+    "The pair's relatedness",
+    "The pair's flowering",
+  ] {
+    add(tab, kind)
+  }
+
+  expect tab.texts(css(".sentence"))[4..] == [
+    "One parent has swollen shoot tolerance of 6 or more, and the other has flavour of 7 or more.",
+    "Either parent has flavour of 7 or more.",
+    "The pair are at most 12.5% related.",
+    "The pair flower together for 3 months or more.",
+  ]
 }

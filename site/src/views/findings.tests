@@ -67,3 +67,22 @@ test "setting a parent back to unknown forgets no other" {
   expect ruling(tab) == "Ruled out by clause C: At least 56.25% related."
   expect tab.has_text(css(".flag"), "The records lack Hene's mother.")
 }
+
+test "the reasons, and the trees that fit a clause, follow a named parent" {
+  tab = look_into("Wawa", "Mako")
+  tab.click("Edit clause D")
+  tab.type("Either parent, quality 1", "Ancestry from")
+  tab.type("Either parent, quality 1: founder", "Criollo")
+  expect tab.texts(css(".fitting"))
+    == ["5 trees fit: Mako, Nsaa, Tabono, Nsoroma and Kete. Owia, Wawa and Hene might."]
+
+  // Wawa gets 50% from Mako itself, and half of the 6.25% that Bese shares with Mako.
+  tab.type("Wawa's father", "Mako")
+  expect tab.texts(css(".fitting"))
+    == ["6 trees fit: Mako, Nsaa, Wawa, Tabono, Nsoroma and Kete. Owia and Hene might."]
+  expect tab.texts(css(".reason"))[2..] == [
+    "53.13% related. The limit is 12.5%.",
+    "Wawa has Criollo ancestry. Mako has Criollo ancestry.",
+  ]
+  expect tab.texts(css(".kinship")) == ["53.13% related. Mako is an ancestor of the other."]
+}

@@ -59,6 +59,9 @@ test "the arrow keys step over the diagonal, and stop at the edge" {
   expect chosen_pair(tab) == "Akoma × Denkyem"
   tab.press("down")
   expect tab.is_focused(role(:button, "Aya × Denkyem: ruled out by clause A, 37.5% related"))
+  tab.press("right")
+  tab.press("right")
+  expect chosen_pair(tab) == "Aya × Bese"
 }
 
 test "a parent can be picked by name, but not as its own partner" {

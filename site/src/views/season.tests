@@ -148,3 +148,32 @@ test "dropping a cross leaves the others, in their order" {
   expect listed(tab) == ["Nsaa × Sika", "Dua × Nsoroma", "Denkyem × Fofo"]
   expect tab.texts(css(".count")) == ["3/5"]
 }
+
+test "the count warns of one flagged cross among others, though it's permitted" {
+  tab = open_tab("/")
+  tab.click("Use clause C")
+  tab.click("Plan for this season")
+  expect not tab.is_visible(css(".count.warning"))
+  choose(tab, "Owia", "Wawa")
+  tab.click("Plan for this season")
+  expect tab.texts(css(".count.warning")) == ["2/5"]
+}
+
+test "three tabs take turns, and none loses what another did" {
+  (planner, tester, editor) = (open_tab("/"), open_tab("/"), open_tab("/"))
+  tester.click("Family tree")
+  choose(planner, "Owia", "Wawa")
+  planner.click("Plan it anyway")
+  tester.type("Wawa's father", "Owia")
+  editor.click("Plan for this season")
+  editor.click("Start from")
+  editor.click("Replanting")
+  tester.type("Afram's father", "Criollo")
+  planner.click("Remove clause A")
+  for tab in [planner, tester, editor] {
+    open_season(tab)
+    expect tab.count(css(".clause")) == 3 and listed(tab) == ["Owia × Wawa", "Fofo × Dua"]
+    expect tab.texts(css(".planned-cross small"))
+      == ["50% related", "Ruled out by clause C", "9.38% related"]
+  }
+}
