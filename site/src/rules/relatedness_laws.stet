@@ -47,7 +47,6 @@ pub proof fn strangers_are_never_related(pedigree: Pedigree, a: TreeId, b: TreeI
   decreases max(a, b)
 
   (older, younger) = (min(a, b), max(a, b))
-  prove pedigree.has_in_line(older, older)
   parents = pedigree.parents(younger)
   if parents.mother is :tree(mother) { strangers_are_never_related(pedigree, older, mother) }
   if parents.father is :tree(father) { strangers_are_never_related(pedigree, older, father) }
@@ -70,16 +69,6 @@ pub proof fn siblings_share_a_quarter_for_each_parent(pedigree: Pedigree, a: Tre
   require a > b
 
   claim between(pedigree, a, b).share() >= in_common * whole / 4
-
-  if ours.mother is :tree(mother)
-      and (ours.mother == theirs.mother or ours.mother == theirs.father) {
-    a_parent_shares_at_least_half(pedigree, mother, b)
-  }
-
-  if ours.father is :tree(father)
-      and (ours.father == theirs.mother or ours.father == theirs.father) {
-    a_parent_shares_at_least_half(pedigree, father, b)
-  }
 }
 
 // Whoever the unknown parents turn out to be, an exact figure stays as it is, and a lower limit was
