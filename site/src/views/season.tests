@@ -29,6 +29,11 @@ test "a cross that's ruled out can't be planned, and an unsure one stays flagged
   tab = open_tab("/")
   choose(tab, "Akoma", "Aya")
   expect tab.count(css(".toggle")) == 0
+  for partner in ["Akoma", "Mako", "Nsaa"] {  // Clauses A, B and D rule these out.
+    choose(tab, "Bese", partner)
+    expect tab.count(css(".toggle")) == 0
+  }
+
   choose(tab, "Owia", "Wawa")
   tab.click("Plan it anyway")
   open_season(tab)
@@ -176,4 +181,15 @@ test "three tabs take turns, and none loses what another did" {
     expect tab.texts(css(".planned-cross small"))
       == ["50% related", "Ruled out by clause C", "9.38% related"]
   }
+}
+
+test "a tree is suggested once its missing ancestor has been named" {
+  tab = open_tab("/")
+  tab.click("Family tree")
+  tab.type("Afram's father", "Criollo")
+  open_season(tab)
+  tab.type("Places this season", "12 crosses")
+  tab.click("Suggest crosses")
+  expect listed(tab).has("Denkyem × Owia")
+  expect not listed(tab).any(name => name.contains("Wawa") or name.contains("Hene"))
 }
