@@ -24,37 +24,74 @@ reloaded, or another tab changes it.
 ## The rules that it keeps
 
 These are proved for every family tree, every pair and every list of clauses, in site/src/rules.
-They say nothing of a call that panics, and it isn't proved that none does.
 
 **One tree can't satisfy both halves.** "One parent has this, and the other has that" is met just
 when the two halves can go to two different trees. A tree that fits both doesn't make up for a
-partner that fits neither. "Either" needs one tree to fit, and "both" needs two.
+partner that fits neither. It's broken just when, either way round, some tree is known not to fit
+its half. "Either" is met just when at least one tree fits, and broken just when both are known not
+to. "Both" is met just when two fit, and broken just when one is known not to. Each quality, and
+each clause on flowering or an average, is proved to mean what it says too.
 
-**Relatedness is the same in either direction,** and so is each clause's answer and each verdict.
-Trees with a recorded ancestor in common never come out at 0%, and a tree is at least 50% related to
-its parent.
+**Relatedness is the same in either direction,** and so is each clause's answer and each verdict. A
+pair comes out at 0% just when it has no recorded ancestor in common. A tree is at least 50% related
+to its parent or a full sibling, and 25% to a half sibling.
 
-**Unknown ancestry is always flagged.** A pair is flagged just when a parent is unknown somewhere in
-either line, and then its figure is only a lower limit. A flagged pair never meets a limit on
-relatedness, and a tree with a gap is never said to be free of some founder. Whoever the missing
-parents turn out to be, a lower limit was never too high, and an unflagged figure doesn't change.
+**Unknown ancestry is always flagged.** A pedigree keeps the parents that it's given, and a tree's
+line is just itself and those that a chain of parents leads back to. A pair is flagged just when a
+parent is unknown somewhere in either line, and then its figure is only a lower limit. A flagged
+pair never meets a limit on relatedness, and a tree with a gap is never said to be free of some
+founder. Only a flagged cross can be unsure.
 
 **The verdict names the right clause.** The survey holds every pairing. A cross is permitted just
-when it meets every clause that's switched on. If it breaks any, the first of those is named.
+when it meets every clause that's switched on. If it breaks any, the first of those is named. Each
+cross, whether it's assessed alone or in the survey, carries its own pair's verdict, figure and
+flag.
 
-**A plan** never has more crosses than places, or the same cross twice. A suggested cross is
-permitted and unflagged.
+**A permitted cross stays so, whoever the missing parents turn out to be.** One that's ruled out
+stays so too, unless the clause that's named asks for fully recorded ancestry. A lower limit was
+never too high, and an unflagged figure doesn't change. This is about naming a parent that was
+unknown, and not about changing or forgetting one that was named.
+
+**A plan** never has more crosses than places, or the same cross twice. Dropping a cross leaves the
+others in their order. Filling a plan from the survey keeps what it has, and adds only pairs that
+are permitted, flower together and have no gap in either line. It leaves a place free only when no
+such pair is left.
+
+These are proved for any work on this farm, in workspace.stet and lineage.stet.
+
+**A named parent counts.** The pedigree is the farm's records with just the named parents filled in.
+Naming or forgetting one changes no other. The season's list has every planned cross, in order,
+judged by the clauses and named parents as they are now. The missing parents that are found for a
+pair are just those in its two lines, so there are some just when it's flagged.
+
+**Adding, changing or removing a clause** leaves the other clauses, the named parents and the plan
+as they were.
+
+### Where the proofs stop
+
+They end at the values that session.stet and the views are given. No proof says that a view passes
+the current clauses and pedigree, or draws what it gets. They say nothing of a call that panics.
+Assessing a cross and filling a plan are proved not to, short of running out of stack or memory, but
+the rest isn't.
+
+### What's checked as it runs
+
+Saved work isn't loaded if it has more than 26 clauses or two with one id, asks for the ancestry of
+a tree that's no founder, names a parent that the page wouldn't offer, or has a plan that's
+overfull, repeats a cross or uses a tree that isn't standing.
 
 ### What's only tested
 
-- The relatedness figures themselves. They're compared with textbook cases, and with Wright's path
-  counting on generated family trees.
-- The tracing of a tree's line through its parents, by which the claims on ancestry are stated.
-- Whether a tree has a given score or founder, whether a pair meets a clause on flowering or on an
-  average, and the counts under each clause.
-- Which crosses are suggested first, and the filling of a plan with them.
-- All that the page draws and says, including that a flag is shown, as well as editing, undo, saving
-  and the field sheet. Page tests read these back, and compare them with answers worked out apart.
+- The relatedness figures, beyond the limits above. They're compared with textbook cases, with
+  Wright's path counting on generated family trees, and with a table of the whole farm.
+- That the farm's tables are read into the right parents and scores, that a measure picks out the
+  right score, and that no pairing is counted twice.
+- How many crosses a clause is the sole obstacle to, which crosses are suggested first, and which
+  shared ancestors are the nearest.
+- All that the page draws and says, including that a flag is shown and that a cross which is ruled
+  out can't be planned, as well as the editors, reordering, undo, saving and the field sheet. Page
+  tests read these back, and compare them with answers worked out apart. views/results.tests does so
+  for every view of generated work, against the plain version of the rules in plain.tests.
 
 ## What was decided where the brief is silent
 
