@@ -81,6 +81,13 @@ h1, h2, h3 { font-family: var(--font-heading); letter-spacing: 0 }
   clip-path: polygon(0 0, 100% 0, 100% 100%);
 }
 
+/* These are nothing but a background, which a printer or a high-contrast theme would leave out. */
+.mark.flagged::after, .track, .months span, .swatch {
+  -webkit-print-color-adjust: exact;
+  print-color-adjust: exact;
+  forced-color-adjust: none;
+}
+
 .pod { fill: var(--pod, #fbc94c) }
 .pod .ribs { fill: none; stroke: var(--ribs, #b5661b); stroke-width: .9; stroke-linecap: round }
 
