@@ -86,3 +86,14 @@ test "the reasons, and the trees that fit a clause, follow a named parent" {
   ]
   expect tab.texts(css(".kinship")) == ["53.13% related. Mako is an ancestor of the other."]
 }
+
+test "a parent of both trees is among their nearest shared ancestors" {
+  tab = look_into("Wawa", "Hene")
+  tab.type("Wawa's father", "Nanay")
+  tab.type("Hene's mother", "Nanay")
+  tab.type("Hene's father", "Denkyem")
+
+  // Nanay is also a parent of Pra, who's a grandparent of both.
+  expect tab.texts(css(".kinship"))
+    == ["46.88% related. Their nearest shared ancestors are Nanay, Scavina and Pra."]
+}
