@@ -67,10 +67,33 @@ pub fn side_of(pedigree: Pedigree, pair: Pair, tree: TreeId) -> Side {
   }
 }
 
-// The shared ancestors that aren't just the forebears of another one.
+// The shared ancestors that aren't just the forebears of a nearer one. A named parent can skip
+// generations, so a forebear isn't always further from the pair than its own descendant is.
 pub fn nearest_shared(pedigree: Pedigree, pair: Pair) -> List<TreeId> {
-  shared = farm.all_ids.filter(tree => side_of(pedigree, pair, tree) == :shared)
-  shared.filter(
-    tree => not shared.any(other => other != tree and pedigree.has_in_line(other, tree))
+  shared = farm.all_ids.filter_map(tree => {
+    from_first = try steps_back(pedigree, pair.first.id, tree)
+    from_second = try steps_back(pedigree, pair.second.id, tree)
+    Shared { tree, steps: from_first + from_second }
+  })
+
+  nearest = shared.filter(
+    it => not shared.any(
+      other => other.steps < it.steps and pedigree.has_in_line(other.tree, it.tree)
+    )
   )
+  nearest.map(it => it.tree)
+}
+
+// An ancestor of both trees, and how many steps it takes to go from one to the other through it.
+data Shared { tree: TreeId, steps: Int }
+
+// The fewest generations from a tree back to an ancestor. It's none if that isn't in its line.
+fn steps_back(pedigree: Pedigree, tree: TreeId, ancestor: TreeId) -> Int? {
+  if tree == ancestor { return 0 }
+  by_parent = Role.all.filter_map(role => {
+    :tree(parent) = pedigree.parents(tree).get(role) else return none
+    steps_back(pedigree, parent, ancestor)
+  })
+
+  1 + (try by_parent.min())
 }
