@@ -26,3 +26,43 @@ test "a change keeps what another tab has saved, even before this one hears of i
   expect saved(tab) == Workspace { ..theirs, rules: theirs.rules[1..] }
   expect tab.texts(css(".count")) == ["1/5"]
 }
+
+test "no control erases work that this tab hasn't heard of, and nor does undoing it" {
+  (control, choice) = each(
+    ("Undo", ""),
+    ("Redo", ""),
+    ("Use clause A", ""),
+    ("Remove clause B", ""),
+    ("Plan for this season", ""),
+    ("Most relatedness", "4"),
+    ("Hene's mother", "Volta"),
+  )
+
+  tab = open_tab("/")
+  for step in ["Use clause D", "Remove clause D", "Undo", "Edit clause C", "Family tree"] {
+    tab.click(step)
+  }
+
+  theirs = save_unheard(tab)
+  if choice.is_empty() { tab.click(control) } else { tab.type(control, choice) }
+  expect saved(tab).plan.has(pair_of("Bese", "Kete"))
+  expect saved(tab).findings.has(theirs.findings[0])
+  expect (saved(tab) == theirs) == (control is "Undo" | "Redo")
+  for _ in 0..2 { tab.press("ctrl+z") }
+  expect saved(tab) == theirs
+}
+
+test "changes that couldn't be saved are all kept, and saved once there's room" {
+  tab = open_tab("/")
+  tab.click("Use clause D")
+  tab.set_storage_full(true)
+  for step in ["Plan for this season", "Remove clause A", "Use clause A", "Undo"] {
+    tab.click(step)
+  }
+
+  expect tab.has_text(css("[role=alert]"), "couldn't be saved")
+  tab.set_storage_full(false)
+  tab.click("Use clause B")
+  expect saved(tab).rules.map(rule => rule.is_on) == [true, false, false]
+  expect saved(tab).plan.has(pair_of("Fofo", "Dua"))
+}
