@@ -34,7 +34,7 @@ var slide = Slide.idle
 
 // Makes a change as one step that can be undone.
 pub fn change(make_change: fn(edit Workspace)) {
-  var changed = copy @work
+  var changed = newest_work()
   if @slide == :moving(true) {
     make_change(edit changed)
   } else {
@@ -54,13 +54,19 @@ pub fn as_part_of_slide(handle: fn()) {
 pub fn end_slide() { @slide = :idle }
 
 pub fn step_back() {
-  var earlier = copy @work
+  var earlier = newest_work()
   if @history.undo(edit earlier) { save(earlier) }
 }
 
 pub fn step_forward() {
-  var later = copy @work
+  var later = newest_work()
   if @history.redo(edit later) { save(later) }
+}
+
+// A save replaces everything, so it has to start from what another tab may have only just saved.
+fn newest_work() -> Workspace {
+  @store.read_again()
+  @work
 }
 
 fn save(changed: Workspace) {
