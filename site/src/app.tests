@@ -95,3 +95,12 @@ test "no mix of clicks and keys breaks the page" {
   set_time_limit(120s)
   open_tab("/").run_random_steps(80)
 }
+
+test "the counts, the flag and the family tree's lines are explained without a pointer" {
+  tab = open_tab("/")
+  expect tab.has_text(css(".clauses"), "If a clause is its sole obstacle")
+  tab.click("Trees")
+  expect tab.has_text(css(".orchard"), "a flag marks unknown ancestry")
+  tab.click("Family tree")
+  expect tab.has_text(css(".legend"), "the one from the left is the mother's")
+}
