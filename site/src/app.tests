@@ -104,3 +104,14 @@ test "the counts, the flag and the family tree's lines are explained without a p
   tab.click("Family tree")
   expect tab.has_text(css(".legend"), "the one from the left is the mother's")
 }
+
+test "every tooltip is on something that the keyboard can reach" {
+  tab = open_tab("/")
+  tab.click("Edit clause A")
+  tab.click("Plan for this season")
+  for at in 1..=5 {
+    tab.click(css("[role=tab]:nth-of-type({at})"))
+    expect tab.count(css("button[data-tip]")) > 0
+    expect tab.count(css("[data-tip]:not(button)")) == 0
+  }
+}
