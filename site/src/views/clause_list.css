@@ -18,7 +18,8 @@ p { margin: 0 }
 .off .sentence, .off > :global(.mark) { opacity: .55 }
 
 footer { display: flex; grid-column: 1 / -1; align-items: center }
-.effect { flex: 1; color: var(--muted-foreground); font-size: .75rem }
+.effect { flex: 1 }
+.effect, .counting { color: var(--muted-foreground); font-size: .75rem }
 .editor { display: grid; grid-column: 1 / -1; gap: .7rem; margin-left: -1.1rem; padding: .65rem 0 .4rem; border-top: 1px solid var(--line) }
 
 .add { justify-content: center; border: 1px dashed var(--input); border-radius: 12px; background: none; box-shadow: none }

@@ -50,6 +50,11 @@ pub view ClauseList() {
     </Sortable>
     <AddMenu/>
     if session.totals.permitted == 0 { <p class="alert warning">{way_out()}</p> }
+    if not @cards.is_empty() {
+      <p class="counting">
+        "A cross is counted under the first clause that it breaks. If a clause is its sole obstacle, switching that off permits the cross."
+      </p>
+    }
   </section>
 }
 
@@ -68,12 +73,7 @@ view ClauseCard(at: Size, rule: Rule) {
       on.change={update(Rule { ..rule, is_on: checked })}
     />
     <footer>
-      <p
-        class="effect"
-        data-tip="A cross is counted under the first clause that it breaks. If this clause is its sole obstacle, switching it off permits the cross."
-      >
-        {describe(at)}
-      </p>
+      <p class="effect">{describe(at)}</p>
       <button
         class="ghost icon small"
         aria-label="Edit {@name}"

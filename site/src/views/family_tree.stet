@@ -131,5 +131,6 @@ view Key() {
     </li>
     <li class="side-shared"><span class="swatch"></span>"In both lines"</li>
     <li>"Pick two standing trees to trace theirs."</li>
+    <li>"Where two solid lines reach a tree, the one from the left is the mother's."</li>
   </ul>
 }

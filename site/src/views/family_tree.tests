@@ -35,3 +35,12 @@ test "each unknown parent is drawn" {
   expect tab.count(css(".missing")) == 4
   expect tab.count(css(".link")) == 24 * 2 - 4
 }
+
+test "a recorded mother is to the left of a recorded father, as the key says" {
+  for id in farm.all_ids {
+    parents = farm.records.parents(id)
+    if parents.mother is :tree(mother) and parents.father is :tree(father) {
+      expect place(mother).x < place(father).x
+    }
+  }
+}

@@ -64,7 +64,7 @@ pub view Orchard() {
       view cell(line, field) { <Cell line={line} field={field}/> }
     </data_table.Table>
     <p>
-      "Resistance to black pod, tolerance of swollen shoot and flavour are scored from 1 to 9, where 9 is best. Good scores are in bold. Partners are the trees that your clauses permit it to be crossed with."
+      "Resistance to black pod, tolerance of swollen shoot and flavour are scored from 1 to 9, where 9 is best. Good scores are in bold, and a flag marks unknown ancestry. Partners are the trees that your clauses permit it to be crossed with."
     </p>
   </div>
 }
@@ -77,7 +77,7 @@ view Cell(line: Line, field: Str) {
     "parents" => {
       {line.parents}
       if session.pedigree.has_gap(line.id) {
-        <span class="gap" role="img" aria-label="Unknown ancestry" data-tip="Unknown ancestry">
+        <span class="gap" role="img" aria-label="Unknown ancestry">
           <Icon name={icons.flag}/>
         </span>
       }
