@@ -8,6 +8,25 @@ each season. You write clauses about the parents that you want, and it tests all
     stet prove
     stet test
 
+## Questions for the owner
+
+The brief doesn't settle these. Each says what the page does today.
+
+1. **Should close kin or unknown ancestry need more than a clause to keep them out?** With the
+   clause on relatedness switched off, Dua and its own father are permitted, and the plan shows
+   68.75% but no warning. Owia × Wawa is permitted too, with its flag. The plan could warn of close
+   kin, and a flagged cross could always count as unsure.
+2. **Should replaced work outlast a reload?** "Start from" replaces every clause without asking, and
+   changing "One and the other" to "Either" or "Both" drops the second half. Undo brings them back,
+   but not after a reload or a change in another tab. The page could ask first, or save its history.
+3. **Does the work need a backup?** It's in one browser, with no export, and a browser that's killed
+   may lose its latest saves. If any of it can't be read, the clauses, named parents and plan all
+   start afresh. The page says so, and keeps the old text under "cocoa-crossing.unread", but offers
+   no way to get it back.
+4. **What may a DNA test find?** Only a listed tree of an earlier generation can be named, so a
+   parent from off the farm leaves the flag up for good. One tree can be named as both parents,
+   which can put a figure over 100%.
+
 ## Using it
 
 - **Write clauses** about either parent, both, one and the other, or the pair. They can ask for
@@ -19,7 +38,7 @@ each season. You write clauses about the parents that you want, and it tests all
 - **Plan the season** by hand or from suggestions, and download a field sheet.
 
 Your work is saved in the browser, and each change can be undone until the page is closed or
-reloaded, or another tab changes it.
+reloaded, or another tab changes it. If two tabs change one clause at once, the later change wins.
 
 ## The rules that it keeps
 
@@ -33,8 +52,9 @@ to. "Both" is met just when two fit, and broken just when one is known not to. E
 each clause on flowering or an average, is proved to mean what it says too.
 
 **Relatedness is the same in either direction,** and so is each clause's answer and each verdict. A
-pair comes out at 0% just when it has no recorded ancestor in common. A tree is at least 50% related
-to its parent or a full sibling, and 25% to a half sibling.
+pair with full records comes out at 0% just when the two lines have no tree in common. A tree is at
+least 50% related to its parent or a full sibling, and 25% to a half sibling. How closely other kin
+are related, such as cousins, is only tested.
 
 **Unknown ancestry is always flagged.** A pedigree keeps the parents that it's given, and a tree's
 line is just itself and those that a chain of parents leads back to. A pair is flagged just when a
@@ -92,11 +112,15 @@ overfull, repeats a cross or uses a tree that isn't standing.
   out can't be planned, as well as the editors, reordering, undo, saving and the field sheet. Page
   tests read these back, and compare them with answers worked out apart. views/results.tests does so
   for every view of generated work, against the plain version of the rules in plain.tests.
+- That flags, bars and months are styled to stay on paper and in high contrast. test/backgrounds.mjs
+  checks this in Chromium, under `stet test --scripts`.
 
 ## What was decided where the brief is silent
 
 - **Relatedness** is the additive relationship: 50% for siblings, 25% for half siblings and 12.5%
   for first cousins, and more in an inbred family. Figures are rounded only to be shown.
+- **The nearest shared ancestors** are all the shared ones, less any that has a shared descendant
+  who's nearer to the pair, counting generations on both sides.
 - **The eight founders count as unrelated,** since each is recorded as coming from a wild population
   of its own. Any other missing parent is unknown.
 - **There's a third verdict, unsure,** for a cross that breaks no clause but has one that the records
