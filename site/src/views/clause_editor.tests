@@ -128,3 +128,11 @@ test "changing or removing one quality leaves those on each side of it" {
   expect sentence(tab, 3)
     == "Either parent has swollen shoot tolerance of 6 or more and yield of 1,700 kg/ha or more."
 }
+
+test "a look at Either and Both doesn't lose the second half" {
+  tab = open_tab("/")
+  for step in ["Edit clause A", "Either", "Both", "One and the other"] { tab.click(step) }
+  expect sentence(tab, 0)
+    == "One parent has black pod resistance of 7 or more, and the other has yield of 1,700 kg/ha or more."
+  expect totals(tab) == "13 permitted 7 unsure 100 ruled out"
+}
