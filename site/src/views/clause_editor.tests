@@ -136,3 +136,54 @@ test "a look at Either and Both doesn't lose the second half" {
     == "One parent has black pod resistance of 7 or more, and the other has yield of 1,700 kg/ha or more."
   expect totals(tab) == "13 permitted 7 unsure 100 ruled out"
 }
+
+// What the first clause asks of one tree, and of the other if it has a second half.
+fn halves(tab: BrowserTab) -> (Text, Text?) {
+  var words = sentence(tab, 0)
+  for opening in ["Either parent has ", "Both parents have ", "One parent has "] {
+    words = words.replace(opening, "")
+  }
+
+  (first, second) = words[..words.size - 1].cut_text(", and the other has ")
+  (Text(first), second.map(it => Text(it)))
+}
+
+type Edit = scope(Scope) | add_to_first | add_to_last | undo | redo | either_in_another_tab
+type Edits = List<Edit> where it.size <= 8
+
+fn expect_halves_to_last(edits: [Edit]) {
+  tab = open_tab("/")
+  tab.click("Edit clause A")
+  var latest_second = halves(tab).1
+  for step in edits + [Edit.scope(:both), :scope(:one_and_other)] {
+    first = halves(tab).0
+    match step {
+      :scope(scope) => {
+        tab.click(scope.label)
+        expect halves(tab) == (first, if scope == :one_and_other { latest_second } else { none })
+      }
+      :add_to_first => tab.click(css(".segmented + .profile > header button"))
+      :add_to_last => tab.click(css(".profile:last-child > header button"))
+      :undo => tab.press("ctrl+z")
+      :redo => tab.press("ctrl+shift+z")
+      :either_in_another_tab => {
+        other = open_tab("/")
+        for label in ["Edit clause A", "Either"] { other.click(label) }
+        other.close()
+      }
+    }
+
+    if halves(tab).1 is some(second) { latest_second = second }
+  }
+}
+
+test "choosing who a clause is about leaves each half as it last was" (edits: Edits) {
+  set_time_limit(120s)
+  expect_halves_to_last(edits)
+}
+
+test "the second half comes back as it last was, whatever took it away" {
+  expect_halves_to_last([:add_to_last, :scope(:either), :add_to_first])
+  expect_halves_to_last([:scope(:either), :scope(:one_and_other), :add_to_last, :undo, :undo])
+  expect_halves_to_last([:add_to_last, :either_in_another_tab])
+}
