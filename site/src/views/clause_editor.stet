@@ -8,13 +8,22 @@ import ./fields { LevelSlider, Slider }
 import ./profile_editor { ProfileEditor }
 
 pub view ClauseEditor(clause: Clause, on.edit: Clause) {
+  var latest_second_half: Profile? = none
+
+  // It follows the clause and not the buttons, since Undo or another tab can change that too.
+  task remember_second_half {
+    restart on clause
+
+    if clause is :one_and_other(_, other) { @latest_second_half = other }
+  }
+
   if subject_of(clause) is some((scope, profile)) {
     <div class="segmented" role="group" aria-label="Who it's about">
       for choice in Scope.all {
         <button
           class="small"
           aria-pressed={choice == scope}
-          on.click={if choice != scope { on.edit(about(choice, profile)) }}
+          on.click={if choice != scope { on.edit(about(choice, profile, @latest_second_half)) }}
         >
           {choice.label}
         </button>
@@ -100,10 +109,10 @@ fn subject_of(clause: Clause) -> (Scope, Profile)? {
   }
 }
 
-fn about(scope: Scope, profile: Profile) -> Clause {
+fn about(scope: Scope, profile: Profile, second_half: Profile?) -> Clause {
   match scope {
     :either => :either_parent(profile)
     :both => :both_parents(profile)
-    :one_and_other => :one_and_other(profile, [presets.another_quality(profile)])
+    :one_and_other => :one_and_other(profile, second_half else [presets.another_quality(profile)])
   }
 }

@@ -187,3 +187,14 @@ test "the second half comes back as it last was, whatever took it away" {
   expect_halves_to_last([:scope(:either), :scope(:one_and_other), :add_to_last, :undo, :undo])
   expect_halves_to_last([:add_to_last, :either_in_another_tab])
 }
+
+test "a second half stays with its own clause, even if that's moved" {
+  tab = open_tab("/")
+  for step in ["Edit clause A", "Either"] { tab.click(step) }
+  tab.press_in("Move clause A", "space")
+  for key in ["down", "space"] { tab.press(key) }
+  tab.click("One and the other")
+  expect sentence(tab, 1).ends_with("the other has yield of 1,700 kg/ha or more.")
+  for step in ["Edit clause D", "One and the other"] { tab.click(step) }
+  expect sentence(tab, 3).ends_with("the other has black pod resistance of 7 or more.")
+}
