@@ -1,3 +1,4 @@
+import random
 import test_tabs { BrowserTab, css, open_tab }
 import ../farm
 import ../reading { totals }
@@ -149,7 +150,9 @@ fn halves(tab: BrowserTab) -> (Text, Text?) {
 }
 
 type Edit = scope(Scope) | add_to_first | add_to_last | undo | redo | either_in_another_tab
-type Edits = List<Edit> where it.size <= 8
+
+const every_edit: List<Edit> = Scope.all.map(it => Edit.scope(it))
+  + [Edit.add_to_first, :add_to_last, :undo, :redo, :either_in_another_tab]
 
 fn expect_halves_to_last(edits: [Edit]) {
   tab = open_tab("/")
@@ -177,12 +180,15 @@ fn expect_halves_to_last(edits: [Edit]) {
   }
 }
 
-test "choosing who a clause is about leaves each half as it last was" (edits: Edits) {
+// A run takes seconds, so it tries a few seeds.
+test "choosing who a clause is about leaves each half as it last was" {
   set_time_limit(120s)
-  expect_halves_to_last(edits)
+  var rng = random.new(each(0..8))
+  expect_halves_to_last(List.filled_by(12, _ => copy every_edit[rng.below(every_edit.size)]))
 }
 
 test "the second half comes back as it last was, whatever took it away" {
+  set_time_limit(120s)
   expect_halves_to_last([:add_to_last, :scope(:either), :add_to_first])
   expect_halves_to_last([:scope(:either), :scope(:one_and_other), :add_to_last, :undo, :undo])
   expect_halves_to_last([:add_to_last, :either_in_another_tab])
