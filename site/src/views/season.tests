@@ -193,3 +193,28 @@ test "a tree is suggested once its missing ancestor has been named" {
   expect listed(tab).has("Denkyem × Owia")
   expect not listed(tab).any(name => name.contains("Wawa") or name.contains("Hene"))
 }
+
+fn start_blank(tab: BrowserTab) {
+  for step in ["Start from", "Blank"] { tab.click(step) }
+}
+
+fn plan_cross(tab: BrowserTab, first: Str, second: Str) {
+  choose(tab, first, second)
+  tab.click("Plan for this season")
+}
+
+// Downloads the field sheet, and reads one of its columns.
+fn sheet_column(tab: BrowserTab, heading: Str) -> List<Text> {
+  tab.click("Field sheet")
+  rows = csv.rows(tab.downloads()[0].text(), ',')
+  at = rows[0].find(heading) else panic("the sheet has this column")
+  rows[1..].map(row => copy row[at])
+}
+
+test "the field sheet lists a spell over the new year from its start" {
+  tab = open_tab("/")
+  start_blank(tab)
+  plan_cross(tab, "Tabono", "Hene")
+  open_season(tab)
+  expect sheet_column(tab, "Pollinate in") == ["November, December, January and February"]
+}
