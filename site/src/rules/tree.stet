@@ -66,5 +66,13 @@ pub fn shared_months(a: Tree, b: Tree) -> List<Month> {
     result.has(month) == (a.flowering.has(month) and b.flowering.has(month))
   }
 
+  // A month that carries on a spell comes straight after the month before it. Only a spell that
+  // lasts all year has no start.
+  claim result.size == 12 or every at, month in result {
+    every earlier in result {
+      if (Int(earlier) + 1) % 12 == Int(month) { at > 0 and result[at - 1] == earlier }
+    }
+  }
+
   Month.all.filter(month => a.flowering.has(month) and b.flowering.has(month))
 }
