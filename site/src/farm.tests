@@ -40,7 +40,7 @@ test "every score is on its measure's scale" {
 
 test "flowering overlaps across the new year" {
   expect shared_months(named("Tabono"), named("Hene"))
-    == [:january, :february, :november, :december]
+    == [:november, :december, :january, :february]
   expect shared_months(named("Tabono"), named("Mako")) == [:october]
   expect shared_months(named("Tabono"), named("Sika")).is_empty()
 }

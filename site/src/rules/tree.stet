@@ -28,6 +28,8 @@ pub table Month | label: Str {
   december      | "December"
 }
 
+fn Month.previous(self) -> Month { Month.all[(Int(self) + 11) % 12] }
+
 // The months that a tree flowers in, with both ends included. They may run over the new year.
 pub data Flowering { first: Month, last: Month }
 
@@ -60,19 +62,50 @@ pub fn Tree.level(self, measure: Measure) -> Level {
   }
 }
 
-// The months in which both trees are in flower, from January on.
+// The months in which both trees are in flower, in the order that they come.
 pub fn shared_months(a: Tree, b: Tree) -> List<Month> {
   claim every month: Month {
     result.has(month) == (a.flowering.has(month) and b.flowering.has(month))
   }
 
-  // A month that carries on a spell comes straight after the month before it. Only a spell that
-  // lasts all year has no start.
-  claim result.size == 12 or every at, month in result {
-    every earlier in result {
-      if (Int(earlier) + 1) % 12 == Int(month) { at > 0 and result[at - 1] == earlier }
+  claim result.size == Month.all.count(month => a.flowering.has(month) and b.flowering.has(month))
+  claim is_in_spells(result)
+
+  from_start_of_spell(Month.all.filter(month => a.flowering.has(month) and b.flowering.has(month)))
+}
+
+// A month that carries on a spell comes straight after the month before it. Only a spell that lasts
+// all year has no start.
+spec fn is_in_spells(months: [Month]) -> Bool {
+  (every month: Month { months.has(month) }) or every at, month in months {
+    every earlier in months {
+      if (Int(earlier) + 1) % 12 == Int(month) { at > 0 and months[at - 1] == earlier }
+    }
+  }
+}
+
+// Takes months that are listed from January on.
+fn from_start_of_spell(months: [Month]) -> List<Month> {
+  proved require every later in 0..months.size {
+    every earlier in 0..later { Int(months[earlier]) < Int(months[later]) }
+  }
+
+  claim is_permutation(result, months)
+  claim is_in_spells(result)
+
+  prove every at, month in months {
+    every before, earlier in months {
+      if (Int(earlier) + 1) % 12 == Int(month) {
+        before == at - 1 or (at == 0 and before == months.size - 1)
+      }
     }
   }
 
-  Month.all.filter(month => a.flowering.has(month) and b.flowering.has(month))
+  start = months.find_where(month => not months.has(month.previous())) else {
+    prove every month: Month { if months.has(month) { months.has(month.previous()) } }
+    prove every month: Month { months.has(month) == months.has(:january) } by { cases month }
+    return months
+  }
+
+  months[start..] + months[..start]
 }
