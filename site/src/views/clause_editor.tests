@@ -204,3 +204,10 @@ test "a second half stays with its own clause, even if that's moved" {
   for step in ["Edit clause D", "One and the other"] { tab.click(step) }
   expect sentence(tab, 3).ends_with("the other has black pod resistance of 7 or more.")
 }
+
+test "a drag that ends where it began leaves nothing to undo" {
+  tab = open_tab("/")
+  tab.click("Edit clause B")
+  drag(tab, "Least months together", [0.4, 1.0, 0.4])
+  expect tab.value("Least months together") == "3" and tab.is_disabled("Undo")
+}
