@@ -211,3 +211,63 @@ test "a drag that ends where it began leaves nothing to undo" {
   drag(tab, "Least months together", [0.4, 1.0, 0.4])
   expect tab.value("Least months together") == "3" and tab.is_disabled("Undo")
 }
+
+// Every version of the clauses that Undo and Redo should reach, and which of them is showing.
+data Versions { all: List<List<Text>>, at: Int = 0 }
+
+fn Versions.note(edit self, showing: List<Text>) {
+  if showing == @all[@at] { return }
+  @all = @all[..@at + 1] + [showing]
+  @at += 1
+}
+
+fn clauses_showing(tab: BrowserTab) -> List<Text> {
+  tab.texts(css(".sentence")) + tab.texts(css(".off .sentence"))
+}
+
+test "Undo and Redo have a step for just the drags and presses that changed something" {
+  set_time_limit(120s)
+  (seed, letter, slider) = each(
+    (0, "A", "The other, quality 1: level"),
+    (1, "B", "Least months together"),
+    (2, "C", "Most relatedness"),
+    (3, "D", "Either parent, quality 1: level"),
+  )
+
+  var rng = random.new(seed)
+  tab = open_tab("/")
+  tab.click("Edit clause {letter}")
+  var versions = Versions { all: [clauses_showing(tab)] }
+  for _ in 0..24 {
+    match rng.below(6) {
+      0 => if versions.at > 0 {
+        tab.press("ctrl+z")
+        versions.at -= 1
+      }
+      1 => if versions.at < versions.all.size - 1 {
+        tab.click("Redo")
+        versions.at += 1
+      }
+      2 => {
+        tab.click("Use clause A")
+        versions.note(clauses_showing(tab))
+      }
+      else => {
+        // With only two places to stop, a drag often ends where the last one did.
+        drag(tab, slider, [0.5, F64(rng.below(2))])
+        versions.note(clauses_showing(tab))
+      }
+    }
+
+    expect clauses_showing(tab) == versions.all[versions.at]
+    expect tab.is_enabled("Undo") == (versions.at > 0)
+    expect tab.is_enabled("Redo") == (versions.at < versions.all.size - 1)
+  }
+
+  for earlier in reverse versions.all[..versions.at] {
+    tab.click("Undo")
+    expect clauses_showing(tab) == earlier
+  }
+
+  expect tab.is_disabled("Undo")
+}
