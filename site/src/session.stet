@@ -24,43 +24,51 @@ pub live totals = tally(@crosses)
 pub live plan = @work.plan
 pub live planned = @work.planned()
 
-pub live can_undo = @history.can_undo()
-pub live can_redo = @history.can_redo()
+// A slider sends many changes in one drag. They become one step to undo when it ends, and only if
+// they add up to a change.
+var is_sliding = false
+var before_slide: Workspace? = none
 
-// A slider sends many changes in one drag, and they count as one step to undo.
-type Slide = idle | moving(has_step: Bool) | paused
+live has_slid = @before_slide is some(before) and before != @work
 
-var slide = Slide.idle
+pub live can_undo = @has_slid or @history.can_undo()
+pub live can_redo = not @has_slid and @history.can_redo()
 
 // Makes a change as one step that can be undone.
 pub fn change(make_change: fn(edit Workspace)) {
   var changed = newest_work()
-  if @slide == :moving(true) {
+  if @is_sliding {
+    if @before_slide is none { @before_slide = changed }
     make_change(edit changed)
   } else {
+    end_slide()
     @history.change(edit changed, make_change)
   }
 
-  save(changed)
+  @store.set(changed)
 }
 
 // Runs the handler for one movement of a slider, which joins the step of the movement before it.
 pub fn as_part_of_slide(handle: fn()) {
-  @slide = :moving(@slide == :paused)
+  @is_sliding = true
   handle()
-  @slide = :paused
+  @is_sliding = false
 }
 
-pub fn end_slide() { @slide = :idle }
+pub fn end_slide() {
+  if @before_slide.take() is some(before) and before != @work { @history.record(before) }
+}
 
 pub fn step_back() {
   var earlier = newest_work()
-  if @history.undo(edit earlier) { save(earlier) }
+  end_slide()
+  if @history.undo(edit earlier) { @store.set(earlier) }
 }
 
 pub fn step_forward() {
   var later = newest_work()
-  if @history.redo(edit later) { save(later) }
+  end_slide()
+  if @history.redo(edit later) { @store.set(later) }
 }
 
 // A save replaces everything, so it has to start from what another tab may have only just saved.
@@ -69,12 +77,7 @@ fn newest_work() -> Workspace {
   @work
 }
 
-fn save(changed: Workspace) {
-  end_slide()
-  @store.set(changed)
-}
-
 fn forget_history() {
-  end_slide()
+  @before_slide = none
   @history.clear()
 }

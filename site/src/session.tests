@@ -66,3 +66,18 @@ test "changes that couldn't be saved are all kept, and saved once there's room" 
   expect saved(tab).rules.map(rule => rule.is_on) == [true, false, false]
   expect saved(tab).plan.has(pair_of("Fofo", "Dua"))
 }
+
+test "undoing a drag doesn't erase what another tab saved in the middle of it" {
+  tab = open_tab("/")
+  tab.click("Edit clause B")
+  slider = "Least months together"
+  length = tab.bounding_box(slider).width
+  tab.point_at(slider, length - 8.0, 8.0)
+  tab.pointer_down()
+  theirs = save_unheard(tab)
+  tab.point_at(slider, 8.0, 8.0)
+  tab.pointer_up()
+  expect saved(tab).rules[1].clause == :flower_together(1)
+  tab.click("Undo")
+  expect saved(tab) == theirs and tab.is_disabled("Undo")
+}
