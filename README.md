@@ -8,37 +8,26 @@ each season. You write clauses about the parents that you want, and it tests all
     stet prove
     stet test
 
-## Questions for the owner
-
-The brief doesn't settle these. Each says what the page does today.
-
-1. **Should close kin or unknown ancestry need more than a clause to keep them out?** With the
-   clause on relatedness switched off, Dua and its own father are permitted, and the plan shows
-   68.75% but no warning. Owia × Wawa is permitted too, with its flag. The plan could warn of close
-   kin, and a flagged cross could always count as unsure.
-2. **Should replaced work outlast a reload?** "Start from" replaces every clause without asking, and
-   changing "One and the other" to "Either" or "Both" drops the second half. Undo brings them back,
-   but not after a reload or a change in another tab. The page could ask first, or save its history.
-3. **Does the work need a backup?** It's in one browser, with no export, and a browser that's killed
-   may lose its latest saves. If any of it can't be read, the clauses, named parents and plan all
-   start afresh. The page says so, and keeps the old text under "cocoa-crossing.unread", but offers
-   no way to get it back.
-4. **What may a DNA test find?** Only a listed tree of an earlier generation can be named, so a
-   parent from off the farm leaves the flag up for good. One tree can be named as both parents,
-   which can put a figure over 100%.
-
 ## Using it
 
 - **Write clauses** about either parent, both, one and the other, or the pair. They can ask for
   scores, flowering, ancestry and relatedness. Switch one off or drag it, and the grid follows.
+  While a clause's editor is open, its second half comes back if you return to "One and the other".
+- **Start from** a ready-made list. The page first says how many clauses would go, and asks, unless
+  there are none or they're exactly a ready-made list with every clause switched on.
 - **Read the grid.** A pod is a permitted cross, and a letter is the first clause that rules one
   out. "C?" means that the records can't answer clause C, and an amber corner flags unknown
   ancestry. Pick a square, by pointer or arrow keys, to see the reasons.
 - **Trace a pair** in the family tree, and name a missing parent there if a DNA test finds it.
-- **Plan the season** by hand or from suggestions, and download a field sheet.
+- **Plan the season** by hand or from suggestions, and download a field sheet. Its months run from
+  the start of the spell. A planned cross that's 25% related or more, or whose lower limit is, has
+  the concern "Close kin".
+- **Save a backup** of the clauses, named parents, places and plan, as one file. "Open a backup"
+  asks, and then replaces all the work as one step to undo. Any other file is refused.
 
 Your work is saved in the browser, and each change can be undone until the page is closed or
 reloaded, or another tab changes it. If two tabs change one clause at once, the later change wins.
+If saved work can't be read, the page says so and offers its text as a download.
 
 ## The rules that it keeps
 
@@ -124,10 +113,18 @@ overfull, repeats a cross or uses a tree that isn't standing.
 - **The eight founders count as unrelated,** since each is recorded as coming from a wild population
   of its own. Any other missing parent is unknown.
 - **There's a third verdict, unsure,** for a cross that breaks no clause but has one that the records
-  can't answer. It doesn't count as permitted, though you may plan it anyway. If no clause asks about
-  ancestry, a flagged cross can be permitted, and it keeps its flag.
+  can't answer. It doesn't count as permitted, though you may plan it anyway.
+- **A flagged cross can be permitted** if no clause asks about ancestry. It keeps its flag, and is
+  never suggested.
+- **Close kin are warned of, and not stopped,** since a breeder may want a backcross. The concern
+  doesn't depend on the clauses, and changes no verdict and no suggestion.
+- **Only a listed tree of an earlier generation can be named as a parent.** Naming a parent can
+  satisfy "fully recorded ancestry".
+- **One tree may be named as both parents,** since some cocoa trees pollinate themselves, so a
+  figure can pass 100%.
 - **A tree isn't crossed with itself,** and it makes no difference which tree gives the pollen.
 - **A planned cross stays in the plan** if a later change rules it out, and is marked.
+- **Undo doesn't outlast a reload.**
 - There can be 26 clauses, one for each letter, and up to 12 places in a season.
 
 ## The code
