@@ -102,8 +102,13 @@ pub fn ruling(verdict: Verdict) -> Text {
 
 // What a breeder should know before pollinating a cross.
 pub fn concerns(cross: Cross) -> List<Text> {
+  claim result.has("Close kin") == match cross.relatedness {
+    :exactly(share) | :at_least(share) => share * 100 >= 25 * whole
+  }
+
   var found = List<Text>()
   if cross.verdict != :permitted { found.push(capitalized(ruling(cross.verdict))) }
+  if cross.relatedness.is_close() { found.push("Close kin") }
   if cross.relatedness.is_flagged() { found.push("Unknown ancestry") }
   if shared_months(cross.pair.first, cross.pair.second).is_empty() {
     found.push("Never in flower together")

@@ -1,3 +1,5 @@
+import ./samples { pair_of }
+
 test "percentages" {
   expect [0, whole / 64, whole / 16, whole / 8, whole].map(it => percent(it))
     == ["0%", "1.56%", "6.25%", "12.5%", "100%"]
@@ -31,4 +33,10 @@ test "clauses read as sentences" {
   expect sentence(:flower_together(1)) == "The pair *flower together for 1 month* or more."
   expect sentence(:related_at_most(3)) == "The pair are *at most 18.75% related*."
   expect sentence(:related_at_most(0)) == "The pair are *unrelated*."
+}
+
+test "a figure that only rounds to 25% isn't close kin" {
+  pair = pair_of("Bese", "Fofo")
+  nearly = Cross { pair, relatedness: :exactly(whole / 4 - 1), verdict: :permitted }
+  expect how_related(nearly.relatedness) == "25% related" and concerns(nearly).is_empty()
 }

@@ -3,6 +3,7 @@ import ./plain { Family }
 import ./random_work { random_work }
 import ./rules/relatedness { whole }
 import ./rules/survey { survey }
+import ./wording
 
 test "every cross agrees with the plain version, whatever the clauses and findings" (seed: u32) {
   var rng = random.new(seed)
@@ -15,6 +16,7 @@ test "every cross agrees with the plain version, whatever the clauses and findin
     expect cross.verdict == family.verdict(work.rules, a, b)
     expect cross.relatedness.is_flagged() == family.is_flagged(a, b)
     expect F64(cross.relatedness.share()) / F64(whole) == family.kin[a.id][b.id]
+    expect wording.concerns(cross).has("Close kin") == (family.kin[a.id][b.id] >= 0.25)
   }
 }
 

@@ -25,6 +25,9 @@ pub fn Relatedness.share(self) -> Share {
 
 pub fn Relatedness.is_flagged(self) -> Bool { self is :at_least(_) }
 
+// Close kin are known to be at least as related as half siblings are.
+pub fn Relatedness.is_close(self) -> Bool { @share() >= whole / 4 }
+
 // The younger tree got half of its genes from each parent, and can't be the older one's ancestor.
 // A tree shares more than 100% with itself if its parents are related.
 fn recorded_share(pedigree: Pedigree, a: TreeId, b: TreeId) -> Share {

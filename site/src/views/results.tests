@@ -184,6 +184,7 @@ fn expect_season(tab: BrowserTab, expected: Expected, work: Workspace) {
     expect mark_in(tab, ".planned-cross:nth-child({at + 1})") == expected.mark(a, b)
     concerns = sheet[at][4]
     expect concerns.contains("Unknown ancestry") == expected.family.is_flagged(a, b)
+    expect concerns.contains("Close kin") == (expected.family.kin[a.id][b.id] >= 0.25)
     expect concerns.contains("Ruled out") == (expected.verdict(a, b) is :ruled_out(_))
     expect concerns.contains("Unsure") == (expected.verdict(a, b) is :unsure(_))
   }

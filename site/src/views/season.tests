@@ -1,6 +1,6 @@
 import csv
 import test_tabs { BrowserTab, css, open_tab }
-import ../reading { choose, chosen_pair, mark_in }
+import ../reading { choose, chosen_pair, mark_in, totals }
 
 with test_tabs
 
@@ -129,17 +129,25 @@ test "a named parent that makes a planned pair close kin reaches the list and th
   tab.type("Wawa's father", "Owia")
   open_season(tab)
   expect tab.texts(css(".planned-cross small"))
-    == ["At least 50% related", "Ruled out by clause C", "Unknown ancestry"]
+    == ["At least 50% related", "Ruled out by clause C", "Close kin", "Unknown ancestry"]
 
   // Criollo is no relation of Wawa's mother, so this closes the last gap and adds nothing.
   tab.click("Family tree")
   tab.type("Afram's father", "Criollo")
   open_season(tab)
-  expect tab.texts(css(".planned-cross small")) == ["50% related", "Ruled out by clause C"]
+  expect tab.texts(css(".planned-cross small"))
+    == ["50% related", "Ruled out by clause C", "Close kin"]
   expect marks(tab) == ["C", "C"] and tab.is_visible(css(".count.warning"))
   tab.click("Field sheet")
-  expect csv.rows(tab.downloads()[0].text(), ',')[1..]
-    == [["Owia", "Wawa", "May, June, July and August", "50% related", "Ruled out by clause C"]]
+  expect csv.rows(tab.downloads()[0].text(), ',')[1..] == [
+    [
+      "Owia",
+      "Wawa",
+      "May, June, July and August",
+      "50% related",
+      "Ruled out by clause C. Close kin",
+    ],
+  ]
 }
 
 test "dropping a cross leaves the others, in their order" {
@@ -179,7 +187,7 @@ test "three tabs take turns, and none loses what another did" {
     open_season(tab)
     expect tab.count(css(".clause")) == 3 and listed(tab) == ["Owia × Wawa", "Fofo × Dua"]
     expect tab.texts(css(".planned-cross small"))
-      == ["50% related", "Ruled out by clause C", "9.38% related"]
+      == ["50% related", "Ruled out by clause C", "Close kin", "9.38% related"]
   }
 }
 
@@ -217,4 +225,34 @@ test "the field sheet lists a spell over the new year from its start" {
   plan_cross(tab, "Tabono", "Hene")
   open_season(tab)
   expect sheet_column(tab, "Pollinate in") == ["November, December, January and February"]
+}
+
+test "close kin are a concern from 25% up, though they're permitted" {
+  tab = open_tab("/")
+  start_blank(tab)
+  for (first, second) in [
+    ("Akoma", "Dua"), ("Bese", "Fofo"), ("Fofo", "Owia"), ("Denkyem", "Sika"),
+  ] {
+    plan_cross(tab, first, second)
+  }
+
+  open_season(tab)
+  expect sheet_column(tab, "Concerns")
+    == ["Close kin", "Close kin", "Close kin. Unknown ancestry", ""]
+  expect tab.texts(css(".planned-cross div:has(> small)")) == [
+    "Akoma × Dua 68.75% related Close kin",
+    "Bese × Fofo 25% related Close kin",
+    "Fofo × Owia At least 25% related Close kin Unknown ancestry",
+    "Denkyem × Sika 21.88% related",
+  ]
+  expect totals(tab) == "120 permitted 0 unsure 0 ruled out"
+}
+
+test "close kin alone turn the count amber" {
+  tab = open_tab("/")
+  start_blank(tab)
+  plan_cross(tab, "Denkyem", "Sika")
+  expect not tab.is_visible(css(".count.warning"))
+  plan_cross(tab, "Bese", "Fofo")
+  expect tab.texts(css(".count.warning")) == ["2/5"]
 }

@@ -1,0 +1,24 @@
+// What a breeder can count on being told.
+import ./rules/clause { Pair }
+import ./rules/pedigree { Pedigree }
+import ./rules/relatedness_laws
+import ./rules/survey { assess }
+import ./rules/verdict { Rule }
+import ./wording { concerns }
+
+// No list of clauses lets a tree be crossed with its parent, or a half or full sibling, unwarned.
+pub proof fn near_family_is_always_a_concern(rules: [Rule], pedigree: Pedigree, pair: Pair) {
+  spec (older, younger) = (min(pair.first.id, pair.second.id), max(pair.first.id, pair.second.id))
+  spec (ours, theirs) = (pedigree.parents(younger), pedigree.parents(older))
+
+  require any parent in [ours.mother, ours.father] {
+    parent is :tree(id) and (id == older or parent == theirs.mother or parent == theirs.father)
+  }
+
+  claim if concerns(assess(rules, pedigree, pair)) returns found { found.has("Close kin") }
+
+  relatedness_laws.siblings_share_a_quarter_for_each_parent(pedigree, younger, older)
+  if ours.mother == :tree(older) or ours.father == :tree(older) {
+    relatedness_laws.a_parent_shares_at_least_half(pedigree, older, younger)
+  }
+}
