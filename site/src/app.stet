@@ -1,6 +1,7 @@
 // A page on which a cocoa breeder writes clauses about pairs of trees, and sees which crosses they
 // permit.
 import icons { Icon }
+import widgets/dialog
 import widgets/shortcuts { Command }
 import widgets/tooltips
 import ./session
@@ -33,6 +34,7 @@ view Page() {
     <footer class="colophon">
       "The farm and its trees are made up. Its eight founders came from separate wild populations, and count as unrelated. Your work is saved in this browser."
     </footer>
+    <dialog.ConfirmDialog/>
     <tooltips.Tooltips/>
   </div>
 }

@@ -3,6 +3,7 @@ import ./farm
 import ./rules/clause { Clause }
 import ./rules/quality { Profile, Quality }
 import ./rules/tree { Measure }
+import ./rules/verdict { Rule }
 
 pub table Goal    | label: Str        | hint: Str {
   hardy_and_heavy | "Hardy and heavy" | "Disease resistance crossed with yield"
@@ -40,6 +41,12 @@ pub fn Goal.clauses(self) -> List<Clause> {
     ]
     :blank => []
   }
+}
+
+// Whether replacing these rules would lose anything that no ready-made list brings back.
+pub fn is_own_work(rules: [Rule]) -> Bool {
+  clauses = rules.map(rule => rule.clause)
+  rules.any(rule => not rule.is_on) or not Goal.all.any(goal => goal.clauses() == clauses)
 }
 
 // The kinds of clause that can be added, and what each says at first.

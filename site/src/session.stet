@@ -72,7 +72,7 @@ pub fn step_forward() {
 }
 
 // A save replaces everything, so it has to start from what another tab may have only just saved.
-fn newest_work() -> Workspace {
+pub fn newest_work() -> Workspace {
   @store.read_again()
   @work
 }

@@ -1,6 +1,7 @@
 // The breeder's clauses, each with what it does to the grid.
 import icons { Icon }
 import extra/sortable { Sortable }
+import widgets/dialog
 import widgets/menus
 import ../presets { Goal, Kind }
 import ../rules/survey { effect }
@@ -125,7 +126,24 @@ view AddMenu() {
 }
 
 view GoalMenu() {
-  fn start_from(goal: Goal) {
+  action start_from(goal: Goal) {
+    skip if running
+
+    // If another tab changes the clauses meanwhile, the answer wasn't about those.
+    var agreed = List<Rule>()
+    loop {
+      rules = session.newest_work().rules
+      if rules == agreed or not presets.is_own_work(rules) { break }
+      is_agreed = await dialog.confirm(
+        "Replace {rules.size.with_noun("clause")}?",
+        detail: "You'll start from “{goal.label}”. Undo can take that back, but not after a reload.",
+        accept: "Replace",
+        is_destructive: true,
+      )
+      if not is_agreed { return }
+      agreed = rules
+    }
+
     @editing = none
     session.change(work => work.replace_rules(goal.clauses()))
   }

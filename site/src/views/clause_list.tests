@@ -153,3 +153,49 @@ test "each kind of clause starts as what the menu calls it" {
     "The pair flower together for 3 months or more.",
   ]
 }
+
+fn question(tab: BrowserTab) -> Text { tab.texts(css("dialog h2")).join("") }
+
+test "starting from a list asks before it replaces the breeder's own clauses" {
+  tab = open_tab("/")
+  tab.click("Remove clause D")
+  expect start_from(tab, "Blank") == "16 permitted 9 unsure 95 ruled out"
+  expect question(tab) == "Replace 3 clauses?"
+  tab.click("Cancel")
+  expect totals(tab) == "16 permitted 9 unsure 95 ruled out"
+  _ = start_from(tab, "Blank")
+  tab.click("Replace")
+  expect totals(tab) == "120 permitted 0 unsure 0 ruled out"
+  tab.click("Undo")
+  expect totals(tab) == "16 permitted 9 unsure 95 ruled out" and tab.count(css(".clause")) == 3
+
+  // An empty list has nothing to lose.
+  tab.click("Redo")
+  expect start_from(tab, "Hardy and heavy") == at_first and question(tab) == ""
+}
+
+test "Escape at the question leaves the work, its history and the open editor" {
+  tab = open_tab("/")
+  for step in ["Use clause D", "Use clause A", "Undo", "Edit clause C"] { tab.click(step) }
+  before = (tab.screen(), tab.stored(:local, "cocoa-crossing"))
+  _ = start_from(tab, "Replanting")
+  expect question(tab) == "Replace 4 clauses?"
+  tab.press("escape")
+  expect (tab.screen(), tab.stored(:local, "cocoa-crossing")) == before
+  expect tab.is_focused("Start from")
+}
+
+test "the question is about the newest clauses, even those of a tab that this one hasn't heard" {
+  tab = open_tab("/")
+  var theirs = Workspace.starting_with([:flower_together(1)])
+  tab.store(:local, "cocoa-crossing", json.encode(theirs), is_heard: false)
+  _ = start_from(tab, "Blank")
+  expect question(tab) == "Replace 1 clause?"
+
+  theirs.add_rule(:related_at_most(1))
+  tab.store(:local, "cocoa-crossing", json.encode(theirs), is_heard: false)
+  tab.click("Replace")
+  expect question(tab) == "Replace 2 clauses?" and tab.count(css(".clause")) == 2
+  tab.click("Replace")
+  expect question(tab) == "" and tab.count(css(".clause")) == 0
+}
