@@ -29,6 +29,9 @@ html, body { background: var(--paper) }
 
 h1, h2, h3 { font-family: var(--font-heading); letter-spacing: 0 }
 
+/* These name a file, and its name may be one long word. */
+dialog.confirm, .toast { overflow-wrap: anywhere }
+
 .panel {
   padding: 1rem;
   border: 1px solid var(--line);

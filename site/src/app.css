@@ -29,6 +29,7 @@
 .totals span:nth-child(1) strong { color: #8fdc9f }
 .totals span:nth-child(2) strong { color: #f7c55b }
 
+.backups { display: flex; flex-direction: column; align-items: start; margin-right: .6rem; background: none }
 .history { display: flex; margin-left: auto; padding-left: .6rem; background: none }
 
 main {
@@ -45,11 +46,13 @@ main {
   main { grid-template-columns: minmax(0, 1fr) }
   .masthead, main, .colophon { padding-inline: .75rem }
 
-  /* The title scrolls away and the totals stay, since the grid is out of sight of the clauses. */
-  .masthead { position: sticky; top: -5.6rem; z-index: 5; gap: 0 .6rem; padding-block: 0 .7rem }
+  /* The title and the backups scroll away. The totals stay, since the grid is out of sight of the clauses. */
+  .masthead { position: sticky; top: -8rem; z-index: 5; gap: 0 .6rem; padding-block: 0 .7rem }
   .masthead hgroup { flex-basis: calc(100% - 4rem); height: 5.6rem; align-content: center }
   .masthead h1 { font-size: 1.5rem }
   .masthead hgroup p { font-size: .8rem }
+  .masthead:has(.backups :global(:focus-visible)) { top: 0 }
+  .backups { flex: 0 0 100%; flex-direction: row; gap: .5rem; height: 2.4rem; margin: 0 }
   .totals { gap: .7rem; padding-top: .3rem; font-size: .8rem }
   .totals strong { font-size: 1.25rem }
   .history { padding: .3rem 0 0 }

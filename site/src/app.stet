@@ -3,10 +3,18 @@
 import icons { Icon }
 import widgets/dialog
 import widgets/shortcuts { Command }
+import widgets/toasts
 import widgets/tooltips
+import ./backup
 import ./session
+import ./views/backups { BackupButtons }
 import ./views/clause_list { ClauseList }
 import ./views/results { Results }
+
+// The work is replaced only by what was read from a backup, and only once the breeder has agreed.
+claim before backups.replace_work(saved) {
+  backup.read returned some(saved) and dialog.confirm returned true
+}
 
 type Shortcut = undo | redo
 
@@ -35,6 +43,7 @@ view Page() {
       "The farm and its trees are made up. Its eight founders came from separate wild populations, and count as unrelated. Your work is saved in this browser."
     </footer>
     <dialog.ConfirmDialog/>
+    <toasts.ToastList/>
     <tooltips.Tooltips/>
   </div>
 }
@@ -48,6 +57,7 @@ view Masthead() {
         "Say what you want of two parent trees, and see which pairs are worth pollinating by hand."
       </p>
     </hgroup>
+    <div class="backups dark"><BackupButtons/></div>
     <p class="totals" role="status">
       <span><strong>"{session.totals.permitted}"</strong>" permitted"</span>
       " "

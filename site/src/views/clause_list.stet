@@ -17,6 +17,8 @@ data Card { at: Size, rule: Rule }
 // The id of the rule whose editor is showing.
 var editing: Int? = none
 
+pub fn close_editor() { @editing = none }
+
 fn add_and_edit(kind: Kind) {
   @editing = session.work.unused_id()
   session.change(work => work.add_rule(presets.first_draft(kind)))
@@ -144,7 +146,7 @@ view GoalMenu() {
       agreed = rules
     }
 
-    @editing = none
+    close_editor()
     session.change(work => work.replace_rules(goal.clauses()))
   }
 

@@ -1,0 +1,152 @@
+import json
+import test_tabs { BrowserTab, css, open_tab }
+import ../reading { choose, mark_in, totals }
+import ../workspace { Workspace }
+
+with test_tabs
+
+const at_first = "13 permitted 7 unsure 100 ruled out"
+const in_backup = "16 permitted 5 unsure 99 ruled out"
+
+fn download(tab: BrowserTab, button: Str) -> Text {
+  tab.click(button)
+  tab.downloads()[tab.downloads().size - 1].text()
+}
+
+// Does some work in a browser of its own, and saves a backup of it.
+fn make_backup() -> Text {
+  tab = open_tab("/", browser: "office")
+  tab.click("Use clause D")
+  choose(tab, "Bese", "Kete")
+  tab.click("Plan for this season")
+  tab.click("Family tree")
+  tab.type("Wawa's father", "Fofo")
+  download(tab, "Save a backup")
+}
+
+fn choose_file(tab: BrowserTab, contents: [u8], name: Str = "work.json") {
+  tab.add_file(name, "application/json", contents)
+  tab.type(css("input[type=file]"), name)
+}
+
+fn expect_work_of_backup(tab: BrowserTab) {
+  expect totals(tab) == in_backup and not tab.is_checked("Use clause D")
+  tab.click("Crosses")
+  choose(tab, "Wawa", "Kete")
+  expect tab.texts(css(".kinship strong")) == ["12.5% related."]
+  expect not mark_in(tab, ".ruling").ends_with("!")
+  tab.click(css("[role=tab]:has(.count)"))
+  expect tab.texts(css(".planned-cross .link")) == ["Bese × Kete"]
+  expect tab.texts(css(".count")) == ["1/5"]
+}
+
+test "a backup opens in another browser, as one step to undo" {
+  set_time_limit(120s)
+  file = make_backup()
+  tab = open_tab("/")
+  choose_file(tab, file)
+  expect tab.is_visible("Replace all your work?") and totals(tab) == at_first
+  tab.click("Replace")
+  expect_work_of_backup(tab)
+  tab.click("Undo")
+  expect totals(tab) == at_first and tab.texts(css(".count")) == ["0/5"]
+  expect tab.is_disabled("Undo")
+  tab.click("Redo")
+  tab.reload()
+  expect_work_of_backup(tab)
+}
+
+test "a backup leaves nothing of the work that it replaces, and can be opened again" {
+  set_time_limit(120s)
+  file = make_backup()
+  tab = open_tab("/")
+  tab.click("Family tree")
+  for _ in 0..2 {
+    tab.type("Hene's mother", "Volta")
+    for step in ["Plan for this season", "Edit clause A", "Either"] { tab.click(step) }
+    expect tab.is_visible(css(".editor"))
+    choose_file(tab, file)
+    tab.click("Replace")
+    expect download(tab, "Save a backup") == file and not tab.is_visible(css(".editor"))
+
+    // A browser says nothing when a field is given the file that it already holds.
+    expect tab.value(css("input[type=file]")) == ""
+  }
+}
+
+test "declining a backup changes nothing" {
+  file = make_backup()
+  tab = open_tab("/")
+  tab.click("Edit clause A")
+  before = tab.screen()
+  choose_file(tab, file)
+  if each(true, false) { tab.click("Cancel") } else { tab.press("escape") }
+  expect tab.screen() == before and tab.stored_keys(:local).is_empty()
+}
+
+test "a file that isn't a sound backup is refused, and changes nothing" {
+  set_time_limit(120s)
+  file = make_backup()
+  office = open_tab("/", browser: "office")
+  office.click(css("[role=tab]:has(.count)"))
+  refused: List<(Text, List<u8>)> = [
+    ("empty", []),
+    ("sheet", download(office, "Field sheet").into_bytes()),
+    ("cut", file[..file.size - 3].bytes),
+    ("sika", file.replace(`"parent":20`, `"parent":26`).into_bytes()),
+    ("object", `{}`.bytes),
+    ("picture", [0xff, 0xd8, 0xff]),
+  ]
+
+  tab = open_tab("/")
+  for (name, contents) in refused {
+    choose_file(tab, contents, name)
+    expect tab.has_text(css(".toast"), "“{name}” isn't a backup")
+    expect not tab.is_visible(css("dialog")) and totals(tab) == at_first
+    expect tab.is_disabled("Undo") and tab.stored_keys(:local).is_empty()
+  }
+}
+
+test "a backup has the newest work, even if it's another tab's or couldn't be saved" {
+  tab = open_tab("/")
+  theirs = Workspace.starting_with([:flower_together(1)])
+  tab.store(:local, "cocoa-crossing", json.encode(theirs), is_heard: false)
+  expect backup.read(download(tab, "Save a backup")) == theirs
+  tab.set_storage_full(true)
+  tab.click("Remove clause A")
+  expect backup.read(download(tab, "Save a backup")) == Workspace {}
+}
+
+fn expect_on_screen(tab: BrowserTab, target: Str) {
+  box = tab.bounding_box(target)
+  expect 0.0 <= box.x
+    and box.x + box.width <= 320.0
+    and 0.0 <= box.y
+    and box.y + box.height <= 640.0
+  expect not tab.overflows_horizontally(target)
+}
+
+test "backups work by keyboard, and fit a small phone" {
+  set_time_limit(120s)
+  tab = open_tab("/")
+  tab.resize(320, 640)
+  tab.click("Plan for this season")
+  tab.press_in("Undo", "shift+tab")
+  expect tab.is_focused("Open a backup")
+  expect_on_screen(tab, "Open a backup")
+  tab.press("shift+tab")
+  expect_on_screen(tab, "Save a backup")
+  tab.press("enter")
+  file = tab.downloads()[0]
+  expect file.name == "cocoa-crossing-backup.json"
+
+  long_name = "cocoa_".repeat(15)
+  tab.focus("Open a backup")
+  choose_file(tab, file.body, long_name)
+  expect_on_screen(tab, css("dialog"))
+  tab.press_in("Replace", "enter")
+  expect tab.is_focused("Open a backup")
+  choose_file(tab, [], long_name)
+  expect_on_screen(tab, css(".toast"))
+  expect not tab.overflows_horizontally(css("html"))
+}
