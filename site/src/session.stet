@@ -6,11 +6,13 @@ import ./presets
 import ./rules/survey { survey, tally }
 import ./workspace { Workspace }
 
+const storage_key = "cocoa-crossing"
+
 var history = undo.History<Workspace>.new()
 
 // Undo mustn't erase what another tab has done, so a change from outside clears the history.
 live store = storage.slot(
-  "cocoa-crossing",
+  storage_key,
   Workspace.starting_with(presets.Goal.hardy_and_heavy.clauses()),
   on.outside_change: forget_history(),
 )
@@ -75,6 +77,12 @@ pub fn step_forward() {
 pub fn newest_work() -> Workspace {
   @store.read_again()
   @work
+}
+
+// The saved text that couldn't be read. If a save has replaced it, that put it under another key.
+pub fn unread_text() -> Text? {
+  @store.read_again()
+  Storage.get(:local, if @is_unreadable { storage_key } else { "{storage_key}.unread" })
 }
 
 fn forget_history() {

@@ -81,3 +81,31 @@ test "undoing a drag doesn't erase what another tab saved in the middle of it" {
   tab.click("Undo")
   expect saved(tab) == theirs and tab.is_disabled("Undo")
 }
+
+// Damages the work that's saved, reloads, and returns the damaged text.
+fn cut_saved_text(tab: BrowserTab) -> Text {
+  tab.click("Use clause D")
+  text = tab.stored(:local, "cocoa-crossing") else panic("some work is saved")
+  tab.store(:local, "cocoa-crossing", text[..text.size - 3], is_heard: false)
+  tab.reload()
+  text[..text.size - 3]
+}
+
+test "saved text that can't be read is offered as a download, just as it is" {
+  tab = open_tab("/")
+  tab.store(:local, "cocoa-crossing.unread", "what was unread some other time")
+  cut = cut_saved_text(tab)
+  expect tab.has_text(css(".alert"), "Your saved work couldn't be read")
+  tab.press_in("Download the unread text", "enter")
+  expect tab.downloads().map(it => it.text()) == [cut]
+  expect tab.stored(:local, "cocoa-crossing") == cut
+}
+
+test "the download is still the unread text if another tab has just saved over it" {
+  tab = open_tab("/")
+  cut = cut_saved_text(tab)
+  tab.store(:local, "cocoa-crossing.unread", cut, is_heard: false)
+  tab.store(:local, "cocoa-crossing", json.encode(Workspace {}), is_heard: false)
+  tab.click("Download the unread text")
+  expect tab.downloads().map(it => it.text()) == [cut]
+}

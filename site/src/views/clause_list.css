@@ -2,6 +2,7 @@
 header { display: flex; align-items: center; justify-content: space-between; min-height: 2rem }
 h2 { margin: 0; font-size: 1.2rem }
 p { margin: 0 }
+.unread { display: grid; justify-items: start; gap: .5rem }
 
 .clauses :global(li:has(.clause)) {
   align-items: start;

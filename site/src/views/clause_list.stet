@@ -1,4 +1,5 @@
 // The breeder's clauses, each with what it does to the grid.
+import browser
 import icons { Icon }
 import extra/sortable { Sortable }
 import widgets/dialog
@@ -31,11 +32,7 @@ pub view ClauseList() {
 
   <section class="clauses" aria-label="Clauses" tabindex="-1">
     <header><h2>"A cross is permitted if…"</h2><GoalMenu/></header>
-    if session.is_unreadable {
-      <p class="alert danger">
-        "Your saved work couldn't be read, so these are the example clauses."
-      </p>
-    }
+    if session.is_unreadable { <UnreadNotice/> }
     if @cards.is_empty() {
       <p class="empty">
         "There are no clauses, so every cross is permitted, even between close kin."
@@ -59,6 +56,22 @@ pub view ClauseList() {
       </p>
     }
   </section>
+}
+
+view UnreadNotice() {
+  fn download() {
+    text = session.unread_text() else return
+    Files.download(File([text], "cocoa-crossing-unread.txt"))
+  }
+
+  <div class="alert danger unread">
+    <p>
+      "Your saved work couldn't be read, so these are the example clauses. To keep a copy of it, download it before you change anything."
+    </p>
+    <button class="small" on.click={download()}>
+      <Icon name={icons.download}/>"Download the unread text"
+    </button>
+  </div>
 }
 
 view ClauseCard(at: Size, rule: Rule) {
