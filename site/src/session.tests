@@ -1,6 +1,7 @@
 import json
 import test_tabs { BrowserTab, css, open_tab }
 import ./lineage { Gap }
+import ./reading { totals }
 import ./samples { pair_of }
 
 with test_tabs
@@ -108,4 +109,23 @@ test "the download is still the unread text if another tab has just saved over i
   tab.store(:local, "cocoa-crossing", json.encode(Workspace {}), is_heard: false)
   tab.click("Download the unread text")
   expect tab.downloads().map(it => it.text()) == [cut]
+}
+
+// The page saved this before it had backups.
+const earlier_work = """
+  \{"rules":[
+    \{"id":0,"clause":\{"one_and_other":[[\{"at_least":["black_pod",7]}],[\{"at_least":["harvest",1700]}]]},"is_on":true},
+    \{"id":1,"clause":\{"flower_together":3},"is_on":true},
+    \{"id":2,"clause":\{"related_at_most":2},"is_on":true},
+    \{"id":3,"clause":\{"either_parent":[\{"at_least":["swollen_shoot",6]}]},"is_on":false}],
+  "findings":[\{"gap":\{"tree":27,"role":"father"},"parent":20}],
+  "plan":\{"places":5,"crosses":[\{"older":20,"younger":25}]}}
+  """
+
+test "work that an earlier page saved opens as it was" {
+  tab = open_tab("/")
+  tab.store(:local, "cocoa-crossing", earlier_work, is_heard: false)
+  tab.reload()
+  expect totals(tab) == "16 permitted 5 unsure 99 ruled out" and not tab.is_checked("Use clause D")
+  expect tab.texts(css(".count")) == ["1/5"] and tab.is_visible("Drop from this season")
 }
