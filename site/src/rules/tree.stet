@@ -93,17 +93,11 @@ fn from_start_of_spell(months: [Month]) -> List<Month> {
   claim is_permutation(result, months)
   claim is_in_spells(result)
 
-  prove every at, month in months {
-    every before, earlier in months {
-      if (Int(earlier) + 1) % 12 == Int(month) {
-        before == at - 1 or (at == 0 and before == months.size - 1)
-      }
-    }
-  }
-
   start = months.find_where(month => not months.has(month.previous())) else {
-    prove every month: Month { if months.has(month) { months.has(month.previous()) } }
-    prove every month: Month { months.has(month) == months.has(:january) } by { cases month }
+    prove every month: Month {
+      if months.has(month) { months.has(month.previous()) }
+    }
+
     return months
   }
 
