@@ -66,7 +66,10 @@ others in their order. Filling a plan from the survey keeps what it has, and add
 are permitted, flower together and have no gap in either line. It leaves a place free only when no
 such pair is left.
 
-These are proved for any work on this farm, in workspace.stet and lineage.stet.
+**The months that a pair share** are listed once each, and each spell runs in order from its start.
+
+These are proved for any work on this farm, in workspace.stet, lineage.stet, wording.stet,
+wording_laws.stet and backup.stet.
 
 **A named parent counts.** The pedigree is the farm's records with just the named parents filled in.
 Naming or forgetting one changes no other. The season's list has every planned cross, in order,
@@ -76,18 +79,28 @@ pair are just those in its two lines, so there are some just when it's flagged.
 **Adding, changing or removing a clause** leaves the other clauses, the named parents and the plan
 as they were.
 
+**A cross is called close kin** just when its figure or lower limit is 25% or more, before it's
+rounded to be shown. A tree with its parent, or with a half or full sibling, always is, whatever the
+clauses say.
+
+**A backup reads back as just the work that was written to it.** A claim in app.stet adds that
+`replace_work`, which opens one, is called only with work that was read from a backup, and only
+after a yes. That rests on Stet's experimental model of a page. That it then replaces all the work,
+which files are refused, and that a refusal changes nothing else, are only tested.
+
 ### Where the proofs stop
 
-They end at the values that session.stet and the views are given. No proof says that a view passes
-the current clauses and pedigree, or draws what it gets. They say nothing of a call that panics.
-Assessing a cross and filling a plan are proved not to, short of running out of stack or memory, but
-the rest isn't.
+But for that claim, they end at the values that session.stet and the views are given. No proof says
+that a view passes the current clauses and pedigree, or draws what it gets. They say nothing of a
+call that panics. Assessing a cross and filling a plan are proved not to, short of running out of
+stack or memory, but the rest isn't.
 
 ### What's checked as it runs
 
 Saved work isn't loaded if it has more than 26 clauses or two with one id, asks for the ancestry of
 a tree that's no founder, names a parent that the page wouldn't offer, or has a plan that's
-overfull, repeats a cross or uses a tree that isn't standing.
+overfull, repeats a cross or uses a tree that isn't standing. A backup gets the same checks, and is
+also refused if it has a field that the page doesn't know.
 
 ### What's only tested
 
@@ -98,11 +111,13 @@ overfull, repeats a cross or uses a tree that isn't standing.
 - How many crosses a clause is the sole obstacle to, which crosses are suggested first, and which
   shared ancestors are the nearest.
 - All that the page draws and says, including that a flag is shown and that a cross which is ruled
-  out can't be planned, as well as the editors, reordering, undo, saving and the field sheet. Page
-  tests read these back, and compare them with answers worked out apart. views/results.tests does so
-  for every view of generated work, against the plain version of the rules in plain.tests.
+  out can't be planned, as well as the editors, reordering, undo, saving, the questions that it
+  asks, its downloads and the field sheet. Page tests read these back, and compare them with answers
+  worked out apart. views/results.tests does so for every view of generated work, against the plain
+  version of the rules in plain.tests.
 - That flags, bars and months are styled to stay on paper and in high contrast. test/backgrounds.mjs
-  checks this in Chromium, under `stet test --scripts`.
+  checks this in Chromium, under `stet test --scripts`. test/largest_backup.mjs opens very large
+  files there.
 
 ## What was decided where the brief is silent
 
@@ -125,19 +140,25 @@ overfull, repeats a cross or uses a tree that isn't standing.
 - **A tree isn't crossed with itself,** and it makes no difference which tree gives the pollen.
 - **A planned cross stays in the plan** if a later change rules it out, and is marked.
 - **Undo doesn't outlast a reload.**
+- **A question comes only when there's something to agree to.** A file is checked before the page
+  asks to open it. If another tab changes the clauses while "Start from" is asking, it asks again
+  about those.
+- **A backup is JSON,** with the saved work under "cocoa_crossing_backup". The download of unread
+  text is the bare saved work, so it has to be mended and put under that name before it can be
+  opened. It's offered until the next change.
 - There can be 26 clauses, one for each letter, and up to 12 places in a season.
 
 ## The code
 
 In site/src, rules/ has the rules and their laws, with no page in them. farm.stet has the made-up
-records, workspace.stet what's saved, session.stet the state, and views/ the markup and its styles.
+records, workspace.stet what's saved, backup.stet its file, session.stet the state, and views/ the
+markup and its styles.
 
-The page uses Stet's look, icons, tabs, menus, tooltips, shortcuts, sortable, zoomable, data_table
-and undo. It leaves these parts:
+The page uses Stet's look, icons, tabs, menus, tooltips, shortcuts, sortable, zoomable, data_table,
+undo, dialog, toasts and the file button from uploads. It leaves these parts:
 
 - data_table for the grid of crosses, which is a matrix with trees on both axes, and has no rows to
   sort. The table of trees does use it.
 - tree_view for the family tree, since a cocoa tree has two parents and an outline allows one.
 - combobox, since no list is long enough to need searching.
 - panes, since the columns have to stack on a phone.
-- dialog and toasts, since every change shows at once and can be undone.
