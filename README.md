@@ -1,8 +1,9 @@
 # Cocoa Crossing Rule Builder
 
 A web page, with no server, for a cocoa breeder who can pollinate only a few pairs of trees by hand
-each season. You write clauses about the parents that you want, and it tests all 120 pairings of the
-16 trees on a made-up farm in Ghana. It's written in Stet, whose pages are experimental.
+each season. You write clauses about the parents that you want, and it tests every pairing of the
+standing trees: the 16 of a made-up farm in Ghana, and up to 16 that you add. It's written in Stet,
+whose pages are experimental.
 
     stet run --watch    # serves it at http://127.0.0.1:8080
     stet prove
@@ -22,8 +23,17 @@ each season. You write clauses about the parents that you want, and it tests all
 - **Plan the season** by hand or from suggestions, and download a field sheet. Its months run from
   the start of the spell. A planned cross that's 25% related or more, or whose lower limit is, has
   the concern "Close kin".
-- **Save a backup** of the clauses, named parents, places and plan, as one file. "Open a backup"
-  asks, and then replaces all the work as one step to undo. Any other file is refused.
+- **Add a tree** in the Trees tab, or by "Record a seedling" on a planned cross. There can be 16,
+  counting retired ones. Each needs a name of its own, of 1 to 16 characters, all five scores and
+  its months in flower. Each parent is unknown, or a tree that was on record before it. Yield is a
+  whole 500 to 3,000 kg/ha, bean weight 0.50 to 2.00 g, and the other scores a whole 1 to 9.
+- **Correct** a standing tree's figures, and an added tree's name and parents. A farm tree whose
+  figures aren't the original ones is marked, and they can be put back.
+- **Retire** a tree, so long as two still stand, or restore it. A retired tree isn't crossed, but is
+  still an ancestor. A planned cross keeps it, with a first concern such as "Fofo is retired".
+- **Remove** an added tree, unless it's a parent, is in the plan, or would leave under two standing.
+- **Save a backup** of the clauses, trees, named parents, places and plan, as one file. "Open a
+  backup" asks, and then replaces all the work as one step to undo. Any other file is refused.
 
 Your work is saved in the browser, and each change can be undone until the page is closed or
 reloaded, or another tab changes it. If two tabs change one clause at once, the later change wins.
@@ -146,6 +156,20 @@ also refused if it has a field that the page doesn't know.
 - **A backup is JSON,** with the saved work under "cocoa_crossing_backup". The download of unread
   text is the bare saved work, so it has to be mended and put under that name before it can be
   opened. It's offered until the next change.
+- **The relatedness grid** gives "<1" to relatives who'd round to 0, so 0.59% is still "1". Every
+  exact half has its "½". A lower limit is still rounded down and keeps its plus, as in "12+" or
+  "<1+". In words, the smallest figures are "less than 0.01%", or such as "at least 0.003%".
+- **A name's characters** are counted as a reader sees them, so a letter with its accents is one.
+  It can't have a tab, a line break or another control character. On the field sheet, a name that a
+  spreadsheet would run as a formula, such as "=A1", gets a ' before it.
+- **A yield** may be typed as 2175 or 2,175, and a bean weight as 1.32 or 1,32. The months start
+  empty, as the scores do.
+- **"Record a seedling"** gives the cross's first tree as the mother.
+- **A chosen pair that loses a tree** keeps the other, and takes the first standing tree in its
+  place. It doesn't go back when the tree is restored.
+- **A cross of two retired trees** has a concern for each.
+- **A correction isn't saved** if another tab has changed, retired or removed that tree since the
+  form was opened. The form says so, and keeps what was typed.
 - There can be 26 clauses, one for each letter, and up to 12 places in a season.
 
 ## The code
