@@ -56,9 +56,9 @@ test "every square of Owia, Wawa and Hene is flagged, whatever its verdict" {
 test "the grid of relatedness gives a figure only where the records can" {
   tab = open_tab("/")
   tab.click("Relatedness")
-  expect grid_row(tab, 0) == "- 38 38 38 6 0 0 ? 75 75 22 18+ 19 3 0 ?"
+  expect grid_row(tab, 0) == "- 37½ 37½ 37½ 6 0 0 ? 75 75 22 18+ 19 3 0 ?"
   expect grid_row(tab, 7) == "? 6+ 6+ ? 25+ 25+ 6+ - ? 3+ 15+ ? 15+ 15+ 15+ ?"
-  expect grid_row(tab, 10) == "22 31 56 22 56 19 3 15+ 22 27 - 10+ 38 30 11 ?"
+  expect grid_row(tab, 10) == "22 31 56 22 56 19 3 15+ 22 27 - 10+ 37½ 30 11 ?"
   expect grid_row(tab, 15) == "? ? ? ? ? ? ? ? ? ? ? ? ? ? ? -"
 
   // A square that's unknown mustn't be shaded like one that's unrelated.

@@ -32,7 +32,24 @@ fn decimal(hundredths: Int) -> Text {
   if rest % 10 == 0 { "{units}.{rest / 10}" } else { "{units}.{rest.zero_pad(2)}" }
 }
 
-pub fn percent(share: Share) -> Text { "{decimal((share * 10_000 + whole / 2) / whole)}%" }
+pub fn percent(share: Share) -> Text {
+  hundredths = (share * 10_000 + whole / 2) / whole
+  if hundredths == 0 and share > 0 { "less than 0.01%" } else { "{decimal(hundredths)}%" }
+}
+
+// It has two decimals at most, or as many as it takes not to come out as 0%.
+fn percent_rounded_down(share: Share) -> Text {
+  require share > 0
+
+  var scaled = share * 10_000, zeros = "0"
+  if scaled >= whole { return "{decimal(scaled / whole)}%" }
+  while scaled < whole {
+    scaled *= 10
+    zeros += "0"
+  }
+
+  "0.{zeros}{scaled / whole}%"
+}
 
 // A lower limit is rounded down, so that "at least" stays true.
 pub fn how_related(related: Relatedness) -> Text {
@@ -40,16 +57,21 @@ pub fn how_related(related: Relatedness) -> Text {
     :exactly(0) => "unrelated"
     :exactly(share) => "{percent(share)} related"
     :at_least(0) => "relatedness unknown"
-    :at_least(share) => "at least {decimal(share * 10_000 / whole)}% related"
+    :at_least(share) => "at least {percent_rounded_down(share)} related"
   }
 }
 
-// The same in whole percent, for a square of the grid.
+// The same in whole percent, for a square of the grid. An exact half isn't rounded, since "13"
+// would seem to break a limit of 12.5%.
 pub fn how_related_briefly(related: Relatedness) -> Text {
+  (units, rest) = (related.share() * 100 / whole, related.share() * 100 % whole)
   match related {
-    :exactly(share) => "{(share * 100 + whole / 2) / whole}"
+    :exactly(0) => "0"
+    :exactly(_) if rest == whole / 2 => "{units}½"
+    :exactly(_) if rest > whole / 2 => "{units + 1}"
+    :exactly(_) => if units == 0 { "<1" } else { "{units}" }
     :at_least(0) => "?"
-    :at_least(share) => "{share * 100 / whole}+"
+    :at_least(_) => if units == 0 { "<1+" } else { "{units}+" }
   }
 }
 

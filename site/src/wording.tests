@@ -19,6 +19,34 @@ test "a figure is rounded to the nearest, and a lower limit downward" {
   expect how_related_briefly(:at_least(whole * 3 / 16)) == "18+"
 }
 
+test "distant relatives never show as 0%" (parts: Share, halvings: u8) {
+  share = max(1, parts >> (halvings % 40))
+  for related in [Relatedness.exactly(share), :at_least(share)] {
+    expect how_related_briefly(related) is not "0" | "0+" | "0½" | "?"
+    expect how_related(related).bytes.any(it => it is '1'..='9')
+  }
+}
+
+fn both_ways(related: Relatedness) -> Text {
+  "{how_related_briefly(related)}: {how_related(related)}"
+}
+
+test both_ways {
+  :exactly(0)             => "0: unrelated"
+  :exactly(whole >> 15)   => "<1: less than 0.01% related"
+  :exactly(whole >> 14)   => "<1: 0.01% related"
+  :exactly(whole >> 8)    => "<1: 0.39% related"
+  :exactly(whole >> 7)    => "1: 0.78% related"
+  :exactly(whole / 8 - 1) => "12: 12.5% related"
+  :exactly(whole / 8)     => "12½: 12.5% related"
+  :exactly(whole / 8 + 1) => "13: 12.5% related"
+  :exactly(whole * 9 / 8) => "112½: 112.5% related"
+  :at_least(whole >> 20)  => "<1+: at least 0.00009% related"
+  :at_least(whole >> 14)  => "<1+: at least 0.006% related"
+  :at_least(whole >> 7)   => "<1+: at least 0.78% related"
+  :at_least(whole / 8)    => "12+: at least 12.5% related"
+}
+
 test "amounts and averages" {
   expect amount(:harvest, 1700) == "1,700 kg/ha"
   expect amount(:bean_weight, 110) == "1.10 g"

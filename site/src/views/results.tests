@@ -61,8 +61,13 @@ fn Expected.mark(self, a: Tree, b: Tree) -> Text {
 
 fn Expected.percent(self, a: Tree, b: Tree) -> Text {
   percent = @family.kin[a.id][b.id] * 100.0
-  if not @family.is_flagged(a, b) { return percent.round().to_fixed(0) }
-  if percent == 0.0 { "?" } else { "{percent.floor().to_fixed(0)}+" }
+  units = percent.floor().to_fixed(0)
+  if @family.is_flagged(a, b) {
+    return if percent == 0.0 { "?" } else if percent < 1.0 { "<1+" } else { "{units}+" }
+  }
+
+  if 0.0 < percent < 0.5 { return "<1" }
+  if percent - percent.floor() == 0.5 { "{units}½" } else { percent.round().to_fixed(0) }
 }
 
 fn Expected.count(self, is_counted: fn(Verdict) -> Bool) -> Int {
