@@ -8,8 +8,8 @@ pub type Level = Int where 0 <= it <= 10_000
 pub table Measure | label: Str                | lowest: Level | highest: Level | step: Level | good: Level {
   black_pod       | "black pod resistance"    | 1             | 9              | 1           | 7
   swollen_shoot   | "swollen shoot tolerance" | 1             | 9              | 1           | 6
-  harvest         | "yield"                   | 800           | 2400           | 50          | 1700
-  bean_weight     | "bean weight"             | 80            | 160            | 5           | 110
+  harvest         | "yield"                   | 500           | 3000           | 50          | 1700
+  bean_weight     | "bean weight"             | 50            | 200            | 5           | 110
   flavour         | "flavour"                 | 1             | 9              | 1           | 7
 }
 

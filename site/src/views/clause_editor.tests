@@ -271,3 +271,13 @@ test "Undo and Redo have a step for just the drags and presses that changed some
 
   expect tab.is_disabled("Undo")
 }
+
+test "the sliders reach every yield and bean weight that can be recorded" {
+  tab = open_tab("/")
+  tab.click("Edit clause D")
+  slider = "Either parent, quality 1: level"
+  for (topic, lowest, highest) in [("Yield", "500", "3000"), ("Bean weight", "50", "200")] {
+    tab.type("Either parent, quality 1", topic)
+    expect tab.attribute(slider, "min") == lowest and tab.attribute(slider, "max") == highest
+  }
+}

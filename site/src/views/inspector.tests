@@ -39,6 +39,14 @@ test "the two trees' scores and flowering are drawn side by side" {
   expect tab.texts(css(".months .shared")) == ["F"]
 }
 
+test "a full bar is a yield of 3,000 kg/ha, or a bean of 2.00 g" {
+  tab = open_tab("/")
+  choose(tab, "Dua", "Nsaa")
+  for bar in [":nth-child(3) .first .bar", ":nth-child(4) .second .bar"] {
+    expect (tab.attribute(css(".scores > {bar}"), "style") else "").contains("75%")
+  }
+}
+
 test "unknown ancestry is named, and isn't called unrelated" {
   tab = open_tab("/")
   choose(tab, "Owia", "Wawa")
