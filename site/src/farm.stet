@@ -40,7 +40,13 @@ table Entry | label: Str  | generation: Size | mother: Str | father: Str {
   hene      | "Hene"      | 3                | "unknown"   | "unknown"
 }
 
-pub const records: Pedigree = pedigree_of_entries()
+const parents: Map<TreeId, Parents> = Map.of(
+  Entry.all,
+  it => (TreeId(Int(it)), Parents { mother: parent(it.mother), father: parent(it.father) }),
+)
+
+pub const records: Pedigree =
+  Pedigree.of(parents) else panic("parents are listed before their seedlings")
 
 pub const all_ids: List<TreeId> = Entry.all.map(entry => Int(entry))
 pub const founders: List<TreeId> = all_ids.filter(id => generation(id) == 0)
@@ -79,11 +85,6 @@ pub fn pair(first: TreeId, second: TreeId) -> Pair? {
 
 pub fn id_of(tree_name: Str) -> TreeId {
   Entry.all.find_where(entry => entry.label == tree_name) else panic("no tree has this name")
-}
-
-fn pedigree_of_entries() -> Pedigree {
-  entries = Entry.all.map(it => Parents { mother: parent(it.mother), father: parent(it.father) })
-  Pedigree.of(entries) else panic("parents are listed before their seedlings")
 }
 
 fn parent(word: Str) -> Parent {

@@ -8,16 +8,18 @@ pub data Gap { tree: TreeId, role: Role }
 
 pub fn gaps(pedigree: Pedigree) -> List<Gap> {
   claim every gap in result {
-    farm.all_ids.has(gap.tree) and pedigree.parents(gap.tree).get(gap.role) == :unknown
+    pedigree.lists(gap.tree) and pedigree.parents(gap.tree).get(gap.role) == :unknown
   }
 
-  claim every tree in farm.all_ids {
+  claim every tree: TreeId {
     every role in Role.all {
-      if pedigree.parents(tree).get(role) == :unknown { result.has(Gap { tree, role }) }
+      if pedigree.lists(tree) and pedigree.parents(tree).get(role) == :unknown {
+        result.has(Gap { tree, role })
+      }
     }
   }
 
-  places = farm.all_ids.flat_map(tree => Role.all.map(role => Gap { tree, role }))
+  places = pedigree.trees().flat_map(tree => Role.all.map(role => Gap { tree, role }))
   places.filter(gap => pedigree.parents(gap.tree).get(gap.role) == :unknown)
 }
 
@@ -29,20 +31,20 @@ pub fn possible_parents(gap: Gap) -> List<TreeId> {
 pub fn gaps_behind(pedigree: Pedigree, pair: Pair) -> List<Gap> {
   claim every gap: Gap {
     result.has(gap)
-      == (farm.all_ids.has(gap.tree)
+      == (pedigree.lists(gap.tree)
         and pedigree.parents(gap.tree).get(gap.role) == :unknown
         and (pedigree.has_in_line(pair.first.id, gap.tree)
           or pedigree.has_in_line(pair.second.id, gap.tree)))
   }
 
   // The page warns of the gaps that are listed, so it has to list one just when there's a flag.
-  claim if farm.all_ids.has(pair.first.id) and farm.all_ids.has(pair.second.id) {
+  claim if pedigree.lists(pair.first.id) and pedigree.lists(pair.second.id) {
     result.is_empty() == not pair.relatedness(pedigree).is_flagged()
   }
 
   behind = gaps(pedigree).filter(gap => side_of(pedigree, pair, gap.tree) != :neither)
   prove every tree: TreeId {
-    if farm.all_ids.has(tree)
+    if pedigree.lists(tree)
         and pedigree.lacks_a_parent(tree)
         and side_of(pedigree, pair, tree) != :neither {
       behind.has(Gap { tree, role: :mother }) or behind.has(Gap { tree, role: :father })
@@ -70,9 +72,10 @@ pub fn side_of(pedigree: Pedigree, pair: Pair, tree: TreeId) -> Side {
 // The shared ancestors that aren't just the forebears of a nearer one. A named parent can skip
 // generations, so a forebear isn't always further from the pair than its own descendant is.
 pub fn nearest_shared(pedigree: Pedigree, pair: Pair) -> List<TreeId> {
-  shared = farm.all_ids.filter_map(tree => {
-    from_first = try steps_back(pedigree, pair.first.id, tree)
-    from_second = try steps_back(pedigree, pair.second.id, tree)
+  (first, second) = (steps_back(pedigree, pair.first.id), steps_back(pedigree, pair.second.id))
+  shared = pedigree.trees().filter_map(tree => {
+    from_first = try first.get(tree)
+    from_second = try second.get(tree)
     Shared { tree, steps: from_first + from_second }
   })
 
@@ -87,13 +90,19 @@ pub fn nearest_shared(pedigree: Pedigree, pair: Pair) -> List<TreeId> {
 // An ancestor of both trees, and how many steps it takes to go from one to the other through it.
 data Shared { tree: TreeId, steps: Int }
 
-// The fewest generations from a tree back to an ancestor. It's none if that isn't in its line.
-fn steps_back(pedigree: Pedigree, tree: TreeId, ancestor: TreeId) -> Int? {
-  if tree == ancestor { return 0 }
-  by_parent = Role.all.filter_map(role => {
-    :tree(parent) = pedigree.parents(tree).get(role) else return none
-    steps_back(pedigree, parent, ancestor)
-  })
+// The fewest generations from a tree back to each tree in its line.
+fn steps_back(pedigree: Pedigree, tree: TreeId) -> Map<TreeId, Int> {
+  var found = Map<TreeId, Int>(), waiting = Deque<(TreeId, Int)>()
+  waiting.push_back((tree, 0))
+  while waiting.pop_front() is some((next, steps)) {
+    if found.has(next) { continue }
+    found[next] = steps
+    for role in Role.all {
+      if pedigree.parents(next).get(role) is :tree(parent) {
+        waiting.push_back((parent, steps + 1))
+      }
+    }
+  }
 
-  1 + (try by_parent.min())
+  found
 }

@@ -2,7 +2,7 @@
 import json { Json }
 import ./farm
 import ./lineage { Gap }
-import ./rules/pedigree { Pedigree, TreeId }
+import ./rules/pedigree { Parent, Parents, Pedigree, TreeId }
 import ./rules/clause { Clause }
 import ./rules/plan { Plan, Planned }
 import ./rules/quality { Quality }
@@ -130,23 +130,23 @@ pub fn Workspace.pedigree(self) -> Pedigree {
     }
   }
 
-  var filled = farm.records
-  for at, finding in @findings {
-    invariant filled.size() == farm.records.size() and filled.builds_on(farm.records)
-    invariant every gap: Gap {
-      filled.parents(gap.tree).get(gap.role)
-        == match @findings[..at].first_where(it => it.gap == gap) {
-          some(found) => :tree(found.parent)
-          none => farm.records.parents(gap.tree).get(gap.role)
-        }
-    }
+  entries = Map.of(
+    farm.all_ids,
+    tree => (
+      tree,
+      Parents {
+        mother: @parent_at(Gap { tree, role: :mother }),
+        father: @parent_at(Gap { tree, role: :father }),
+      },
+    ),
+  )
 
-    prove finding.parent < finding.gap.tree < farm.records.size()
-    prove farm.records.parents(finding.gap.tree).get(finding.gap.role) == :unknown
-    filled.fill_gap(finding.gap.tree, finding.gap.role, finding.parent)
-  }
+  Pedigree.of(entries) else panic("every parent is older than its seedling")
+}
 
-  filled
+fn Workspace.parent_at(self, place: Gap) -> Parent {
+  if @parent_found_for(place) is some(id) { return :tree(id) }
+  farm.records.parents(place.tree).get(place.role)
 }
 
 // So the laws about filling gaps apply each time that the breeder names one more parent.

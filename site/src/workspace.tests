@@ -1,6 +1,7 @@
 import random
 import ./plain { Family }
 import ./random_work { random_work }
+import ./rules/pedigree { Role }
 import ./rules/relatedness { whole }
 import ./rules/survey { survey }
 import ./wording
@@ -55,6 +56,22 @@ test is_read_with {
   `"places":2`, `"places":1`               => false
   `"places":2`, `"places":12`              => true
   `"places":2`, `"places":13`              => false
+}
+
+test "the findings that can be saved are those that the first page allowed" {
+  for tree in 0..60 {
+    for role in Role.all {
+      choices = match (tree, role) {
+        (15, :father) => 8
+        (27, :father) | (31, _) => 24
+        else => 0
+      }
+
+      for parent in 0..60 {
+        expect is_possible(Gap { tree, role }, parent) == (parent < choices)
+      }
+    }
+  }
 }
 
 fn is_read_with_rules(count: Size) -> Bool {

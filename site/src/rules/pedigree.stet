@@ -1,6 +1,7 @@
 // The family tree: who each tree's parents are, as far as the records go.
+import ./relatedness { Shares }
 
-// A tree's place in the pedigree.
+// A tree that came on record later has a higher id. A tree that's removed leaves its id unused.
 pub type TreeId = Size
 
 // A founder was collected from a wild population of its own, so its parents are `wild`, and are
@@ -20,20 +21,64 @@ fn Parent.is_older_than(self, child: TreeId) -> Bool {
 }
 
 // Parents always come before their seedlings, so no tree can be its own ancestor.
-pub type Pedigree { entries: List<Parents> }
+pub type Parentage { entries: Map<TreeId, Parents> }
   claim every tree, parents in @entries {
     parents.mother.is_older_than(tree) and parents.father.is_older_than(tree)
   }
 
-// Returns none if a tree is listed before one of its parents.
-pub fn Pedigree.of(entries: [Parents]) -> Pedigree? {
+// Nothing is known about the parents of a tree that isn't listed.
+pub fn Parentage.parents(self, tree: TreeId) -> Parents {
+  claim result.mother.is_older_than(tree) and result.father.is_older_than(tree)
+
+  @entries.get(tree) else Parents { mother: :unknown, father: :unknown }
+}
+
+spec fn Parentage.has_in_line(self, tree: TreeId, ancestor: TreeId) -> Bool {
+  claim if result { ancestor <= tree }
+  decreases tree
+
+  parents = @parents(tree)
+  tree == ancestor
+    or (parents.mother is :tree(mother) and @has_in_line(mother, ancestor))
+    or (parents.father is :tree(father) and @has_in_line(father, ancestor))
+}
+
+spec fn Parentage.has_gap(self, tree: TreeId) -> Bool {
+  claim result == any ancestor: TreeId {
+    @has_in_line(tree, ancestor)
+      and (@parents(ancestor).mother == :unknown or @parents(ancestor).father == :unknown)
+  }
+
+  decreases tree
+
+  parents = @parents(tree)
+  parents.mother == :unknown
+    or parents.father == :unknown
+    or (parents.mother is :tree(mother) and @has_gap(mother))
+    or (parents.father is :tree(father) and @has_gap(father))
+}
+
+// In an inbred family, the ways back to an ancestor double with each generation. So a pedigree
+// works out each answer once, from those of the parents, and keeps it.
+pub type Pedigree {
+  pub readonly parentage: Parentage,
+  pub readonly shares: Shares,
+  lines: Map<(TreeId, TreeId), Bool> = Map(),
+  gaps: Map<TreeId, Bool> = Map(),
+}
+  claim relatedness.are_right(@parentage, @shares)
+  claim every pair, answer in @lines { answer == @parentage.has_in_line(pair.0, pair.1) }
+  claim every tree, answer in @gaps { answer == @parentage.has_gap(tree) }
+
+// Returns none if a tree isn't younger than its parents.
+pub fn Pedigree.of(entries: Map<TreeId, Parents>) -> Pedigree? {
   claim (result is none) == any tree, parents in entries {
     (parents.mother is :tree(mother) and mother >= tree)
       or (parents.father is :tree(father) and father >= tree)
   }
 
   claim if result is some(pedigree) {
-    pedigree.size() == entries.size
+    (every tree: TreeId { pedigree.lists(tree) == entries.has(tree) })
       and every tree, parents in entries { pedigree.parents(tree) == parents }
   }
 
@@ -43,28 +88,46 @@ pub fn Pedigree.of(entries: [Parents]) -> Pedigree? {
     }
   }
 
-  Pedigree { entries }
+  (parentage, trees) = (Parentage { entries }, entries.keys())
+  var pedigree = Pedigree { parentage, shares: relatedness.shares_among(parentage, trees) }
+  for tree in trees { pedigree.keep_line(tree, trees) }
+  pedigree
 }
 
-// How many trees are listed.
-pub spec fn Pedigree.size(self) -> Size { @entries.size }
+fn Pedigree.keep_line(edit self, tree: TreeId, others: [TreeId]) {
+  claim identical(@parentage, old @parentage)
 
-// Nothing is known about the parents of a tree that the pedigree doesn't list.
+  @gaps[tree] = @has_gap(tree)
+  for other in others {
+    if other < tree { @lines[(tree, other)] = @has_in_line(tree, other) }
+  }
+}
+
+pub spec fn Pedigree.lists(self, tree: TreeId) -> Bool { @parentage.entries.has(tree) }
+
+pub fn Pedigree.trees(self) -> List<TreeId> {
+  claim every tree: TreeId { result.has(tree) == @lists(tree) }
+
+  @parentage.entries.keys()
+}
+
 pub fn Pedigree.parents(self, tree: TreeId) -> Parents {
-  claim if tree >= @size() { result.mother == :unknown and result.father == :unknown }
+  claim if not @lists(tree) { result.mother == :unknown and result.father == :unknown }
 
-  @entries.get(tree) else Parents { mother: :unknown, father: :unknown }
+  @parentage.parents(tree)
 }
 
 // Whether the records lead from `tree` back to `ancestor`. A tree's line includes the tree itself.
 pub fn Pedigree.has_in_line(self, tree: TreeId, ancestor: TreeId) -> Bool {
   claim terminates
+  claim result == @parentage.has_in_line(tree, ancestor)
   claim if result { ancestor <= tree }
   decreases tree
 
+  if ancestor >= tree { return ancestor == tree }
+  if @lines.get((tree, ancestor)) is some(answer) { return answer }
   parents = @parents(tree)
-  tree == ancestor
-    or (parents.mother is :tree(mother) and @has_in_line(mother, ancestor))
+  (parents.mother is :tree(mother) and @has_in_line(mother, ancestor))
     or (parents.father is :tree(father) and @has_in_line(father, ancestor))
 }
 
@@ -77,10 +140,12 @@ pub fn Pedigree.lacks_a_parent(self, tree: TreeId) -> Bool {
 // Whether a parent is unknown anywhere in the tree's line, however far back.
 pub fn Pedigree.has_gap(self, tree: TreeId) -> Bool {
   claim terminates
+  claim result == @parentage.has_gap(tree)
   claim result
     == any ancestor: TreeId { @has_in_line(tree, ancestor) and @lacks_a_parent(ancestor) }
   decreases tree
 
+  if @gaps.get(tree) is some(answer) { return answer }
   parents = @parents(tree)
   @lacks_a_parent(tree)
     or (parents.mother is :tree(mother) and @has_gap(mother))
@@ -93,29 +158,5 @@ pub spec fn Pedigree.builds_on(self, earlier: Pedigree) -> Bool {
     (before, after) = (earlier.parents(tree), @parents(tree))
     (before.mother == :unknown or after.mother == before.mother)
       and (before.father == :unknown or after.father == before.father)
-  }
-}
-
-// Names a parent that was unknown. It does nothing if that one is known, or isn't the older tree.
-pub fn Pedigree.fill_gap(edit self, tree: TreeId, role: Role, parent: TreeId) {
-  spec before = (old self).parents(tree)
-  spec is_named = parent < tree < (old self).size() and before.get(role) == :unknown
-  claim @parents(tree) == match role {
-    :mother if is_named => Parents { ..before, mother: :tree(parent) }
-    :father if is_named => Parents { ..before, father: :tree(parent) }
-    else => before
-  }
-
-  claim every other: TreeId {
-    other == tree or @parents(other) == (old self).parents(other)
-  }
-
-  claim @size() == (old self).size()
-  claim @builds_on(old self)
-
-  if tree >= @entries.size or parent >= tree or @entries[tree].get(role) != :unknown { return }
-  match role {
-    :mother => @entries[tree].mother = :tree(parent)
-    :father => @entries[tree].father = :tree(parent)
   }
 }

@@ -6,8 +6,14 @@ fn seedling(mother: TreeId, father: TreeId) -> Parents {
   Parents { mother: :tree(mother), father: :tree(father) }
 }
 
+fn numbered(entries: [Parents]) -> Map<TreeId, Parents> {
+  var by_id = Map<TreeId, Parents>()
+  for id, parents in entries { by_id[id] = parents }
+  by_id
+}
+
 fn pedigree_of(entries: [Parents]) -> Pedigree {
-  Pedigree.of(entries) else panic("parents come first")
+  Pedigree.of(numbered(entries)) else panic("parents come first")
 }
 
 fn family() -> Pedigree {
@@ -54,8 +60,25 @@ test "a tree that isn't in the pedigree is flagged" {
 }
 
 test "a tree can't come before its parent, or be its own" {
-  expect Pedigree.of([seedling(1, 1), founder]) is none
-  expect Pedigree.of([founder, seedling(0, 1)]) is none
+  expect Pedigree.of(numbered([seedling(1, 1), founder])) is none
+  expect Pedigree.of(numbered([founder, seedling(0, 1)])) is none
+}
+
+test "two lines that meet nineteen generations back get an exact figure" {
+  pedigree = pedigree_of(List.filled_by(39, tree => {
+    if tree == 0 { founder } else { Parents { mother: :tree(max(0, tree - 2)), father: :wild } }
+  }))
+
+  expect between(pedigree, 37, 38).share() * (1 << 38) == whole
+}
+
+// There are 2^47 ways back from the last tree to the first.
+test "a line that's been selfed over and over is answered at once" {
+  selfed = List.filled_by(48, tree => if tree == 0 { founder } else { seedling(tree, tree) })
+  pedigree = pedigree_of([founder] + selfed)
+  expect between(pedigree, 1, 48) == :exactly(whole) and between(pedigree, 0, 48) == :exactly(0)
+  expect between(pedigree, 19, 20) == :exactly(2 * whole - (whole >> 18))
+  expect pedigree.has_in_line(48, 1) and not pedigree.has_in_line(48, 0)
 }
 
 // Each way up from a tree to one of its ancestors, beginning with the tree itself.

@@ -1,5 +1,7 @@
 import ../farm
+import ../lineage { Gap }
 import ../samples { named, pair_of }
+import ../workspace { Workspace }
 
 const not_close = Rule { id: 1, clause: :related_at_most(2) }
 const both_resist = Rule { id: 2, clause: :both_parents([:at_least(:black_pod, 7)]) }
@@ -51,8 +53,8 @@ test "switching a rule off permits just as many more as it held back" (first: Ru
 
 test "naming its parents can rescue a cross that only lacked full records" {
   rules = [Rule { id: 0, clause: :both_parents([:fully_recorded]) }]
-  var filled = farm.records
-  filled.fill_gap(farm.id_of("Wawa"), :father, farm.id_of("Mako"))
+  var work = Workspace {}
+  work.record_parent(Gap { tree: farm.id_of("Wawa"), role: :father }, farm.id_of("Mako"))
   expect verdict_on(rules, "Wawa", "Aya") == :ruled_out(0)
-  expect judge(rules, filled, pair_of("Wawa", "Aya")) == :permitted
+  expect judge(rules, work.pedigree(), pair_of("Wawa", "Aya")) == :permitted
 }
