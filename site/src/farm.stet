@@ -72,6 +72,8 @@ pub const orchard: List<Tree> = [
   standing(:hene, (7, 8, 1350, 90, 5), :november, :april),
 ]
 
+pub fn has(id: TreeId) -> Bool { id < all_ids.size }
+
 pub fn name(id: TreeId) -> Str { Entry.all[id].label }
 
 // The founders are generation 0.

@@ -1,7 +1,9 @@
-// Short ways for tests to name the farm's trees.
+// Short ways for tests to name the farm's trees, and to add others.
 import ./farm
+import ./register { Added, Register }
 import ./rules/clause { Pair }
-import ./rules/tree { Tree }
+import ./rules/pedigree { Parent, Parents, TreeId }
+import ./rules/tree { Flowering, Tree }
 
 pub fn named(name: Str) -> Tree {
   farm.standing_tree(farm.id_of(name)) else panic("it's standing")
@@ -9,4 +11,36 @@ pub fn named(name: Str) -> Tree {
 
 pub fn pair_of(first: Str, second: Str) -> Pair {
   Pair { first: named(first), second: named(second) }
+}
+
+pub fn id_in(register: Register, name: Str) -> TreeId {
+  register.ids().first_where(id => register.name(id) == name) else panic("it's on record")
+}
+
+fn parent_in(register: Register, name: Str) -> Parent {
+  if name == "Unknown" { :unknown } else { :tree(id_in(register, name)) }
+}
+
+// Every seedling here has the same figures.
+pub fn add_seedling(edit register: Register, name: Str, mother: Str, father: Str) {
+  tree = Tree {
+    id: register.next_id() else panic("there's room"),
+    black_pod: 8,
+    swollen_shoot: 7,
+    harvest: 2175,
+    bean_weight: 132,
+    flavour: 7,
+    flowering: Flowering { first: :april, last: :august },
+  }
+
+  parents = Parents { mother: parent_in(register, mother), father: parent_in(register, father) }
+  register.add(Added { name, parents, tree })
+}
+
+// S1 is Sika × Kete, and each one after it comes from the two before.
+pub fn inbred_line(count: Size) -> Register {
+  var register = Register()
+  names = [Text("Sika"), "Kete"] + List.filled_by(count, at => Text("S{at + 1}"))
+  for at in 0..count { add_seedling(edit register, names[at + 2], names[at], names[at + 1]) }
+  register
 }

@@ -1,0 +1,120 @@
+// The orchard's records as the breeder keeps them, on top of the farm's own.
+import json { Json }
+import unicode
+import ./farm
+import ./rules/clause { Pair }
+import ./rules/pedigree { Parent, Parents, TreeId }
+import ./rules/tree { Measure, Tree }
+
+pub const most_added = 16
+pub const longest_name = 16
+
+// A tree that the breeder has added.
+pub data Added { name: Text, parents: Parents, tree: Tree }
+  where name == unicode.trim(name) and fault_in(name) is none and is_in_range(tree)
+
+// Its claims are also tested whenever one is read from saved work or a backup.
+pub type Register { pub readonly added: List<Added> }
+  claim @added.size <= most_added
+  // Added trees come after the farm's, in the order that they were added.
+  claim every it in @added { not farm.has(it.tree.id) }
+  // allow(slow-guard): there are sixteen at most.
+  claim every later in 0..@added.size {
+    every earlier in 0..later {
+      @added[earlier].tree.id < @added[later].tree.id
+        and not are_alike(@added[earlier].name, @added[later].name)
+    }
+  }
+  // No parent is missing, and no tree is its own ancestor.
+  claim every it in @added { can_be_parents(@added, it.parents, it.tree.id) }
+
+pub Register is Json
+
+pub fn Register.new() -> Register { Register { added: [] } }
+
+fn is_in_range(tree: Tree) -> Bool {
+  Measure.all.all(measure => measure.lowest <= tree.level(measure) <= measure.highest)
+}
+
+fn can_be_parents(added: [Added], parents: Parents, child: TreeId) -> Bool {
+  can_be_parent(added, parents.mother, child) and can_be_parent(added, parents.father, child)
+}
+
+// An added tree is never a founder.
+fn can_be_parent(added: [Added], parent: Parent, child: TreeId) -> Bool {
+  match parent {
+    :tree(id) => id < child and (farm.has(id) or added.any(it => it.tree.id == id))
+    :unknown => true
+    :wild => false
+  }
+}
+
+pub type NameFault = empty | too_long | unprintable | reserved | taken
+
+fn are_alike(a: Str, b: Str) -> Bool { unicode.name_key(a) == unicode.name_key(b) }
+
+// What's wrong with a name, whichever trees have been added.
+fn fault_in(name: Str) -> NameFault? {
+  if name.is_empty() { return :empty }
+  if unicode.grapheme_count(name) > longest_name { return :too_long }
+  if name.bytes.any(byte => byte < ' ') { return :unprintable }
+  if are_alike(name, "unknown") or are_alike(name, "wild") { return :reserved }
+  if farm.all_ids.any(id => are_alike(name, farm.name(id))) { :taken } else { none }
+}
+
+// Why the tree with this id can't have this name.
+pub fn Register.name_fault(self, id: TreeId, name: Str) -> NameFault? {
+  if @added.any(it => it.tree.id != id and are_alike(it.name, name)) { return :taken }
+  fault_in(name)
+}
+
+pub fn Register.added_tree(self, id: TreeId) -> read Added? {
+  for it in @added {
+    if it.tree.id == id { return it }
+  }
+
+  none
+}
+
+// Every tree on record, from the founders on.
+pub fn Register.ids(self) -> List<TreeId> { farm.all_ids + @added.map(it => it.tree.id) }
+
+pub fn Register.possible_parents(self, child: TreeId) -> List<TreeId> {
+  @ids().filter(id => id < child)
+}
+
+pub fn Register.name(self, id: TreeId) -> Text {
+  if @added_tree(id) is some(it) { it.name } else { farm.name(id) }
+}
+
+// The parents as they were recorded, without any that a DNA test has found.
+pub fn Register.parents(self, id: TreeId) -> Parents {
+  if @added_tree(id) is some(it) { it.parents } else { farm.records.parents(id) }
+}
+
+// The trees that can be crossed.
+pub fn Register.standing(self) -> List<Tree> { farm.orchard + @added.map(it => it.tree) }
+
+// It's none for an ancestor that has no figures, and for a tree that isn't on record.
+pub fn Register.tree(self, id: TreeId) -> Tree? {
+  if @added_tree(id) is some(it) { it.tree } else { farm.standing_tree(id) }
+}
+
+pub fn Register.pair(self, first: TreeId, second: TreeId) -> Pair? {
+  Pair.of(try @tree(first), try @tree(second))
+}
+
+// The id for one more tree. It's none if there's no room.
+pub fn Register.next_id(self) -> TreeId? {
+  if @added.size == most_added { return none }
+  if @added.last() is some(latest) { TreeId.of(latest.tree.id + 1) } else { farm.all_ids.size }
+}
+
+pub fn Register.add(edit self, entry: Added) {
+  require @next_id() == entry.tree.id and @name_fault(entry.tree.id, entry.name) is none
+  require can_be_parents(@added, entry.parents, entry.tree.id)
+
+  claim self == Register { ..old self, added: @added } and @added == old @added + [entry]
+
+  @added.push(entry)
+}

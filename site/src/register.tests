@@ -1,0 +1,72 @@
+import ./samples { inbred_line }
+
+// S1 has the id 32, and S2 has 33.
+fn fault_for_s2(name: Str) -> NameFault? { inbred_line(2).name_fault(33, name) }
+
+test fault_for_s2 {
+  "A"                 => none
+  "s2"                => none  // It's the tree's own.
+  "<b>PA 150*</b>, '" => :too_long
+  "<b>PA 150*</b>,'"  => none
+  ""                  => :empty
+  "A\nB"              => :unprintable
+  "UNKNOWN"           => :reserved
+  "Wild"              => :reserved
+  "s1"                => :taken
+  "dua"               => :taken
+  "PURÚS"             => :taken
+  "Puru\u{301}s"      => :taken
+}
+
+test "a letter with an accent is one character, however many bytes it takes" {
+  expect fault_for_s2("ɛ\u{301}".repeat(16)) is none
+  expect fault_for_s2("ɛ\u{301}".repeat(17)) == :too_long
+}
+
+test "added trees come last, in their order, until there are sixteen" {
+  register = inbred_line(3)
+  expect register.standing()[15..].map(it => register.name(it.id)) == ["Hene", "S1", "S2", "S3"]
+  expect inbred_line(15).next_id() == 47 and inbred_line(16).next_id() is none
+}
+
+test "any tree that was on record earlier can be a parent" {
+  expect inbred_line(3).possible_parents(33) == farm.all_ids + [32]
+}
+
+fn is_read_with(part: Str, replacement: Str) -> Bool {
+  saved = json.encode(inbred_line(2))
+  if not saved.contains(part) { panic("the sample has this part") }
+  json.try_decode<Register>(saved.replace(part, replacement)) is not none
+}
+
+test is_read_with {
+  `"S2"`, `"S 2"`                                => true
+  `"S2"`, `"S2 "`                                => false
+  `"S2"`, `""`                                   => false
+  `"S2"`, `"s1"`                                 => false
+  `"S2"`, `"PRA"`                                => false
+  `"S2"`, `"wild"`                               => false
+  `"S2"`, `"ABCDEFGHIJKLMNOPQ"`                  => false
+  `{"tree":26}`, `"unknown"`                     => true
+  `{"tree":26}`, `{"tree":30}`                   => true  // Kete is both parents.
+  `{"tree":26}`, `"wild"`                        => false
+  `{"tree":26}`, `{"tree":32}`                   => false  // S1 is its own mother.
+  `{"tree":26}`, `{"tree":33}`                   => false
+  `"id":33`, `"id":90`                           => true  // The trees between them were removed.
+  `"id":33`, `"id":32`                           => false
+  `"id":32`, `"id":31`                           => false
+  `32}},"tree":{"id":33`, `40}},"tree":{"id":90` => false  // S2's father is missing.
+  `"harvest":2175`, `"harvest":3000`             => true
+  `"harvest":2175`, `"harvest":3001`             => false
+  `"bean_weight":132`, `"bean_weight":49`        => false
+  `"flavour":7`, `"flavour":0`                   => false
+}
+
+data Unchecked is Json { added: List<Added> }
+
+test "a seventeenth tree isn't read" {
+  full = inbred_line(16).added
+  extra = Added { ..full[15], name: "S17", tree: Tree { ..full[15].tree, id: 48 } }
+  expect json.try_decode<Register>(json.encode(Unchecked { added: full })) is not none
+  expect json.try_decode<Register>(json.encode(Unchecked { added: full + [extra] })) is none
+}
