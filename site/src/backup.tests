@@ -1,5 +1,6 @@
 import random
 import ./random_work { random_work }
+import ./register { Register }
 
 // A backup as the page first wrote them, which has to go on opening.
 const sample = """
@@ -12,7 +13,8 @@ const sample = """
 
 test "a backup has all the work, in its order" {
   work = read(sample) else panic("it's a backup")
-  expect write(work) == sample.replace("\n", "").replace(" ", "")
+  no_records = ",\"register\":{json.encode(Register())}"
+  expect write(work).replace(no_records, "") == sample.replace("\n", "").replace(" ", "")
   expect work.rules.map(rule => (rule.id, rule.is_on)) == [(1, false), (0, true)]
   expect (work.findings.size, work.plan.places, work.plan.crosses.size) == (1, 2, 2)
 }

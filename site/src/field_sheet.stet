@@ -1,17 +1,17 @@
 // The season's plan as a spreadsheet, to take out to the orchard.
 import csv
-import ./farm
+import ./register { Register }
 import ./rules/survey { Cross }
 import ./rules/tree { shared_months }
 import ./wording
 
-pub fn as_csv(crosses: [Cross]) -> Text {
+pub fn as_csv(register: Register, crosses: [Cross]) -> Text {
   var sheet = csv.Writer.for_people(',')
   sheet.write_row(["Parent", "Other parent", "Pollinate in", "Relatedness", "Concerns"])
   for cross in crosses {
     (first, second) = (cross.pair.first, cross.pair.second)
-    sheet.write_cell(farm.name(first.id))
-    sheet.write_cell(farm.name(second.id))
+    sheet.write_cell(register.name(first.id))
+    sheet.write_cell(register.name(second.id))
     sheet.write_cell(wording.listed(shared_months(first, second).map(month => Text(month.label))))
     sheet.write_cell(wording.how_related(cross.relatedness))
     sheet.write_cell(wording.concerns(cross).join(". "))

@@ -1,6 +1,10 @@
 // Reads back what the page shows.
-import test_tabs { BrowserTab, css }
+import json
+import test_tabs { BrowserTab, css, open_tab }
 import ./farm
+import ./presets
+import ./register { Register }
+import ./workspace { Workspace }
 
 pub fn totals(tab: BrowserTab) -> Text { tab.texts(css(".totals")).join("") }
 
@@ -29,4 +33,20 @@ pub fn choose(tab: BrowserTab, first: Str, second: Str) {
 pub fn mark_in(tab: BrowserTab, place: Str) -> Text {
   flag = if tab.count(css("{place} .mark.flagged")) > 0 { "!" } else { "" }
   tab.texts(css("{place} .mark")).map(it => square(it)).join("") + flag
+}
+
+// Opens a page that has the first clauses, and these records.
+pub fn open_with(register: Register) -> BrowserTab {
+  work = Workspace.starting_with(presets.Goal.hardy_and_heavy.clauses())
+  tab = open_tab("/")
+  tab.store(:local, "cocoa-crossing", json.encode(Workspace { ..work, register }))
+  tab
+}
+
+// Picks a pair by name, and gives its square of relatedness, its verdict and its figure.
+pub fn look_up(tab: BrowserTab, first: Str, second: Str) -> Text {
+  tab.click(css("[role=tab]:nth-of-type(2)"))
+  tab.click(css(".cell[aria-label^='{first} × {second}:']"))
+  words = tab.texts(css(".ruling strong, .kinship strong")).join(": ")
+  "{mark_in(tab, ".cell[aria-pressed=true]")} {words}"
 }

@@ -1,7 +1,7 @@
 import ./samples { pair_of }
 
 fn why(clause: Clause, first: Str, second: Str) -> Text {
-  reason(clause, farm.records, pair_of(first, second))
+  reason(clause, Register(), farm.records, pair_of(first, second))
 }
 
 const resists: Profile = [:at_least(:black_pod, 7)]
@@ -33,14 +33,16 @@ test "either parent, and the pair's average" {
 test "any two halves can be explained for any pair" (one: u8, other: u8, first: u8, second: u8) {
   halves: List<Profile> = [resists, yields, [:free_of(6)], [:descends_from(2), :flowers_in(:july)]]
   pair = Pair.of(farm.orchard[first % 16], farm.orchard[second % 16]) else return
-  expect about_halves(farm.records, pair, halves[one % 4], halves[other % 4]).ends_with(".")
+  expect about_halves(Register(), farm.records, pair, halves[one % 4], halves[other % 4])
+    .ends_with(".")
 }
 
 test "shared ancestors" {
-  expect shared_ancestry(farm.records, pair_of("Akoma", "Aya"))
+  expect shared_ancestry(Register(), farm.records, pair_of("Akoma", "Aya"))
     == "Their nearest shared ancestors are Volta and Densu."
-  expect shared_ancestry(farm.records, pair_of("Sika", "Aya")) == "Aya is an ancestor of the other."
-  expect shared_ancestry(farm.records, pair_of("Akoma", "Nsaa"))
+  expect shared_ancestry(Register(), farm.records, pair_of("Sika", "Aya"))
+    == "Aya is an ancestor of the other."
+  expect shared_ancestry(Register(), farm.records, pair_of("Akoma", "Nsaa"))
     == "No shared ancestor is on record."
 }
 

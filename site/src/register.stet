@@ -118,3 +118,17 @@ pub fn Register.add(edit self, entry: Added) {
 
   @added.push(entry)
 }
+
+// These two trees, with the first that stands in the place of one that doesn't.
+pub fn Register.standing_pair(self, first: TreeId, second: TreeId) -> Pair {
+  claim @standing().has(result.first) and @standing().has(result.second)
+
+  trees = @standing()
+  kept = nearest_choice(trees, first, second)
+  Pair { first: kept, second: nearest_choice(trees, second, kept.id) }
+}
+
+fn nearest_choice(trees: [Tree], wanted: TreeId, partner: TreeId) -> Tree {
+  others = trees.filter(it => it.id != partner)
+  others.first_where(it => it.id == wanted) else others.first() else panic("two trees stand")
+}

@@ -41,6 +41,9 @@ pub fn add_seedling(edit register: Register, name: Str, mother: Str, father: Str
 pub fn inbred_line(count: Size) -> Register {
   var register = Register()
   names = [Text("Sika"), "Kete"] + List.filled_by(count, at => Text("S{at + 1}"))
-  for at in 0..count { add_seedling(edit register, names[at + 2], names[at], names[at + 1]) }
+  for at in 0..count {
+    add_seedling(edit register, names[at + 2], names[at], names[at + 1])
+  }
+
   register
 }

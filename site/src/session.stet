@@ -1,8 +1,8 @@
 // The breeder's work, which is saved in the browser, and all that follows from it.
 import storage
 import extra/undo
-import ./farm
 import ./presets
+import ./rules/pedigree { TreeId }
 import ./rules/survey { survey, tally }
 import ./workspace { Workspace }
 
@@ -20,11 +20,15 @@ live store = storage.slot(
 pub live work = @store.value
 pub live is_unreadable = @store.is_unreadable
 pub live rules = @work.rules
+pub live register = @work.register
+pub live standing = @register.standing()
 pub live pedigree = @work.pedigree()
-pub live crosses = survey(@rules, @pedigree, farm.orchard)
+pub live crosses = survey(@rules, @pedigree, @standing)
 pub live totals = tally(@crosses)
 pub live plan = @work.plan
 pub live planned = @work.planned()
+
+pub fn name(id: TreeId) -> Text { @register.name(id) }
 
 // A slider sends many changes in one drag. They become one step to undo when it ends, and only if
 // they add up to a change.

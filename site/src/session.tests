@@ -3,6 +3,7 @@ import test_tabs { BrowserTab, css, open_tab }
 import ./lineage { Gap }
 import ./reading { totals }
 import ./samples { pair_of }
+import ./farm
 
 with test_tabs
 

@@ -1,6 +1,7 @@
 // Puts figures and clauses into words. In a sentence, asterisks surround the parts to stress.
 import ./farm
 import ./lineage { Gap }
+import ./register { Register }
 import ./rules/clause { Clause, Pair, Sixteenths, share_of }
 import ./rules/quality { Profile, Quality }
 import ./rules/relatedness { Relatedness, Share, whole }
@@ -11,9 +12,13 @@ import ./rules/verdict { Verdict }
 // The letter of the clause at this position.
 pub fn letter(at: Size) -> Text { "{Char(u8('A' + at))}" }
 
-pub fn pair_name(pair: Pair) -> Text { "{farm.name(pair.first.id)} × {farm.name(pair.second.id)}" }
+pub fn pair_name(register: Register, pair: Pair) -> Text {
+  "{register.name(pair.first.id)} × {register.name(pair.second.id)}"
+}
 
-pub fn gap_name(gap: Gap) -> Text { "{farm.name(gap.tree)}'s {gap.role.name}" }
+pub fn gap_name(register: Register, gap: Gap) -> Text {
+  "{register.name(gap.tree)}'s {gap.role.name}"
+}
 
 // Joins items as in "a, b and c".
 pub fn listed(items: [Text]) -> Text {

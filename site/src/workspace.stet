@@ -2,11 +2,12 @@
 import json { Json }
 import ./farm
 import ./lineage { Gap }
+import ./register { Register }
 import ./rules/pedigree { Parent, Parents, Pedigree, TreeId }
-import ./rules/clause { Clause }
+import ./rules/clause { Clause, Pair }
 import ./rules/plan { Plan, Planned }
 import ./rules/quality { Quality }
-import ./rules/survey { Cross, assess }
+import ./rules/survey { Cross, assess, survey }
 import ./rules/verdict { Rule }
 
 // Each clause has a letter of the alphabet to go by.
@@ -16,8 +17,12 @@ pub const max_rules = 26
 pub data Finding { gap: Gap, parent: TreeId } where is_possible(gap, parent)
 
 // The conditions keep out saved text that was damaged, or written by hand.
-pub data Workspace { rules: List<Rule> = [], findings: List<Finding> = [], plan: Plan = Plan() }
-  where are_usable(rules) and is_in_orchard(plan)
+pub data Workspace {
+  rules: List<Rule> = [],
+  findings: List<Finding> = [],
+  plan: Plan = Plan(),
+  register: Register = Register(),
+} where are_usable(rules) and is_in_orchard(plan, register)
 
 pub Workspace is Json
 
@@ -25,8 +30,8 @@ fn is_possible(gap: Gap, parent: TreeId) -> Bool {
   lineage.gaps(farm.records).has(gap) and lineage.possible_parents(gap).has(parent)
 }
 
-fn is_in_orchard(plan: Plan) -> Bool {
-  plan.crosses.all(it => farm.pair(it.older, it.younger) is not none)
+fn is_in_orchard(plan: Plan, register: Register) -> Bool {
+  plan.crosses.all(it => register.pair(it.older, it.younger) is not none)
 }
 
 fn are_usable(rules: [Rule]) -> Bool {
@@ -58,7 +63,7 @@ pub fn Workspace.starting_with(clauses: [Clause]) -> Workspace {
 
 pub fn Workspace.replace_rules(edit self, clauses: [Clause]) {
   claim @rules.map(rule => rule.clause) == clauses and @rules.all(rule => rule.is_on)
-  claim @findings == old @findings and @plan == old @plan
+  claim @findings == old @findings and @plan == old @plan and @register == old @register
 
   @rules = List.filled_by(clauses.size, id => Rule { id, clause: clauses[id] })
 }
@@ -77,7 +82,7 @@ pub fn Workspace.add_rule(edit self, clause: Clause) {
   spec kept = old @rules
   claim @rules.size == min(kept.size + 1, 26) and @rules[..kept.size] == kept
   claim every added in @rules[kept.size..] { added.clause == clause and added.is_on }
-  claim @findings == old @findings and @plan == old @plan
+  claim @findings == old @findings and @plan == old @plan and @register == old @register
 
   if @has_room() { @rules.push(Rule { id: @unused_id(), clause }) }
 }
@@ -89,14 +94,14 @@ pub fn Workspace.update_rule(edit self, rule: Rule) {
     @rules[at] == if was.id == rule.id { rule } else { was }
   }
 
-  claim @findings == old @findings and @plan == old @plan
+  claim @findings == old @findings and @plan == old @plan and @register == old @register
 
   @rules = @rules.map(it => if it.id == rule.id { rule } else { it })
 }
 
 pub fn Workspace.remove_rule(edit self, id: Int) {
   claim @rules == (old @rules).filter(rule => rule.id != id)
-  claim @findings == old @findings and @plan == old @plan
+  claim @findings == old @findings and @plan == old @plan and @register == old @register
 
   @rules.retain(rule => rule.id != id)
 }
@@ -114,39 +119,37 @@ pub fn Workspace.record_parent(edit self, gap: Gap, parent: TreeId?) {
     other == gap or @parent_found_for(other) == (old self).parent_found_for(other)
   }
 
-  claim @rules == old @rules and @plan == old @plan
+  claim @rules == old @rules and @plan == old @plan and @register == old @register
 
   @findings.retain(finding => finding.gap != gap)
   if parent is some(id) { @findings.push(Finding { gap, parent: id }) }
 }
 
-// The farm's records, with the findings filled in.
+// The farm's records and the added trees, with the findings filled in.
 pub fn Workspace.pedigree(self) -> Pedigree {
   claim result.builds_on(farm.records)
+  claim every tree: TreeId { result.lists(tree) == @register.ids().has(tree) }
   claim every gap: Gap {
     result.parents(gap.tree).get(gap.role) == match @parent_found_for(gap) {
       some(id) => :tree(id)
-      none => farm.records.parents(gap.tree).get(gap.role)
+      none => @register.parents(gap.tree).get(gap.role)
     }
   }
 
-  entries = Map.of(
-    farm.all_ids,
-    tree => (
-      tree,
-      Parents {
-        mother: @parent_at(Gap { tree, role: :mother }),
-        father: @parent_at(Gap { tree, role: :father }),
-      },
-    ),
-  )
-
+  entries = Map.of(@register.ids(), tree => (tree, @parents(tree)))
   Pedigree.of(entries) else panic("every parent is older than its seedling")
+}
+
+fn Workspace.parents(self, tree: TreeId) -> Parents {
+  Parents {
+    mother: @parent_at(Gap { tree, role: :mother }),
+    father: @parent_at(Gap { tree, role: :father }),
+  }
 }
 
 fn Workspace.parent_at(self, place: Gap) -> Parent {
   if @parent_found_for(place) is some(id) { return :tree(id) }
-  farm.records.parents(place.tree).get(place.role)
+  @register.parents(place.tree).get(place.role)
 }
 
 // So the laws about filling gaps apply each time that the breeder names one more parent.
@@ -171,19 +174,29 @@ pub proof fn more_findings_build_on_fewer(before: Workspace, after: Workspace) {
   }
 }
 
-// The planned crosses are judged by the clauses and findings as they are now, which may have
-// changed since.
+// The planned crosses are judged by the clauses, findings and figures as they are now, which may
+// have changed since.
 pub fn Workspace.planned(self) -> List<Cross> {
   claim result.map(cross => Planned.of(cross.pair)) == @plan.crosses
   claim every cross in result {
-    farm.orchard.has(cross.pair.first)
-      and farm.orchard.has(cross.pair.second)
+    @register.tree(cross.pair.first.id) == cross.pair.first
+      and @register.tree(cross.pair.second.id) == cross.pair.second
       and cross == assess(@rules, @pedigree(), cross.pair)
   }
 
   filled = @pedigree()
   @plan.crosses.map(it => {
-    pair = farm.pair(it.older, it.younger) else panic("only standing trees are planned")
+    pair = @register.pair(it.older, it.younger) else panic("every planned tree is on record")
     assess(@rules, filled, pair)
   })
+}
+
+// It does nothing unless both trees stand, since another tab may have only just taken one away.
+pub fn Workspace.plan_cross(edit self, pair: Pair) {
+  standing = @register.standing().map(tree => tree.id)
+  if standing.has(pair.first.id) and standing.has(pair.second.id) { @plan.add(pair) }
+}
+
+pub fn Workspace.fill_plan(edit self) {
+  @plan.fill(survey(@rules, @pedigree(), @register.standing()))
 }

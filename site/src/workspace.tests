@@ -74,6 +74,16 @@ test "the findings that can be saved are those that the first page allowed" {
   }
 }
 
+test "a plan that was saved before there were records can use just the farm's 16 trees" {
+  for younger in 0..40 {
+    for older in 0..younger {
+      cross = "\{\"older\":{older},\"younger\":{younger}}"
+      work = json.try_decode<Workspace>("\{\"plan\":\{\"places\":1,\"crosses\":[{cross}]}}")
+      expect (work is not none) == (16 <= older and younger < 32)
+    }
+  }
+}
+
 fn is_read_with_rules(count: Size) -> Bool {
   rules = List.filled_by(count, id => "\{\"id\":{id},\"clause\":\{\"flower_together\":1}}")
   json.try_decode<Workspace>("\{\"rules\":[{rules.join(",")}]}") is not none

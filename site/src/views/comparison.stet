@@ -1,7 +1,7 @@
 // Draws the two trees of a pair side by side, to show where one makes up for the other.
-import ../farm
 import ../rules/clause { Pair }
 import ../rules/tree { Level, Measure, Month, Tree, shared_months }
+import ../session
 import ../wording
 
 pub view Scores(pair: Pair) {
@@ -43,5 +43,5 @@ pub view FloweringMonths(pair: Pair) {
 }
 
 fn in_flower(tree: Tree) -> Text {
-  "{farm.name(tree.id)} flowers from {wording.season(tree.flowering)}"
+  "{session.name(tree.id)} flowers from {wording.season(tree.flowering)}"
 }

@@ -56,7 +56,7 @@ view ParentLink(child: TreeId, role: Role) {
       class.found={farm.records.parents(child).get(role) == :unknown}
       d={curve(place(parent), place(child))}
     >
-      <title>"{farm.name(parent)} is {farm.name(child)}'s {role.name}"</title>
+      <title>"{session.name(parent)} is {session.name(child)}'s {role.name}"</title>
     </path>
     :unknown => <MissingParent gap={Gap { tree: child, role }}/>
     :wild => {}
@@ -78,7 +78,7 @@ view MissingParent(gap: Gap) {
   live offset = if gap.role == :mother { -26 } else { 26 }
 
   <g class="missing" transform="translate({@at.x} {@at.y})">
-    <title>"{wording.gap_name(gap)} is unknown"</title>
+    <title>"{wording.gap_name(session.register, gap)} is unknown"</title>
     <path d="M0 -19L{@offset} -34"/>
     <circle cx={@offset} cy="-34" r="9"/>
     <text x={@offset} y="-30">"?"</text>
@@ -100,7 +100,7 @@ view Node(id: TreeId) {
       <g
         role="button"
         tabindex="0"
-        aria-label="Pick {farm.name(id)}"
+        aria-label="Pick {session.name(id)}"
         aria-pressed={@is_chosen}
         on.click={pick(id)}
         on.keydown.enter={pick(id)}
@@ -118,16 +118,16 @@ fn pick(id: TreeId) { selection.choose(selection.pair.second.id, id) }
 view Picture(id: TreeId) {
   <circle r="19"/>
   <g transform="scale(1.25)"><PodShape/></g>
-  <text y="34">{farm.name(id)}</text>
+  <text y="34">{session.name(id)}</text>
 }
 
 view Key() {
   <ul class="legend">
     <li class="side-first">
-      <span class="swatch"></span>"{farm.name(selection.pair.first.id)}'s line"
+      <span class="swatch"></span>"{session.name(selection.pair.first.id)}'s line"
     </li>
     <li class="side-second">
-      <span class="swatch"></span>"{farm.name(selection.pair.second.id)}'s line"
+      <span class="swatch"></span>"{session.name(selection.pair.second.id)}'s line"
     </li>
     <li class="side-shared"><span class="swatch"></span>"In both lines"</li>
     <li>"Pick two standing trees to trace theirs."</li>

@@ -20,7 +20,7 @@ view ParentPicker(gap: Gap) {
   live found = session.work.parent_found_for(gap)
 
   <label>
-    {wording.gap_name(gap)}
+    {wording.gap_name(session.register, gap)}
     <select
       class.unknown={@found is none}
       value={@found}

@@ -1,5 +1,4 @@
 // The grid of every pairing, with a row and a column for each tree.
-import ../farm
 import ../rules/clause { Pair }
 import ../rules/relatedness { whole }
 import ../rules/survey { Cross, assess }
@@ -17,15 +16,15 @@ pub view CrossingGrid(layer: Layer) {
       <thead>
         <tr>
           <td></td>
-          for tree in farm.orchard {
+          for tree in session.standing {
             <th scope="col" class.chosen={tree.id == selection.pair.second.id}>
-              <span>{farm.name(tree.id)}</span>
+              <span>{session.name(tree.id)}</span>
             </th>
           }
         </tr>
       </thead>
       <tbody>
-        for first in farm.orchard { <Row first={first} layer={layer}/> }
+        for first in session.standing { <Row first={first} layer={layer}/> }
       </tbody>
     </table>
   </div>
@@ -35,9 +34,9 @@ pub view CrossingGrid(layer: Layer) {
 view Row(first: Tree, layer: Layer) {
   <tr>
     <th scope="row" class.chosen={first.id == selection.pair.first.id}>
-      <span>{farm.name(first.id)}</span>
+      <span>{session.name(first.id)}</span>
     </th>
-    for second in farm.orchard {
+    for second in session.standing {
       if Pair.of(first, second) is some(pair) {
         <Cell cross={assess(session.rules, session.pedigree, pair)} layer={layer}/>
       } else {
@@ -77,7 +76,7 @@ view Cell(cross: Cross, layer: Layer) {
 
 fn summarize(cross: Cross, is_planned: Bool) -> Text {
   findings = "{wording.ruling(cross.verdict)}, {wording.how_related(cross.relatedness)}"
-  "{wording.pair_name(cross.pair)}: {findings}{if is_planned { ", planned" } else { "" }}"
+  "{wording.pair_name(session.register, cross.pair)}: {findings}{if is_planned { ", planned" } else { "" }}"
 }
 
 view VerdictLegend() {
@@ -119,8 +118,8 @@ fn move_by_key(event: KeyEvent) {
 
 // The next square in a direction, stepping over the diagonal. It's none at the grid's edge.
 fn neighbour(pair: Pair, down: Int, across: Int) -> Pair? {
-  row = (try farm.orchard.find(pair.first)) + down
-  column = (try farm.orchard.find(pair.second)) + across
+  row = (try session.standing.find(pair.first)) + down
+  column = (try session.standing.find(pair.second)) + across
   (skip_down, skip_across) = if row == column { (down, across) } else { (0, 0) }
-  Pair.of(try farm.orchard.get(row + skip_down), try farm.orchard.get(column + skip_across))
+  Pair.of(try session.standing.get(row + skip_down), try session.standing.get(column + skip_across))
 }

@@ -1,6 +1,5 @@
 // All about the chosen pair: its verdict, the reasons for that, and how the two trees compare.
 import icons { Icon }
-import ../farm
 import ../reasons
 import ../rules/answer { Answer }
 import ../rules/pedigree { TreeId }
@@ -49,8 +48,8 @@ pub view Inspector() {
 
 view TreePicker(chosen: TreeId, partner: TreeId, on.pick: TreeId, ...select) {
   <select value={chosen} on.change={on.pick(value)} ...>
-    for tree in farm.orchard {
-      <option value={tree.id} disabled={tree.id == partner}>{farm.name(tree.id)}</option>
+    for tree in session.standing {
+      <option value={tree.id} disabled={tree.id == partner}>{session.name(tree.id)}</option>
     }
   </select>
 }
@@ -73,7 +72,9 @@ view Check(at: Size, rule: Rule) {
 
   <li>
     <ClauseMark at={at}/>
-    <span class="reason">{reasons.reason(rule.clause, session.pedigree, selection.pair)}</span>
+    <span class="reason">
+      {reasons.reason(rule.clause, session.register, session.pedigree, selection.pair)}
+    </span>
     <span class="answer answer-{@answer.name}" role="img" aria-label={outcome(@answer)}>
       match @answer {
         :yes => <Icon name={icons.check}/>
@@ -93,9 +94,9 @@ table outcome(answer: Answer) -> Str {
 view Kinship(cross: Cross) {
   <p class="kinship">
     <strong>"{wording.capitalized(wording.how_related(cross.relatedness))}. "</strong>
-    {reasons.shared_ancestry(session.pedigree, cross.pair)}
+    {reasons.shared_ancestry(session.register, session.pedigree, cross.pair)}
   </p>
-  if reasons.missing_parents(session.pedigree, cross.pair) is some(missing) {
+  if reasons.missing_parents(session.register, session.pedigree, cross.pair) is some(missing) {
     <p class="flag">
       <Icon name={icons.flag}/>
       <span>"{missing} These two may be closer kin than they seem."</span>

@@ -1,8 +1,9 @@
 // A table of the standing trees, to sort by any score.
 import fields
 import icons { Icon }
-import extra/data_table { column }
+import extra/data_table { Query, column }
 import ../farm
+import ../register { most_added }
 import ../rules/pedigree { Parent, TreeId }
 import ../rules/tree { Level, Measure, Month, Tree }
 import ../session
@@ -28,7 +29,7 @@ fn line_for(tree: Tree) -> Line {
   permitted = session.crosses.filter(cross => cross.verdict == :permitted)
   Line {
     id: tree.id,
-    name: farm.name(tree.id),
+    name: session.name(tree.id),
     parents: "{parent_name(parents.mother)} × {parent_name(parents.father)}",
     black_pod: tree.black_pod,
     swollen_shoot: tree.swollen_shoot,
@@ -41,10 +42,13 @@ fn line_for(tree: Tree) -> Line {
 }
 
 fn parent_name(parent: Parent) -> Text {
-  if parent is :tree(id) { farm.name(id) } else { parent.name }
+  if parent is :tree(id) { session.name(id) } else { parent.name }
 }
 
 pub view Orchard() {
+  // One page holds every tree that there can be.
+  var query = Query { page_size: farm.orchard.size + most_added }
+
   live columns = [
     column("name", "Tree"),
     column("parents", "Parents"),
@@ -56,8 +60,9 @@ pub view Orchard() {
     column("first_flowers", "In flower"),
     column("partners", "Partners", numeric: true),
   ]
-  live lines = farm.orchard.map(tree => line_for(tree))
-  live table = data_table.table(@lines, line => line.name, @columns)
+  live lines = session.standing.map(tree => line_for(tree))
+  live table =
+    data_table.table(@lines, line => "{line.id}", @columns, @query, on.query: @query = value)
 
   <div class="orchard">
     <data_table.Table table={@table} label="The standing trees">
@@ -70,7 +75,7 @@ pub view Orchard() {
 }
 
 view Cell(line: Line, field: Str) {
-  tree = farm.standing_tree(line.id) else return
+  tree = session.register.tree(line.id) else return
 
   match field {
     "name" => <strong>{line.name}</strong>

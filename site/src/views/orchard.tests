@@ -1,4 +1,7 @@
 import test_tabs { css, open_tab, role }
+import ../reading { look_up, open_with, totals }
+import ../register { Register }
+import ../samples { add_seedling, inbred_line }
 
 with test_tabs
 
@@ -21,4 +24,25 @@ test "each column sorts by its own figures" {
     tab.click(role(:button, heading))
     expect tab.texts(css("tbody strong"))[15] == last
   }
+}
+
+test "sixteen inbred seedlings count everywhere that the farm's trees do" {
+  set_time_limit(120s)
+  tab = open_with(inbred_line(16))
+  expect totals(tab) == "83 permitted 23 unsure 390 ruled out"
+  expect look_up(tab, "S15", "S16") == "194 Ruled out by clause C: 194.12% related."
+  expect look_up(tab, "Dua", "S16") == "10 Permitted: 9.9% related."
+  tab.click("Trees")
+  expect tab.texts(css("tbody strong"))[16..] == List.filled_by(16, at => Text("S{at + 1}"))
+  tab.click(role(:button, "Yield"))
+  expect tab.texts(css("tbody strong"))[31] == "Dua"
+}
+
+test "a distant relative doesn't show as 0%" {
+  var register = Register()
+  for at in 1..=6 {
+    add_seedling(edit register, "S{at}", if at == 1 { "Kete" } else { "S{at - 1}" }, "Amelonado")
+  }
+
+  expect look_up(open_with(register), "Fofo", "S6") == "<1 Permitted: 0.29% related."
 }

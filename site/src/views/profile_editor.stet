@@ -56,8 +56,8 @@ fn who_fits(profile: Profile) -> Text {
 }
 
 fn names_with(profile: Profile, answer: Answer) -> List<Text> {
-  trees = farm.orchard.filter(tree => fits(session.pedigree, tree, profile) == answer)
-  trees.map(tree => Text(farm.name(tree.id)))
+  trees = session.standing.filter(tree => fits(session.pedigree, tree, profile) == answer)
+  trees.map(tree => session.name(tree.id))
 }
 
 // What a quality can be about. Choosing a topic starts the quality over.

@@ -7,6 +7,7 @@ import ./grid { CrossingGrid }
 import ./inspector { Inspector }
 import ./orchard { Orchard }
 import ./season { PlanCount, Season }
+import ../session
 
 table Tab     | label: Str    | short_label: Str {
   crosses     | "Crosses"     | "Crosses"
@@ -56,7 +57,8 @@ view Pointer() {
 
   <p class="pointer">
     <span>
-      <strong>{wording.pair_name(@cross.pair)}</strong>": {wording.ruling(@cross.verdict)}{@flag}"
+      <strong>{wording.pair_name(session.register, @cross.pair)}</strong>
+      ": {wording.ruling(@cross.verdict)}{@flag}"
     </span>
     <button class="small" on.click={Window.scroll_to("chosen-cross")}>"See why"</button>
   </p>

@@ -27,13 +27,10 @@ fn can_suggest() -> Bool {
   not session.plan.is_full() and session.plan.suggestion(session.crosses) is not none
 }
 
-fn suggest() {
-  crosses = copy session.crosses
-  session.change(work => work.plan.fill(crosses))
-}
+fn suggest() { session.change(work => work.fill_plan()) }
 
 fn download() {
-  Files.download(File([field_sheet.as_csv(session.planned)], "crosses.csv"))
+  Files.download(File([field_sheet.as_csv(session.register, session.planned)], "crosses.csv"))
 }
 
 fn advice() -> Str {
@@ -71,7 +68,7 @@ view Toolbar() {
 }
 
 view PlannedCross(cross: Cross) {
-  live name = wording.pair_name(cross.pair)
+  live name = wording.pair_name(session.register, cross.pair)
 
   <li class="planned-cross" class.chosen={Planned.of(cross.pair) == Planned.of(selection.pair)}>
     <span aria-hidden="true">
@@ -115,7 +112,7 @@ pub view PlanButton(cross: Cross) {
     if @is_planned {
       session.change(work => work.plan.remove(cross.pair))
     } else {
-      session.change(work => work.plan.add(cross.pair))
+      session.change(work => work.plan_cross(cross.pair))
     }
   }
 
