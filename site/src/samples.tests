@@ -47,3 +47,13 @@ pub fn inbred_line(count: Size) -> Register {
 
   register
 }
+
+// Sixteen seedlings of one cross, whose names are as long as can be.
+pub fn long_names(letter: Str) -> Register {
+  var register = Register()
+  for at in 0..16 {
+    add_seedling(edit register, letter.repeat(15) + "ABCDEFGHIJKLMNOP"[at..at + 1], "Pra", "Unknown")
+  }
+
+  register
+}

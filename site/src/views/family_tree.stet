@@ -1,5 +1,7 @@
 // The farm's family tree, with the two lines of the chosen pair traced through it.
+import unicode
 import extra/zoomable { Zoomable }
+import ../family_layout { Point, added_column_width, column_width, row_height, width }
 import ../farm
 import ../lineage { Gap, Side }
 import ../rules/pedigree { Role, TreeId }
@@ -9,40 +11,36 @@ import ../wording
 import ./findings { Findings }
 import ./marks { PodShape }
 
-const column_width = 82
-const row_height = 128
+live places = family_layout.places(session.register)
 
-data Point { x: Int, y: Int }
-
-// Each generation has a row, in which its trees keep the order of the farm's records.
 fn place(id: TreeId) -> Point {
-  generation = farm.generation(id)
-  column = farm.all_ids.count(other => other < id and farm.generation(other) == generation)
-  Point { x: 43 + column * column_width, y: 34 + generation * row_height }
+  @places.get(id) else panic("every tree on record has a place")
 }
 
 fn side_of(id: TreeId) -> Side { lineage.side_of(session.pedigree, selection.pair, id) }
 
 pub view FamilyTree() {
+  live height = 82 + (@places.values().map(it => it.y).max() else panic("the farm has trees"))
+
   <Zoomable label="Family tree" most={4.0}>
     <svg
       class="family"
-      viewBox="0 0 660 500"
+      viewBox="0 0 {width} {@height}"
       role="group"
-      aria-label="Four generations, with the founders at the top"
+      aria-label="The generations, with the founders at the top"
     >
-      <rect class="orchard" x="0" y="240" width="660" height="260" rx="10"/>
-      <text class="caption" x="10" y="490">"Standing in the orchard"</text>
+      <rect class="orchard" x="0" y="240" width={width} height={@height - 240} rx="10"/>
+      <text class="caption" x="10" y={@height - 10}>"Standing in the orchard"</text>
 
       // The traced lines are drawn last, so that the others don't cross over them.
       for side in [Side.neither, :first, :second, :shared] key side {
         <g class="side-{side.name}">
-          for id in farm.all_ids.filter(it => side_of(it) == side) {
+          for id in session.register.ids().filter(it => side_of(it) == side) {
             for role in Role.all { <ParentLink child={id} role={role}/> }
           }
         </g>
       }
-      for id in farm.all_ids { <Node id={id}/> }
+      for id in session.register.ids() { <Node id={id}/> }
     </svg>
   </Zoomable>
   <Key/>
@@ -53,8 +51,14 @@ view ParentLink(child: TreeId, role: Role) {
   match session.pedigree.parents(child).get(role) {
     :tree(parent) => <path
       class="link"
-      class.found={farm.records.parents(child).get(role) == :unknown}
-      d={curve(place(parent), place(child))}
+      class.found={session.register.parents(child).get(role) == :unknown}
+      d={
+        if farm.has(child) {
+          curve(place(parent), place(child))
+        } else {
+          curve_to_side(place(parent), place(child), role)
+        }
+      }
     >
       <title>"{session.name(parent)} is {session.name(child)}'s {role.name}"</title>
     </path>
@@ -71,6 +75,16 @@ fn curve(parent: Point, child: Point) -> Text {
   // One that skips a generation bows out, so that it doesn't seem to come from the tree between.
   bow = if bottom - top > row_height { column_width * 2 / 3 } else { 0 }
   "M{parent.x} {top}C{parent.x - bow} {middle} {child.x - bow} {middle} {child.x} {bottom}"
+}
+
+// An added tree's parents may be anywhere, or the same tree. So each link swings round to its own
+// side of the pod, and further if there are trees in between.
+fn curve_to_side(parent: Point, child: Point, role: Role) -> Text {
+  (top, bottom) = (parent.y + 40, child.y - 13)
+  side = if role == :mother { -1 } else { 1 }
+  bow = if bottom - top > row_height { column_width } else { 0 }
+  bends = "{parent.x + side * bow} {top + 40} {child.x + side * (bow + 50)} {bottom - 45}"
+  "M{parent.x} {top}C{bends} {child.x + side * 14} {bottom}"
 }
 
 view MissingParent(gap: Gap) {
@@ -94,7 +108,7 @@ view Node(id: TreeId) {
     class.chosen={@is_chosen}
     transform="translate({@at.x} {@at.y})"
   >
-    if farm.standing_tree(id) is none {
+    if not session.standing.any(tree => tree.id == id) {
       <Picture id={id}/>
     } else {
       <g
@@ -116,9 +130,20 @@ view Node(id: TreeId) {
 fn pick(id: TreeId) { selection.choose(selection.pair.second.id, id) }
 
 view Picture(id: TreeId) {
+  live name = session.name(id)
+
+  // Sixteen letters fit, but characters of double width have to be squeezed.
+  live is_too_wide = unicode.display_width(@name) > 22
+
   <circle r="19"/>
   <g transform="scale(1.25)"><PodShape/></g>
-  <text y="34">{session.name(id)}</text>
+  <text
+    y="34"
+    textLength={if @is_too_wide { added_column_width - 20 }}
+    lengthAdjust="spacingAndGlyphs"
+  >
+    {@name}
+  </text>
 }
 
 view Key() {
