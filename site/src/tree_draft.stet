@@ -1,0 +1,103 @@
+// What's been typed about a tree, and what's wrong with it.
+import unicode
+import ./register { Added, NameFault, Register, longest_name }
+import ./rules/pedigree { Parent, Parents, TreeId }
+import ./rules/tree { Flowering, Level, Measure, Month, Tree }
+
+// A parent that's none is unknown. The scores are in the order of the measures.
+pub data Draft {
+  name: Text = "",
+  mother: TreeId? = none,
+  father: TreeId? = none,
+  scores: [Text; 5] = ["", "", "", "", ""],
+  first_month: Month? = none,
+  last_month: Month? = none,
+}
+
+pub type Field = name | mother | father | score(Measure) | first_month | last_month
+
+// What stops this being the record of the tree with this id, in the order of the form's fields.
+pub fn Draft.problems(self, register: Register, id: TreeId) -> Map<Field, Text> {
+  var found = Map<Field, Text>()
+  if register.name_fault(id, unicode.trim(@name)) is some(fault) { found[:name] = explain(fault) }
+  for (field, choice) in [(Field.mother, @mother), (Field.father, @father)] {
+    if choice is some(parent) and not register.possible_parents(id).has(parent) {
+      found[field] = "That tree is no longer on record. Choose another."
+    }
+  }
+
+  for measure in Measure.all {
+    if @level(measure) is none { found[:score(measure)] = what_to_enter(measure) }
+  }
+
+  if @first_month is none { found[:first_month] = "Choose a month." }
+  if @last_month is none { found[:last_month] = "Choose a month." }
+  found
+}
+
+table explain(fault: NameFault) -> Text {
+  :empty       => "Give the tree a name."
+  :too_long    => "A name can have {longest_name} characters at most."
+  :unprintable => "A name can't have a tab or another control character."
+  :reserved    => "A tree can't be called “unknown” or “wild”."
+  :taken       => "Another tree has this name."
+}
+
+table what_to_enter(measure: Measure) -> Text {
+  :harvest     => "Enter a whole number from 500 to 3,000."
+  :bean_weight => "Enter 0.50 to 2.00, with two decimals at most."
+  else         => "Enter a whole number from 1 to 9."
+}
+
+// It's none if a score or a month is wrong.
+pub fn Draft.tree(self, id: TreeId) -> Tree? {
+  Tree {
+    id,
+    black_pod: try @level(:black_pod),
+    swollen_shoot: try @level(:swollen_shoot),
+    harvest: try @level(:harvest),
+    bean_weight: try @level(:bean_weight),
+    flavour: try @level(:flavour),
+    flowering: Flowering { first: try @first_month, last: try @last_month },
+  }
+}
+
+// The draft mustn't have any problems.
+pub fn Draft.entry(self, id: TreeId) -> Added {
+  Added {
+    name: unicode.trim(@name),
+    parents: Parents { mother: as_parent(@mother), father: as_parent(@father) },
+    tree: @tree(id) else panic("the figures have been checked"),
+  }
+}
+
+fn as_parent(choice: TreeId?) -> Parent {
+  if choice is some(id) { :tree(id) } else { :unknown }
+}
+
+fn Draft.level(self, measure: Measure) -> Level? { read_level(measure, @scores[Int(measure)]) }
+
+fn read_level(measure: Measure, typed: Str) -> Level? {
+  claim if result is some(level) { measure.lowest <= level <= measure.highest }
+
+  text = unicode.trim(typed)
+  level = try (if measure == :bean_weight { read_hundredths(text) } else { read_whole(text) })
+  if measure.lowest <= level <= measure.highest { level } else { none }
+}
+
+// It may have a comma after its thousands, as the page writes it.
+fn read_whole(text: Str) -> Int? {
+  (thousands, some(rest)) = text.cut(',') else return text.parse_digits(10)
+  if rest.size == 3 and not thousands.is_empty() {
+    "{thousands}{rest}".parse_digits(10)
+  } else {
+    none
+  }
+}
+
+// Some phones have only a comma for the decimal point.
+fn read_hundredths(text: Str) -> Int? {
+  (units, fraction) = text.cut(if text.has(',') { ',' } else { '.' })
+  decimals = fraction else ""
+  if decimals.size > 2 { none } else { "{units}{decimals.pad_end(2, '0')}".parse_digits(10) }
+}

@@ -1,0 +1,52 @@
+import ./samples { inbred_line }
+import ./wording
+
+test read_level {
+  :black_pod, " 9 "                   => 9
+  :black_pod, "1"                     => 1
+  :black_pod, "0"                     => none
+  :black_pod, "10"                    => none
+  :black_pod, "7.5"                   => none
+  :black_pod, ""                      => none
+  :harvest, "500"                     => 500
+  :harvest, "499"                     => none
+  :harvest, "3000"                    => 3000
+  :harvest, "3,001"                   => none
+  :harvest, "2,175.5"                 => none
+  :harvest, "217,5"                   => none
+  :harvest, "2.175"                   => none
+  :harvest, ",750"                    => none
+  :harvest, "1e3"                     => none
+  :harvest, "99999999999999999999999" => none
+  :bean_weight, "2"                   => 200
+  :bean_weight, ".5"                  => 50
+  :bean_weight, "1.3"                 => 130
+  :bean_weight, "1,05"                => 105
+  :bean_weight, "0.49"                => none
+  :bean_weight, "2.01"                => none
+  :bean_weight, "1.325"               => none
+  :bean_weight, "0.132"               => none
+  :bean_weight, "132"                 => none
+  :bean_weight, "-1.3"                => none
+  :bean_weight, "1.3."                => none
+  :bean_weight, ""                    => none
+}
+
+test "every level can be typed as the page shows it" {
+  for measure in Measure.all {
+    for level in measure.lowest..=measure.highest {
+      shown = wording.amount(measure, level)
+      expect read_level(measure, shown.cut(' ').0) == level
+    }
+  }
+}
+
+test "an empty draft lacks everything but its parents" {
+  expect Draft {}.problems(Register(), 32).keys()
+    == [Field.name] + Measure.all.map(it => Field.score(it)) + [Field.first_month, :last_month]
+}
+
+test "a parent has to be on record before its seedling" {
+  problems = Draft { mother: 32, father: each(33, 34, 99) }.problems(inbred_line(3), 33)
+  expect problems.has(:father) and not problems.has(:mother)
+}
