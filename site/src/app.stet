@@ -10,6 +10,7 @@ import ./session
 import ./views/backups { BackupButtons }
 import ./views/clause_list { ClauseList }
 import ./views/results { Results }
+import ./views/tree_form { TreeDialog }
 
 // The work is replaced only by what was read from a backup, and only once the breeder has agreed.
 claim before backups.replace_work(saved) {
@@ -42,6 +43,7 @@ view Page() {
     <footer class="colophon">
       "The farm and its trees are made up. Its eight founders came from separate wild populations, and count as unrelated. Your work is saved in this browser."
     </footer>
+    <TreeDialog/>
     <dialog.ConfirmDialog/>
     <toasts.ToastList/>
     <tooltips.Tooltips/>

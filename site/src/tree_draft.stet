@@ -15,10 +15,11 @@ pub data Draft {
 }
 
 pub type Field = name | mother | father | score(Measure) | first_month | last_month
+pub type Problems = Map<Field, Text>
 
 // What stops this being the record of the tree with this id, in the order of the form's fields.
-pub fn Draft.problems(self, register: Register, id: TreeId) -> Map<Field, Text> {
-  var found = Map<Field, Text>()
+pub fn Draft.problems(self, register: Register, id: TreeId) -> Problems {
+  var found = Problems()
   if register.name_fault(id, unicode.trim(@name)) is some(fault) { found[:name] = explain(fault) }
   for (field, choice) in [(Field.mother, @mother), (Field.father, @father)] {
     if choice is some(parent) and not register.possible_parents(id).has(parent) {

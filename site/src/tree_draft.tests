@@ -35,8 +35,7 @@ test read_level {
 test "every level can be typed as the page shows it" {
   for measure in Measure.all {
     for level in measure.lowest..=measure.highest {
-      shown = wording.amount(measure, level)
-      expect read_level(measure, shown.cut(' ').0) == level
+      expect read_level(measure, wording.number(measure, level)) == level
     }
   }
 }

@@ -82,6 +82,9 @@ pub fn how_related_briefly(related: Relatedness) -> Text {
 
 pub fn amount(measure: Measure, level: Level) -> Text { average(measure, level, level) }
 
+// An amount without its unit.
+pub fn number(measure: Measure, level: Level) -> Text { amount(measure, level).cut(' ').0 }
+
 pub fn average(measure: Measure, a: Level, b: Level) -> Text {
   match measure {
     :harvest => "{decimal((a + b) * 50)} kg/ha"

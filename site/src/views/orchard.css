@@ -3,6 +3,9 @@
 p { margin: .7rem 0 0; color: var(--muted-foreground); font-size: .8rem }
 strong { font-family: var(--font-heading); font-size: 1rem }
 
+header { display: flex; flex-wrap: wrap; align-items: center; gap: .4rem .8rem; margin-bottom: .6rem }
+header p { margin: 0 }
+
 .gap { margin-left: .4rem; color: var(--flag) }
 .score { color: var(--muted-foreground) }
 .score.good { color: var(--success); font-weight: 700 }

@@ -8,6 +8,7 @@ import ../rules/pedigree { Parent, TreeId }
 import ../rules/tree { Level, Measure, Month, Tree }
 import ../session
 import ../wording
+import ./tree_form
 
 data Line {
   id: TreeId,
@@ -65,6 +66,7 @@ pub view Orchard() {
     data_table.table(@lines, line => "{line.id}", @columns, @query, on.query: @query = value)
 
   <div class="orchard">
+    <AddButton/>
     <data_table.Table table={@table} label="The standing trees">
       view cell(line, field) { <Cell line={line} field={field}/> }
     </data_table.Table>
@@ -72,6 +74,19 @@ pub view Orchard() {
       "Resistance to black pod, tolerance of swollen shoot and flavour are scored from 1 to 9, where 9 is best. Good scores are in bold, and a flag marks unknown ancestry. Partners are the trees that your clauses permit it to be crossed with."
     </p>
   </div>
+}
+
+view AddButton() {
+  live is_full = session.register.next_id() is none
+
+  <header>
+    <button class="primary" disabled={@is_full} on.click={tree_form.start_adding()}>
+      <Icon name={icons.plus}/>"Add a tree"
+    </button>
+    <p class="room">
+      if @is_full { {tree_form.no_room} } else { "{session.register.added.size} of {most_added} added" }
+    </p>
+  </header>
 }
 
 view Cell(line: Line, field: Str) {

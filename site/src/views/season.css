@@ -16,6 +16,7 @@ li { margin: 0; padding: .6rem .7rem; border: 1px solid var(--line); border-radi
 .link:hover { text-decoration: underline }
 small { display: block; color: var(--muted-foreground) }
 .concern { color: var(--destructive); font-weight: 600 }
+.seedling { grid-column: 2 / -1; justify-self: start }
 
 .advice { margin: 0; color: var(--muted-foreground); font-size: .85rem }
 .count { margin-left: .1rem }
@@ -24,4 +25,5 @@ small { display: block; color: var(--muted-foreground) }
 @media (width < 40rem) {
   .planned-cross { grid-template-columns: auto minmax(0, 1fr) auto }
   .calendar { grid-area: 2 / 1 / 3 / -1 }
+  .seedling { grid-column: 1 / -1 }
 }

@@ -9,6 +9,7 @@ import ../session
 import ../wording
 import ./comparison { FloweringMonths }
 import ./marks { VerdictMark }
+import ./tree_form
 
 pub view Season() {
   <div class="season" tabindex="-1">
@@ -20,6 +21,9 @@ pub view Season() {
       }
     </ol>
     <p class="advice">{advice()}</p>
+    if session.register.next_id() is none and not session.planned.is_empty() {
+      <p class="advice">{tree_form.no_room}</p>
+    }
   </div>
 }
 
@@ -89,6 +93,14 @@ view PlannedCross(cross: Cross) {
       on.click={session.change(work => work.plan.remove(cross.pair))}
     >
       <Icon name={icons.x}/>
+    </button>
+    <button
+      class="small seedling"
+      aria-label="Record a seedling of {@name}"
+      disabled={session.register.next_id() is none}
+      on.click={tree_form.start_adding(cross.pair.first.id, cross.pair.second.id)}
+    >
+      <Icon name={icons.sprout}/>"Record a seedling"
     </button>
   </li>
 }

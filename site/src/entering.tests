@@ -1,0 +1,33 @@
+// Fills in the form for a tree, as a breeder would.
+import test_tabs { BrowserTab, css }
+
+// Every seedling here has the same figures.
+pub fn type_seedling(tab: BrowserTab, name: Str) {
+  tab.type("Name", name)
+  for (field, text) in [
+    ("Black pod resistance", "8"), ("Swollen shoot tolerance", "7"), ("Yield", "2,175"),
+    ("Bean weight", "1.32"), ("Flavour", "7"), ("First month in flower", "April"),
+    ("Last month in flower", "August"),
+  ] {
+    tab.type(field, text)
+  }
+}
+
+pub fn begin_tree(tab: BrowserTab, name: Str, mother: Str, father: Str) {
+  tab.click("Trees")
+  tab.click("Add a tree")
+  type_seedling(tab, name)
+  tab.type("Mother", mother)
+  tab.type("Father", father)
+}
+
+pub fn add_tree(tab: BrowserTab, name: Str, mother: Str, father: Str) {
+  begin_tree(tab, name, mother, father)
+  tab.click("Save")
+}
+
+pub fn plan_by_name(tab: BrowserTab, first: Str, second: Str) {
+  tab.click("Crosses")
+  tab.click(css(".cell[aria-label^='{first} × {second}:']"))
+  tab.click(css(".toggle"))
+}

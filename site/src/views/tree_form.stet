@@ -1,0 +1,183 @@
+// The form in which a tree is added.
+import widgets/dialog
+import widgets/toasts
+import ../register { most_added }
+import ../rules/pedigree { TreeId }
+import ../rules/tree { Measure, Month }
+import ../session
+import ../tree_draft { Draft, Field, Problems }
+import ../wording
+
+pub const no_room = "No more trees can be added. The limit is {most_added}, counting retired ones."
+
+// What the open form began with.
+var opened: Draft? = none
+
+pub fn start_adding(mother: TreeId? = none, father: TreeId? = none) {
+  @opened = Draft { mother, father }
+}
+
+fn close() { @opened = none }
+
+pub view TreeDialog() {
+  if @opened is some(start) { <TreeForm start={start}/> }
+}
+
+view TreeForm(start: Draft) {
+  var draft = start
+  var was_sent = false
+
+  live id = session.register.next_id()
+  live problems: Problems = if @was_sent and @id is some(id) {
+    @draft.problems(session.register, id)
+  } else {
+    Map()
+  }
+
+  live parents = session.register.ids()
+
+  fn save() {
+    // The entry is checked against what another tab may have only just saved.
+    _ = session.newest_work()
+    @was_sent = true
+    tree_id = @id else return
+    if @problems.keys().first() is some(field) { return Window.focus(field_id(field)) }
+    entry = @draft.entry(tree_id)
+    session.change(work => work.register.add(entry))
+    toasts.show("{entry.name} was added.", kind: :success)
+    close()
+  }
+
+  // It's this kind of dialog so that a stray click outside doesn't lose what was typed.
+  <dialog.AlertDialog aria-labelledby="tree-form-title" on.close={close()}>
+    <form class="tree-form" autocomplete="off" on.submit={save()}>
+      <h2 id="tree-form-title">"Add a tree"</h2>
+      <TextField field={:name} label="Name" problems={@problems} text={edit @draft.name}/>
+      <ParentField
+        field={:mother}
+        label="Mother"
+        problems={@problems}
+        choices={@parents}
+        parent={edit @draft.mother}
+      />
+      <ParentField
+        field={:father}
+        label="Father"
+        problems={@problems}
+        choices={@parents}
+        parent={edit @draft.father}
+      />
+      for at, measure in Measure.all key at {
+        <TextField
+          field={:score(measure)}
+          label={wording.capitalized(measure.label)}
+          hint={range_of(measure)}
+          inputmode={if measure == :bean_weight { "decimal" } else { "numeric" }}
+          problems={@problems}
+          text={edit @draft.scores[at]}
+        />
+      }
+      <MonthField
+        field={:first_month}
+        label="First month in flower"
+        problems={@problems}
+        month={edit @draft.first_month}
+      />
+      <MonthField
+        field={:last_month}
+        label="Last month in flower"
+        problems={@problems}
+        month={edit @draft.last_month}
+      />
+      if @id is none { <p class="alert danger" role="alert">{no_room}</p> }
+      <footer>
+        <button type="button" on.click={close()}>"Cancel"</button>
+        <button class="primary">"Save"</button>
+      </footer>
+    </form>
+  </dialog.AlertDialog>
+}
+
+fn range_of(measure: Measure) -> Text {
+  "{wording.number(measure, measure.lowest)} to {wording.amount(measure, measure.highest)}"
+}
+
+fn field_id(field: Field) -> HtmlName {
+  match field {
+    :name => "tree-name"
+    :mother => "tree-mother"
+    :father => "tree-father"
+    :score(measure) => "tree-{measure.name}"
+    :first_month => "tree-first-month"
+    :last_month => "tree-last-month"
+  }
+}
+
+fn note_id(field: Field) -> HtmlName { "{field_id(field)}-note" }
+
+// A field with its label, and under it its problem or else its hint.
+view Labelled(field: Field, label: Str, problems: Problems, hint: Str = "", children: view()) {
+  <div class="entry">
+    <label for={field_id(field)}>{label}</label>
+    children()
+    <small id={note_id(field)} class.problem={problems.has(field)}>
+      {problems.get(field) else hint}
+    </small>
+  </div>
+}
+
+view TextField(
+  field: Field,
+  label: Str,
+  problems: Problems,
+  edit text: Text,
+  hint: Str = "",
+  ...input,
+) {
+  <Labelled field={field} label={label} problems={problems} hint={hint}>
+    <input
+      id={field_id(field)}
+      aria-label={label}
+      aria-describedby={note_id(field)}
+      aria-invalid={problems.has(field)}
+      value={edit @text}
+      ...
+    />
+  </Labelled>
+}
+
+view ParentField(
+  field: Field,
+  label: Str,
+  problems: Problems,
+  choices: [TreeId],
+  edit parent: TreeId?,
+) {
+  <Labelled field={field} label={label} problems={problems}>
+    <select
+      id={field_id(field)}
+      aria-label={label}
+      aria-describedby={note_id(field)}
+      aria-invalid={problems.has(field)}
+      value={edit @parent}
+    >
+      <option value="">"Unknown"</option>
+      for id in choices { <option value={id}>{session.name(id)}</option> }
+    </select>
+  </Labelled>
+}
+
+view MonthField(field: Field, label: Str, problems: Problems, edit month: Month?) {
+  <Labelled field={field} label={label} problems={problems}>
+    <select
+      id={field_id(field)}
+      aria-label={label}
+      aria-describedby={note_id(field)}
+      aria-invalid={problems.has(field)}
+      value={edit @month}
+    >
+      <option value="">"Choose…"</option>
+      for choice in Month.all { <option value={choice.name}>{choice.label}</option> }
+    </select>
+  </Labelled>
+}

@@ -1,0 +1,126 @@
+import json
+import test_tabs { BrowserTab, css, open_tab }
+import ../entering { add_tree, begin_tree, plan_by_name, type_seedling }
+import ../reading { look_up, open_with, totals }
+import ../register { Register }
+import ../samples { inbred_line }
+import ../workspace { Workspace }
+
+with test_tabs
+
+const at_first = "13 permitted 7 unsure 100 ruled out"
+
+test "a planned cross's seedling is recorded, as one step to undo" {
+  set_time_limit(120s)
+  tab = open_tab("/")
+  plan_by_name(tab, "Sika", "Kete")
+  tab.click(css("[role=tab]:has(.count)"))
+  tab.click("Record a seedling of Sika × Kete")
+  type_seedling(tab, "Adepa")
+  tab.click("Save")
+  expect totals(tab) == "15 permitted 8 unsure 113 ruled out"
+  expect tab.texts(css(".planned-cross .link")) == ["Sika × Kete"]
+  tab.click("Trees")
+  expect tab.texts(css("tbody tr:last-child td"))[..8]
+    == ["Adepa", "Sika × Kete", "8", "7", "2,175 kg/ha", "1.32 g", "7", "Apr–Aug"]
+  expect look_up(tab, "Sankofa", "Adepa") == "12½ Permitted: 12.5% related."
+  expect look_up(tab, "Kete", "Adepa") == "63 Ruled out by clause C: 63.28% related."
+  expect look_up(tab, "Wawa", "Adepa") == "7+! Unsure on clause C: At least 7.03% related."
+  tab.click("Undo")
+  expect totals(tab) == at_first and tab.texts(css(".count")) == ["1/5"]
+  expect reading.chosen_pair(tab) == "Wawa × Denkyem"
+}
+
+test "a slip is explained beside its field, keeps what was typed, and changes nothing" {
+  set_time_limit(120s)
+  tab = open_tab("/")
+  begin_tree(tab, "Adepa", "Sika", "Kete")
+  for (field, slip, problem) in [
+    ("Name", " dua ", "Another tree has this name."),
+    ("Name", "PRA", "Another tree has this name."),
+    ("Name", "Unknown", "A tree can't be called “unknown” or “wild”."),
+    ("Name", "", "Give the tree a name."),
+    ("Name", "Abcdefghijklmnopq", "A name can have 16 characters at most."),
+    ("Black pod resistance", "10", "Enter a whole number from 1 to 9."),
+    ("Flavour", "", "Enter a whole number from 1 to 9."),
+    ("Yield", "3,001", "Enter a whole number from 500 to 3,000."),
+    ("Yield", "2,175.5", "Enter a whole number from 500 to 3,000."),
+    ("Bean weight", "0.49", "Enter 0.50 to 2.00, with two decimals at most."),
+    ("Bean weight", "1.325", "Enter 0.50 to 2.00, with two decimals at most."),
+  ] {
+    right = tab.value(field)
+    tab.type(field, slip)
+    tab.click("Save")
+    note = tab.attribute(field, "aria-describedby") else panic("every field has a note")
+    expect tab.texts(css(".problem")) == [problem] and tab.texts(css("#{note}")) == [problem]
+    expect tab.value(field) == slip and tab.is_focused(field) and tab.stored_keys(:local).is_empty()
+    expect tab.count(css("[aria-label=Undo][disabled]")) == 1
+    tab.type(field, right)
+  }
+
+  tab.type("Yield", "3,000")
+  tab.type("Bean weight", "0.50")
+  tab.press("enter")
+  expect tab.texts(css("tbody tr:last-child td"))[4..6] == ["3,000 kg/ha", "0.50 g"]
+}
+
+test "cancelling changes nothing, and the next form starts empty" {
+  tab = open_tab("/")
+  begin_tree(tab, "Adepa", "Sika", "Kete")
+  if each(true, false) { tab.click("Cancel") } else { tab.press("escape") }
+  expect totals(tab) == at_first and tab.is_disabled("Undo") and tab.is_focused("Add a tree")
+  tab.click("Add a tree")
+  for field in ["Name", "Mother", "Black pod resistance", "Yield", "Last month in flower"] {
+    expect tab.value(field) == ""
+  }
+}
+
+test "after the sixteenth tree, the page says why there can't be another" {
+  set_time_limit(120s)
+  tab = open_with(inbred_line(15))
+  tab.click("Plan for this season")
+  add_tree(tab, "S16", "S14", "S15")
+  expect totals(tab) == "83 permitted 23 unsure 390 ruled out"
+  expect tab.is_disabled("Add a tree") and tab.is_visible(no_room)
+  tab.click(css("[role=tab]:has(.count)"))
+  expect tab.is_disabled("Record a seedling of Fofo × Dua") and tab.is_visible(no_room)
+}
+
+fn save_unheard(tab: BrowserTab, register: Register) -> Text {
+  theirs = json.encode(Workspace { register })
+  tab.store(:local, "cocoa-crossing", theirs, is_heard: false)
+  theirs
+}
+
+test "a tree isn't added if another tab has just taken its name, its parent or the last place" {
+  set_time_limit(120s)
+  (count, problem) = each(
+    (2, "Another tree has this name."),
+    (0, "That tree is no longer on record. Choose another."),
+    (16, "No more trees can be added. The limit is 16, counting retired ones."),
+  )
+
+  tab = open_with(inbred_line(1))
+  begin_tree(tab, "S2", "S1", "Kete")
+  theirs = save_unheard(tab, inbred_line(count))
+  tab.click("Save")
+  expect tab.texts(css("dialog .problem, dialog .alert")) == [problem]
+  expect tab.stored(:local, "cocoa-crossing") == theirs and tab.value("Name") == "S2"
+}
+
+test "a tree is added by keyboard, on a small phone" {
+  set_time_limit(120s)
+  tab = open_tab("/")
+  tab.resize(320, 640)
+  tab.click("Trees")
+  tab.press_in("Add a tree", "enter")
+  expect not tab.overflows_horizontally(css("dialog"))
+  for keys in ["x", "down", "", "8", "7", "9 0 0", "1", "7", "down", "down", ""] {
+    for key in keys.words() { tab.press(key) }
+    tab.press("tab")
+  }
+
+  tab.press("enter")
+  expect tab.has_text(css("tbody tr:last-child"), "Amelonado × unknown")
+  expect tab.is_focused("Add a tree")
+}
