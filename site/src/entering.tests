@@ -31,3 +31,10 @@ pub fn plan_by_name(tab: BrowserTab, first: Str, second: Str) {
   tab.click(css(".cell[aria-label^='{first} × {second}:']"))
   tab.click(css(".toggle"))
 }
+
+pub fn correct(tab: BrowserTab, name: Str, entries: [(Str, Str)]) {
+  tab.click("Trees")
+  tab.click("Correct {name}")
+  for (field, text) in entries { tab.type(field, text) }
+  tab.click("Save")
+}

@@ -1,4 +1,5 @@
 // Reads back what the page shows.
+import csv
 import json
 import test_tabs { BrowserTab, css, open_tab }
 import ./farm
@@ -49,4 +50,11 @@ pub fn look_up(tab: BrowserTab, first: Str, second: Str) -> Text {
   tab.click(css(".cell[aria-label^='{first} × {second}:']"))
   words = tab.texts(css(".ruling strong, .kinship strong")).join(": ")
   "{mark_in(tab, ".cell[aria-pressed=true]")} {words}"
+}
+
+// Goes to the season, and downloads the field sheet's rows of crosses.
+pub fn sheet_rows(tab: BrowserTab) -> List<List<Text>> {
+  tab.click(css("[role=tab]:has(.count)"))
+  tab.click("Field sheet")
+  csv.rows(tab.downloads()[tab.downloads().size - 1].text(), ',')[1..]
 }

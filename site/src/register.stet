@@ -14,7 +14,11 @@ pub data Added { name: Text, parents: Parents, tree: Tree }
   where name == unicode.trim(name) and fault_in(name) is none and is_in_range(tree)
 
 // Its claims are also tested whenever one is read from saved work or a backup.
-pub type Register { pub readonly added: List<Added> }
+pub type Register {
+  pub readonly added: List<Added>,
+  // The farm's trees whose figures aren't the original ones.
+  pub readonly corrected: List<Tree> = [],
+} where corrected.all(it => is_correction(it)) and are_distinct(corrected.map(it => it.id))
   claim @added.size <= most_added
   // Added trees come after the farm's, in the order that they were added.
   claim every it in @added { not farm.has(it.tree.id) }
@@ -35,6 +39,12 @@ pub fn Register.new() -> Register { Register { added: [] } }
 fn is_in_range(tree: Tree) -> Bool {
   Measure.all.all(measure => measure.lowest <= tree.level(measure) <= measure.highest)
 }
+
+fn is_correction(tree: Tree) -> Bool {
+  is_in_range(tree) and farm.standing_tree(tree.id) is some(original) and tree != original
+}
+
+fn are_distinct(ids: [TreeId]) -> Bool { Set.of(ids).size == ids.size }
 
 fn can_be_parents(added: [Added], parents: Parents, child: TreeId) -> Bool {
   can_be_parent(added, parents.mother, child) and can_be_parent(added, parents.father, child)
@@ -93,11 +103,16 @@ pub fn Register.parents(self, id: TreeId) -> Parents {
 }
 
 // The trees that can be crossed.
-pub fn Register.standing(self) -> List<Tree> { farm.orchard + @added.map(it => it.tree) }
+pub fn Register.standing(self) -> List<Tree> {
+  farm.orchard.map(it => @correction(it.id) else it) + @added.map(it => it.tree)
+}
+
+pub fn Register.correction(self, id: TreeId) -> Tree? { @corrected.first_where(it => it.id == id) }
 
 // It's none for an ancestor that has no figures, and for a tree that isn't on record.
 pub fn Register.tree(self, id: TreeId) -> Tree? {
-  if @added_tree(id) is some(it) { it.tree } else { farm.standing_tree(id) }
+  if @added_tree(id) is some(it) { return it.tree }
+  @correction(id) else farm.standing_tree(id)
 }
 
 pub fn Register.pair(self, first: TreeId, second: TreeId) -> Pair? {
@@ -132,3 +147,32 @@ fn nearest_choice(trees: [Tree], wanted: TreeId, partner: TreeId) -> Tree {
   others = trees.filter(it => it.id != partner)
   others.first_where(it => it.id == wanted) else others.first() else panic("two trees stand")
 }
+
+// Corrects an added tree's name, parents and figures.
+pub fn Register.amend(edit self, entry: Added) {
+  require @name_fault(entry.tree.id, entry.name) is none
+  require can_be_parents(@added, entry.parents, entry.tree.id)
+
+  claim self == Register { ..old self, added: @added } and @added.size == old @added.size
+  claim every at, was in old @added {
+    @added[at] == if was.tree.id == entry.tree.id { entry } else { was }
+  }
+
+  if @added.find_where(it => it.tree.id == entry.tree.id) is some(at) { @added[at] = entry }
+}
+
+// Corrects the figures of one of the farm's trees. The original ones leave no correction.
+pub fn Register.rescore(edit self, tree: Tree) {
+  require farm.standing_tree(tree.id) is not none and is_in_range(tree)
+
+  claim self == Register { ..old self, corrected: @corrected }
+  claim @tree(tree.id) == tree
+  claim (@correction(tree.id) is none) == (farm.standing_tree(tree.id) == tree)
+  claim every other: TreeId { other == tree.id or @tree(other) == (old self).tree(other) }
+
+  if @correction(tree.id) == tree { return }
+  @corrected.retain(it => it.id != tree.id)
+  if farm.standing_tree(tree.id) != tree { @corrected.push(tree) }
+}
+
+pub fn Register.put_back(edit self, id: TreeId) { @rescore(farm.standing_tree(id) else return) }

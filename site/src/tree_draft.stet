@@ -1,8 +1,10 @@
 // What's been typed about a tree, and what's wrong with it.
 import unicode
+import ./farm
 import ./register { Added, NameFault, Register, longest_name }
 import ./rules/pedigree { Parent, Parents, TreeId }
 import ./rules/tree { Flowering, Level, Measure, Month, Tree }
+import ./wording
 
 // A parent that's none is unknown. The scores are in the order of the measures.
 pub data Draft {
@@ -14,13 +16,34 @@ pub data Draft {
   last_month: Month? = none,
 }
 
+// A standing tree's record, as it would be typed.
+pub fn Draft.of(register: Register, id: TreeId) -> Draft? {
+  tree = try register.standing().first_where(it => it.id == id)
+  var draft = Draft {
+    name: register.name(id),
+    mother: as_choice(register.parents(id).mother),
+    father: as_choice(register.parents(id).father),
+    first_month: tree.flowering.first,
+    last_month: tree.flowering.last,
+  }
+
+  for at, measure in Measure.all {
+    draft.scores[at] = wording.number(measure, tree.level(measure))
+  }
+
+  draft
+}
+
 pub type Field = name | mother | father | score(Measure) | first_month | last_month
 pub type Problems = Map<Field, Text>
 
 // What stops this being the record of the tree with this id, in the order of the form's fields.
 pub fn Draft.problems(self, register: Register, id: TreeId) -> Problems {
   var found = Problems()
-  if register.name_fault(id, unicode.trim(@name)) is some(fault) { found[:name] = explain(fault) }
+  if not farm.has(id) and register.name_fault(id, unicode.trim(@name)) is some(fault) {
+    found[:name] = explain(fault)
+  }
+
   for (field, choice) in [(Field.mother, @mother), (Field.father, @father)] {
     if choice is some(parent) and not register.possible_parents(id).has(parent) {
       found[field] = "That tree is no longer on record. Choose another."
@@ -51,7 +74,7 @@ table what_to_enter(measure: Measure) -> Text {
 }
 
 // It's none if a score or a month is wrong.
-pub fn Draft.tree(self, id: TreeId) -> Tree? {
+fn Draft.tree(self, id: TreeId) -> Tree? {
   Tree {
     id,
     black_pod: try @level(:black_pod),
@@ -63,17 +86,23 @@ pub fn Draft.tree(self, id: TreeId) -> Tree? {
   }
 }
 
-// The draft mustn't have any problems.
-pub fn Draft.entry(self, id: TreeId) -> Added {
-  Added {
-    name: unicode.trim(@name),
-    parents: Parents { mother: as_parent(@mother), father: as_parent(@father) },
-    tree: @tree(id) else panic("the figures have been checked"),
-  }
+// Adds or corrects the tree with this id. A farm tree takes only the figures.
+pub fn Draft.enter(self, edit register: Register, id: TreeId) {
+  require @problems(register, id).is_empty()
+
+  tree = @tree(id) else panic("the figures have been checked")
+  if farm.has(id) { return register.rescore(tree) }
+  parents = Parents { mother: as_parent(@mother), father: as_parent(@father) }
+  entry = Added { name: unicode.trim(@name), parents, tree }
+  if register.added_tree(id) is none { register.add(entry) } else { register.amend(entry) }
 }
 
 fn as_parent(choice: TreeId?) -> Parent {
   if choice is some(id) { :tree(id) } else { :unknown }
+}
+
+fn as_choice(parent: Parent) -> TreeId? {
+  if parent is :tree(id) { id } else { none }
 }
 
 fn Draft.level(self, measure: Measure) -> Level? { read_level(measure, @scores[Int(measure)]) }

@@ -9,3 +9,4 @@ header p { margin: 0 }
 .gap { margin-left: .4rem; color: var(--flag) }
 .score { color: var(--muted-foreground) }
 .score.good { color: var(--success); font-weight: 700 }
+.tag { margin-left: .4rem; padding: .1rem .4rem; border: 1px solid var(--flag); border-radius: 6px; color: var(--flag-ink); font-size: .72rem }

@@ -8,6 +8,7 @@ import ../rules/pedigree { Parent, TreeId }
 import ../rules/tree { Level, Measure, Month, Tree }
 import ../session
 import ../wording
+import ./tree_buttons { TreeButtons }
 import ./tree_form
 
 data Line {
@@ -60,6 +61,7 @@ pub view Orchard() {
     column("flavour", "Flavour", numeric: true),
     column("first_flowers", "In flower"),
     column("partners", "Partners", numeric: true),
+    column("changes", "Records", has_data: false),
   ]
   live lines = session.standing.map(tree => line_for(tree))
   live table =
@@ -84,7 +86,11 @@ view AddButton() {
       <Icon name={icons.plus}/>"Add a tree"
     </button>
     <p class="room">
-      if @is_full { {tree_form.no_room} } else { "{session.register.added.size} of {most_added} added" }
+      if @is_full {
+        {tree_form.no_room}
+      } else {
+        "{session.register.added.size} of {most_added} added"
+      }
     </p>
   </header>
 }
@@ -93,7 +99,11 @@ view Cell(line: Line, field: Str) {
   tree = session.register.tree(line.id) else return
 
   match field {
-    "name" => <strong>{line.name}</strong>
+    "name" => {
+      <strong>{line.name}</strong>
+      if session.register.correction(line.id) is not none { <small class="tag">"Corrected"</small> }
+    }
+    "changes" => <TreeButtons id={line.id} name={line.name}/>
     "parents" => {
       {line.parents}
       if session.pedigree.has_gap(line.id) {

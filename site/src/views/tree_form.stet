@@ -1,4 +1,4 @@
-// The form in which a tree is added.
+// The form in which a tree is added or corrected.
 import widgets/dialog
 import widgets/toasts
 import ../register { most_added }
@@ -7,66 +7,93 @@ import ../rules/tree { Measure, Month }
 import ../session
 import ../tree_draft { Draft, Field, Problems }
 import ../wording
+import ../farm
 
 pub const no_room = "No more trees can be added. The limit is {most_added}, counting retired ones."
 
-// What the open form began with.
-var opened: Draft? = none
+const out_of_date = "Another tab has changed this tree. Cancel, to see it as it is now."
+
+// The tree that's being corrected, or none for a new one, and what the form began with.
+data Opened { subject: TreeId?, start: Draft }
+
+var opened: Opened? = none
 
 pub fn start_adding(mother: TreeId? = none, father: TreeId? = none) {
-  @opened = Draft { mother, father }
+  @opened = Opened { subject: none, start: Draft { mother, father } }
+}
+
+pub fn start_correcting(id: TreeId) {
+  @opened = Opened { subject: id, start: Draft.of(session.register, id) else return }
 }
 
 fn close() { @opened = none }
 
 pub view TreeDialog() {
-  if @opened is some(start) { <TreeForm start={start}/> }
+  if @opened is some(opened) {
+    <TreeForm subject={opened.subject} start={opened.start}/>
+  }
 }
 
-view TreeForm(start: Draft) {
+view TreeForm(subject: TreeId?, start: Draft) {
   var draft = start
   var was_sent = false
 
-  live id = session.register.next_id()
+  // The id to save under. It's none if another tab has changed the tree, or taken the last place.
+  live id: TreeId? = match subject {
+    some(tree) => if Draft.of(session.register, tree) == start { tree } else { none }
+    none => session.register.next_id()
+  }
+
   live problems: Problems = if @was_sent and @id is some(id) {
     @draft.problems(session.register, id)
   } else {
     Map()
   }
 
-  live parents = session.register.ids()
+  live parents = if subject is some(tree) {
+    session.register.possible_parents(tree)
+  } else {
+    session.register.ids()
+  }
 
   fn save() {
     // The entry is checked against what another tab may have only just saved.
     _ = session.newest_work()
     @was_sent = true
-    tree_id = @id else return
+    tree = @id else return
     if @problems.keys().first() is some(field) { return Window.focus(field_id(field)) }
-    entry = @draft.entry(tree_id)
-    session.change(work => work.register.add(entry))
-    toasts.show("{entry.name} was added.", kind: :success)
+    checked = copy @draft
+    session.change(work => checked.enter(edit work.register, tree))
+    if subject is none {
+      toasts.show("{session.name(tree)} was added.", kind: :success)
+    }
+
     close()
   }
 
   // It's this kind of dialog so that a stray click outside doesn't lose what was typed.
   <dialog.AlertDialog aria-labelledby="tree-form-title" on.close={close()}>
     <form class="tree-form" autocomplete="off" on.submit={save()}>
-      <h2 id="tree-form-title">"Add a tree"</h2>
-      <TextField field={:name} label="Name" problems={@problems} text={edit @draft.name}/>
-      <ParentField
-        field={:mother}
-        label="Mother"
-        problems={@problems}
-        choices={@parents}
-        parent={edit @draft.mother}
-      />
-      <ParentField
-        field={:father}
-        label="Father"
-        problems={@problems}
-        choices={@parents}
-        parent={edit @draft.father}
-      />
+      <h2 id="tree-form-title">
+        if subject is none { "Add a tree" } else { "Correct {start.name}" }
+      </h2>
+      if not (subject is some(tree) and farm.has(tree)) {
+        <TextField field={:name} label="Name" problems={@problems} text={edit @draft.name}/>
+        <ParentField
+          field={:mother}
+          label="Mother"
+          problems={@problems}
+          choices={@parents}
+          parent={edit @draft.mother}
+        />
+        <ParentField
+          field={:father}
+          label="Father"
+          problems={@problems}
+          choices={@parents}
+          parent={edit @draft.father}
+        />
+      }
       for at, measure in Measure.all key at {
         <TextField
           field={:score(measure)}
@@ -89,7 +116,11 @@ view TreeForm(start: Draft) {
         problems={@problems}
         month={edit @draft.last_month}
       />
-      if @id is none { <p class="alert danger" role="alert">{no_room}</p> }
+      if @id is none {
+        <p class="alert danger" role="alert">
+          {if subject is none { no_room } else { out_of_date }}
+        </p>
+      }
       <footer>
         <button type="button" on.click={close()}>"Cancel"</button>
         <button class="primary">"Save"</button>

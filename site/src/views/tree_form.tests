@@ -1,10 +1,11 @@
 import json
 import test_tabs { BrowserTab, css, open_tab }
-import ../entering { add_tree, begin_tree, plan_by_name, type_seedling }
-import ../reading { look_up, open_with, totals }
+import ../entering { add_tree, begin_tree, correct, plan_by_name, type_seedling }
+import ../reading { look_up, open_with, sheet_rows, totals }
 import ../register { Register }
 import ../samples { inbred_line }
 import ../workspace { Workspace }
+import ../farm
 
 with test_tabs
 
@@ -123,4 +124,97 @@ test "a tree is added by keyboard, on a small phone" {
   tab.press("enter")
   expect tab.has_text(css("tbody tr:last-child"), "Amelonado × unknown")
   expect tab.is_focused("Add a tree")
+}
+
+test "a name is shown as it was typed, and a corrected parent settles its crosses" {
+  set_time_limit(120s)
+  tab = open_tab("/")
+  add_tree(tab, "Adepa", "Sika", "Kete")
+  add_tree(tab, " PA 150* ", "Adepa", "Unknown")
+  expect totals(tab) == "15 permitted 15 unsure 123 ruled out"
+  expect look_up(tab, "Dua", "PA 150*") == "7+! Unsure on clause C: At least 7.03% related."
+  expect tab.texts(css(".reason"))[0]
+    == "PA 150* has black pod resistance of 8. Dua has yield of 2,250 kg/ha."
+  expect tab.has_text(css(".flag"), "The records lack PA 150*'s father.")
+
+  correct(tab, "PA 150*", [("Father", "Criollo")])
+  expect totals(tab) == "20 permitted 10 unsure 123 ruled out"
+  expect look_up(tab, "Dua", "PA 150*") == "7 Permitted: 7.03% related."
+
+  farm_names = farm.all_ids.map(id => Text(farm.name(id)))
+  tab.click("Family tree")
+  expect tab.count(css(".gaps label")) == 4
+  expect tab.texts(css(".gaps label:nth-child(2) option"))[1..] == farm_names[..24]
+  for step in ["Trees", "Correct Adepa"] { tab.click(step) }
+  for role in ["mother", "father"] {
+    expect tab.texts(css("#tree-{role} option"))[1..] == farm_names
+  }
+}
+
+test "a tree's new name and parents reach its descendants" {
+  set_time_limit(120s)
+  tab = open_with(inbred_line(3))
+  correct(tab, "S1", [("Name", "s1"), ("Mother", "Unknown")])
+  expect tab.texts(css("tbody td:nth-child(2)"))[16..] == ["unknown × Kete", "Kete × s1", "s1 × S2"]
+  expect look_up(tab, "Denkyem", "S3") == "?! Unsure on clause C: Relatedness unknown."
+}
+
+test "a farm tree's figures are corrected, marked, and put back" {
+  set_time_limit(120s)
+  tab = open_tab("/")
+  tab.click("Plan for this season")
+  correct(tab, "Dua", [("Yield", "1,699")])
+  expect totals(tab) == "11 permitted 6 unsure 103 ruled out"
+  expect tab.texts(css("td:has(.tag) :is(strong, .tag)")) == ["Dua", "Corrected"]
+  expect sheet_rows(tab)[0][4] == "Ruled out by clause A"
+  expect tab.texts(css(".concern, .ruling strong")) == List.filled(2, Text("Ruled out by clause A"))
+
+  correct(tab, "Dua", [
+    ("Yield", "1700"),
+    ("First month in flower", "August"),
+    ("Last month in flower", "May"),
+  ])
+  expect totals(tab) == at_first and sheet_rows(tab)[0][2] == "April, May, August and September"
+  for step in ["Trees", "Put back Dua's original figures"] { tab.click(step) }
+  expect tab.texts(css("tbody tr:nth-child(10) td"))[..8]
+    == ["Dua", "Denkyem × Akoma", "4", "6", "2,250 kg/ha", "1.15 g", "4", "Apr–Jul"]
+  tab.click("Undo")
+  expect tab.texts(css(".tag")) == ["Corrected"]
+}
+
+test "a farm tree is marked only while its figures differ, and saving the same ones is no step" {
+  set_time_limit(120s)
+  tab = open_tab("/")
+  for step in ["Trees", "Correct Dua"] { tab.click(step) }
+  expect tab.texts(css("dialog label")).size == 7 and tab.value("Yield") == "2,250"
+  tab.click("Save")
+  expect tab.count(css(".tag")) == 0 and tab.is_disabled("Undo")
+  for name in ["Dua", "Aya", "Dua"] { correct(tab, name, [("Flavour", "5")]) }
+  tab.click("Undo")
+  expect tab.texts(css("td:has(.tag) strong")) == ["Dua"]
+  correct(tab, "Dua", [("Flavour", "4")])
+  expect tab.count(css(".tag")) == 0
+}
+
+test "a correction isn't saved over a tree that another tab has removed or replaced" {
+  tab = open_with(inbred_line(1))
+  for step in ["Trees", "Correct S1"] { tab.click(step) }
+  tab.type("Flavour", "2")
+  theirs = save_unheard(tab, each(Register(), samples.long_names("W")))
+  tab.click("Save")
+  expect tab.is_visible(out_of_date) and tab.value("Flavour") == "2"
+  expect tab.stored(:local, "cocoa-crossing") == theirs
+}
+
+test "three tabs have forms open at once, and each one's entry is kept" {
+  set_time_limit(120s)
+  tabs = [open_tab("/"), open_tab("/"), open_tab("/")]
+  begin_tree(tabs[0], "Adepa", "Sika", "Kete")
+  begin_tree(tabs[1], "Boa", "Dua", "Nsaa")
+  for step in ["Trees", "Correct Hene"] { tabs[2].click(step) }
+  tabs[2].type("Flavour", "9")
+  for tab in tabs { tab.click("Save") }
+  for tab in tabs {
+    expect tab.texts(css("tbody :is(strong, .tag)"))[15..] == ["Hene", "Corrected", "Adepa", "Boa"]
+  }
 }

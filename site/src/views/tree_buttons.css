@@ -1,0 +1,1 @@
+.tree-buttons { display: flex; gap: .3rem; outline: none }
