@@ -14,7 +14,7 @@ pub fn as_csv(register: Register, crosses: [Cross]) -> Text {
     sheet.write_cell(register.name(second.id))
     sheet.write_cell(wording.listed(shared_months(first, second).map(month => Text(month.label))))
     sheet.write_cell(wording.how_related(cross.relatedness))
-    sheet.write_cell(wording.concerns(cross).join(". "))
+    sheet.write_cell(wording.concerns(register, cross).join(". "))
     sheet.end_row()
   }
 

@@ -18,7 +18,11 @@ pub type Register {
   pub readonly added: List<Added>,
   // The farm's trees whose figures aren't the original ones.
   pub readonly corrected: List<Tree> = [],
-} where corrected.all(it => is_correction(it)) and are_distinct(corrected.map(it => it.id))
+  pub readonly retired: List<TreeId> = [],
+}
+  where corrected.all(it => is_correction(it))
+    and are_distinct(corrected.map(it => it.id))
+    and can_be_retired(added, retired)
   claim @added.size <= most_added
   // Added trees come after the farm's, in the order that they were added.
   claim every it in @added { not farm.has(it.tree.id) }
@@ -42,6 +46,12 @@ fn is_in_range(tree: Tree) -> Bool {
 
 fn is_correction(tree: Tree) -> Bool {
   is_in_range(tree) and farm.standing_tree(tree.id) is some(original) and tree != original
+}
+
+// Two trees have to stand, or there'd be no pair to choose.
+fn can_be_retired(added: [Added], retired: [TreeId]) -> Bool {
+  trees = farm.orchard.map(it => it.id) + added.map(it => it.tree.id)
+  are_distinct(retired) and retired.all(id => trees.has(id)) and retired.size + 2 <= trees.size
 }
 
 fn are_distinct(ids: [TreeId]) -> Bool { Set.of(ids).size == ids.size }
@@ -103,7 +113,10 @@ pub fn Register.parents(self, id: TreeId) -> Parents {
 }
 
 // The trees that can be crossed.
-pub fn Register.standing(self) -> List<Tree> {
+pub fn Register.standing(self) -> List<Tree> { @trees().filter(it => not @retired.has(it.id)) }
+
+// Every tree that has figures, whether it stands or is retired.
+pub fn Register.trees(self) -> List<Tree> {
   farm.orchard.map(it => @correction(it.id) else it) + @added.map(it => it.tree)
 }
 
@@ -176,3 +189,26 @@ pub fn Register.rescore(edit self, tree: Tree) {
 }
 
 pub fn Register.put_back(edit self, id: TreeId) { @rescore(farm.standing_tree(id) else return) }
+
+// Whether two trees would still stand without this one.
+pub fn Register.can_spare(self, id: TreeId) -> Bool { @standing().count(it => it.id != id) >= 2 }
+
+pub fn Register.retire(edit self, id: TreeId) {
+  require @tree(id) is not none and @can_spare(id)
+
+  claim @added == old @added and @corrected == old @corrected
+  claim every tree: TreeId {
+    @retired.has(tree) == (tree == id or (old @retired).has(tree))
+  }
+
+  if not @retired.has(id) { @retired.push(id) }
+}
+
+pub fn Register.restore(edit self, id: TreeId) {
+  claim @added == old @added and @corrected == old @corrected
+  claim every tree: TreeId {
+    @retired.has(tree) == (tree != id and (old @retired).has(tree))
+  }
+
+  @retired.retain(it => it != id)
+}

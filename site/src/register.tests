@@ -34,7 +34,11 @@ test "any tree that was on record earlier can be a parent" {
 }
 
 fn is_read_with(part: Str, replacement: Str) -> Bool {
-  saved = json.encode(inbred_line(2))
+  var register = inbred_line(2)
+  register.rescore(Tree { ..samples.named("Dua"), harvest: 1699 })
+  register.rescore(Tree { ..samples.named("Aya"), flavour: 1 })
+  register.retire(20)
+  saved = json.encode(register)
   if not saved.contains(part) { panic("the sample has this part") }
   json.try_decode<Register>(saved.replace(part, replacement)) is not none
 }
@@ -60,6 +64,18 @@ test is_read_with {
   `"harvest":2175`, `"harvest":3001`             => false
   `"bean_weight":132`, `"bean_weight":49`        => false
   `"flavour":7`, `"flavour":0`                   => false
+  `1699`, `500`                                  => true
+  `1699`, `499`                                  => false
+  `1699`, `2250`                                 => false  // These are Dua's original figures.
+  `"id":25`, `"id":18`                           => false  // Aya is corrected twice.
+  `"id":25`, `"id":8`                            => false  // Pra has no figures.
+  `"id":25`, `"id":32`                           => false
+  `[20]`, `[33,20]`                              => true
+  `[20]`, `[20,20]`                              => false
+  `[20]`, `[8]`                                  => false
+  `[20]`, `[34]`                                 => false
+  `[20]`, `[16,17,18,19,20,21,22,23,24,25,26,27,28,29,30,31]` => true
+  `[20]`, `[16,17,18,19,20,21,22,23,24,25,26,27,28,29,30,31,32]` => false
 }
 
 data Unchecked is Json { added: List<Added> }

@@ -52,7 +52,12 @@ pub fn inbred_line(count: Size) -> Register {
 pub fn long_names(letter: Str) -> Register {
   var register = Register()
   for at in 0..16 {
-    add_seedling(edit register, letter.repeat(15) + "ABCDEFGHIJKLMNOP"[at..at + 1], "Pra", "Unknown")
+    add_seedling(
+      edit register,
+      letter.repeat(15) + "ABCDEFGHIJKLMNOP"[at..at + 1],
+      "Pra",
+      "Unknown",
+    )
   }
 
   register

@@ -131,12 +131,16 @@ pub fn ruling(verdict: Verdict) -> Text {
 }
 
 // What a breeder should know before pollinating a cross.
-pub fn concerns(cross: Cross) -> List<Text> {
+pub fn concerns(register: Register, cross: Cross) -> List<Text> {
   claim result.has("Close kin") == match cross.relatedness {
     :exactly(share) | :at_least(share) => share * 100 >= 25 * whole
   }
 
   var found = List<Text>()
+  for id in [cross.pair.first.id, cross.pair.second.id] {
+    if register.retired.has(id) { found.push("{register.name(id)} is retired") }
+  }
+
   if cross.verdict != :permitted { found.push(capitalized(ruling(cross.verdict))) }
   if cross.relatedness.is_close() { found.push("Close kin") }
   if cross.relatedness.is_flagged() { found.push("Unknown ancestry") }

@@ -66,5 +66,6 @@ test "clauses read as sentences" {
 test "a figure that only rounds to 25% isn't close kin" {
   pair = pair_of("Bese", "Fofo")
   nearly = Cross { pair, relatedness: :exactly(whole / 4 - 1), verdict: :permitted }
-  expect how_related(nearly.relatedness) == "25% related" and concerns(nearly).is_empty()
+  expect how_related(nearly.relatedness) == "25% related"
+    and concerns(Register(), nearly).is_empty()
 }

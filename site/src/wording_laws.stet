@@ -1,4 +1,5 @@
 // What a breeder can count on being told.
+import ./register { Register }
 import ./rules/clause { Pair }
 import ./rules/pedigree { Pedigree }
 import ./rules/relatedness_laws
@@ -7,7 +8,12 @@ import ./rules/verdict { Rule }
 import ./wording { concerns }
 
 // No list of clauses lets a tree be crossed with its parent, or a half or full sibling, unwarned.
-pub proof fn near_family_is_always_a_concern(rules: [Rule], pedigree: Pedigree, pair: Pair) {
+pub proof fn near_family_is_always_a_concern(
+  rules: [Rule],
+  register: Register,
+  pedigree: Pedigree,
+  pair: Pair,
+) {
   spec (older, younger) = (min(pair.first.id, pair.second.id), max(pair.first.id, pair.second.id))
   spec (ours, theirs) = (pedigree.parents(younger), pedigree.parents(older))
 
@@ -15,7 +21,9 @@ pub proof fn near_family_is_always_a_concern(rules: [Rule], pedigree: Pedigree, 
     parent is :tree(id) and (id == older or parent == theirs.mother or parent == theirs.father)
   }
 
-  claim if concerns(assess(rules, pedigree, pair)) returns found { found.has("Close kin") }
+  claim if concerns(register, assess(rules, pedigree, pair)) returns found {
+    found.has("Close kin")
+  }
 
   relatedness_laws.siblings_share_a_quarter_for_each_parent(pedigree, younger, older)
   if ours.mother == :tree(older) or ours.father == :tree(older) {

@@ -17,7 +17,8 @@ test "every cross agrees with the plain version, whatever the clauses and findin
     expect cross.verdict == family.verdict(work.rules, a, b)
     expect cross.relatedness.is_flagged() == family.is_flagged(a, b)
     expect F64(cross.relatedness.share()) / F64(whole) == family.kin[a.id][b.id]
-    expect wording.concerns(cross).has("Close kin") == (family.kin[a.id][b.id] >= 0.25)
+    expect wording.concerns(work.register, cross).has("Close kin")
+      == (family.kin[a.id][b.id] >= 0.25)
   }
 }
 

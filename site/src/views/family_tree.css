@@ -17,6 +17,9 @@
 .node.side-neither text { fill: var(--muted-foreground); font-weight: 400 }
 .node.chosen { --pod: #fbc94c; --ribs: #b5661b }
 .node.chosen circle { fill: var(--side) }
+.node.retired circle { stroke-dasharray: 4 3 }
+.node.retired :global(.pod) { display: none }
+.stamp { font-size: 10px }
 
 [role="button"] { outline: none; cursor: pointer }
 [role="button"]:is(:hover, :focus-visible) circle { stroke: var(--foreground); stroke-width: 3 }

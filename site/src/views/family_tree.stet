@@ -102,14 +102,17 @@ view MissingParent(gap: Gap) {
 view Node(id: TreeId) {
   live at = place(id)
   live is_chosen = id == selection.pair.first.id or id == selection.pair.second.id
+  live is_retired = session.register.retired.has(id)
 
   <g
     class="node side-{side_of(id).name}"
     class.chosen={@is_chosen}
+    class.retired={@is_retired}
     transform="translate({@at.x} {@at.y})"
   >
     if not session.standing.any(tree => tree.id == id) {
       <Picture id={id}/>
+      if @is_retired { <text class="stamp" y="3.5">"retired"</text> }
     } else {
       <g
         role="button"

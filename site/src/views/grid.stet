@@ -85,7 +85,9 @@ view VerdictLegend() {
     <li><VerdictMark verdict={:ruled_out(0)} is_flagged={false}/>"First clause it breaks"</li>
     <li><span class="mark unsure">"?"</span>"The records can't say"</li>
     <li><span class="mark flagged"></span>"Unknown ancestry"</li>
-    if not session.planned.is_empty() { <li><span class="mark planned"></span>"Planned"</li> }
+    if session.crosses.any(it => session.plan.has(it.pair)) {
+      <li><span class="mark planned"></span>"Planned"</li>
+    }
   </ul>
 }
 

@@ -10,3 +10,5 @@ header p { margin: 0 }
 .score { color: var(--muted-foreground) }
 .score.good { color: var(--success); font-weight: 700 }
 .tag { margin-left: .4rem; padding: .1rem .4rem; border: 1px solid var(--flag); border-radius: 6px; color: var(--flag-ink); font-size: .72rem }
+.tag.retired { border-color: currentcolor; border-style: dashed; color: var(--muted-foreground) }
+.orchard :global(tr:has(.retired)) { --row-background: var(--paper) }

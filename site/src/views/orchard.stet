@@ -1,4 +1,4 @@
-// A table of the standing trees, to sort by any score.
+// A table of the orchard's trees, to sort by any score, and to keep their records in.
 import fields
 import icons { Icon }
 import extra/data_table { Query, column }
@@ -63,13 +63,13 @@ pub view Orchard() {
     column("partners", "Partners", numeric: true),
     column("changes", "Records", has_data: false),
   ]
-  live lines = session.standing.map(tree => line_for(tree))
+  live lines = session.register.trees().map(tree => line_for(tree))
   live table =
     data_table.table(@lines, line => "{line.id}", @columns, @query, on.query: @query = value)
 
   <div class="orchard">
     <AddButton/>
-    <data_table.Table table={@table} label="The standing trees">
+    <data_table.Table table={@table} label="The orchard's trees">
       view cell(line, field) { <Cell line={line} field={field}/> }
     </data_table.Table>
     <p>
@@ -101,6 +101,7 @@ view Cell(line: Line, field: Str) {
   match field {
     "name" => {
       <strong>{line.name}</strong>
+      if session.register.retired.has(line.id) { <small class="tag retired">"Retired"</small> }
       if session.register.correction(line.id) is not none { <small class="tag">"Corrected"</small> }
     }
     "changes" => <TreeButtons id={line.id} name={line.name}/>

@@ -13,7 +13,8 @@ li { margin: 0; padding: .6rem .7rem; border: 1px solid var(--line); border-radi
 .planned-cross > span { display: flex }
 .planned-cross :global(.mark) { width: 2.1rem; height: 2.1rem }
 .link { color: inherit; font: 600 1.1rem var(--font-heading); text-align: start; text-decoration: none }
-.link:hover { text-decoration: underline }
+.link:disabled { opacity: 1 }
+.link:enabled:hover { text-decoration: underline }
 small { display: block; color: var(--muted-foreground) }
 .concern { color: var(--destructive); font-weight: 600 }
 .seedling { grid-column: 2 / -1; justify-self: start }

@@ -73,17 +73,25 @@ view Toolbar() {
 
 view PlannedCross(cross: Cross) {
   live name = wording.pair_name(session.register, cross.pair)
+  live has_retired_tree =
+    session.register.retired.any(id => id == cross.pair.first.id or id == cross.pair.second.id)
 
   <li class="planned-cross" class.chosen={Planned.of(cross.pair) == Planned.of(selection.pair)}>
     <span aria-hidden="true">
       <VerdictMark verdict={cross.verdict} is_flagged={cross.relatedness.is_flagged()}/>
     </span>
     <div>
-      <button class="link" on.click={selection.choose(cross.pair.first.id, cross.pair.second.id)}>
+      <button
+        class="link"
+        disabled={@has_retired_tree}
+        on.click={selection.choose(cross.pair.first.id, cross.pair.second.id)}
+      >
         {@name}
       </button>
       <small>{wording.capitalized(wording.how_related(cross.relatedness))}</small>
-      for concern in wording.concerns(cross) { <small class="concern">{concern}</small> }
+      for concern in wording.concerns(session.register, cross) {
+        <small class="concern">{concern}</small>
+      }
     </div>
     <div class="calendar"><FloweringMonths pair={cross.pair}/></div>
     <button
@@ -107,7 +115,8 @@ view PlannedCross(cross: Cross) {
 
 // How many places are taken. It turns amber while any planned cross is a cause for concern.
 pub view PlanCount() {
-  live has_concerns = session.planned.any(cross => not wording.concerns(cross).is_empty())
+  live has_concerns =
+    session.planned.any(cross => not wording.concerns(session.register, cross).is_empty())
 
   <span class="badge count" class.warning={@has_concerns}>
     if @has_concerns { <Icon name={icons.triangle_alert}/> }

@@ -1,11 +1,29 @@
 // What can be done to one tree's record.
+import widgets/toasts
 import ../rules/pedigree { TreeId }
 import ../session
 import ./tree_form
 
 pub view TreeButtons(id: TreeId, name: Str) {
+  live is_retired = session.register.retired.has(id)
+  live verb = if @is_retired { "Restore" } else { "Retire" }
+
   <div class="tree-buttons" tabindex="-1">
-    <button class="small" aria-label="Correct {name}" on.click={tree_form.start_correcting(id)}>"Correct"</button>
+    <button
+      class="small"
+      aria-label="Correct {name}"
+      disabled={@is_retired}
+      on.click={tree_form.start_correcting(id)}
+    >
+      "Correct"
+    </button>
+    <button
+      class="small"
+      aria-label="{@verb} {name}"
+      on.click={if @is_retired { restore(id, name) } else { retire(id, name) }}
+    >
+      {@verb}
+    </button>
     if session.register.correction(id) is not none {
       <button
         class="small"
@@ -18,3 +36,24 @@ pub view TreeButtons(id: TreeId, name: Str) {
     }
   </div>
 }
+
+fn retire(id: TreeId, name: Str) {
+  if is_gone(id, name) { return }
+  if not session.register.can_spare(id) {
+    return refuse("{name} can't be retired, as two trees have to stand.")
+  }
+
+  session.change(work => work.register.retire(id))
+}
+
+fn restore(id: TreeId, name: Str) {
+  if not is_gone(id, name) { session.change(work => work.register.restore(id)) }
+}
+
+// Another tab may have only just removed the tree that's showing, and given its id to another.
+fn is_gone(id: TreeId, name: Str) -> Bool {
+  newest = session.newest_work().register
+  newest.tree(id) is none or newest.name(id) != name
+}
+
+fn refuse(reason: Str) { toasts.show(reason, kind: :error, duration: 15s) }

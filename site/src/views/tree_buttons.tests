@@ -1,0 +1,80 @@
+import json
+import test_tabs { BrowserTab, css, open_tab }
+import ../farm
+import ../reading { chosen_pair, look_up, open_with, sheet_rows, totals }
+import ../register { Register }
+import ../workspace { Workspace }
+
+with test_tabs
+
+const at_first = "13 permitted 7 unsure 100 ruled out"
+
+test "a retired tree isn't crossed, but is still an ancestor and stays in the plan" {
+  set_time_limit(120s)
+  tab = open_tab("/")
+  for step in ["Plan for this season", "Trees", "Retire Fofo", "Crosses"] { tab.click(step) }
+  expect totals(tab) == "9 permitted 6 unsure 90 ruled out"
+  expect chosen_pair(tab) == "Denkyem × Dua"
+    and not tab.texts(css("th, .parents option")).has("Fofo")
+  expect look_up(tab, "Sika", "Nsoroma") == "30 Ruled out by clause C: 29.69% related."
+  expect tab.is_visible(css(".count.warning"))
+  expect sheet_rows(tab)
+    == [["Fofo", "Dua", "April, May, June and July", "9.38% related", "Fofo is retired"]]
+
+  tab.click("Suggest crosses")
+  expect tab.texts(css(".planned-cross .link"))
+    == ["Fofo × Dua", "Akoma × Kete", "Mako × Sankofa", "Nsaa × Sika", "Aya × Nsoroma"]
+  expect tab.texts(css(".concern")) == ["Fofo is retired"]
+  for step in ["Trees", "Restore Fofo"] { tab.click(step) }
+  expect totals(tab) == at_first and sheet_rows(tab)[0][4] == ""
+}
+
+test "a retired tree is marked, can be given as a parent, and comes back with one Undo" {
+  set_time_limit(120s)
+  tab = open_tab("/")
+  tab.click("Trees")
+  tab.press_in("Retire Fofo", "enter")
+  expect tab.is_focused("Restore Fofo") and tab.is_disabled("Correct Fofo")
+  expect tab.texts(css("td:has(.tag) :is(strong, .tag)")) == ["Fofo", "Retired"]
+  tab.click("Add a tree")
+  expect tab.texts(css("#tree-mother option")).has("Fofo")
+  for step in ["Cancel", "Family tree"] { tab.click(step) }
+  expect tab.texts(css(".node.retired text")) == ["Fofo", "retired"]
+    and not tab.is_visible("Pick Fofo")
+  tab.click("Undo")
+  expect tab.is_visible("Pick Fofo") and totals(tab) == at_first and tab.is_disabled("Undo")
+  expect tab.texts(css(".node.chosen")) == ["Denkyem", "Dua"]
+}
+
+test "each retired tree comes before a cross's other concerns" {
+  tab = open_tab("/")
+  reading.choose(tab, "Owia", "Wawa")
+  for step in ["Plan it anyway", "Trees", "Retire Wawa", "Retire Owia"] { tab.click(step) }
+  expect sheet_rows(tab)[0][4]
+    == "Owia is retired. Wawa is retired. Unsure on clause C. Unknown ancestry"
+}
+
+test "the last two standing trees can't be retired" {
+  var register = Register()
+  for tree in farm.orchard[..13] { register.retire(tree.id) }
+  tab = open_with(register)
+  for step in ["Trees", "Retire Nsoroma", "Retire Kete", "Crosses"] { tab.click(step) }
+  expect tab.has_text(css(".toast"), "Kete can't be retired, as two trees have to stand.")
+  expect totals(tab) == "0 permitted 0 unsure 1 ruled out"
+  expect tab.texts(css("tbody th")) == ["Kete", "Hene"] and chosen_pair(tab) == "Hene × Kete"
+}
+
+fn saved(tab: BrowserTab) -> Workspace {
+  json.decode<Workspace>(tab.stored(:local, "cocoa-crossing") else panic("some work is saved"))
+}
+
+test "a tree that another tab has only just retired isn't planned or suggested" {
+  tab = open_with(Register())
+  tab.click(css("[role=tab]:has(.count)"))
+  var theirs = saved(tab)
+  theirs.register.retire(farm.id_of("Fofo"))
+  tab.store(:local, "cocoa-crossing", json.encode(theirs), is_heard: false)
+  (button, count) = each(("Plan for this season", 0), ("Suggest crosses", 5))
+  tab.click(button)
+  expect saved(tab).plan.crosses.size == count and tab.count(css(".concern")) == 0
+}
