@@ -212,3 +212,17 @@ pub fn Register.restore(edit self, id: TreeId) {
 
   @retired.retain(it => it != id)
 }
+
+pub fn Register.seedlings_of(self, id: TreeId) -> List<Added> {
+  @added.filter(it => it.parents.mother == :tree(id) or it.parents.father == :tree(id))
+}
+
+pub fn Register.remove(edit self, id: TreeId) {
+  require not farm.has(id) and @seedlings_of(id).is_empty() and @can_spare(id)
+
+  claim @added == (old @added).filter(it => it.tree.id != id) and @corrected == old @corrected
+  claim every tree: TreeId { @retired.has(tree) == (tree != id and (old @retired).has(tree)) }
+
+  @restore(id)
+  if @added.find_where(it => it.tree.id == id) is some(at) { @added.remove(at) }
+}

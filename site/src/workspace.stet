@@ -3,7 +3,7 @@ import json { Json }
 import ./farm
 import ./lineage { Gap }
 import ./register { Register }
-import ./rules/pedigree { Parent, Parents, Pedigree, TreeId }
+import ./rules/pedigree { Parent, Parents, Pedigree, Role, TreeId }
 import ./rules/clause { Clause, Pair }
 import ./rules/plan { Plan, Planned }
 import ./rules/quality { Quality }
@@ -199,4 +199,24 @@ pub fn Workspace.plan_cross(edit self, pair: Pair) {
 
 pub fn Workspace.fill_plan(edit self) {
   @plan.fill(survey(@rules, @pedigree(), @register.standing()))
+}
+
+// Why an added tree can't be removed.
+pub type Obstacle = parent_of(TreeId, Role) | planned | too_few_standing
+
+pub fn Workspace.obstacle_to_removing(self, id: TreeId) -> Obstacle? {
+  if @register.seedlings_of(id).first() is some(it) {
+    return :parent_of(it.tree.id, if it.parents.mother == :tree(id) { :mother } else { :father })
+  }
+
+  if @plan.crosses.any(it => it.older == id or it.younger == id) { return :planned }
+  if @register.can_spare(id) { none } else { :too_few_standing }
+}
+
+pub fn Workspace.remove_tree(edit self, id: TreeId) {
+  require not farm.has(id) and @obstacle_to_removing(id) is none
+
+  claim @rules == old @rules and @findings == old @findings and @plan == old @plan
+
+  @register.remove(id)
 }

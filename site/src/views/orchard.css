@@ -1,4 +1,4 @@
-.orchard { --row-background: var(--sheet); font-size: .88rem }
+.orchard { --row-background: var(--sheet); font-size: .88rem; outline: none }
 .orchard :global(:is(td, th)) { white-space: nowrap }
 p { margin: .7rem 0 0; color: var(--muted-foreground); font-size: .8rem }
 strong { font-family: var(--font-heading); font-size: 1rem }

@@ -67,7 +67,7 @@ pub view Orchard() {
   live table =
     data_table.table(@lines, line => "{line.id}", @columns, @query, on.query: @query = value)
 
-  <div class="orchard">
+  <div class="orchard" tabindex="-1">
     <AddButton/>
     <data_table.Table table={@table} label="The orchard's trees">
       view cell(line, field) { <Cell line={line} field={field}/> }

@@ -1,7 +1,9 @@
 // What can be done to one tree's record.
 import widgets/toasts
+import ../farm
 import ../rules/pedigree { TreeId }
 import ../session
+import ../workspace { Obstacle }
 import ./tree_form
 
 pub view TreeButtons(id: TreeId, name: Str) {
@@ -34,6 +36,9 @@ pub view TreeButtons(id: TreeId, name: Str) {
         "Put back"
       </button>
     }
+    if not farm.has(id) {
+      <button class="small" aria-label="Remove {name}" on.click={remove(id, name)}>"Remove"</button>
+    }
   </div>
 }
 
@@ -48,6 +53,24 @@ fn retire(id: TreeId, name: Str) {
 
 fn restore(id: TreeId, name: Str) {
   if not is_gone(id, name) { session.change(work => work.register.restore(id)) }
+}
+
+fn remove(id: TreeId, name: Str) {
+  if is_gone(id, name) { return }
+  if session.work.obstacle_to_removing(id) is some(obstacle) {
+    return refuse("{name} can't be removed, as {explain(obstacle)}.")
+  }
+
+  session.change(work => work.remove_tree(id))
+  toasts.show("{name} was removed. Undo brings it back.")
+}
+
+fn explain(obstacle: Obstacle) -> Text {
+  match obstacle {
+    :parent_of(seedling, role) => "it's {session.name(seedling)}'s {role.name}"
+    :planned => "it's in this season's plan"
+    :too_few_standing => "two trees have to stand"
+  }
 }
 
 // Another tab may have only just removed the tree that's showing, and given its id to another.

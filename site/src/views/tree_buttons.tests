@@ -1,8 +1,10 @@
 import json
 import test_tabs { BrowserTab, css, open_tab }
+import ../entering { add_tree, plan_by_name }
 import ../farm
 import ../reading { chosen_pair, look_up, open_with, sheet_rows, totals }
 import ../register { Register }
+import ../samples { inbred_line }
 import ../workspace { Workspace }
 
 with test_tabs
@@ -77,4 +79,62 @@ test "a tree that another tab has only just retired isn't planned or suggested" 
   (button, count) = each(("Plan for this season", 0), ("Suggest crosses", 5))
   tab.click(button)
   expect saved(tab).plan.crosses.size == count and tab.count(css(".concern")) == 0
+}
+
+test "an added tree is removed only if it's no parent and isn't planned, and the rest stay as they were" {
+  set_time_limit(120s)
+  tab = open_tab("/")
+  add_tree(tab, "Adepa", "Sika", "Kete")
+  add_tree(tab, "Boa", "Dua", "Nsaa")
+  add_tree(tab, "Cedi", "Boa", "Fofo")
+  expect totals(tab) == "16 permitted 11 unsure 144 ruled out" and not tab.is_visible("Remove Hene")
+  plan_by_name(tab, "Denkyem", "Adepa")
+  expect look_up(tab, "Dua", "Cedi") == "34 Ruled out by clause C: 34.38% related."
+  for step in ["Trees", "Remove Boa", "Remove Adepa"] { tab.click(step) }
+  expect tab.has_text(css(".toast"), "Boa can't be removed, as it's Cedi's mother.")
+  expect tab.has_text(css(".toast"), "Adepa can't be removed, as it's in this season's plan.")
+  expect totals(tab) == "16 permitted 11 unsure 144 ruled out"
+
+  tab.click(css("[role=tab]:has(.count)"))
+  for step in ["Drop Denkyem × Adepa", "Trees", "Remove Adepa"] { tab.click(step) }
+  expect totals(tab) == "14 permitted 10 unsure 129 ruled out"
+  expect tab.texts(css("tbody tr:last-child td"))[..2] == ["Cedi", "Boa × Fofo"]
+  tab.click("Crosses")
+  expect chosen_pair(tab) == "Dua × Cedi"
+    and tab.texts(css(".kinship strong")) == ["34.38% related."]
+  tab.click("Undo")
+  expect tab.texts(css("tbody th"))[16..] == ["Adepa", "Boa", "Cedi"]
+}
+
+test "one of the last two standing trees can't be removed, but a retired one can" {
+  var register = inbred_line(2)
+  for tree in farm.orchard[1..] { register.retire(tree.id) }
+  tab = open_with(register)
+  for step in ["Trees", "Retire S2", "Remove S2", "Remove S1"] { tab.click(step) }
+  expect tab.has_text(css(".toast"), "S1 can't be removed, as two trees have to stand.")
+
+  // The next tree gets the removed one's id, and mustn't be taken for retired.
+  add_tree(tab, "Boa", "Dua", "Nsaa")
+  tab.click("Crosses")
+  expect tab.texts(css("tbody th")) == ["Denkyem", "S1", "Boa"]
+}
+
+test "a button does nothing to the tree that another tab has put in its tree's place" {
+  tab = open_with(inbred_line(1))
+  tab.click("Trees")
+  theirs = Workspace { register: each(Register(), samples.long_names("W")) }
+  tab.store(:local, "cocoa-crossing", json.encode(theirs), is_heard: false)
+  tab.click(each("Remove S1", "Retire S1"))
+  expect saved(tab) == theirs and not tab.is_visible("Remove S1")
+}
+
+test "every view lets go of the trees that another tab removes" {
+  set_time_limit(120s)
+  tab = open_with(inbred_line(3))
+  plan_by_name(tab, "Dua", "S3")
+  tab.click("Edit clause A")
+  tab.click(css("[role=tab]:nth-of-type({each(1..6)})"))
+  expect tab.screen().contains("S3")
+  _ = open_with(Register())
+  expect not tab.screen().contains("S3") and totals(tab) == at_first
 }
