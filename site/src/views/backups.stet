@@ -35,7 +35,7 @@ action open(file: File) {
   saved = backup.read(text) else return refuse(name)
   is_agreed = await dialog.confirm(
     "Replace all your work?",
-    detail: "Your clauses, trees, named parents and plan will be those in “{name}”. Undo can take that back, but not after a reload.",
+    detail: "Your clauses, trees, named parents and plan will be replaced by those in “{name}”. Undo can take that back, but not after a reload.",
     accept: "Replace",
     is_destructive: true,
   )

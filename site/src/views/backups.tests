@@ -1,5 +1,6 @@
 import json
 import test_tabs { BrowserTab, css, open_tab }
+import ../entering { add_tree, correct }
 import ../reading { choose, mark_in, totals }
 import ../workspace { Workspace }
 
@@ -149,4 +150,41 @@ test "backups work by keyboard, and fit a small phone" {
   choose_file(tab, [], long_name)
   expect_on_screen(tab, css(".toast"))
   expect not tab.overflows_horizontally(css("html"))
+}
+
+// The page wrote this before it kept records of trees. Clause D is switched off.
+const earlier_backup = """
+  \{"cocoa_crossing_backup":\{"rules":[
+    \{"id":0,"clause":\{"one_and_other":[[\{"at_least":["black_pod",7]}],[\{"at_least":["harvest",1700]}]]},"is_on":true},
+    \{"id":1,"clause":\{"flower_together":3},"is_on":true},
+    \{"id":2,"clause":\{"related_at_most":2},"is_on":true},
+    \{"id":3,"clause":\{"either_parent":[\{"at_least":["swollen_shoot",6]}]},"is_on":false}],
+  "findings":[],"plan":\{"places":5,"crosses":[]}}}
+  """
+
+test "the records are saved and backed up, and an earlier backup brings back the original trees" {
+  set_time_limit(120s)
+  with_records = "10 permitted 6 unsure 104 ruled out"
+  office = open_tab("/", browser: "office")
+  add_tree(office, "Adepa", "Sika", "Kete")
+  correct(office, "Dua", [("Yield", "1699")])
+  office.click("Retire Fofo")
+  expect totals(office) == with_records
+  office.reload()
+  expect totals(office) == with_records
+  file = download(office, "Save a backup")
+
+  tab = open_tab("/")
+  choose_file(tab, file)
+  expect tab.has_text(css("dialog"), "Your clauses, trees, named parents and plan will be replaced")
+  tab.click("Replace")
+  expect totals(tab) == with_records
+  choose_file(tab, file.replace(`"mother":{"tree":26}`, `"mother":{"tree":32}`), "circle")
+  expect tab.has_text(css(".toast"), "“circle” isn't a backup") and totals(tab) == with_records
+
+  choose_file(tab, earlier_backup, "earlier")
+  tab.click("Replace")
+  expect totals(tab) == "16 permitted 9 unsure 95 ruled out"
+  tab.click("Trees")
+  expect tab.count(css("tbody strong")) == 16 and tab.count(css(".tag")) == 0
 }

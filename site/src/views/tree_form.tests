@@ -206,6 +206,14 @@ test "a correction isn't saved over a tree that another tab has removed or repla
   expect tab.stored(:local, "cocoa-crossing") == theirs
 }
 
+test "saved work in which a tree is its own mother isn't loaded" {
+  tab = open_with(inbred_line(1))
+  saved = tab.stored(:local, "cocoa-crossing") else panic("some work is saved")
+  tab.store(:local, "cocoa-crossing", saved.replace(`{"tree":26}`, `{"tree":32}`))
+  tab.reload()
+  expect tab.has_text(css(".alert"), "Your saved work couldn't be read") and totals(tab) == at_first
+}
+
 test "three tabs have forms open at once, and each one's entry is kept" {
   set_time_limit(120s)
   tabs = [open_tab("/"), open_tab("/"), open_tab("/")]
