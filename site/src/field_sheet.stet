@@ -18,5 +18,7 @@ pub fn as_csv(register: Register, crosses: [Cross]) -> Text {
     sheet.end_row()
   }
 
-  sheet.take_text()
+  // Without a byte order mark, Excel garbles letters such as ɛ and ɔ in a name.
+  text = sheet.take_text()
+  if text.bytes.any(byte => byte > 127) { "\u{feff}{text}" } else { text }
 }

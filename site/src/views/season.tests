@@ -1,6 +1,8 @@
 import csv
 import test_tabs { BrowserTab, css, open_tab }
 import ../reading { choose, chosen_pair, mark_in, totals }
+import ../register { Register }
+import ../samples
 
 with test_tabs
 
@@ -255,4 +257,21 @@ test "close kin alone turn the count amber" {
   expect not tab.is_visible(css(".count.warning"))
   plan_cross(tab, "Bese", "Fofo")
   expect tab.texts(css(".count.warning")) == ["2/5"]
+}
+
+test "the field sheet spells any name in full, and doesn't let one run as a formula" {
+  (name, cell, is_marked) = each(
+    (`T85/799, "B"*`, `T85/799, "B"*`, false),
+    ("Ɔdɛɛfo", "Ɔdɛɛfo", true),
+    ("=A1", "'=A1", false),
+  )
+
+  var register = Register()
+  samples.add_seedling(edit register, name, "Sika", "Kete")
+  tab = reading.open_with(register)
+  tab.type("First parent", name)
+  tab.click("Use clause C")
+  tab.click("Plan for this season")
+  expect reading.sheet_rows(tab)[0][..2] == ["Dua", cell]
+  expect tab.downloads()[0].body.starts_with("\u{feff}") == is_marked
 }
