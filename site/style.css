@@ -29,8 +29,11 @@ html, body { background: var(--paper) }
 
 h1, h2, h3 { font-family: var(--font-heading); letter-spacing: 0 }
 
-/* These name a file, and its name may be one long word. */
-dialog.confirm, .toast { overflow-wrap: anywhere }
+/* These name a file or a tree. A name may be one long word, or have several spaces in a row. */
+dialog, .toast, [role="tooltip"], .inspector, .pointer, .planned-cross .link, .concern, .legend, .fitting {
+  white-space: pre-wrap;
+  overflow-wrap: anywhere;
+}
 
 .panel {
   padding: 1rem;
@@ -67,9 +70,11 @@ dialog.confirm, .toast { overflow-wrap: anywhere }
   background: color-mix(in oklch, light-dark(#6b2a10, #f0a36a) var(--depth), light-dark(#fbf1dc, #30251e));
   color: light-dark(#1f0f06, #fff);
   font-size: .72rem;
+  letter-spacing: -.04em;
   font-weight: 500;
 }
 
+.mark.long { font-size: .56rem }
 .mark.deep { color: light-dark(#fff, #1f0f06) }
 
 .mark.unsure { background: var(--flag-soft); color: var(--flag-ink); box-shadow: inset 0 0 0 1px var(--flag) }

@@ -1,5 +1,6 @@
 import test_tabs { css, open_tab, wait }
-import ./reading { choose, grid_row, totals }
+import ./reading { choose, grid_row, open_with, totals }
+import ./samples
 
 with test_tabs
 
@@ -74,6 +75,19 @@ test "every view fits a phone" {
   for at in 1..=5 {
     tab.click(css("[role=tab]:nth-of-type({at})"))
     expect not tab.overflows_horizontally(css("html"))
+  }
+}
+
+test "every view fits a phone with 32 trees, and the longest names" {
+  set_time_limit(120s)
+  tab = open_with(samples.long_names("W"))
+  tab.resize(360, 740)
+  tab.type("First parent", "WWWWWWWWWWWWWWWA")
+  tab.type("Second parent", "WWWWWWWWWWWWWWWB")
+  for step in ["Edit clause A", "Use clause C", "Plan for this season"] { tab.click(step) }
+  for at in 1..=5 {
+    tab.click(css("[role=tab]:nth-of-type({at})"))
+    for part in ["html", ".views", ".clauses"] { expect not tab.overflows_horizontally(css(part)) }
   }
 }
 

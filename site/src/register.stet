@@ -221,7 +221,9 @@ pub fn Register.remove(edit self, id: TreeId) {
   require not farm.has(id) and @seedlings_of(id).is_empty() and @can_spare(id)
 
   claim @added == (old @added).filter(it => it.tree.id != id) and @corrected == old @corrected
-  claim every tree: TreeId { @retired.has(tree) == (tree != id and (old @retired).has(tree)) }
+  claim every tree: TreeId {
+    @retired.has(tree) == (tree != id and (old @retired).has(tree))
+  }
 
   @restore(id)
   if @added.find_where(it => it.tree.id == id) is some(at) { @added.remove(at) }

@@ -13,7 +13,7 @@
 
 .node { --pod: var(--side); --ribs: var(--sheet) }
 .node circle { fill: var(--sheet); stroke: var(--side); stroke-width: 1.5 }
-.node text { fill: var(--side); font-weight: 600; white-space: pre }
+.node text { fill: var(--side); font-weight: 600; white-space: pre; stroke: var(--sheet); stroke-width: 3; stroke-linejoin: round; paint-order: stroke }
 .node.side-neither text { fill: var(--muted-foreground); font-weight: 400 }
 .node.chosen { --pod: #fbc94c; --ribs: #b5661b }
 .node.chosen circle { fill: var(--side) }

@@ -1,4 +1,5 @@
 // The grid of every pairing, with a row and a column for each tree.
+import icons { Icon }
 import ../rules/clause { Pair }
 import ../rules/relatedness { whole }
 import ../rules/survey { Cross, assess }
@@ -11,6 +12,21 @@ import ./marks { RelatednessMark, VerdictMark }
 pub type Layer = verdicts | relatedness
 
 pub view CrossingGrid(layer: Layer) {
+  live has_long_names = session.standing.any(tree => session.name(tree.id).char_count() > 7)
+
+  <div class="frame" class.long-names={@has_long_names} style.--trees={session.standing.size}>
+    <p class="scroll-hint" aria-hidden="true">
+      <span>
+        <Icon name={icons.move_horizontal}/>
+        "Scroll sideways to see all {session.standing.size} trees"
+      </span>
+    </p>
+    <Squares layer={layer}/>
+  </div>
+  if layer == :verdicts { <VerdictLegend/> } else { <RelatednessLegend/> }
+}
+
+view Squares(layer: Layer) {
   <div class="scroller">
     <table class="crossings" role="grid" aria-label="Every pairing" on.keydown={move_by_key(event)}>
       <thead>
@@ -28,7 +44,6 @@ pub view CrossingGrid(layer: Layer) {
       </tbody>
     </table>
   </div>
-  if layer == :verdicts { <VerdictLegend/> } else { <RelatednessLegend/> }
 }
 
 view Row(first: Tree, layer: Layer) {

@@ -26,15 +26,17 @@ pub view VerdictMark(verdict: Verdict, is_flagged: Bool) {
 // The square darkens as the trees get closer, until they're as close as siblings.
 pub view RelatednessMark(related: Relatedness) {
   live depth = min(100, related.share() * 200 / whole)
+  live figure = wording.how_related_briefly(related)
 
   <span
     class="mark shaded"
     class.deep={@depth >= 65}
+    class.long={@figure.char_count() > 3}
     class.flagged={related.is_flagged()}
     class.unsure={related == :at_least(0)}
     style.--depth="{@depth}%"
   >
-    {wording.how_related_briefly(related)}
+    {@figure}
   </span>
 }
 
