@@ -34,7 +34,8 @@ pub fn plan_by_name(tab: BrowserTab, first: Str, second: Str) {
 
 pub fn correct(tab: BrowserTab, name: Str, entries: [(Str, Str)]) {
   tab.click("Trees")
-  tab.click("Correct {name}")
+  tab.click("Change {name}")
+  tab.click("Correct")
   for (field, text) in entries { tab.type(field, text) }
   tab.click("Save")
 }

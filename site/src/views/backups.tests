@@ -168,7 +168,8 @@ test "the records are saved and backed up, and an earlier backup brings back the
   office = open_tab("/", browser: "office")
   add_tree(office, "Adepa", "Sika", "Kete")
   correct(office, "Dua", [("Yield", "1699")])
-  office.click("Retire Fofo")
+  office.click("Change Fofo")
+  office.click("Retire")
   expect totals(office) == with_records
   office.reload()
   expect totals(office) == with_records

@@ -1,15 +1,15 @@
 // A table of the orchard's trees, to sort by any score, and to keep their records in.
 import fields
 import icons { Icon }
-import extra/data_table { Query, column }
+import extra/data_table { Query, actions_column, column }
 import ../farm
 import ../register { most_added }
 import ../rules/pedigree { Parent, TreeId }
 import ../rules/tree { Level, Measure, Month, Tree }
 import ../session
 import ../wording
-import ./tree_buttons { TreeButtons }
 import ./tree_form
+import ./tree_menu { TreeMenu }
 
 data Line {
   id: TreeId,
@@ -52,8 +52,8 @@ pub view Orchard() {
   var query = Query { page_size: farm.orchard.size + most_added }
 
   live columns = [
-    column("name", "Tree"),
-    column("parents", "Parents"),
+    column("name", "Tree", cell_class: "names"),
+    column("parents", "Parents", cell_class: "names"),
     column("black_pod", "Black pod", numeric: true),
     column("swollen_shoot", "Swollen shoot", numeric: true),
     column("harvest", "Yield", numeric: true),
@@ -61,7 +61,7 @@ pub view Orchard() {
     column("flavour", "Flavour", numeric: true),
     column("first_flowers", "In flower"),
     column("partners", "Partners", numeric: true),
-    column("changes", "Records", has_data: false),
+    actions_column("Change", width: 88),
   ]
   live lines = session.register.trees().map(tree => line_for(tree))
   live table =
@@ -69,7 +69,7 @@ pub view Orchard() {
 
   <div class="orchard" tabindex="-1">
     <AddButton/>
-    <data_table.Table table={@table} label="The orchard's trees">
+    <data_table.Table class="pin-first" table={@table} label="The orchard's trees">
       view cell(line, field) { <Cell line={line} field={field}/> }
     </data_table.Table>
     <p>
@@ -104,7 +104,7 @@ view Cell(line: Line, field: Str) {
       if session.register.retired.has(line.id) { <small class="tag retired">"Retired"</small> }
       if session.register.correction(line.id) is not none { <small class="tag">"Corrected"</small> }
     }
-    "changes" => <TreeButtons id={line.id} name={line.name}/>
+    "actions" => <TreeMenu id={line.id} name={line.name}/>
     "parents" => {
       {line.parents}
       if session.pedigree.has_gap(line.id) {

@@ -145,7 +145,7 @@ test "a name is shown as it was typed, and a corrected parent settles its crosse
   tab.click("Family tree")
   expect tab.count(css(".gaps label")) == 4
   expect tab.texts(css(".gaps label:nth-child(2) option"))[1..] == farm_names[..24]
-  for step in ["Trees", "Correct Adepa"] { tab.click(step) }
+  for step in ["Trees", "Change Adepa", "Correct"] { tab.click(step) }
   for role in ["mother", "father"] {
     expect tab.texts(css("#tree-{role} option"))[1..] == farm_names
   }
@@ -175,7 +175,7 @@ test "a farm tree's figures are corrected, marked, and put back" {
     ("Last month in flower", "May"),
   ])
   expect totals(tab) == at_first and sheet_rows(tab)[0][2] == "April, May, August and September"
-  for step in ["Trees", "Put back Dua's original figures"] { tab.click(step) }
+  for step in ["Trees", "Change Dua", "Put back the original figures"] { tab.click(step) }
   expect tab.texts(css("tbody tr:nth-child(10) td"))[..8]
     == ["Dua", "Denkyem × Akoma", "4", "6", "2,250 kg/ha", "1.15 g", "4", "Apr–Jul"]
   tab.click("Undo")
@@ -185,10 +185,10 @@ test "a farm tree's figures are corrected, marked, and put back" {
 test "a farm tree is marked only while its figures differ, and saving the same ones is no step" {
   set_time_limit(120s)
   tab = open_tab("/")
-  for step in ["Trees", "Correct Dua"] { tab.click(step) }
+  for step in ["Trees", "Change Dua", "Correct"] { tab.click(step) }
   expect tab.texts(css("dialog label")).size == 7 and tab.value("Yield") == "2,250"
   tab.click("Save")
-  expect tab.count(css(".tag")) == 0 and tab.is_disabled("Undo")
+  expect tab.count(css(".tag")) == 0 and tab.is_disabled("Undo") and tab.is_focused("Change Dua")
   for name in ["Dua", "Aya", "Dua"] { correct(tab, name, [("Flavour", "5")]) }
   tab.click("Undo")
   expect tab.texts(css("td:has(.tag) strong")) == ["Dua"]
@@ -198,7 +198,7 @@ test "a farm tree is marked only while its figures differ, and saving the same o
 
 test "a correction isn't saved over a tree that another tab has removed or replaced" {
   tab = open_with(inbred_line(1))
-  for step in ["Trees", "Correct S1"] { tab.click(step) }
+  for step in ["Trees", "Change S1", "Correct"] { tab.click(step) }
   tab.type("Flavour", "2")
   theirs = save_unheard(tab, each(Register(), samples.long_names("W")))
   tab.click("Save")
@@ -219,7 +219,7 @@ test "three tabs have forms open at once, and each one's entry is kept" {
   tabs = [open_tab("/"), open_tab("/"), open_tab("/")]
   begin_tree(tabs[0], "Adepa", "Sika", "Kete")
   begin_tree(tabs[1], "Boa", "Dua", "Nsaa")
-  for step in ["Trees", "Correct Hene"] { tabs[2].click(step) }
+  for step in ["Trees", "Change Hene", "Correct"] { tabs[2].click(step) }
   tabs[2].type("Flavour", "9")
   for tab in tabs { tab.click("Save") }
   for tab in tabs {

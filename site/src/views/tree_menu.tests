@@ -14,7 +14,10 @@ const at_first = "13 permitted 7 unsure 100 ruled out"
 test "a retired tree isn't crossed, but is still an ancestor and stays in the plan" {
   set_time_limit(120s)
   tab = open_tab("/")
-  for step in ["Plan for this season", "Trees", "Retire Fofo", "Crosses"] { tab.click(step) }
+  for step in ["Plan for this season", "Trees", "Change Fofo", "Retire", "Crosses"] {
+    tab.click(step)
+  }
+
   expect totals(tab) == "9 permitted 6 unsure 90 ruled out"
   expect chosen_pair(tab) == "Denkyem × Dua"
     and not tab.texts(css("th, .parents option")).has("Fofo")
@@ -27,7 +30,7 @@ test "a retired tree isn't crossed, but is still an ancestor and stays in the pl
   expect tab.texts(css(".planned-cross .link"))
     == ["Fofo × Dua", "Akoma × Kete", "Mako × Sankofa", "Nsaa × Sika", "Aya × Nsoroma"]
   expect tab.texts(css(".concern")) == ["Fofo is retired"]
-  for step in ["Trees", "Restore Fofo"] { tab.click(step) }
+  for step in ["Trees", "Change Fofo", "Restore"] { tab.click(step) }
   expect totals(tab) == at_first and sheet_rows(tab)[0][4] == ""
 }
 
@@ -35,8 +38,11 @@ test "a retired tree is marked, can be given as a parent, and comes back with on
   set_time_limit(120s)
   tab = open_tab("/")
   tab.click("Trees")
-  tab.press_in("Retire Fofo", "enter")
-  expect tab.is_focused("Restore Fofo") and tab.is_disabled("Correct Fofo")
+  tab.press_in("Change Fofo", "enter")
+  expect tab.texts(css("[role=menuitem]")) == ["Correct", "Retire"]
+  for key in ["down", "enter", "enter"] { tab.press(key) }
+  expect tab.texts(css("[role=menuitem]")) == ["Restore"]
+  tab.press("escape")
   expect tab.texts(css("td:has(.tag) :is(strong, .tag)")) == ["Fofo", "Retired"]
   tab.click("Add a tree")
   expect tab.texts(css("#tree-mother option")).has("Fofo")
@@ -51,7 +57,10 @@ test "a retired tree is marked, can be given as a parent, and comes back with on
 test "each retired tree comes before a cross's other concerns" {
   tab = open_tab("/")
   reading.choose(tab, "Owia", "Wawa")
-  for step in ["Plan it anyway", "Trees", "Retire Wawa", "Retire Owia"] { tab.click(step) }
+  for step in ["Plan it anyway", "Trees", "Change Wawa", "Retire", "Change Owia", "Retire"] {
+    tab.click(step)
+  }
+
   expect sheet_rows(tab)[0][4]
     == "Owia is retired. Wawa is retired. Unsure on clause C. Unknown ancestry"
 }
@@ -60,7 +69,10 @@ test "the last two standing trees can't be retired" {
   var register = Register()
   for tree in farm.orchard[..13] { register.retire(tree.id) }
   tab = open_with(register)
-  for step in ["Trees", "Retire Nsoroma", "Retire Kete", "Crosses"] { tab.click(step) }
+  for step in ["Trees", "Change Nsoroma", "Retire", "Change Kete", "Retire", "Crosses"] {
+    tab.click(step)
+  }
+
   expect tab.has_text(css(".toast"), "Kete can't be retired, as two trees have to stand.")
   expect totals(tab) == "0 permitted 0 unsure 1 ruled out"
   expect tab.texts(css("tbody th")) == ["Kete", "Hene"] and chosen_pair(tab) == "Hene × Kete"
@@ -87,16 +99,16 @@ test "an added tree is removed only if it's no parent and isn't planned, and the
   add_tree(tab, "Adepa", "Sika", "Kete")
   add_tree(tab, "Boa", "Dua", "Nsaa")
   add_tree(tab, "Cedi", "Boa", "Fofo")
-  expect totals(tab) == "16 permitted 11 unsure 144 ruled out" and not tab.is_visible("Remove Hene")
+  expect totals(tab) == "16 permitted 11 unsure 144 ruled out"
   plan_by_name(tab, "Denkyem", "Adepa")
   expect look_up(tab, "Dua", "Cedi") == "34 Ruled out by clause C: 34.38% related."
-  for step in ["Trees", "Remove Boa", "Remove Adepa"] { tab.click(step) }
+  for step in ["Trees", "Change Boa", "Remove", "Change Adepa", "Remove"] { tab.click(step) }
   expect tab.has_text(css(".toast"), "Boa can't be removed, as it's Cedi's mother.")
   expect tab.has_text(css(".toast"), "Adepa can't be removed, as it's in this season's plan.")
   expect totals(tab) == "16 permitted 11 unsure 144 ruled out"
 
   tab.click(css("[role=tab]:has(.count)"))
-  for step in ["Drop Denkyem × Adepa", "Trees", "Remove Adepa"] { tab.click(step) }
+  for step in ["Drop Denkyem × Adepa", "Trees", "Change Adepa", "Remove"] { tab.click(step) }
   expect totals(tab) == "14 permitted 10 unsure 129 ruled out"
   expect tab.texts(css("tbody tr:last-child td"))[..2] == ["Cedi", "Boa × Fofo"]
   tab.click("Crosses")
@@ -110,7 +122,10 @@ test "one of the last two standing trees can't be removed, but a retired one can
   var register = inbred_line(2)
   for tree in farm.orchard[1..] { register.retire(tree.id) }
   tab = open_with(register)
-  for step in ["Trees", "Retire S2", "Remove S2", "Remove S1"] { tab.click(step) }
+  for step in ["Trees", "Change S2", "Retire", "Change S2", "Remove", "Change S1", "Remove"] {
+    tab.click(step)
+  }
+
   expect tab.has_text(css(".toast"), "S1 can't be removed, as two trees have to stand.")
 
   // The next tree gets the removed one's id, and mustn't be taken for retired.
@@ -124,8 +139,9 @@ test "a button does nothing to the tree that another tab has put in its tree's p
   tab.click("Trees")
   theirs = Workspace { register: each(Register(), samples.long_names("W")) }
   tab.store(:local, "cocoa-crossing", json.encode(theirs), is_heard: false)
-  tab.click(each("Remove S1", "Retire S1"))
-  expect saved(tab) == theirs and not tab.is_visible("Remove S1")
+  tab.click("Change S1")
+  tab.click(each("Remove", "Retire"))
+  expect saved(tab) == theirs and not tab.is_visible("Change S1")
 }
 
 test "every view lets go of the trees that another tab removes" {
@@ -137,4 +153,18 @@ test "every view lets go of the trees that another tab removes" {
   expect tab.screen().contains("S3")
   _ = open_with(Register())
   expect not tab.screen().contains("S3") and totals(tab) == at_first
+}
+
+test "a tree's name and its menu are both in view, at any width" {
+  set_time_limit(120s)
+  tab = open_with(samples.long_names("W"))
+  tab.click("Trees")
+  for width in [320, 700, 1000, 1280] {
+    tab.resize(width, 800)
+    for box in tab.bounding_boxes(css("tbody tr:last-child :is(strong, button)")) {
+      expect 0.0 <= box.x and box.x + box.width <= F64(width)
+    }
+  }
+
+  expect not tab.overflows_horizontally(css(".pin-first"))
 }

@@ -1,4 +1,5 @@
 // What can be done to one tree's record.
+import widgets/menus
 import widgets/toasts
 import ../farm
 import ../rules/pedigree { TreeId }
@@ -6,40 +7,24 @@ import ../session
 import ../workspace { Obstacle }
 import ./tree_form
 
-pub view TreeButtons(id: TreeId, name: Str) {
-  live is_retired = session.register.retired.has(id)
-  live verb = if @is_retired { "Restore" } else { "Retire" }
-
-  <div class="tree-buttons" tabindex="-1">
-    <button
-      class="small"
-      aria-label="Correct {name}"
-      disabled={@is_retired}
-      on.click={tree_form.start_correcting(id)}
-    >
-      "Correct"
-    </button>
-    <button
-      class="small"
-      aria-label="{@verb} {name}"
-      on.click={if @is_retired { restore(id, name) } else { retire(id, name) }}
-    >
-      {@verb}
-    </button>
+pub view TreeMenu(id: TreeId, name: Str) {
+  <menus.Menu class="small" aria-label="Change {name}">
+    view label() { "Change" }
+    if session.register.retired.has(id) {
+      <menus.MenuItem on.click={restore(id, name)}>"Restore"</menus.MenuItem>
+    } else {
+      <menus.MenuItem on.click={tree_form.start_correcting(id)}>"Correct"</menus.MenuItem>
+      <menus.MenuItem on.click={retire(id, name)}>"Retire"</menus.MenuItem>
+    }
     if session.register.correction(id) is not none {
-      <button
-        class="small"
-        aria-label="Put back {name}'s original figures"
-        data-tip="Put back the original figures"
-        on.click={session.change(work => work.register.put_back(id))}
-      >
-        "Put back"
-      </button>
+      <menus.MenuItem on.click={session.change(work => work.register.put_back(id))}>
+        "Put back the original figures"
+      </menus.MenuItem>
     }
     if not farm.has(id) {
-      <button class="small" aria-label="Remove {name}" on.click={remove(id, name)}>"Remove"</button>
+      <menus.MenuItem on.click={remove(id, name)}>"Remove"</menus.MenuItem>
     }
-  </div>
+  </menus.Menu>
 }
 
 fn retire(id: TreeId, name: Str) {

@@ -1,1 +1,0 @@
-.tree-buttons { display: flex; gap: .3rem; outline: none }
