@@ -18,9 +18,10 @@ fn steps_up(family: Family, tree: TreeId, ancestor: TreeId) -> Int {
 // So no shared ancestor is nearer than all of those that are named.
 test "a shared ancestor is left out only for a nearer descendant that's named" (seed: u32) {
   var rng = random.new(seed)
-  (work, pair) = (random_work(edit rng), random_pair(edit rng))
-  (family, a, b) = (Family.with_findings(work.findings), pair.first.id, pair.second.id)
-  steps = farm.all_ids
+  work = random_work(edit rng)
+  pair = random_pair(edit rng, work)
+  (family, a, b) = (Family.of(work), pair.first.id, pair.second.id)
+  steps = family.ids
     .filter(it => family.lines[a].has(it) and family.lines[b].has(it))
     .map(it => (it, steps_up(family, a, it) + steps_up(family, b, it)))
 

@@ -7,10 +7,15 @@ import ./rules/pedigree { Parent, Role, TreeId }
 import ./rules/quality { Profile, Quality }
 import ./rules/tree { Measure, Tree }
 import ./rules/verdict { Rule, Verdict }
-import ./workspace { Finding }
+import ./workspace { Workspace }
 
-// Each list has an item for each tree, and `kin` is the breeders' table of relationships.
+// `ids` are those on record, and `trees` those with figures. The other lists have an item for each
+// id, even one that's unused, and `kin` is the breeders' table of relationships.
 pub data Family {
+  ids: List<TreeId> = [],
+  trees: List<Tree> = [],
+  standing: List<Tree> = [],
+  names: List<Text> = [],
   parents: List<List<Parent>> = [],
   lines: List<List<TreeId>> = [],
   has_gap: List<Bool> = [],
@@ -18,21 +23,35 @@ pub data Family {
 }
 
 // Works forward from the founders, where the real code works back from the pair.
-pub fn Family.with_findings(findings: [Finding]) -> Family {
-  var family = Family {}
+pub fn Family.of(work: Workspace) -> Family {
+  var family = Family { ids: farm.all_ids, trees: farm.orchard }
   for id in farm.all_ids {
     var parents: List<Parent> = [farm.records.parents(id).mother, farm.records.parents(id).father]
-    for found in findings.filter(it => it.gap.tree == id) {
+    for found in work.findings.filter(it => it.gap.tree == id) {
       parents[if found.gap.role == Role.mother { 0 } else { 1 }] = :tree(found.parent)
     }
 
-    family.add(id, parents)
+    family.add(id, farm.name(id), parents)
   }
 
+  for edit tree in family.trees {
+    for correction in work.register.corrected {
+      if correction.id == tree.id { tree = correction }
+    }
+  }
+
+  for it in work.register.added {
+    for unused in family.names.size..it.tree.id { family.add(unused, "", []) }
+    family.add(it.tree.id, it.name, [it.parents.mother, it.parents.father])
+    family.ids.push(it.tree.id)
+    family.trees.push(it.tree)
+  }
+
+  family.standing = family.trees.filter(it => not work.register.retired.has(it.id))
   family
 }
 
-fn Family.add(edit self, id: TreeId, parents: [Parent]) {
+fn Family.add(edit self, id: TreeId, name: Str, parents: [Parent]) {
   known: List<TreeId> = parents.filter_map(it => if it is :tree(parent) { parent } else { none })
   line = [id] + known.flat_map(parent => copy @lines[parent])
   has_gap = parents.has(:unknown) or known.any(parent => @has_gap[parent])
@@ -40,6 +59,7 @@ fn Family.add(edit self, id: TreeId, parents: [Parent]) {
   for other in 0..id { @kin[other].push(row[other]) }
   row.push(1.0 + if known.size == 2 { @kin[known[0]][known[1]] / 2.0 } else { 0.0 })
 
+  @names.push(name)
   @parents.push(parents)
   @lines.push(line)
   @has_gap.push(has_gap)
@@ -114,6 +134,6 @@ pub fn Family.verdict(self, rules: [Rule], a: Tree, b: Tree) -> Verdict {
 }
 
 // Every pairing of the standing trees, once each.
-pub fn all_pairs() -> List<(Tree, Tree)> {
-  farm.orchard.flat_map(a => farm.orchard.filter(b => a.id < b.id).map(b => (a, b)))
+pub fn Family.all_pairs(self) -> List<(Tree, Tree)> {
+  @standing.flat_map(a => @standing.filter(b => a.id < b.id).map(b => (a, b)))
 }

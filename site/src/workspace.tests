@@ -1,17 +1,17 @@
 import random
 import ./plain { Family }
-import ./random_work { random_work }
+import ./random_work { change_records, random_work }
 import ./rules/pedigree { Role }
-import ./rules/relatedness { whole }
+import ./rules/relatedness { between, whole }
 import ./rules/survey { survey }
 import ./wording
 
-test "every cross agrees with the plain version, whatever the clauses and findings" (seed: u32) {
+test "every cross agrees with the plain version, whatever the work" (seed: u32) {
   var rng = random.new(seed)
   work = random_work(edit rng)
-  family = Family.with_findings(work.findings)
-  crosses = survey(work.rules, work.pedigree(), farm.orchard)
-  expect crosses.map(it => (it.pair.first, it.pair.second)) == plain.all_pairs()
+  family = Family.of(work)
+  crosses = survey(work.rules, work.pedigree(), work.register.standing())
+  expect crosses.map(it => (it.pair.first, it.pair.second)) == family.all_pairs()
   for cross in crosses {
     (a, b) = (cross.pair.first, cross.pair.second)
     expect cross.verdict == family.verdict(work.rules, a, b)
@@ -19,6 +19,20 @@ test "every cross agrees with the plain version, whatever the clauses and findin
     expect F64(cross.relatedness.share()) / F64(whole) == family.kin[a.id][b.id]
     expect wording.concerns(work.register, cross).has("Close kin")
       == (family.kin[a.id][b.id] >= 0.25)
+  }
+}
+
+test "no change to the records alters a pair that's on record before and after" (seed: u32) {
+  var rng = random.new(seed)
+  var work = random_work(edit rng)
+  for _ in 0..6 {
+    before = work.pedigree()
+    change_records(edit rng, edit work)
+    after = work.pedigree()
+    kept = work.register.ids().filter(id => before.trees().has(id))
+    for a in kept {
+      for b in kept { expect between(after, a, b) == between(before, a, b) }
+    }
   }
 }
 

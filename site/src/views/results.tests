@@ -8,9 +8,9 @@ import ../farm
 import ../lineage { Gap }
 import ../plain { Family }
 import ../random_work { random_pair, random_work }
-import ../reading { choose, grid_row, mark_in, totals }
+import ../reading { grid_row, mark_in, totals }
 import ../rules/clause { Pair }
-import ../rules/pedigree { Role }
+import ../rules/pedigree { Role, TreeId }
 import ../rules/tree { Tree }
 import ../rules/verdict { Rule, Verdict }
 import ../samples { pair_of }
@@ -22,7 +22,8 @@ with test_tabs
 test "every view agrees with the plain version" {
   set_time_limit(120s)
   var rng = random.new(each(0..12))
-  expect_views_of(random_work(edit rng), random_pair(edit rng))
+  work = random_work(edit rng)
+  expect_views_of(work, random_pair(edit rng, work))
 }
 
 test "every view follows parents that close some gaps and leave another" {
@@ -71,14 +72,14 @@ fn Expected.percent(self, a: Tree, b: Tree) -> Text {
 }
 
 fn Expected.count(self, is_counted: fn(Verdict) -> Bool) -> Int {
-  plain.all_pairs().count(((a, b)) => is_counted(@verdict(a, b)))
+  @family.all_pairs().count(((a, b)) => is_counted(@verdict(a, b)))
 }
 
 fn expect_views_of(work: Workspace, chosen: Pair) {
   tab = open_tab("/")
   tab.store(:local, "cocoa-crossing", json.encode(work))
-  expected = Expected { family: Family.with_findings(work.findings), rules: work.rules }
-  choose(tab, farm.name(chosen.first.id), farm.name(chosen.second.id))
+  expected = Expected { family: Family.of(work), rules: work.rules }
+  tab.click(css("#cell-{chosen.first.id}-{chosen.second.id}"))
 
   expect_counts(tab, expected)
   expect_chosen_cross(tab, expected, chosen.first, chosen.second)
@@ -96,7 +97,8 @@ fn expect_views_of(work: Workspace, chosen: Pair) {
 fn expect_counts(tab: BrowserTab, expected: Expected) {
   permitted = expected.count(it => it == :permitted)
   unsure = expected.count(it => it is :unsure(_))
-  expect totals(tab) == "{permitted} permitted {unsure} unsure {120 - permitted - unsure} ruled out"
+  ruled_out = expected.count(it => it is :ruled_out(_))
+  expect totals(tab) == "{permitted} permitted {unsure} unsure {ruled_out} ruled out"
 
   for at, effect in tab.texts(css(".effect")) {
     var relaxed = copy expected
@@ -124,12 +126,12 @@ fn expect_chosen_cross(tab: BrowserTab, expected: Expected, a: Tree, b: Tree) {
 }
 
 fn expect_grid(tab: BrowserTab, family: Family, square: fn(Tree, Tree) -> Text) {
-  for at, a in farm.orchard {
+  for at, a in family.standing {
     expect grid_row(tab, at)
-      == farm.orchard.map(b => if a == b { "-" } else { square(a, b) }).join(" ")
+      == family.standing.map(b => if a == b { "-" } else { square(a, b) }).join(" ")
 
     // A tree's row and column are flagged throughout, or only where they cross such a one.
-    flags = farm.orchard.count(b => a != b and family.is_flagged(a, b))
+    flags = family.standing.count(b => a != b and family.is_flagged(a, b))
     expect tab.count(css(".crossings tr:nth-child({at + 1}) .flagged")) == flags
     expect tab.count(css(".crossings td:nth-child({at + 2}) .flagged")) == flags
   }
@@ -139,37 +141,45 @@ fn expect_lines(tab: BrowserTab, family: Family, a: Tree, b: Tree) {
   for (side, place) in [
     ("first", (true, false)), ("second", (false, true)), ("shared", (true, true)),
   ] {
-    ids = farm.all_ids.filter(
-      it => (family.lines[a.id].has(it), family.lines[b.id].has(it)) == place
-    )
-    expect tab.texts(css(".node.side-{side}")) == ids.map(it => Text(farm.name(it)))
+    ids = family.ids.filter(it => (family.lines[a.id].has(it), family.lines[b.id].has(it)) == place)
+    expect tab.texts(css(".node.side-{side} text:not(.stamp)"))
+      == ids.map(it => copy family.names[it])
   }
 
   expect tab.count(css(".missing")) == family.parents.sum(both => both.count(it => it == :unknown))
 }
 
 fn expect_trees(tab: BrowserTab, expected: Expected) {
-  flagged = farm.orchard.filter(it => expected.family.has_gap[it.id])
-  expect tab.texts(css("tr:has(.gap) strong")) == flagged.map(it => Text(farm.name(it.id)))
-  expect tab.texts(css("tbody td:nth-child(2)")) == farm.orchard.map(tree => {
-    parents = expected.family.parents[tree.id]
-    parents.map(it => Text(if it is :tree(id) { farm.name(id) } else { "unknown" })).join(" × ")
+  family = expected.family
+  flagged = family.trees.filter(it => family.has_gap[it.id])
+  expect tab.texts(css("tr:has(.gap) strong")) == flagged.map(it => copy family.names[it.id])
+  expect tab.texts(css("tbody td:nth-child(2)")) == family.trees.map(tree => {
+    parents = family.parents[tree.id]
+    parents
+      .map(it => if it is :tree(id) { copy family.names[id] } else { Text("unknown") })
+      .join(" × ")
   })
 
-  expect tab.texts(css("tbody .badge")) == farm.orchard.map(
-    a => "{farm.orchard.count(b => a != b and expected.verdict(a, b) == :permitted)}"
-  )
+  permitted = family.all_pairs().filter(((a, b)) => expected.verdict(a, b) == :permitted)
+  expect tab.texts(css("tbody .badge"))
+    == family.trees.map(tree => "{permitted.count(((a, b)) => a == tree or b == tree)}")
 }
 
-fn name_of(a: Tree, b: Tree) -> Text { "{farm.name(a.id)} × {farm.name(b.id)}" }
+fn Expected.name_of(self, a: TreeId, b: TreeId) -> Text {
+  "{@family.names[a]} × {@family.names[b]}"
+}
+
+fn Expected.tree_named(self, name: Str) -> Tree {
+  @family.trees.first_where(it => @family.names[it.id] == name) else panic("it's on record")
+}
 
 // Fills the plan with suggestions, and then reads the list and the field sheet.
 fn expect_season(tab: BrowserTab, expected: Expected, work: Workspace) {
-  by_hand = work.plan.crosses.map(it => "{farm.name(it.older)} × {farm.name(it.younger)}")
-  sound = plain.all_pairs().filter(((a, b)) => {
+  by_hand = work.plan.crosses.map(it => expected.name_of(it.older, it.younger))
+  sound = expected.family.all_pairs().filter(((a, b)) => {
     expected.mark(a, b) == "*"
       and plain.months_together(a, b) > 0
-      and not by_hand.has(name_of(a, b))
+      and not by_hand.has(expected.name_of(a.id, b.id))
   })
 
   expect tab.is_disabled("Suggest crosses") == sound.is_empty()
@@ -177,17 +187,23 @@ fn expect_season(tab: BrowserTab, expected: Expected, work: Workspace) {
   listed = tab.texts(css(".planned-cross .link"))
   expect listed.size == min(work.plan.places, by_hand.size + sound.size)
   expect listed[..by_hand.size] == by_hand
-  expect listed[by_hand.size..].all(name => sound.any(((a, b)) => name_of(a, b) == name))
+  expect listed[by_hand.size..].all(
+    name => sound.any(((a, b)) => expected.name_of(a.id, b.id) == name)
+  )
   if listed.is_empty() { return }
 
   tab.click("Field sheet")
   sheet = csv.rows(tab.downloads()[0].text(), ',')[1..]
   expect sheet.map(row => "{row[0]} × {row[1]}") == listed
-  for at, name in listed {
-    (a, b) =
-      plain.all_pairs().first_where(((a, b)) => name_of(a, b) == name) else panic("it's a pair")
+  for at, row in sheet {
+    (a, b) = (expected.tree_named(row[0]), expected.tree_named(row[1]))
     expect mark_in(tab, ".planned-cross:nth-child({at + 1})") == expected.mark(a, b)
-    concerns = sheet[at][4]
+    concerns = row[4]
+    for tree in [a, b] {
+      is_retired = not expected.family.standing.has(tree)
+      expect concerns.contains("{expected.family.names[tree.id]} is retired") == is_retired
+    }
+
     expect concerns.contains("Unknown ancestry") == expected.family.is_flagged(a, b)
     expect concerns.contains("Close kin") == (expected.family.kin[a.id][b.id] >= 0.25)
     expect concerns.contains("Ruled out") == (expected.verdict(a, b) is :ruled_out(_))
