@@ -3,9 +3,11 @@
 // far too large or too deep to be one.
 import assert from "node:assert/strict";
 import { withPage } from "./support/chromium.mjs";
+import { figures, inbredRegister } from "./support/records.mjs";
 
 // Nothing limits the qualities in a half, so each has far more than a breeder would write.
 const half = Array.from({ length: 40 }, (_, at) => ({ at_least: ["harvest", 800 + at] }));
+const farmTrees = Array.from({ length: 16 }, (_, at) => 16 + at);
 const work = {
   rules: Array.from({ length: 26 }, (_, id) => ({
     id,
@@ -15,6 +17,7 @@ const work = {
   findings: [[15, "father"], [27, "father"], [31, "mother"], [31, "father"]]
     .map(([tree, role]) => ({ gap: { tree, role }, parent: 0 })),
   plan: { places: 12, crosses: Array.from({ length: 12 }, (_, at) => ({ older: 16, younger: 17 + at })) },
+  register: { ...inbredRegister(2), corrected: farmTrees.map(figures) },
 };
 
 await withPage(async inPage => {
