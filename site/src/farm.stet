@@ -74,6 +74,12 @@ pub const orchard: List<Tree> = [
 
 pub fn has(id: TreeId) -> Bool { id < all_ids.size }
 
+pub proof fn the_records_list_only_the_farm() {
+  claim every id: TreeId {
+    if records.lists(id) { has(id) }
+  }
+}
+
 pub fn name(id: TreeId) -> Str { Entry.all[id].label }
 
 // The founders are generation 0.

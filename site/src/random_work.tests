@@ -42,7 +42,8 @@ pub fn change_records(edit rng: Rng, edit work: Workspace) {
       enter_at_random(edit rng, edit work.register, id, draft)
     }
     else => if work.register.next_id() is some(next) {
-      (mother, father) = (random_parent(edit rng, work.register), random_parent(edit rng, work.register))
+      (mother, father) =
+        (random_parent(edit rng, work.register), random_parent(edit rng, work.register))
       enter_at_random(edit rng, edit work.register, next, Draft { mother, father })
     }
   }
@@ -74,7 +75,8 @@ fn enter_at_random(edit rng: Rng, edit register: Register, id: TreeId, take draf
 pub fn random_pair(edit rng: Rng, work: Workspace) -> Pair {
   trees = work.register.standing()
   in_doubt = trees.filter(it => farm.records.has_gap(it.id))
-  first = one_of(edit rng, if rng.below(4) > 0 and not in_doubt.is_empty() { in_doubt } else { trees })
+  first =
+    one_of(edit rng, if rng.below(4) > 0 and not in_doubt.is_empty() { in_doubt } else { trees })
   Pair { first, second: one_of(edit rng, trees.filter(it => it != first)) }
 }
 

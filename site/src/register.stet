@@ -3,7 +3,7 @@ import json { Json }
 import unicode
 import ./farm
 import ./rules/clause { Pair }
-import ./rules/pedigree { Parent, Parents, TreeId }
+import ./rules/pedigree { Parent, Parents, Role, TreeId }
 import ./rules/tree { Measure, Tree }
 
 pub const most_added = 16
@@ -13,25 +13,23 @@ pub const longest_name = 16
 pub data Added { name: Text, parents: Parents, tree: Tree }
   where name == unicode.trim(name) and fault_in(name) is none and is_in_range(tree)
 
-// Its claims are also tested whenever one is read from saved work or a backup.
+// Its claims are also tested whenever one is read from saved work or a backup. The `where` lets an
+// empty list through first, as the proof that a backup reads back needs the default to be plain.
 pub type Register {
   pub readonly added: List<Added>,
   // The farm's trees whose figures aren't the original ones.
   pub readonly corrected: List<Tree> = [],
   pub readonly retired: List<TreeId> = [],
 }
-  where corrected.all(it => is_correction(it))
-    and are_distinct(corrected.map(it => it.id))
+  where (added.is_empty() or have_own_names(added))
+    and are_corrections(corrected)
     and can_be_retired(added, retired)
   claim @added.size <= most_added
   // Added trees come after the farm's, in the order that they were added.
   claim every it in @added { not farm.has(it.tree.id) }
   // allow(slow-guard): there are sixteen at most.
   claim every later in 0..@added.size {
-    every earlier in 0..later {
-      @added[earlier].tree.id < @added[later].tree.id
-        and not are_alike(@added[earlier].name, @added[later].name)
-    }
+    every earlier in 0..later { @added[earlier].tree.id < @added[later].tree.id }
   }
   // No parent is missing, and no tree is its own ancestor.
   claim every it in @added { can_be_parents(@added, it.parents, it.tree.id) }
@@ -44,17 +42,26 @@ fn is_in_range(tree: Tree) -> Bool {
   Measure.all.all(measure => measure.lowest <= tree.level(measure) <= measure.highest)
 }
 
+// It doesn't compare the names of a list that's too long, which could take minutes.
+fn have_own_names(added: [Added]) -> Bool {
+  added.size <= most_added
+    and added.all(tree => added.count(it => are_alike(it.name, tree.name)) == 1)
+}
+
+fn are_corrections(trees: [Tree]) -> Bool {
+  trees.all(tree => is_correction(tree) and trees.count(it => it.id == tree.id) == 1)
+}
+
 fn is_correction(tree: Tree) -> Bool {
   is_in_range(tree) and farm.standing_tree(tree.id) is some(original) and tree != original
 }
 
 // Two trees have to stand, or there'd be no pair to choose.
 fn can_be_retired(added: [Added], retired: [TreeId]) -> Bool {
-  trees = farm.orchard.map(it => it.id) + added.map(it => it.tree.id)
-  are_distinct(retired) and retired.all(id => trees.has(id)) and retired.size + 2 <= trees.size
+  retired.size + 2 <= farm.orchard.size + added.size
+    and retired.all(id => farm.standing_tree(id) is not none or added.any(it => it.tree.id == id))
+    and retired.all(id => retired.count(it => it == id) == 1)
 }
-
-fn are_distinct(ids: [TreeId]) -> Bool { Set.of(ids).size == ids.size }
 
 fn can_be_parents(added: [Added], parents: Parents, child: TreeId) -> Bool {
   can_be_parent(added, parents.mother, child) and can_be_parent(added, parents.father, child)
@@ -88,16 +95,16 @@ pub fn Register.name_fault(self, id: TreeId, name: Str) -> NameFault? {
   fault_in(name)
 }
 
-pub fn Register.added_tree(self, id: TreeId) -> read Added? {
-  for it in @added {
-    if it.tree.id == id { return it }
-  }
-
-  none
+pub fn Register.added_tree(self, id: TreeId) -> Added? {
+  @added.first_where(it => it.tree.id == id)
 }
 
 // Every tree on record, from the founders on.
-pub fn Register.ids(self) -> List<TreeId> { farm.all_ids + @added.map(it => it.tree.id) }
+pub fn Register.ids(self) -> List<TreeId> {
+  claim every id: TreeId { result.has(id) == @has(id) }
+
+  farm.all_ids + @added.map(it => it.tree.id)
+}
 
 pub fn Register.possible_parents(self, child: TreeId) -> List<TreeId> {
   @ids().filter(id => id < child)
@@ -109,11 +116,31 @@ pub fn Register.name(self, id: TreeId) -> Text {
 
 // The parents as they were recorded, without any that a DNA test has found.
 pub fn Register.parents(self, id: TreeId) -> Parents {
+  claim if farm.has(id) { result == farm.records.parents(id) }
+  claim every role: Role {
+    if @has(id) and result.get(role) is :tree(parent) { parent < id and @has(parent) }
+  }
+
   if @added_tree(id) is some(it) { it.parents } else { farm.records.parents(id) }
 }
 
+pub spec fn Register.has(self, id: TreeId) -> Bool {
+  farm.has(id) or any it in @added { it.tree.id == id }
+}
+
+// Whether every tree that's on record in both has the same parents in each.
+pub spec fn Register.keeps_parents_of(self, earlier: Register) -> Bool {
+  every id: TreeId {
+    if @has(id) and earlier.has(id) { @parents(id) == earlier.parents(id) }
+  }
+}
+
 // The trees that can be crossed.
-pub fn Register.standing(self) -> List<Tree> { @trees().filter(it => not @retired.has(it.id)) }
+pub fn Register.standing(self) -> List<Tree> {
+  claim every it in result { not @retired.has(it.id) }
+
+  @trees().filter(it => not @retired.has(it.id))
+}
 
 // Every tree that has figures, whether it stands or is retired.
 pub fn Register.trees(self) -> List<Tree> {
@@ -143,6 +170,7 @@ pub fn Register.add(edit self, entry: Added) {
   require can_be_parents(@added, entry.parents, entry.tree.id)
 
   claim self == Register { ..old self, added: @added } and @added == old @added + [entry]
+  claim @keeps_parents_of(old self)
 
   @added.push(entry)
 }
@@ -167,6 +195,7 @@ pub fn Register.amend(edit self, entry: Added) {
   require can_be_parents(@added, entry.parents, entry.tree.id)
 
   claim self == Register { ..old self, added: @added } and @added.size == old @added.size
+  claim if entry.parents == (old self).parents(entry.tree.id) { @keeps_parents_of(old self) }
   claim every at, was in old @added {
     @added[at] == if was.tree.id == entry.tree.id { entry } else { was }
   }
@@ -179,6 +208,7 @@ pub fn Register.rescore(edit self, tree: Tree) {
   require farm.standing_tree(tree.id) is not none and is_in_range(tree)
 
   claim self == Register { ..old self, corrected: @corrected }
+  claim @keeps_parents_of(old self)
   claim @tree(tree.id) == tree
   claim (@correction(tree.id) is none) == (farm.standing_tree(tree.id) == tree)
   claim every other: TreeId { other == tree.id or @tree(other) == (old self).tree(other) }
@@ -197,6 +227,7 @@ pub fn Register.retire(edit self, id: TreeId) {
   require @tree(id) is not none and @can_spare(id)
 
   claim @added == old @added and @corrected == old @corrected
+  claim @keeps_parents_of(old self)
   claim every tree: TreeId {
     @retired.has(tree) == (tree == id or (old @retired).has(tree))
   }
@@ -206,6 +237,7 @@ pub fn Register.retire(edit self, id: TreeId) {
 
 pub fn Register.restore(edit self, id: TreeId) {
   claim @added == old @added and @corrected == old @corrected
+  claim @keeps_parents_of(old self)
   claim every tree: TreeId {
     @retired.has(tree) == (tree != id and (old @retired).has(tree))
   }
@@ -221,6 +253,7 @@ pub fn Register.remove(edit self, id: TreeId) {
   require not farm.has(id) and @seedlings_of(id).is_empty() and @can_spare(id)
 
   claim @added == (old @added).filter(it => it.tree.id != id) and @corrected == old @corrected
+  claim @keeps_parents_of(old self)
   claim every tree: TreeId {
     @retired.has(tree) == (tree != id and (old @retired).has(tree))
   }

@@ -27,7 +27,10 @@ pub data Workspace {
 pub Workspace is Json
 
 fn is_possible(gap: Gap, parent: TreeId) -> Bool {
-  lineage.gaps(farm.records).has(gap) and lineage.possible_parents(gap).has(parent)
+  farm.has(gap.tree)
+    and farm.records.parents(gap.tree).get(gap.role) == :unknown
+    and parent < gap.tree
+    and lineage.possible_parents(gap).has(parent)
 }
 
 fn is_in_orchard(plan: Plan, register: Register) -> Bool {
@@ -108,6 +111,7 @@ pub fn Workspace.remove_rule(edit self, id: Int) {
 
 pub fn Workspace.parent_found_for(self, gap: Gap) -> TreeId? {
   claim if result is not none { farm.records.parents(gap.tree).get(gap.role) == :unknown }
+  claim if result is some(parent) { parent < gap.tree and farm.has(gap.tree) }
 
   @findings.first_where(finding => finding.gap == gap)?.parent
 }
@@ -127,8 +131,9 @@ pub fn Workspace.record_parent(edit self, gap: Gap, parent: TreeId?) {
 
 // The farm's records and the added trees, with the findings filled in.
 pub fn Workspace.pedigree(self) -> Pedigree {
+  claim never panics except ["deep recursion"]
   claim result.builds_on(farm.records)
-  claim every tree: TreeId { result.lists(tree) == @register.ids().has(tree) }
+  claim every tree: TreeId { result.lists(tree) == @register.has(tree) }
   claim every gap: Gap {
     result.parents(gap.tree).get(gap.role) == match @parent_found_for(gap) {
       some(id) => :tree(id)
@@ -136,8 +141,11 @@ pub fn Workspace.pedigree(self) -> Pedigree {
     }
   }
 
+  proof farm.the_records_list_only_the_farm()
   entries = Map.of(@register.ids(), tree => (tree, @parents(tree)))
-  Pedigree.of(entries) else panic("every parent is older than its seedling")
+  prove every tree: TreeId { entries.has(tree) == @register.has(tree) }
+  prove every tree, parents in entries { parents == @parents(tree) }
+  Pedigree.of(entries) else panic("every parent is on record before its seedling")
 }
 
 fn Workspace.parents(self, tree: TreeId) -> Parents {
@@ -148,12 +156,17 @@ fn Workspace.parents(self, tree: TreeId) -> Parents {
 }
 
 fn Workspace.parent_at(self, place: Gap) -> Parent {
+  claim if @register.has(place.tree) and result is :tree(id) {
+    id < place.tree and @register.has(id)
+  }
+
   if @parent_found_for(place) is some(id) { return :tree(id) }
   @register.parents(place.tree).get(place.role)
 }
 
 // So the laws about filling gaps apply each time that the breeder names one more parent.
 pub proof fn more_findings_build_on_fewer(before: Workspace, after: Workspace) {
+  require after.register == before.register
   require every gap: Gap {
     before.parent_found_for(gap) is none
       or after.parent_found_for(gap) == before.parent_found_for(gap)
@@ -198,6 +211,11 @@ pub fn Workspace.plan_cross(edit self, pair: Pair) {
 }
 
 pub fn Workspace.fill_plan(edit self) {
+  claim every it in @plan.crosses {
+    (old @plan).crosses.has(it)
+      or not (@register.retired.has(it.older) or @register.retired.has(it.younger))
+  }
+
   @plan.fill(survey(@rules, @pedigree(), @register.standing()))
 }
 
@@ -217,6 +235,8 @@ pub fn Workspace.remove_tree(edit self, id: TreeId) {
   require not farm.has(id) and @obstacle_to_removing(id) is none
 
   claim @rules == old @rules and @findings == old @findings and @plan == old @plan
+  claim @register.keeps_parents_of(old @register)
+  claim every it in @plan.crosses { it.older != id and it.younger != id }
 
   @register.remove(id)
 }

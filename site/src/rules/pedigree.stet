@@ -20,10 +20,17 @@ fn Parent.is_older_than(self, child: TreeId) -> Bool {
   if self is :tree(parent) { parent < child } else { true }
 }
 
-// Parents always come before their seedlings, so no tree can be its own ancestor.
+fn Parent.is_among(self, entries: Map<TreeId, Parents>) -> Bool {
+  if self is :tree(parent) { entries.has(parent) } else { true }
+}
+
+// Parents are always listed, and older than their seedlings, so no tree can be its own ancestor.
 pub type Parentage { entries: Map<TreeId, Parents> }
   claim every tree, parents in @entries {
     parents.mother.is_older_than(tree) and parents.father.is_older_than(tree)
+  }
+  claim every _, parents in @entries {
+    parents.mother.is_among(@entries) and parents.father.is_among(@entries)
   }
 
 // Nothing is known about the parents of a tree that isn't listed.
@@ -35,6 +42,7 @@ pub fn Parentage.parents(self, tree: TreeId) -> Parents {
 
 spec fn Parentage.has_in_line(self, tree: TreeId, ancestor: TreeId) -> Bool {
   claim if result { ancestor <= tree }
+  claim if result and @entries.has(tree) { @entries.has(ancestor) }
   decreases tree
 
   parents = @parents(tree)
@@ -70,11 +78,11 @@ pub type Pedigree {
   claim every pair, answer in @lines { answer == @parentage.has_in_line(pair.0, pair.1) }
   claim every tree, answer in @gaps { answer == @parentage.has_gap(tree) }
 
-// Returns none if a tree isn't younger than its parents.
+// Returns none if a parent isn't listed, or isn't older than its seedling.
 pub fn Pedigree.of(entries: Map<TreeId, Parents>) -> Pedigree? {
   claim (result is none) == any tree, parents in entries {
-    (parents.mother is :tree(mother) and mother >= tree)
-      or (parents.father is :tree(father) and father >= tree)
+    (parents.mother is :tree(mother) and (mother >= tree or not entries.has(mother)))
+      or (parents.father is :tree(father) and (father >= tree or not entries.has(father)))
   }
 
   claim if result is some(pedigree) {
@@ -86,6 +94,8 @@ pub fn Pedigree.of(entries: Map<TreeId, Parents>) -> Pedigree? {
     if not (parents.mother.is_older_than(tree) and parents.father.is_older_than(tree)) {
       return none
     }
+
+    if not (parents.mother.is_among(entries) and parents.father.is_among(entries)) { return none }
   }
 
   (parentage, trees) = (Parentage { entries }, entries.keys())

@@ -105,3 +105,62 @@ pub proof fn filling_gaps_bears_the_figure_out(
   pedigree_laws.a_recorded_line_stays_so(before, after, a)
   pedigree_laws.a_recorded_line_stays_so(before, after, b)  // The same goes for the other tree.
 }
+
+// Whether both pedigrees give these trees the same parents, and those are among them too.
+pub spec fn agree_on(before: Pedigree, after: Pedigree, family: [TreeId]) -> Bool {
+  every tree in family {
+    parents = before.parents(tree)
+    after.parents(tree) == parents
+      and (if parents.mother is :tree(mother) { family.has(mother) })
+      and (if parents.father is :tree(father) { family.has(father) })
+  }
+}
+
+// A pair's figure and flag depend on nothing outside its own family.
+pub proof fn other_trees_make_no_difference(
+  before: Pedigree,
+  after: Pedigree,
+  family: [TreeId],
+  a: TreeId,
+  b: TreeId,
+) {
+  require agree_on(before, after, family) and family.has(a) and family.has(b)
+
+  claim between(after, a, b) == between(before, a, b)
+  decreases max(a, b)
+
+  (older, younger) = (min(a, b), max(a, b))
+  parents = before.parents(younger)
+  if older == younger {
+    if parents.mother is :tree(mother) and parents.father is :tree(father) {
+      other_trees_make_no_difference(before, after, family, mother, father)
+    }
+  } else {
+    if parents.mother is :tree(mother) {
+      other_trees_make_no_difference(before, after, family, older, mother)
+    }
+
+    if parents.father is :tree(father) {
+      other_trees_make_no_difference(before, after, family, older, father)
+    }
+  }
+
+  other_trees_make_no_gap(before, after, family, a)
+  other_trees_make_no_gap(before, after, family, b)
+}
+
+proof fn other_trees_make_no_gap(
+  before: Pedigree,
+  after: Pedigree,
+  family: [TreeId],
+  tree: TreeId,
+) {
+  require agree_on(before, after, family) and family.has(tree)
+
+  claim after.has_gap(tree) == before.has_gap(tree)
+  decreases tree
+
+  parents = before.parents(tree)
+  if parents.mother is :tree(mother) { other_trees_make_no_gap(before, after, family, mother) }
+  if parents.father is :tree(father) { other_trees_make_no_gap(before, after, family, father) }
+}
