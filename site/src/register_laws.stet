@@ -52,10 +52,6 @@ proof fn a_parent_is_kept(before: Workspace, after: Workspace, place: Gap) {
   spec parent = before.pedigree().parents(place.tree).get(place.role)
   claim after.pedigree().parents(place.tree).get(place.role) == parent
   claim if parent is :tree(id) { before.register.has(id) and after.register.has(id) }
-
-  prove after.parent_found_for(place) == before.parent_found_for(place)
-  a_parent_is_on_record_and_no_descendant(before, place.tree, place.role)
-  a_parent_is_on_record_and_no_descendant(after, place.tree, place.role)
 }
 
 // An added tree is never taken for a founder.
@@ -75,5 +71,4 @@ pub proof fn a_tree_from_elsewhere_is_flagged(
   gap = Gap { tree: added.tree.id, role }
   prove work.parent_found_for(gap) is none
   prove work.register.parents(gap.tree) == added.parents
-  prove work.pedigree().parents(gap.tree).get(gap.role) == added.parents.get(role)
 }

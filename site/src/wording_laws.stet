@@ -27,6 +27,7 @@ pub proof fn near_family_is_always_a_concern(
 
   relatedness_laws.siblings_share_a_quarter_for_each_parent(pedigree, younger, older)
   if ours.mother == :tree(older) or ours.father == :tree(older) {
+    // If they aren't siblings, the older one is the parent.
     relatedness_laws.a_parent_shares_at_least_half(pedigree, older, younger)
   }
 }
