@@ -1,5 +1,4 @@
 // The farm's records. Every tree, parent and figure here is made up.
-import ./rules/clause { Pair }
 import ./rules/pedigree { Parent, Parents, Pedigree, TreeId }
 import ./rules/tree { Flowering, Level, Month, Tree }
 
@@ -51,8 +50,8 @@ pub const records: Pedigree =
 pub const all_ids: List<TreeId> = Entry.all.map(entry => Int(entry))
 pub const founders: List<TreeId> = all_ids.filter(id => generation(id) == 0)
 
-// The trees that can be crossed. Their scores are for black pod, swollen shoot, yield, bean weight
-// and flavour, in that order.
+// The orchard's original trees and figures. Their scores are for black pod, swollen shoot, yield,
+// bean weight and flavour, in that order.
 pub const orchard: List<Tree> = [
   standing(:denkyem, (4, 3, 1900, 105, 6), :march, :july),
   standing(:akoma, (8, 5, 1450, 110, 5), :april, :august),
@@ -86,10 +85,6 @@ pub fn name(id: TreeId) -> Str { Entry.all[id].label }
 pub fn generation(id: TreeId) -> Size { Entry.all[id].generation }
 
 pub fn standing_tree(id: TreeId) -> Tree? { orchard.first_where(it => it.id == id) }
-
-pub fn pair(first: TreeId, second: TreeId) -> Pair? {
-  Pair.of(try standing_tree(first), try standing_tree(second))
-}
 
 pub fn id_of(tree_name: Str) -> TreeId {
   Entry.all.find_where(entry => entry.label == tree_name) else panic("no tree has this name")

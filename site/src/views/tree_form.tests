@@ -226,3 +226,13 @@ test "three tabs have forms open at once, and each one's entry is kept" {
     expect tab.texts(css("tbody :is(strong, .tag)"))[15..] == ["Hene", "Corrected", "Adepa", "Boa"]
   }
 }
+
+test "a tree with the highest id that can be saved still works, and leaves no room" {
+  set_time_limit(120s)
+  tab = open_with(inbred_line(1))
+  saved = tab.stored(:local, "cocoa-crossing") else panic("some work is saved")
+  tab.store(:local, "cocoa-crossing", saved.replace(`"id":32`, "\"id\":{1 << 56}"))
+  correct(tab, "S1", [("Name", "Adepa")])
+  expect tab.is_disabled("Add a tree")
+  expect look_up(tab, "Sankofa", "Adepa") == "12½ Permitted: 12.5% related."
+}
