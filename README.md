@@ -27,8 +27,8 @@ whose pages are experimental.
   counting retired ones. Each needs a name of its own, of 1 to 16 characters, all five scores and
   its months in flower. Each parent is unknown, or a tree that was on record before it. Yield is a
   whole 500 to 3,000 kg/ha, bean weight 0.50 to 2.00 g, and the other scores a whole 1 to 9.
-- **Correct** a standing tree's figures, and an added tree's name and parents. A farm tree whose
-  figures aren't the original ones is marked, and they can be put back.
+- **Correct** a standing tree's figures, and an added tree's name and parents, from "Change" in its
+  row. A farm tree whose figures aren't the original ones is marked, and they can be put back.
 - **Retire** a tree, so long as two still stand, or restore it. A retired tree isn't crossed, but is
   still an ancestor. A planned cross keeps it, with a first concern such as "Fofo is retired".
 - **Remove** an added tree, unless it's a parent, is in the plan, or would leave under two standing.
@@ -53,7 +53,8 @@ each clause on flowering or an average, is proved to mean what it says too.
 **Relatedness is the same in either direction,** and so is each clause's answer and each verdict. A
 pair with full records comes out at 0% just when the two lines have no tree in common. A tree is at
 least 50% related to its parent or a full sibling, and 25% to a half sibling. How closely other kin
-are related, such as cousins, is only tested.
+are related, such as cousins, is only tested. The answers that a pedigree keeps, so as to stay
+quick, are the same as those worked out afresh.
 
 **Unknown ancestry is always flagged.** A pedigree keeps the parents that it's given, and a tree's
 line is just itself and those that a chain of parents leads back to. A pair is flagged just when a
@@ -78,13 +79,24 @@ such pair is left.
 
 **The months that a pair share** are listed once each, and each spell runs in order from its start.
 
-These are proved for any work on this farm, in workspace.stet, lineage.stet, wording.stet,
-wording_laws.stet and backup.stet.
+These are proved for any work on this farm, in workspace.stet, register.stet, register_laws.stet,
+lineage.stet, wording.stet, wording_laws.stet and backup.stet.
 
-**A named parent counts.** The pedigree is the farm's records with just the named parents filled in.
-Naming or forgetting one changes no other. The season's list has every planned cross, in order,
-judged by the clauses and named parents as they are now. The missing parents that are found for a
+**A named parent counts, and so does an added tree.** The pedigree is the farm's records and the
+added trees, with just the named parents filled in, so the rules above hold for added trees too.
+Naming or forgetting a parent changes no other. The season's list has every planned cross, in order,
+judged by the clauses, figures and parents as they are now. The missing parents that are found for a
 pair are just those in its two lines, so there are some just when it's flagged.
+
+**Keeping the records changes no pair's relatedness or flag,** if both trees are on record before
+and after. That covers adding, rescoring, renaming, retiring, restoring and removing a tree. That
+the form hands back the same parents when you don't touch them is only tested.
+
+**No tree is its own ancestor, and every parent is on record.** An added tree is never taken for a
+founder: unless both of its parents are trees, all its crosses are flagged. There are 16 at most.
+
+**A retired tree is never suggested,** or put in the chosen pair. Correcting a farm tree changes no
+other's figures, and leaves it a correction just when they differ from the original ones.
 
 **Adding, changing or removing a clause** leaves the other clauses, the named parents and the plan
 as they were.
@@ -102,15 +114,21 @@ which files are refused, and that a refusal changes nothing else, are only teste
 
 But for that claim, they end at the values that session.stet and the views are given. No proof says
 that a view passes the current clauses and pedigree, or draws what it gets. They say nothing of a
-call that panics. Assessing a cross and filling a plan are proved not to, short of running out of
-stack or memory, but the rest isn't.
+call that panics. Building the pedigree, assessing a cross and filling a plan from a survey are
+proved not to, short of running out of stack or memory, but the rest isn't.
 
 ### What's checked as it runs
 
 Saved work isn't loaded if it has more than 26 clauses or two with one id, asks for the ancestry of
 a tree that's no founder, names a parent that the page wouldn't offer, or has a plan that's
-overfull, repeats a cross or uses a tree that isn't standing. A backup gets the same checks, and is
-also refused if it has a field that the page doesn't know.
+overfull, repeats a cross or uses a tree that's neither standing nor retired. Nor is it if its
+records have over 16 added trees, one out of order, a parent that's wild, missing or not older, a
+name or score that the form would refuse, a correction that changes nothing, a tree corrected or
+retired twice, or under two standing. A backup gets the same checks, and is also refused if it has a
+field that the page doesn't know.
+
+The rules on names, scores, two standing trees and **no planned tree going missing** are also
+checked on every change. That the page refuses such a change first, and says why, is only tested.
 
 ### What's only tested
 
@@ -121,10 +139,13 @@ also refused if it has a field that the page doesn't know.
 - How many crosses a clause is the sole obstacle to, which crosses are suggested first, and which
   shared ancestors are the nearest.
 - All that the page draws and says, including that a flag is shown and that a cross which is ruled
-  out can't be planned, as well as the editors, reordering, undo, saving, the questions that it
-  asks, its downloads and the field sheet. Page tests read these back, and compare them with answers
-  worked out apart. views/results.tests does so for every view of generated work, against the plain
-  version of the rules in plain.tests.
+  out can't be planned, as well as the editors, the form for a tree, reordering, undo, saving, the
+  questions that it asks, its downloads and the field sheet. Page tests read these back, and compare
+  them with answers worked out apart. views/results.tests does so for every view of generated work
+  and records, against the plain version of the rules in plain.tests.
+- That the standing trees are all those that aren't retired, with their corrected figures.
+- That with 32 trees no names overlap, and a change shows within half a second.
+  test/full_orchard.mjs times that with 26 clauses, in the built site.
 - That flags, bars and months are styled to stay on paper and in high contrast. test/backgrounds.mjs
   checks this in Chromium, under `stet test --scripts`. test/largest_backup.mjs opens very large
   files there.
@@ -143,8 +164,8 @@ also refused if it has a field that the page doesn't know.
   never suggested.
 - **Close kin are warned of, and not stopped,** since a breeder may want a backcross. The concern
   doesn't depend on the clauses, and changes no verdict and no suggestion.
-- **Only a listed tree of an earlier generation can be named as a parent.** Naming a parent can
-  satisfy "fully recorded ancestry".
+- **Only a farm tree of an earlier generation can fill one of the farm's four gaps.** Naming a
+  parent can satisfy "fully recorded ancestry".
 - **One tree may be named as both parents,** since some cocoa trees pollinate themselves, so a
   figure can pass 100%.
 - **A tree isn't crossed with itself,** and it makes no difference which tree gives the pollen.
@@ -161,7 +182,9 @@ also refused if it has a field that the page doesn't know.
   "<1+". In words, the smallest figures are "less than 0.01%", or such as "at least 0.003%".
 - **A name's characters** are counted as a reader sees them, so a letter with its accents is one.
   It can't have a tab, a line break or another control character. On the field sheet, a name that a
-  spreadsheet would run as a formula, such as "=A1", gets a ' before it.
+  spreadsheet would run as a formula, such as "=A1", gets a ' before it. A sheet that isn't all
+  ASCII starts with a byte order mark, for Excel.
+- **In the family tree,** added trees go in rows of three under the farm's four generations.
 - **A yield** may be typed as 2175 or 2,175, and a bean weight as 1.32 or 1,32. The months start
   empty, as the scores do.
 - **"Record a seedling"** gives the cross's first tree as the mother.
@@ -175,8 +198,9 @@ also refused if it has a field that the page doesn't know.
 ## The code
 
 In site/src, rules/ has the rules and their laws, with no page in them. farm.stet has the made-up
-records, workspace.stet what's saved, backup.stet its file, session.stet the state, and views/ the
-markup and its styles.
+records, register.stet the breeder's changes to them, tree_draft.stet what's typed about a tree,
+workspace.stet what's saved, backup.stet its file, session.stet the state, and views/ the markup and
+its styles.
 
 The page uses Stet's look, icons, tabs, menus, tooltips, shortcuts, sortable, zoomable, data_table,
 undo, dialog, toasts and the file button from uploads. It leaves these parts:
@@ -184,5 +208,7 @@ undo, dialog, toasts and the file button from uploads. It leaves these parts:
 - data_table for the grid of crosses, which is a matrix with trees on both axes, and has no rows to
   sort. The table of trees does use it.
 - tree_view for the family tree, since a cocoa tree has two parents and an outline allows one.
+- data_table's editable grid for correcting a tree, since a record is checked and saved whole, as
+  one step to undo.
 - combobox, since no list is long enough to need searching.
 - panes, since the columns have to stack on a phone.
