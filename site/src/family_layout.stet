@@ -48,3 +48,11 @@ fn free_place(taken: [Point], parents: [Point]) -> Point {
     y += row_height
   }
 }
+
+// Where a link can run down beside an added tree's column without going behind any pod, which it
+// would then seem to come from. Parents are spread across the lane, to keep their links apart.
+pub fn lane(parent: Point, child: Point, role: Role) -> Int {
+  column = added_columns.find(child.x) else panic("it's an added tree")
+  middles = if role == :mother { [80, 248, 494] } else { [166, 412, 580] }
+  middles[column] + (parent.x / column_width + 2 * (parent.y / row_height)) % 5 * 4 - 8
+}

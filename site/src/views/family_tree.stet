@@ -78,13 +78,16 @@ fn curve(parent: Point, child: Point) -> Text {
 }
 
 // An added tree's parents may be anywhere, or the same tree. So each link swings round to its own
-// side of the pod, and further if there are trees in between.
+// side of the pod, and one that skips a row goes down a lane.
 fn curve_to_side(parent: Point, child: Point, role: Role) -> Text {
-  (top, bottom) = (parent.y + 40, child.y - 13)
   side = if role == :mother { -1 } else { 1 }
-  bow = if bottom - top > row_height { column_width } else { 0 }
-  bends = "{parent.x + side * bow} {top + 40} {child.x + side * (bow + 50)} {bottom - 45}"
-  "M{parent.x} {top}C{bends} {child.x + side * 14} {bottom}"
+  (top, bottom) = (parent.y + 40, child.y - 13)
+  start = "M{parent.x} {top}C{parent.x} {top + 40}"
+  end = "{child.x + side * 40} {bottom - 36} {child.x + side * 14} {bottom}"
+  if bottom - top < row_height { return "{start} {end}" }
+
+  lane = family_layout.lane(parent, child, role)
+  "{start} {lane} {top + 20} {lane} {top + 70}V{bottom - 70}C{lane} {bottom - 45} {end}"
 }
 
 view MissingParent(gap: Gap) {

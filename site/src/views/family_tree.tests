@@ -83,3 +83,14 @@ test "each tree is below its parents, and no names overlap or are cut off" {
     }
   }
 }
+
+test "a link that skips a row doesn't go behind any pod" {
+  points = family_layout.places(samples.long_names("W")).values()
+  role = each(Role.mother, Role.father)
+  for child in points[32..35] {
+    for parent in points {
+      lane = family_layout.lane(parent, child, role)
+      expect points.all(it => (it.x - lane).abs() > 19)
+    }
+  }
+}
