@@ -19,10 +19,15 @@ whose pages are experimental.
 - **Read the grid.** A pod is a permitted cross, and a letter is the first clause that rules one
   out. "C?" means that the records can't answer clause C, and an amber corner flags unknown
   ancestry. Pick a square, by pointer or arrow keys, to see the reasons.
-- **Trace a pair** in the family tree, and name a missing parent there if a DNA test finds it.
+- **Trace a pair** in the family tree, and name a missing parent there if a DNA test finds it. Once
+  there's an added tree, that tab says that its parents are changed in the Trees tab.
 - **Plan the season** by hand or from suggestions, and download a field sheet. Its months run from
   the start of the spell. A planned cross that's 25% related or more, or whose lower limit is, has
   the concern "Close kin".
+- **Weigh up the plan** by the summary above its crosses: their mean relatedness, and the parents'
+  mean for each score. Every planned cross counts, and a tree counts once for each cross that it's
+  in. Yield is in whole kg/ha, bean weight has two decimals and the others one at most, with halves
+  rounded up. The field sheet ends with the mean relatedness, as "Average of the plan".
 - **Add a tree** in the Trees tab, or by "Record a seedling" on a planned cross. There can be 16,
   counting retired ones. Each needs a name of its own, of 1 to 16 characters, all five scores and
   its months in flower. Each parent is unknown, or a tree that was on record before it. Yield is a
@@ -170,6 +175,9 @@ checked on every change. That the page refuses such a change first, and says why
   figure can pass 100%.
 - **A tree isn't crossed with itself,** and it makes no difference which tree gives the pollen.
 - **A planned cross stays in the plan** if a later change rules it out, and is marked.
+- **One flagged cross makes the plan's mean a lower limit,** since unknown ancestry is always
+  flagged. It's rounded down and reads "at least 6.25% related", on the field sheet too, and the
+  summary says why. If that limit is 0, the mean is unknown, and never "unrelated".
 - **Undo doesn't outlast a reload.**
 - **A question comes only when there's something to agree to.** A file is checked before the page
   asks to open it. If another tab changes the clauses while "Start from" is asking, it asks again
