@@ -13,6 +13,9 @@ pub view Findings() {
     <div class="gaps">
       for gap in lineage.gaps(farm.records) key gap { <ParentPicker gap={gap}/> }
     </div>
+    if not session.register.added.is_empty() {
+      <p class="elsewhere">"To change an added tree's parents, correct it in the Trees tab."</p>
+    }
   </section>
 }
 

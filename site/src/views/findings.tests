@@ -1,4 +1,5 @@
 import test_tabs { BrowserTab, css, open_tab }
+import ../entering
 import ../reading { choose, totals }
 
 with test_tabs
@@ -96,4 +97,15 @@ test "a parent of both trees is among their nearest shared ancestors" {
   // Nanay is also a parent of Pra, who's a grandparent of both.
   expect tab.texts(css(".kinship"))
     == ["46.88% related. Their nearest shared ancestors are Nanay, Scavina and Pra."]
+}
+
+test "the family tree says where an added tree's parents are changed, while there is one" {
+  tab = open_tab("/")
+  tab.click("Family tree")
+  expect not tab.screen().contains("added tree")
+  entering.add_tree(tab, "Adepa", "Sika", "Kete")
+  tab.click("Family tree")
+  expect tab.is_visible("To change an added tree's parents, correct it in the Trees tab.")
+  tab.click("Undo")
+  expect not tab.screen().contains("added tree")
 }
