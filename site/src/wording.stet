@@ -5,6 +5,7 @@ import ./register { Register }
 import ./rules/clause { Clause, Pair, Sixteenths, share_of }
 import ./rules/quality { Profile, Quality }
 import ./rules/relatedness { Relatedness, Share, whole }
+import ./rules/summary { Mean, MeanRelatedness, Summary }
 import ./rules/survey { Cross }
 import ./rules/tree { Flowering, Level, Measure, shared_months }
 import ./rules/verdict { Verdict }
@@ -37,36 +38,62 @@ fn decimal(hundredths: Int) -> Text {
   if rest % 10 == 0 { "{units}.{rest / 10}" } else { "{units}.{rest.zero_pad(2)}" }
 }
 
-pub fn percent(share: Share) -> Text {
-  hundredths = (share * 10_000 + whole / 2) / whole
-  if hundredths == 0 and share > 0 { "less than 0.01%" } else { "{decimal(hundredths)}%" }
+// Divides to the nearest whole number, and rounds a half up.
+fn nearest(dividend: Int, divisor: Int) -> Int {
+  require dividend >= 0 and divisor > 0
+
+  (dividend + divisor / 2) / divisor
+}
+
+pub fn percent(share: Share) -> Text { mean_percent(Mean.of_one(share)) }
+
+fn mean_percent(share: Mean) -> Text {
+  hundredths = nearest(share.total * 10_000, share.count * whole)
+  if hundredths == 0 and share.total > 0 { "less than 0.01%" } else { "{decimal(hundredths)}%" }
 }
 
 // It has two decimals at most, or as many as it takes not to come out as 0%.
-fn percent_rounded_down(share: Share) -> Text {
-  require share > 0
+fn percent_rounded_down(share: Mean) -> Text {
+  require share.total > 0
 
-  var scaled = share * 10_000, zeros = "0"
-  if scaled >= whole { return "{decimal(scaled / whole)}%" }
-  while scaled < whole {
+  divisor = share.count * whole
+  var scaled = share.total * 10_000, zeros = "0"
+  if scaled >= divisor { return "{decimal(scaled / divisor)}%" }
+  while scaled < divisor {
     scaled *= 10
     zeros += "0"
   }
 
-  "0.{zeros}{scaled / whole}%"
+  "0.{zeros}{scaled / divisor}%"
+}
+
+pub fn how_related(related: Relatedness) -> Text {
+  how_related_on_average(MeanRelatedness.of_one(related))
 }
 
 // A lower limit is rounded down, so that "at least" stays true.
-pub fn how_related(related: Relatedness) -> Text {
+pub fn how_related_on_average(related: MeanRelatedness) -> Text {
   match related {
-    :exactly(0) => "unrelated"
-    :exactly(share) => "{percent(share)} related"
-    :at_least(0) => "relatedness unknown"
+    :exactly(share) if share.total == 0 => "unrelated"
+    :exactly(share) => "{mean_percent(share)} related"
+    :at_least(share) if share.total == 0 => "relatedness unknown"
     :at_least(share) => "at least {percent_rounded_down(share)} related"
   }
 }
 
-// The same in whole percent, for a square of the grid. An exact half isn't rounded, since "13"
+// The sentence that a plan's summary begins with.
+pub fn headline(summary: Summary) -> Text {
+  (is_single, these) = (summary.count == 1, "these {summary.count} crosses")
+  if summary.relatedness is :at_least(share) and share.total == 0 {
+    subject = if is_single { "relatedness of this cross" } else { "average relatedness of {these}" }
+    return "The {subject} is unknown."
+  }
+
+  figure = how_related_on_average(summary.relatedness)
+  if is_single { "This cross is {figure}." } else { "On average, {these} are {figure}." }
+}
+
+// Relatedness in whole percent, for a square of the grid. An exact half isn't rounded, since "13"
 // would seem to break a limit of 12.5%.
 pub fn how_related_briefly(related: Relatedness) -> Text {
   (units, rest) = (related.share() * 100 / whole, related.share() * 100 % whole)
@@ -90,6 +117,14 @@ pub fn average(measure: Measure, a: Level, b: Level) -> Text {
     :harvest => "{decimal((a + b) * 50)} kg/ha"
     :bean_weight => "{(F64(a + b) / 200.0).to_fixed(if (a + b) % 2 == 0 { 2 } else { 3 })} g"
     else => decimal((a + b) * 50)
+  }
+}
+
+// A plan's mean is rounded: to a whole kg/ha, a whole centigram, or a tenth of a point.
+pub fn mean_amount(measure: Measure, level: Mean) -> Text {
+  match measure {
+    :harvest | :bean_weight => amount(measure, nearest(level.total, level.count))
+    else => decimal(nearest(level.total * 10, level.count) * 10)
   }
 }
 

@@ -69,3 +69,66 @@ test "a figure that only rounds to 25% isn't close kin" {
   expect how_related(nearly.relatedness) == "25% related"
     and concerns(Register(), nearly).is_empty()
 }
+
+fn headline_of(figures: [Relatedness]) -> Text? {
+  pair = pair_of("Sika", "Kete")
+  crosses = figures.map(relatedness => Cross { pair, relatedness, verdict: :permitted })
+  headline(try Summary.of(crosses))
+}
+
+test headline_of {
+  []                                  => none
+  [:exactly(whole * 7 / 64)]          => "This cross is 10.94% related."
+  [:exactly(0)]                       => "This cross is unrelated."
+  [:at_least(whole * 3 / 32)]         => "This cross is at least 9.37% related."
+  [:at_least(0)]                      => "The relatedness of this cross is unknown."
+  [:exactly(0), :exactly(0)]          => "On average, these 2 crosses are unrelated."
+  [:exactly(0), :exactly(whole / 32)] => "On average, these 2 crosses are 1.56% related."
+  [:exactly(0), :exactly(1)]          => "On average, these 2 crosses are less than 0.01% related."
+  [:exactly(0), :at_least(0)]         => "The average relatedness of these 2 crosses is unknown."
+  [:exactly(whole / 8), :at_least(0)] => "On average, these 2 crosses are at least 6.25% related."
+}
+
+// The words for one figure, averaged with unrelated crosses.
+fn spread_over(count: Size, related: Relatedness) -> Text {
+  share = Mean { total: related.share(), count }
+  how_related_on_average(if related.is_flagged() { :at_least(share) } else { :exactly(share) })
+}
+
+// None of these means is a whole number of parts, so rounding to one first would show.
+test spread_over {
+  5, :exactly(whole / 32)     => "0.63% related"  // It's just 0.625%.
+  5, :at_least(whole / 4)     => "at least 5% related"
+  5, :at_least(whole / 4 - 1) => "at least 4.99% related"
+  3, :exactly(whole / 2)      => "16.67% related"
+  3, :at_least(whole / 2)     => "at least 16.66% related"
+  12, :at_least(1)            => "at least 0.00000000003% related"
+}
+
+test "the mean of equal figures reads as one of them does" (related: Relatedness) {
+  for count in 2..=12 {
+    expect headline_of(List.filled(count, related))
+      == if related == :at_least(0) {
+        "The average relatedness of these {count} crosses is unknown."
+      } else {
+        "On average, these {count} crosses are {how_related(related)}."
+      }
+  }
+}
+
+fn mean_of(measure: Measure, total: Size, count: Size) -> Text {
+  mean_amount(measure, Mean { total, count })
+}
+
+test mean_of {
+  :black_pod, 60, 10     => "6"
+  :black_pod, 25, 4      => "6.3"
+  :swollen_shoot, 37, 6  => "6.2"
+  :flavour, 179, 20      => "9"
+  :harvest, 7250, 4      => "1,813 kg/ha"
+  :harvest, 7249, 4      => "1,812 kg/ha"
+  :harvest, 1999, 2      => "1,000 kg/ha"
+  :bean_weight, 1200, 10 => "1.20 g"
+  :bean_weight, 201, 2   => "1.01 g"  // As a float, 1.005 would round down.
+  :bean_weight, 469, 4   => "1.17 g"
+}
