@@ -58,3 +58,9 @@ pub fn sheet_rows(tab: BrowserTab) -> List<List<Text>> {
   tab.click("Field sheet")
   csv.rows(tab.downloads()[tab.downloads().size - 1].text(), ',')[1..]
 }
+
+// Goes to the season, and gives its summary's first sentence and then the five means.
+pub fn summary_of(tab: BrowserTab) -> List<Text> {
+  tab.click(css("[role=tab]:has(.count)"))
+  tab.texts(css(".summary :is(.headline, dd)"))
+}

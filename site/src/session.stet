@@ -3,6 +3,7 @@ import storage
 import extra/undo
 import ./presets
 import ./rules/pedigree { TreeId }
+import ./rules/summary { Summary }
 import ./rules/survey { survey, tally }
 import ./workspace { Workspace }
 
@@ -27,6 +28,7 @@ pub live crosses = survey(@rules, @pedigree, @standing)
 pub live totals = tally(@crosses)
 pub live plan = @work.plan
 pub live planned = @work.planned()
+pub live plan_summary = Summary.of(@planned)
 
 pub fn name(id: TreeId) -> Text { @register.name(id) }
 

@@ -9,11 +9,13 @@ import ../session
 import ../wording
 import ./comparison { FloweringMonths }
 import ./marks { VerdictMark }
+import ./plan_summary { PlanSummary }
 import ./tree_form
 
 pub view Season() {
   <div class="season" tabindex="-1">
     <Toolbar/>
+    if session.plan_summary is some(summary) { <PlanSummary summary={summary}/> }
     <ol>
       for cross in session.planned key Planned.of(cross.pair) { <PlannedCross cross={cross}/> }
       for place in session.planned.size..session.plan.places {
