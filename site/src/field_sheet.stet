@@ -1,6 +1,7 @@
 // The season's plan as a spreadsheet, to take out to the orchard.
 import csv
 import ./register { Register }
+import ./rules/summary { Summary }
 import ./rules/survey { Cross }
 import ./rules/tree { shared_months }
 import ./wording
@@ -16,6 +17,11 @@ pub fn as_csv(register: Register, crosses: [Cross]) -> Text {
     sheet.write_cell(wording.how_related(cross.relatedness))
     sheet.write_cell(wording.concerns(register, cross).join(". "))
     sheet.end_row()
+  }
+
+  if Summary.of(crosses) is some(summary) {
+    figure = wording.how_related_on_average(summary.relatedness)
+    sheet.write_row(["Average of the plan", "", "", figure, ""])
   }
 
   // Without a byte order mark, Excel garbles letters such as ɛ and ɔ in a name.

@@ -52,7 +52,7 @@ pub fn look_up(tab: BrowserTab, first: Str, second: Str) -> Text {
   "{mark_in(tab, ".cell[aria-pressed=true]")} {words}"
 }
 
-// Goes to the season, and downloads the field sheet's rows of crosses.
+// Goes to the season, and downloads the field sheet's rows below its heading.
 pub fn sheet_rows(tab: BrowserTab) -> List<List<Text>> {
   tab.click(css("[role=tab]:has(.count)"))
   tab.click("Field sheet")

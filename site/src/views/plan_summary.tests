@@ -123,6 +123,29 @@ test "unknown ancestry is flagged in the summary, until the missing parent is na
   expect not tab.is_visible(css(".doubt"))
 }
 
+// Goes to the season, and gives the lines of the field sheet.
+fn sheet_lines(tab: BrowserTab) -> List<Text> {
+  for step in [css("[role=tab]:has(.count)"), "Field sheet"] { tab.click(step) }
+  tab.downloads()[tab.downloads().size - 1].text().lines().map(line => Text(line))
+}
+
+test "the field sheet ends with the mean of the plan as it is now" {
+  tab = open_with_suggestions()
+  expect sheet_lines(tab)[6..] == ["Average of the plan,,,4.06% related,"]
+  tab.click("Drop Denkyem × Fofo")
+  expect sheet_lines(tab)[5..] == ["Average of the plan,,,3.52% related,"]
+}
+
+test "the field sheet calls a plan unrelated only if none of its ancestry is unknown" {
+  tab = open_tab("/")
+  tab.click("Use clause D")
+  plan_by_name(tab, "Akoma", "Nsaa")
+  expect sheet_lines(tab).last() == "Average of the plan,,,unrelated,"
+  plan_by_name(tab, "Denkyem", "Owia")
+  expect sheet_lines(tab).last() == "Average of the plan,,,relatedness unknown,"
+  expect summary_of(tab)[0] == "The average relatedness of these 2 crosses is unknown."
+}
+
 test "the summary follows another tab's change to the plan" {
   (watcher, planner) = (open_with_suggestions(), open_tab("/"))
   plan_by_name(planner, "Denkyem", "Fofo")

@@ -193,7 +193,9 @@ fn expect_season(tab: BrowserTab, expected: Expected, work: Workspace) {
   if listed.is_empty() { return }
 
   tab.click("Field sheet")
-  sheet = csv.rows(tab.downloads()[0].text(), ',')[1..]
+  rows = csv.rows(tab.downloads()[0].text(), ',')
+  sheet = rows[1..rows.size - 1]
+  expect rows[rows.size - 1][0] == "Average of the plan"
   expect sheet.map(row => "{row[0]} × {row[1]}") == listed
   for at, row in sheet {
     (a, b) = (expected.tree_named(row[0]), expected.tree_named(row[1]))

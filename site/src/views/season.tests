@@ -98,6 +98,7 @@ test "the field sheet lists the plan, with its concerns" {
     ["Parent", "Other parent", "Pollinate in", "Relatedness", "Concerns"],
     ["Fofo", "Dua", "April, May, June and July", "9.38% related", ""],
     ["Wawa", "Tabono", "", "at least 6.25% related", "Unknown ancestry. Never in flower together"],
+    ["Average of the plan", "", "", "at least 7.81% related", ""],
   ]
 }
 
@@ -149,6 +150,7 @@ test "a named parent that makes a planned pair close kin reaches the list and th
       "50% related",
       "Ruled out by clause C. Close kin",
     ],
+    ["Average of the plan", "", "", "50% related", ""],
   ]
 }
 
@@ -226,7 +228,7 @@ test "the field sheet lists a spell over the new year from its start" {
   start_blank(tab)
   plan_cross(tab, "Tabono", "Hene")
   open_season(tab)
-  expect sheet_column(tab, "Pollinate in") == ["November, December, January and February"]
+  expect sheet_column(tab, "Pollinate in") == ["November, December, January and February", ""]
 }
 
 test "close kin are a concern from 25% up, though they're permitted" {
@@ -240,7 +242,7 @@ test "close kin are a concern from 25% up, though they're permitted" {
 
   open_season(tab)
   expect sheet_column(tab, "Concerns")
-    == ["Close kin", "Close kin", "Close kin. Unknown ancestry", ""]
+    == ["Close kin", "Close kin", "Close kin. Unknown ancestry", "", ""]
   expect tab.texts(css(".planned-cross div:has(> small)")) == [
     "Akoma × Dua 68.75% related Close kin",
     "Bese × Fofo 25% related Close kin",

@@ -23,8 +23,10 @@ test "a retired tree isn't crossed, but is still an ancestor and stays in the pl
     and not tab.texts(css("th, .parents option")).has("Fofo")
   expect look_up(tab, "Sika", "Nsoroma") == "30 Ruled out by clause C: 29.69% related."
   expect tab.is_visible(css(".count.warning"))
-  expect sheet_rows(tab)
-    == [["Fofo", "Dua", "April, May, June and July", "9.38% related", "Fofo is retired"]]
+  expect sheet_rows(tab) == [
+    ["Fofo", "Dua", "April, May, June and July", "9.38% related", "Fofo is retired"],
+    ["Average of the plan", "", "", "9.38% related", ""],
+  ]
 
   tab.click("Suggest crosses")
   expect tab.texts(css(".planned-cross .link"))
