@@ -13,9 +13,13 @@ const clauses = [
 ];
 const rules = Array.from({ length: 26 }, (_, id) => ({ id, clause: clauses[id % 4], is_on: true }));
 
+// The plan is full, of the most inbred crosses.
+const crosses = Array.from({ length: 12 }, (_, at) => ({ older: 35 + at, younger: 47 }));
+const plan = { places: 12, crosses };
+
 await withPage(async inPage => {
   for (const motherBack of [1, 2]) {
-    const times = await inPage(timeChanges, { rules, register: inbredRegister(motherBack) });
+    const times = await inPage(timeChanges, { rules, plan, register: inbredRegister(motherBack) });
     console.log(times);
     assert.deepEqual(Object.entries(times).filter(([, milliseconds]) => milliseconds > 500), []);
   }

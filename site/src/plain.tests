@@ -66,6 +66,10 @@ fn Family.add(edit self, id: TreeId, name: Str, parents: [Parent]) {
   @kin.push(row)
 }
 
+pub fn Family.tree(self, id: TreeId) -> Tree {
+  @trees.first_where(it => it.id == id) else panic("it has figures")
+}
+
 pub fn Family.is_flagged(self, a: Tree, b: Tree) -> Bool { @has_gap[a.id] or @has_gap[b.id] }
 
 // The months are numbered from 0, and listed from the first of the season.
@@ -136,4 +140,37 @@ pub fn Family.verdict(self, rules: [Rule], a: Tree, b: Tree) -> Verdict {
 // Every pairing of the standing trees, once each.
 pub fn Family.all_pairs(self) -> List<(Tree, Tree)> {
   @standing.flat_map(a => @standing.filter(b => a.id < b.id).map(b => (a, b)))
+}
+
+// It has just the decimals that it needs.
+fn shortest(count: F64, places: Size) -> Text {
+  var digits = (count / F64(10.pow(places))).to_fixed(places)
+  while digits.ends_with("0") { digits.truncate(digits.size - 1) }
+  digits.strip_suffix(".") else digits
+}
+
+// Each mean here takes one division, so one that's just a half comes out exact.
+pub fn Family.mean_relatedness(self, pairs: [(Tree, Tree)]) -> Text {
+  total = pairs.sum(((a, b)) => @kin[a.id][b.id])
+  in_decimals = List.filled_by(14, places => total * F64(10.pow(places + 2)) / F64(pairs.size))
+  if pairs.any(((a, b)) => @is_flagged(a, b)) {
+    places = max(2, in_decimals.find_where(it => it >= 1.0) else return "relatedness unknown")
+    return "at least {shortest(in_decimals[places].floor(), places)}% related"
+  }
+
+  if total == 0.0 { return "unrelated" }
+  if in_decimals[2] < 0.5 { return "less than 0.01% related" }
+  "{shortest(in_decimals[2].round(), 2)}% related"
+}
+
+pub fn mean_scores(pairs: [(Tree, Tree)]) -> List<Text> {
+  parents = pairs.flat_map(((a, b)) => [a, b])
+  Measure.all.map(measure => {
+    (total, count) = (F64(parents.sum(tree => score(tree, measure))), F64(parents.size))
+    match measure {
+      :harvest => "{((total / count).round().to_int() else panic("it's small")).with_commas()} kg/ha"
+      :bean_weight => "{((total / count).round() / 100.0).to_fixed(2)} g"
+      else => shortest((total * 10.0 / count).round(), 1)
+    }
+  })
 }

@@ -1,9 +1,11 @@
 import random
 import ./plain { Family }
-import ./random_work { change_records, random_work }
+import ./random_work { change_records, random_pair, random_work }
 import ./rules/pedigree { Role }
 import ./rules/relatedness { between, whole }
+import ./rules/summary { Summary }
 import ./rules/survey { survey }
+import ./rules/tree { Measure }
 import ./wording
 
 test "every cross agrees with the plain version, whatever the work" (seed: u32) {
@@ -19,6 +21,26 @@ test "every cross agrees with the plain version, whatever the work" (seed: u32) 
     expect F64(cross.relatedness.share()) / F64(whole) == family.kin[a.id][b.id]
     expect wording.concerns(work.register, cross).has("Close kin")
       == (family.kin[a.id][b.id] >= 0.25)
+  }
+}
+
+test "a plan's summary agrees with the plain version, at every size" (seed: u32) {
+  var rng = random.new(seed)
+  var work = random_work(edit rng)
+  family = Family.of(work)
+  crosses = survey([], work.pedigree(), work.register.standing())
+  work.plan.set_places(12)
+  for _ in 0..12 {
+    // A pair that's drawn at random is usually flagged, and a suggestion never is.
+    hint = work.plan.suggestion(crosses)
+    work.plan.add(
+      if seed % 2 == 0 and hint is some(it) { it.pair } else { random_pair(edit rng, work) }
+    )
+    pairs = work.plan.crosses.map(it => (family.tree(it.older), family.tree(it.younger)))
+    summary = Summary.of(work.planned()) else panic("the plan has a cross")
+    expect wording.how_related_on_average(summary.relatedness) == family.mean_relatedness(pairs)
+    expect Measure.all.map(it => wording.mean_amount(it, summary.level(it)))
+      == plain.mean_scores(pairs)
   }
 }
 

@@ -40,6 +40,15 @@ test "every view follows parents that close some gaps and leave another" {
   expect_views_of(work, pair_of("Wawa", "Owia"))
 }
 
+test "every view holds for twelve crosses in an inbred line" {
+  set_time_limit(120s)
+  var work = Workspace { register: samples.inbred_line(16) }
+  trees = work.register.standing()
+  work.plan.set_places(12)
+  for first in trees[20..31] { work.plan.add(Pair { first, second: trees[31] }) }
+  expect_views_of(work, Pair { first: trees[30], second: trees[31] })
+}
+
 fn found(tree: Str, role: Role, parent: Str) -> Finding {
   Finding { gap: Gap { tree: farm.id_of(tree), role }, parent: farm.id_of(parent) }
 }
@@ -173,7 +182,7 @@ fn Expected.tree_named(self, name: Str) -> Tree {
   @family.trees.first_where(it => @family.names[it.id] == name) else panic("it's on record")
 }
 
-// Fills the plan with suggestions, and then reads the list and the field sheet.
+// Fills the plan with suggestions, and then reads the list, its summary and the field sheet.
 fn expect_season(tab: BrowserTab, expected: Expected, work: Workspace) {
   by_hand = work.plan.crosses.map(it => expected.name_of(it.older, it.younger))
   sound = expected.family.all_pairs().filter(((a, b)) => {
@@ -195,10 +204,11 @@ fn expect_season(tab: BrowserTab, expected: Expected, work: Workspace) {
   tab.click("Field sheet")
   rows = csv.rows(tab.downloads()[0].text(), ',')
   sheet = rows[1..rows.size - 1]
-  expect rows[rows.size - 1][0] == "Average of the plan"
+  pairs = sheet.map(row => (expected.tree_named(row[0]), expected.tree_named(row[1])))
+  expect_summary(tab, expected.family, pairs, rows[rows.size - 1])
   expect sheet.map(row => "{row[0]} × {row[1]}") == listed
   for at, row in sheet {
-    (a, b) = (expected.tree_named(row[0]), expected.tree_named(row[1]))
+    (a, b) = pairs[at]
     expect mark_in(tab, ".planned-cross:nth-child({at + 1})") == expected.mark(a, b)
     concerns = row[4]
     for tree in [a, b] {
@@ -211,4 +221,13 @@ fn expect_season(tab: BrowserTab, expected: Expected, work: Workspace) {
     expect concerns.contains("Ruled out") == (expected.verdict(a, b) is :ruled_out(_))
     expect concerns.contains("Unsure") == (expected.verdict(a, b) is :unsure(_))
   }
+}
+
+fn expect_summary(tab: BrowserTab, family: Family, pairs: [(Tree, Tree)], last_row: [Text]) {
+  figure = family.mean_relatedness(pairs)
+  ending = if figure == "relatedness unknown" { Text(" is unknown.") } else { " {figure}." }
+  expect tab.texts(css(".headline"))[0].ends_with(ending)
+  expect tab.is_visible(css(".doubt")) == pairs.any(((a, b)) => family.is_flagged(a, b))
+  expect tab.texts(css(".summary dd")) == plain.mean_scores(pairs)
+  expect last_row == ["Average of the plan", "", "", figure, ""]
 }
