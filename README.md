@@ -82,6 +82,10 @@ others in their order. Filling a plan from the survey keeps what it has, and add
 are permitted, flower together and have no gap in either line. It leaves a place free only when no
 such pair is left.
 
+**A plan's summary** has the exact mean of its crosses' figures, and of their parents' scores with a
+tree counted once for each cross. Their order makes no difference, and only an empty plan has none.
+The mean relatedness is a lower limit just when some cross is flagged.
+
 **The months that a pair share** are listed once each, and each spell runs in order from its start.
 
 These are proved for any work on this farm, in workspace.stet, register.stet, register_laws.stet,
@@ -109,6 +113,10 @@ as they were.
 **A cross is called close kin** just when its figure or lower limit is 25% or more, before it's
 rounded to be shown. A tree with its parent, or with a half or full sibling, always is, whatever the
 clauses say.
+
+**No average hides unknown ancestry.** If a planned tree has a gap in its line, the words for the
+plan's mean are "at least …" or "relatedness unknown". They're "unrelated" just when no cross is
+flagged and the mean is exactly 0. The digits, and the sentence around them, are only tested.
 
 **A backup reads back as just the work that was written to it.** A claim in app.stet adds that
 `replace_work`, which opens one, is called only with work that was read from a backup, and only
@@ -148,9 +156,11 @@ checked on every change. That the page refuses such a change first, and says why
   questions that it asks, its downloads and the field sheet. Page tests read these back, and compare
   them with answers worked out apart. views/results.tests does so for every view of generated work
   and records, against the plain version of the rules in plain.tests.
+- How the summary's means are rounded and written. They're compared with the plain version for
+  generated plans of up to 12 crosses.
 - That the standing trees are all those that aren't retired, with their corrected figures.
 - That with 32 trees no names overlap, and a change shows within half a second.
-  test/full_orchard.mjs times that with 26 clauses, in the built site.
+  test/full_orchard.mjs times that with 26 clauses and 12 planned crosses, in the built site.
 - That flags, bars and months are styled to stay on paper and in high contrast. test/backgrounds.mjs
   checks this in Chromium, under `stet test --scripts`. test/largest_backup.mjs opens very large
   files there.

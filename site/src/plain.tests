@@ -168,7 +168,8 @@ pub fn mean_scores(pairs: [(Tree, Tree)]) -> List<Text> {
   Measure.all.map(measure => {
     (total, count) = (F64(parents.sum(tree => score(tree, measure))), F64(parents.size))
     match measure {
-      :harvest => "{((total / count).round().to_int() else panic("it's small")).with_commas()} kg/ha"
+      :harvest =>
+        "{((total / count).round().to_int() else panic("it's small")).with_commas()} kg/ha"
       :bean_weight => "{((total / count).round() / 100.0).to_fixed(2)} g"
       else => shortest((total * 10.0 / count).round(), 1)
     }

@@ -42,6 +42,8 @@ fn decimal(hundredths: Int) -> Text {
 fn nearest(dividend: Int, divisor: Int) -> Int {
   require dividend >= 0 and divisor > 0
 
+  claim (2 * result - 1) * divisor <= 2 * dividend < (2 * result + 1) * divisor
+
   (dividend + divisor / 2) / divisor
 }
 
@@ -73,6 +75,11 @@ pub fn how_related(related: Relatedness) -> Text {
 
 // A lower limit is rounded down, so that "at least" stays true.
 pub fn how_related_on_average(related: MeanRelatedness) -> Text {
+  claim (result == "unrelated") == (related is :exactly(share) and share.total == 0)
+  claim if related is :at_least(_) {
+    result == "relatedness unknown" or result.starts_with("at least ")
+  }
+
   match related {
     :exactly(share) if share.total == 0 => "unrelated"
     :exactly(share) => "{mean_percent(share)} related"

@@ -23,6 +23,26 @@ pub data Summary { count: Size, relatedness: MeanRelatedness, levels: List<Mean>
 
 // Every cross counts, whatever its verdict, and a tree counts once for each cross that it's in.
 pub fn Summary.of(crosses: [Cross]) -> Summary? {
+  claim (result is none) == crosses.is_empty()
+  claim if result is some(summary) {
+    summary.count == crosses.size and match summary.relatedness {
+      :exactly(share) | :at_least(share) =>
+        share.count == crosses.size and share.total == crosses.sum(it => it.relatedness.share())
+    }
+  }
+
+  claim if result is some(summary) {
+    (summary.relatedness is :exactly(_)) == every it in crosses { it.relatedness is :exactly(_) }
+  }
+
+  claim if result is some(summary) {
+    every measure: Measure {
+      summary.level(measure).count == 2 * crosses.size
+        and summary.level(measure).total
+          == crosses.sum(it => it.pair.first.level(measure) + it.pair.second.level(measure))
+    }
+  }
+
   if crosses.is_empty() { return none }
   count = crosses.size
   share = Mean { total: crosses.sum(cross => cross.relatedness.share()), count }
@@ -40,3 +60,11 @@ fn mean_level(crosses: [Cross], measure: Measure) -> Mean {
 }
 
 pub fn Summary.level(self, measure: Measure) -> Mean { @levels[Int(measure)] }
+
+pub proof fn the_order_of_the_crosses_is_ignored(crosses: [Cross], reordered: [Cross]) {
+  require is_permutation(crosses, reordered)
+
+  claim if Summary.of(crosses) returns ours and Summary.of(reordered) returns theirs {
+    ours == theirs
+  }
+}
