@@ -46,89 +46,106 @@ If saved work can't be read, the page says so and offers its text as a download.
 
 ## The rules that it keeps
 
-These are proved for every family tree, every pair and every list of clauses, in site/src/rules.
+The rules here are proved of the page's calculations. That the page gives them your current work,
+and shows their answers rightly, is only tested.
+
+A tree's *line* is the tree and all its recorded ancestors. A *gap* is an unknown parent in a line.
+A pair's *figure* is how related its two trees are.
+
+### For any family tree and any clauses
+
+These are in site/src/rules.
 
 **One tree can't satisfy both halves.** "One parent has this, and the other has that" is met just
 when the two halves can go to two different trees. A tree that fits both doesn't make up for a
 partner that fits neither. It's broken just when, either way round, some tree is known not to fit
-its half. "Either" is met just when at least one tree fits, and broken just when both are known not
-to. "Both" is met just when two fit, and broken just when one is known not to. Each quality, and
-each clause on flowering or an average, is proved to mean what it says too.
+its half.
 
-**Relatedness is the same in either direction,** and so is each clause's answer and each verdict. A
-pair with full records comes out at 0% just when the two lines have no tree in common. A tree is at
-least 50% related to its parent or a full sibling, and 25% to a half sibling. How closely other kin
-are related, such as cousins, is only tested. The answers that a pedigree keeps, so as to stay
-quick, are the same as those worked out afresh.
+**The other clauses mean what they say.** "Either" is met just when at least one tree fits, and
+broken just when both are known not to. "Both" is met just when two fit, and broken just when one is
+known not to. What a clause asks of one tree, of flowering or of an average is proved too.
 
-**Unknown ancestry is always flagged.** A pedigree keeps the parents that it's given, and a tree's
-line is just itself and those that a chain of parents leads back to. A pair is flagged just when a
-parent is unknown somewhere in either line, and then its figure is only a lower limit. A flagged
-pair never meets a limit on relatedness, and a tree with a gap is never said to be free of some
-founder. Only a flagged cross can be unsure.
+**Relatedness is the same in either direction,** and so is each clause's answer and each verdict.
 
-**The verdict names the right clause.** The survey holds every pairing. A cross is permitted just
-when it meets every clause that's switched on. If it breaks any, the first of those is named. Each
-cross, whether it's assessed alone or in the survey, carries its own pair's verdict, figure and
-flag.
+**Relatives are never taken for strangers.** A pair with no gaps comes out at 0% just when the two
+lines have no tree in common. A tree is at least 50% related to its parent or a full sibling, and at
+least 25% to a half sibling. That a figure is otherwise the textbook one, as for cousins, is only
+tested. Figures that are remembered, for speed, are the same as those worked out afresh.
 
-**A permitted cross stays so, whoever the missing parents turn out to be.** One that's ruled out
-stays so too, unless the clause that's named asks for fully recorded ancestry. A lower limit was
-never too high, and an unflagged figure doesn't change. This is about naming a parent that was
-unknown, and not about changing or forgetting one that was named.
+**Unknown ancestry is always flagged.** A pair is flagged just when either line has a gap, however
+far back, and then its figure is only a lower limit. A flagged pair never meets a limit on
+relatedness, and a tree with a gap never counts as free of some founder. Only a flagged cross can be
+unsure. That a flagged cross is never worded as "unrelated" is only tested.
+
+**The verdict names the right clause.** Every pairing is judged, and gets its own verdict, figure
+and flag. A cross is permitted just when it meets every clause that's switched on. If it breaks any,
+the first of those is named.
+
+**Naming an unknown parent never takes away a permitted cross.** One that's ruled out stays so too,
+unless the clause that ruled it out asks for fully recorded ancestry. A lower limit never falls, and
+an unflagged figure doesn't change. None of this holds if you change or forget a named parent.
 
 **A plan** never has more crosses than places, or the same cross twice. Dropping a cross leaves the
-others in their order. Filling a plan from the survey keeps what it has, and adds only pairs that
-are permitted, flower together and have no gap in either line. It leaves a place free only when no
-such pair is left.
+others in their order.
+
+**Suggestions** keep what's planned, and add only pairs that are permitted, flower together and have
+no gap in either line. They leave a place free only when no such pair is left. That "Suggest
+crosses" goes by your current clauses and parents is only tested.
 
 **A plan's summary** has the exact mean of its crosses' figures, and of their parents' scores with a
-tree counted once for each cross. Their order makes no difference, and only an empty plan has none.
-The mean relatedness is a lower limit just when some cross is flagged.
+tree counted once for each cross. Their order makes no difference, and only an empty plan has no
+summary. The mean relatedness is a lower limit just when some cross is flagged.
 
 **The months that a pair share** are listed once each, and each spell runs in order from its start.
 
-These are proved for any work on this farm, in workspace.stet, register.stet, register_laws.stet,
-lineage.stet, wording.stet, wording_laws.stet and backup.stet.
+### For any work on this farm
 
-**A named parent counts, and so does an added tree.** The pedigree is the farm's records and the
+These are in workspace.stet, register.stet, register_laws.stet, lineage.stet, wording.stet,
+wording_laws.stet and backup.stet.
+
+**A named parent counts, and so does an added tree.** The family tree is the farm's records and the
 added trees, with just the named parents filled in, so the rules above hold for added trees too.
-Naming or forgetting a parent changes no other. The season's list has every planned cross, in order,
-judged by the clauses, figures and parents as they are now. The missing parents that are found for a
-pair are just those in its two lines, so there are some just when it's flagged.
+Naming or forgetting a parent changes no other. The missing parents that are listed for a pair are
+just those in its two lines.
 
-**Keeping the records changes no pair's relatedness or flag,** if both trees are on record before
-and after. That covers adding, rescoring, renaming, retiring, restoring and removing a tree. That
-the form hands back the same parents when you don't touch them is only tested.
+**The season's list has every planned cross,** in order, judged by the clauses and parents as they
+are now, and by any correction to a farm tree. That the list and its summary use an added tree's own
+scores and months is only tested.
+
+**Adding, rescoring, renaming, retiring, restoring or removing a tree changes no pair's figure or
+flag,** if both of the pair are on record before and after. Correcting a tree's parents can, of
+course. That the form leaves the parents alone when you don't touch them is only tested.
 
 **No tree is its own ancestor, and every parent is on record.** An added tree is never taken for a
-founder: unless both of its parents are trees, all its crosses are flagged. There are 16 at most.
+founder: unless both of its parents are known, all its crosses are flagged. There are 16 added trees
+at most.
 
-**A retired tree is never suggested,** or put in the chosen pair. Correcting a farm tree changes no
-other's figures, and leaves it a correction just when they differ from the original ones.
+**A retired tree is never suggested,** or put in the chosen pair.
+
+**Correcting a farm tree** changes no other tree's scores or months. It counts as corrected just
+while its own differ from the original ones.
 
 **Adding, changing or removing a clause** leaves the other clauses, the named parents and the plan
 as they were.
 
 **A cross is called close kin** just when its figure or lower limit is 25% or more, before it's
-rounded to be shown. A tree with its parent, or with a half or full sibling, always is, whatever the
-clauses say.
+rounded to be shown. A tree with its recorded parent, or with a half or full sibling, always is,
+whatever the clauses say.
 
 **No average hides unknown ancestry.** If a planned tree has a gap in its line, the words for the
 plan's mean are "at least …" or "relatedness unknown". They're "unrelated" just when no cross is
 flagged and the mean is exactly 0. The digits, and the sentence around them, are only tested.
 
-**A backup reads back as just the work that was written to it.** A claim in app.stet adds that
-`replace_work`, which opens one, is called only with work that was read from a backup, and only
-after a yes. That rests on Stet's experimental model of a page. That it then replaces all the work,
-which files are refused, and that a refusal changes nothing else, are only tested.
+**A backup reads back as just the work that was written to it,** and is opened only after you've
+said yes. The second part is a claim in app.stet, which rests on Stet's experimental model of a
+page. That it then replaces all the work, which files are refused, and that a refusal changes
+nothing else, are only tested.
 
 ### Where the proofs stop
 
-But for that claim, they end at the values that session.stet and the views are given. No proof says
-that a view passes the current clauses and pedigree, or draws what it gets. They say nothing of a
-call that panics. Building the pedigree, assessing a cross and filling a plan from a survey are
-proved not to, short of running out of stack or memory, but the rest isn't.
+The rules say nothing of a calculation that stops with an error, which Stet calls a panic. Building
+the family tree, judging a cross and choosing suggestions from the judged crosses are proved not to,
+short of running out of stack or memory. The rest isn't.
 
 ### What's checked as it runs
 
