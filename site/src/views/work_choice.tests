@@ -1,5 +1,9 @@
+import json
+import random { Rng }
 import test_tabs { BrowserTab, css, open_tab }
+import ../backup
 import ../entering { add_tree }
+import ../workspace { Workspace }
 
 with test_tabs
 
@@ -65,4 +69,62 @@ test "nothing is asked if no other tab has saved meanwhile" {
   fail_to_save(first)
   first.click("Use clause B")
   expect not is_asking(first) and work_in(second) == "AC on, 0 of 16 added, 0/5"
+}
+
+fn saved(tab: BrowserTab) -> Workspace? {
+  json.try_decode(try tab.stored(:local, "cocoa-crossing"))
+}
+
+fn shown(tab: BrowserTab) -> Workspace? {
+  tab.click("Save a backup")
+  backup.read(tab.downloads()[tab.downloads().size - 1].text())
+}
+
+// Each of these changes the work, whatever it was.
+fn change_at_random(edit rng: Rng, tab: BrowserTab) {
+  match rng.below(6) {
+    0 | 1 if not tab.is_disabled("Undo") => tab.click("Undo")
+    2 if not tab.is_disabled("Redo") => tab.click("Redo")
+    3 => tab.click(css(".toggle"))
+    4 => tab.type(
+      "Least months together",
+      if tab.value("Least months together") == "1" { "2" } else { "1" },
+    )
+    else => tab.click("Use clause {["A", "B", "C", "D"][rng.below(4)]}")
+  }
+}
+
+// A tab is behind if it has changes that weren't saved, and the saved work isn't what they began
+// on.
+data Watched { tab: BrowserTab, has_unsaved: Bool = false, began_on: Workspace? = none }
+
+test "whichever saves fail, a tab saves over work that it hasn't shown only when told to" {
+  set_time_limit(120s)
+  var rng = random.new(each(0..6)), questions = 0
+  var tabs = List.filled_by(3, _ => Watched { tab: open_tab("/") })
+  for it in tabs { it.tab.click("Edit clause B") }
+  for _ in 0..30 {
+    edit it = tabs[rng.below(3)]
+    (before, is_full) = (saved(it.tab), rng.below(3) == 0)
+    is_behind = it.has_unsaved and before != it.began_on
+    it.tab.set_storage_full(is_full)
+    change_at_random(edit rng, it.tab)
+    if is_behind {
+      questions += 1
+      expect saved(it.tab) == before and is_asking(it.tab)
+      answer = ["Decide later", "Keep the saved work", "Keep this tab's work"][rng.below(3)]
+      it.tab.click(answer)
+      if answer != "Keep this tab's work" {
+        it.has_unsaved = answer == "Decide later"
+        expect saved(it.tab) == before and (it.has_unsaved or shown(it.tab) == before)
+        continue
+      }
+    }
+
+    expect not is_asking(it.tab) and saved(it.tab) == if is_full { before } else { shown(it.tab) }
+    it.has_unsaved = shown(it.tab) != saved(it.tab)
+    it.began_on = before
+  }
+
+  expect questions > 0
 }
