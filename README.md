@@ -40,9 +40,14 @@ whose pages are experimental.
 - **Save a backup** of the clauses, trees, named parents, places and plan, as one file. "Open a
   backup" asks, and then replaces all the work as one step to undo. Any other file is refused.
 
-Your work is saved in the browser, and each change can be undone until the page is closed or
-reloaded, or another tab changes it. If two tabs change one clause at once, the later change wins.
+Your work is saved in the browser, and the last 1,000 changes can be undone until the page is closed
+or reloaded, or another tab changes it. If two tabs change one clause at once, the later change wins.
 If saved work can't be read, the page says so and offers its text as a download.
+
+If a save fails, the tab says so, keeps its changes and tries again at the next one. If another tab
+has saved meanwhile, it first asks which work to keep. Nothing is merged, and the work that isn't
+kept can't be brought back by Undo. Until you choose, the saved work stays as it is, and the tab
+keeps its own for as long as it's open.
 
 ## The rules that it keeps
 
@@ -173,6 +178,9 @@ checked on every change. That the page refuses such a change first, and says why
   questions that it asks, its downloads and the field sheet. Page tests read these back, and compare
   them with answers worked out apart. views/results.tests does so for every view of generated work
   and records, against the plain version of the rules in plain.tests.
+- That a failed save never costs you another tab's work unless you agree. views/work_choice.tests
+  has three tabs make drawn changes while saves fail. A claim in app.stet only shows that nothing is
+  saved except by a change or by an answer to the question.
 - How the summary's means are rounded and written. They're compared with the plain version for
   generated plans of up to 12 crosses.
 - That the standing trees are all those that aren't retired, with their corrected figures.
@@ -209,6 +217,10 @@ checked on every change. That the page refuses such a change first, and says why
 - **A question comes only when there's something to agree to.** A file is checked before the page
   asks to open it. If another tab changes the clauses while "Start from" is asking, it asks again
   about those.
+- **"Which work do you want to keep?"** comes at a change, which counts as part of the tab's work.
+  If it's closed with no answer, it comes again at the next. If another tab saves while it's open,
+  "Keep this tab's work" asks again, and "Keep the saved work" takes the newest. If that can't be
+  read, the page reloads, to offer it as a download.
 - **A backup is JSON,** with the saved work under "cocoa_crossing_backup". The download of unread
   text is the bare saved work, so it has to be mended and put under that name before it can be
   opened. It's offered until the next change.

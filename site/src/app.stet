@@ -11,11 +11,15 @@ import ./views/backups { BackupButtons }
 import ./views/clause_list { ClauseList }
 import ./views/results { Results }
 import ./views/tree_form { TreeDialog }
+import ./views/work_choice { WorkChoice }
 
 // The work is replaced only by what was read from a backup, and only once the breeder has agreed.
 claim before backups.replace_work(saved) {
   backup.read returned some(saved) and dialog.confirm returned true
 }
+
+// Every save either looks for work that this tab has missed, or follows the breeder's answer.
+claim never uses Storage.set except [session.save, session.keep_own_work, session.keep_saved_work]
 
 type Shortcut = undo | redo
 
@@ -44,6 +48,7 @@ view Page() {
       "The farm and its trees are made up. Its eight founders came from separate wild populations, and count as unrelated. Your work is saved in this browser."
     </footer>
     <TreeDialog/>
+    <WorkChoice/>
     <dialog.ConfirmDialog/>
     <toasts.ToastList/>
     <tooltips.Tooltips/>

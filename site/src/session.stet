@@ -1,4 +1,5 @@
 // The breeder's work, which is saved in the browser, and all that follows from it.
+import json
 import storage
 import extra/undo
 import ./presets
@@ -53,7 +54,7 @@ pub fn change(make_change: fn(edit Workspace)) {
     @history.change(edit changed, make_change)
   }
 
-  @store.set(changed)
+  save(changed)
 }
 
 // Runs the handler for one movement of a slider, which joins the step of the movement before it.
@@ -70,20 +71,65 @@ pub fn end_slide() {
 pub fn step_back() {
   var earlier = newest_work()
   end_slide()
-  if @history.undo(edit earlier) { @store.set(earlier) }
+  if @history.undo(edit earlier) { save(earlier) }
 }
 
 pub fn step_forward() {
   var later = newest_work()
   end_slide()
-  if @history.redo(edit later) { @store.set(later) }
+  if @history.redo(edit later) { save(later) }
 }
 
 // A save replaces everything, so it has to start from what another tab may have only just saved.
+// But once a save has failed, this is the tab's own unsaved work, whatever others have saved since.
 pub fn newest_work() -> Workspace {
   @store.read_again()
   @work
 }
+
+// The saved text that this tab's work is meant to replace.
+var replaceable: Text? = none
+
+// Another tab's saved text, while the breeder is being asked whether to keep that or this tab's
+// work.
+pub data Clash { saved_text: Text, is_repeat: Bool = false }
+
+pub var clash: Clash? = none
+
+// Unlike the slot's `set`, its `change` goes on failing rather than erase what this tab has missed.
+fn save(changed: Workspace) {
+  if not @store.has_failed { @replaceable = saved_text() }
+  @store.change(it => it = copy changed)
+  if @store.has_failed and @clash is none and saved_text() is some(text) and text != @replaceable {
+    @clash = Clash { saved_text: text }
+  }
+}
+
+pub fn leave_clash() { @clash = none }
+
+// If another tab has saved again meanwhile, the answer wasn't about that work.
+pub fn keep_own_work() {
+  asked = @clash.take() else return
+  if saved_text() is some(text) and text != asked.saved_text {
+    @clash = Clash { saved_text: text, is_repeat: true }
+    return
+  }
+
+  @replaceable = saved_text()
+  @store.set(@work)
+}
+
+// The slot only follows other tabs again after a save, so what's saved is written back as it is.
+// Work that can't be read can't be written back, and it takes a reload to offer that as a download.
+pub fn keep_saved_work() {
+  @clash = none
+  saved = json.try_decode<Workspace>(saved_text() else "") else return Nav.reload()
+  forget_history()
+  @replaceable = saved_text()
+  @store.set(saved)
+}
+
+fn saved_text() -> Text? { Storage.get(:local, storage_key) }
 
 // The saved text that couldn't be read. If a save has replaced it, that put it under another key.
 pub fn unread_text() -> Text? {

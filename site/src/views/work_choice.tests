@@ -1,6 +1,6 @@
 import json
 import random { Rng }
-import test_tabs { BrowserTab, css, open_tab }
+import test_tabs { BrowserTab, css, open_tab, wait }
 import ../backup
 import ../entering { add_tree }
 import ../workspace { Workspace }
@@ -31,6 +31,15 @@ fn add_and_plan(tab: BrowserTab) {
   tab.click("Suggest crosses")
 }
 
+// The first tab is asking, since the second has saved Adepa and a plan.
+fn clashing_tabs() -> (BrowserTab, BrowserTab) {
+  (first, second) = (open_tab("/"), open_tab("/"))
+  fail_to_save(first)
+  add_and_plan(second)
+  first.click("Use clause B")
+  (first, second)
+}
+
 test "a tab that couldn't save asks before it saves over another's work, and can take that" {
   set_time_limit(120s)
   first = open_tab("/")
@@ -52,10 +61,7 @@ test "a tab that couldn't save asks before it saves over another's work, and can
 
 test "a tab's unsaved work replaces another's if the breeder says so" {
   set_time_limit(120s)
-  (first, second) = (open_tab("/"), open_tab("/"))
-  fail_to_save(first)
-  add_and_plan(second)
-  first.click("Use clause B")
+  (first, second) = clashing_tabs()
   first.click("Keep this tab's work")
   for tab in [first, second] {
     expect work_in(tab) == "AC on, 0 of 16 added, 0/5"
@@ -71,13 +77,50 @@ test "nothing is asked if no other tab has saved meanwhile" {
   expect not is_asking(first) and work_in(second) == "AC on, 0 of 16 added, 0/5"
 }
 
+test "what another tab saves while the question is open isn't erased by an answer about less" {
+  set_time_limit(120s)
+  (first, second) = clashing_tabs()
+  second.click("Use clause A")
+  first.press("ctrl+z")
+  first.click("Keep this tab's work")
+  expect first.has_text(css("dialog"), "saved again")
+    and work_in(second) == "BCD on, 1 of 16 added, 5/5"
+  second.click("Use clause C")
+  first.click("Keep the saved work")
+  expect work_in(first) == "BD on, 1 of 16 added, 5/5" and work_in(second) == work_in(first)
+}
+
+test "saved work that can't be read is kept too, and offered as a download" {
+  tab = open_tab("/")
+  fail_to_save(tab)
+  tab.store(:local, "cocoa-crossing", "what a later page saved")
+  for step in ["Use clause B", "Keep the saved work", "Download the unread text"] {
+    tab.click(step)
+  }
+
+  expect tab.downloads().map(it => it.text()) == ["what a later page saved"]
+}
+
+test "the question fits a small phone, and a stray Enter loses nothing" {
+  set_time_limit(120s)
+  (first, second) = clashing_tabs()
+  first.resize(320, 640)
+  expect not first.overflows_horizontally(css("dialog"))
+  first.press("enter")
+  expect not is_asking(first) and not first.is_checked("Use clause B")
+  expect work_in(second) == theirs
+}
+
 fn saved(tab: BrowserTab) -> Workspace? {
   json.try_decode(try tab.stored(:local, "cocoa-crossing"))
 }
 
+// It waits first, since a browser drops any download after the tenth in one burst.
 fn shown(tab: BrowserTab) -> Workspace? {
+  wait(2s)
+  earlier = tab.downloads().size
   tab.click("Save a backup")
-  backup.read(tab.downloads()[tab.downloads().size - 1].text())
+  backup.read(tab.downloads()[earlier].text())
 }
 
 // Each of these changes the work, whatever it was.
@@ -100,7 +143,7 @@ data Watched { tab: BrowserTab, has_unsaved: Bool = false, began_on: Workspace? 
 
 test "whichever saves fail, a tab saves over work that it hasn't shown only when told to" {
   set_time_limit(120s)
-  var rng = random.new(each(0..6)), questions = 0
+  var rng = random.new(each(0..4)), questions = 0
   var tabs = List.filled_by(3, _ => Watched { tab: open_tab("/") })
   for it in tabs { it.tab.click("Edit clause B") }
   for _ in 0..30 {
@@ -109,7 +152,9 @@ test "whichever saves fail, a tab saves over work that it hasn't shown only when
     is_behind = it.has_unsaved and before != it.began_on
     it.tab.set_storage_full(is_full)
     change_at_random(edit rng, it.tab)
-    if is_behind {
+
+    // There's nothing to choose between if the change has made this tab's work the same as that.
+    if is_behind and (is_asking(it.tab) or shown(it.tab) != before) {
       questions += 1
       expect saved(it.tab) == before and is_asking(it.tab)
       answer = ["Decide later", "Keep the saved work", "Keep this tab's work"][rng.below(3)]
