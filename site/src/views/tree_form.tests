@@ -109,6 +109,41 @@ test "a tree isn't added if another tab has just taken its name, its parent or t
   expect tab.stored(:local, "cocoa-crossing") == theirs and tab.value("Name") == "S2"
 }
 
+// The first tab has Kid's form filled in, with Adepa as one parent and Dua as the other.
+fn begin_kid(role: Str) -> (BrowserTab, BrowserTab) {
+  (first, second) = (open_tab("/"), open_tab("/"))
+  add_tree(second, "Adepa", "Sika", "Kete")
+  begin_tree(first, "Kid", "Dua", "Dua")
+  first.type(role, "Adepa")
+  (first, second)
+}
+
+test "a parent that another tab has replaced has to be chosen again" {
+  set_time_limit(120s)
+  (role, name) = each(("Mother", "Other"), ("Father", "Other"), ("Mother", "Adepa"))
+  (first, second) = begin_kid(role)
+  for step in ["Change Adepa", "Remove"] { second.click(step) }
+  add_tree(second, name, "Nsaa", "Bese")
+  for _ in 0..2 {
+    first.click("Save")
+    expect second.texts(css("tbody strong"))[16..] == [name]
+    expect first.count(css(".problem")) == 1 and first.is_focused(role)
+  }
+
+  expect first.value("Name") == "Kid" and first.value("Yield") == "2,175"
+  first.type(role, name)
+  first.click("Save")
+  expect look_up(first, "Sika", "Kid") == "20 Ruled out by clause C: 19.53% related."
+}
+
+test "a parent stays chosen if another tab only adds a tree" {
+  set_time_limit(120s)
+  (first, second) = begin_kid("Mother")
+  add_tree(second, "Other", "Nsaa", "Bese")
+  first.click("Save")
+  expect look_up(first, "Sika", "Kid") == "43 Ruled out by clause C: 42.58% related."
+}
+
 test "a tree is added by keyboard, on a small phone" {
   set_time_limit(120s)
   tab = open_tab("/")
