@@ -1,0 +1,105 @@
+// A removed tree's id goes to the next one that's added, and so may its name. Here every tree has a
+// yield of its own, which tells which it really is.
+import json
+import random { Rng }
+import test_tabs { BrowserTab, css }
+import ../entering { begin_tree, plan_by_name, type_seedling }
+import ../reading { open_with }
+import ../register { Added, Register }
+import ../rules/pedigree { Parent }
+import ../rules/tree { Level, Tree }
+import ../samples
+import ../workspace { Workspace }
+
+with test_tabs
+
+fn add_with_yield(edit register: Register, name: Str, harvest: Level) {
+  samples.add_seedling(edit register, name, "Sika", "Kete")
+  latest = copy register.added[register.added.size - 1]
+  register.amend(Added { ..latest, tree: Tree { ..latest.tree, harvest } })
+}
+
+fn first_trees() -> Register {
+  var register = Register()
+  add_with_yield(edit register, "Adepa", 1001)
+  add_with_yield(edit register, "Boa", 1002)
+  register
+}
+
+// Removes some of the latest trees, and then adds others, which may be their namesakes.
+fn replace_at_random(edit rng: Rng, take register: Register) -> Register {
+  for _ in 0..rng.below(3) {
+    register.remove(register.added[register.added.size - 1].tree.id)
+  }
+
+  for count in 0..1 + rng.below(2) {
+    free =
+      ["Adepa", "Boa", "Cedi", "Other"].filter(name => register.added.all(it => it.name != name))
+    add_with_yield(edit register, free[rng.below(2) * (free.size - 1)], 2001 + count)
+  }
+
+  register
+}
+
+fn saved(tab: BrowserTab) -> Workspace {
+  json.decode<Workspace>(tab.stored(:local, "cocoa-crossing") else panic("some work is saved"))
+}
+
+fn yield_of(register: Register, parent: Parent) -> Level? {
+  if parent is :tree(id) { register.tree(id)?.harvest } else { none }
+}
+
+test "whatever another tab removes and adds, a tree is saved just when its chosen parents remain" {
+  set_time_limit(120s)
+  seed = each(0..16)
+  var rng = random.new(seed)
+  tab = open_with(first_trees())
+  choices = [("Dua", 2250), ("Adepa", 1001), ("Boa", 1002)]
+  (first, second) = (rng.below(3), rng.below(3))
+  (mother, father) = (choices[first], choices[second])
+  if first < second {
+    tab.click("Use clause C")
+    tab.click("Use clause A")
+    plan_by_name(tab, mother.0, father.0)
+    tab.click(css("[role=tab]:has(.count)"))
+    tab.click("Record a seedling of {mother.0} × {father.0}")
+    type_seedling(tab, "Kid")
+  } else {
+    begin_tree(tab, "Kid", mother.0, father.0)
+  }
+
+  theirs = Workspace { register: replace_at_random(edit rng, first_trees()) }
+  tab.store(:local, "cocoa-crossing", json.encode(theirs), is_heard: seed % 2 == 0)
+  tab.click("Save")
+
+  remaining = theirs.register.trees().map(it => it.harvest)
+  expect tab.is_visible(css("#tree-mother-note.problem")) == not remaining.has(mother.1)
+  expect tab.is_visible(css("#tree-father-note.problem")) == not remaining.has(father.1)
+  if remaining.has(mother.1) and remaining.has(father.1) {
+    register = saved(tab).register
+    parents = register.parents(samples.id_in(register, "Kid"))
+    expect yield_of(register, parents.mother) == mother.1
+    expect yield_of(register, parents.father) == father.1
+  } else {
+    expect saved(tab) == theirs and tab.value("Name") == "Kid"
+  }
+}
+
+test "no button acts on a tree that has only just taken the place of the one that's showing" {
+  set_time_limit(120s)
+  steps: List<Text> = each(
+    ["Trees", "Change Boa", "Remove"],
+    ["Trees", "Change Boa", "Retire"],
+    ["Plan for this season"],
+  )
+
+  tab = open_with(first_trees())
+  tab.click("Use clause C")
+  tab.type("First parent", "Boa")
+  var theirs = saved(tab)
+  theirs.register.remove(33)
+  add_with_yield(edit theirs.register, each("Boa", "Other"), 2001)
+  tab.store(:local, "cocoa-crossing", json.encode(theirs), is_heard: false)
+  for step in steps { tab.click(step) }
+  expect saved(tab) == theirs
+}
