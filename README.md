@@ -105,8 +105,8 @@ summary. The mean relatedness is a lower limit just when some cross is flagged.
 
 ### For any work on this farm
 
-These are in workspace.stet, register.stet, register_laws.stet, lineage.stet, wording.stet,
-wording_laws.stet and backup.stet.
+These are in workspace.stet, register.stet, register_laws.stet, tree_draft.stet, lineage.stet,
+wording.stet, wording_laws.stet and backup.stet.
 
 **A named parent counts, and so does an added tree.** The family tree is the farm's records and the
 added trees, with just the named parents filled in, so the rules above hold for added trees too.
@@ -124,6 +124,11 @@ course. That the form leaves the parents alone when you don't touch them is only
 **No tree is its own ancestor, and every parent is on record.** An added tree is never taken for a
 founder: unless both of its parents are known, all its crosses are flagged. There are 16 added trees
 at most.
+
+**A tree is saved only with the parents that were chosen.** Each is unknown, the chosen farm tree,
+or an added tree with just the name, parents and figures that it had when it was chosen. That the
+form notes your choice rightly, compares the parent's ancestors too, and accepts a parent that
+hasn't changed, is only tested.
 
 **A retired tree is never suggested,** or put in the chosen pair.
 
@@ -240,6 +245,10 @@ checked on every change. That the page refuses such a change first, and says why
 - **A cross of two retired trees** has a concern for each.
 - **A correction isn't saved** if another tab has changed, retired or removed that tree since the
   form was opened. The form says so, and keeps what was typed.
+- **A parent has to be chosen again** if it's been removed since you chose it, even if another tree
+  now has its name. The page knows an added tree by its record, so it also refuses to save if that
+  parent was only renamed or corrected, or if an added ancestor of it got another name or parents.
+  The field then reads "Choose again…", and the rest stay as they were typed.
 - There can be 26 clauses, one for each letter, and up to 12 places in a season.
 
 ## The code

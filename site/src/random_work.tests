@@ -2,7 +2,7 @@
 import random { Rng }
 import ./farm
 import ./lineage
-import ./register { Register }
+import ./register { Identity, Register }
 import ./rules/clause { Clause, Pair }
 import ./rules/pedigree { TreeId }
 import ./rules/quality { Profile, Quality }
@@ -50,12 +50,12 @@ pub fn change_records(edit rng: Rng, edit work: Workspace) {
 }
 
 // It's often one of the latest trees, so that lines are long and inbred.
-fn random_parent(edit rng: Rng, register: Register) -> TreeId? {
+fn random_parent(edit rng: Rng, register: Register) -> Identity? {
   ids = register.ids()
   match rng.below(8) {
     0 => none
-    1..=3 => one_of(edit rng, ids)
-    else => one_of(edit rng, ids[ids.size - 2..])
+    1..=3 => register.identify(one_of(edit rng, ids))
+    else => register.identify(one_of(edit rng, ids[ids.size - 2..]))
   }
 }
 

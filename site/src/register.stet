@@ -99,6 +99,26 @@ pub fn Register.added_tree(self, id: TreeId) -> Added? {
   @added.first_where(it => it.tree.id == id)
 }
 
+// Which tree an id stood for when it was chosen. A removed tree's id goes to the next one that's
+// added, so it takes a record to know a tree again. Its parents' ids can pass on too, and so `line`
+// has the name and parents of each added tree in its line.
+pub data Identity { id: TreeId, record: Added?, line: List<(Text, Parents)> }
+
+pub fn Register.identify(self, id: TreeId) -> Identity {
+  claim result.id == id and result.record == @added_tree(id)
+
+  var line = List<(Text, Parents)>()
+  for _, it in reverse @added {
+    if it.tree.id == id or line.any(((_, parents)) => parents.has(it.tree.id)) {
+      line.push((it.name, it.parents))
+    }
+  }
+
+  Identity { id, record: @added_tree(id), line }
+}
+
+pub fn Register.still_has(self, tree: Identity) -> Bool { @identify(tree.id) == tree }
+
 // Every tree on record, from the founders on.
 pub fn Register.ids(self) -> List<TreeId> {
   claim every id: TreeId { result.has(id) == @has(id) }
@@ -171,6 +191,9 @@ pub fn Register.add(edit self, entry: Added) {
 
   claim self == Register { ..old self, added: @added } and @added == old @added + [entry]
   claim @keeps_parents_of(old self)
+  claim every id: TreeId {
+    @added_tree(id) == if id == entry.tree.id { some(entry) } else { (old self).added_tree(id) }
+  }
 
   @added.push(entry)
 }
@@ -198,6 +221,11 @@ pub fn Register.amend(edit self, entry: Added) {
   claim if entry.parents == (old self).parents(entry.tree.id) { @keeps_parents_of(old self) }
   claim every at, was in old @added {
     @added[at] == if was.tree.id == entry.tree.id { entry } else { was }
+  }
+
+  claim every id: TreeId {
+    was = (old self).added_tree(id)
+    @added_tree(id) == if id == entry.tree.id and was is not none { some(entry) } else { was }
   }
 
   if @added.find_where(it => it.tree.id == entry.tree.id) is some(at) { @added[at] = entry }
@@ -246,7 +274,7 @@ pub fn Register.restore(edit self, id: TreeId) {
 }
 
 pub fn Register.seedlings_of(self, id: TreeId) -> List<Added> {
-  @added.filter(it => it.parents.mother == :tree(id) or it.parents.father == :tree(id))
+  @added.filter(it => it.parents.has(id))
 }
 
 pub fn Register.remove(edit self, id: TreeId) {

@@ -87,6 +87,13 @@ pub fn newest_work() -> Workspace {
   @work
 }
 
+// Another tab may have only just removed a tree that's showing, and given its id to another.
+pub fn are_as_shown(ids: [TreeId]) -> Bool {
+  shown = ids.map(id => @register.identify(id))
+  newest = newest_work().register
+  shown.all(tree => newest.still_has(tree))
+}
+
 // The saved text that this tab's work is meant to replace.
 var replaceable: Text? = none
 

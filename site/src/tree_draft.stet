@@ -1,7 +1,7 @@
 // What's been typed about a tree, and what's wrong with it.
 import unicode
 import ./farm
-import ./register { Added, NameFault, Register, longest_name }
+import ./register { Added, Identity, NameFault, Register, longest_name }
 import ./rules/pedigree { Parent, Parents, TreeId }
 import ./rules/tree { Flowering, Level, Measure, Month, Tree }
 import ./wording
@@ -9,8 +9,8 @@ import ./wording
 // A parent that's none is unknown. The scores are in the order of the measures.
 pub data Draft {
   name: Text = "",
-  mother: TreeId? = none,
-  father: TreeId? = none,
+  mother: Identity? = none,
+  father: Identity? = none,
   scores: [Text; 5] = ["", "", "", "", ""],
   first_month: Month? = none,
   last_month: Month? = none,
@@ -21,8 +21,8 @@ pub fn Draft.of(register: Register, id: TreeId) -> Draft? {
   tree = try register.standing().first_where(it => it.id == id)
   var draft = Draft {
     name: register.name(id),
-    mother: as_choice(register.parents(id).mother),
-    father: as_choice(register.parents(id).father),
+    mother: as_choice(register, register.parents(id).mother),
+    father: as_choice(register, register.parents(id).father),
     first_month: tree.flowering.first,
     last_month: tree.flowering.last,
   }
@@ -34,21 +34,28 @@ pub fn Draft.of(register: Register, id: TreeId) -> Draft? {
   draft
 }
 
+// Whether the tree's own record still reads as this does, whatever has become of its parents'.
+pub fn Draft.is_record_of(self, register: Register, id: TreeId) -> Bool {
+  now = Draft.of(register, id) else return false
+  now.parents() == @parents() and Draft { ..now, mother: @mother, father: @father } == self
+}
+
 pub type Field = name | mother | father | score(Measure) | first_month | last_month
 pub type Problems = Map<Field, Text>
 
 // What stops this being the record of the tree with this id, in the order of the form's fields.
 pub fn Draft.problems(self, register: Register, id: TreeId) -> Problems {
+  claim if result.is_empty() {
+    can_choose(register, @mother, id) and can_choose(register, @father, id)
+  }
+
   var found = Problems()
   if not farm.has(id) and register.name_fault(id, unicode.trim(@name)) is some(fault) {
     found[:name] = explain(fault)
   }
 
-  for (field, choice) in [(Field.mother, @mother), (Field.father, @father)] {
-    if choice is some(parent) and not register.possible_parents(id).has(parent) {
-      found[field] = "That tree is no longer on record. Choose another."
-    }
-  }
+  if not can_choose(register, @mother, id) { found[:mother] = choose_again }
+  if not can_choose(register, @father, id) { found[:father] = choose_again }
 
   for measure in Measure.all {
     if @level(measure) is none { found[:score(measure)] = what_to_enter(measure) }
@@ -57,6 +64,13 @@ pub fn Draft.problems(self, register: Register, id: TreeId) -> Problems {
   if @first_month is none { found[:first_month] = "Choose a month." }
   if @last_month is none { found[:last_month] = "Choose a month." }
   found
+}
+
+const choose_again = "That tree has been removed or changed. Choose again."
+
+fn can_choose(register: Register, choice: Identity?, child: TreeId) -> Bool {
+  parent = choice else return true
+  register.still_has(parent) and register.possible_parents(child).has(parent.id)
 }
 
 table explain(fault: NameFault) -> Text {
@@ -90,19 +104,34 @@ fn Draft.tree(self, id: TreeId) -> Tree? {
 pub fn Draft.enter(self, edit register: Register, id: TreeId) {
   require @problems(register, id).is_empty()
 
+  claim farm.has(id)
+    or (is_chosen(register, register.parents(id).mother, @mother)
+      and is_chosen(register, register.parents(id).father, @father))
+
   tree = @tree(id) else panic("the figures have been checked")
   if farm.has(id) { return register.rescore(tree) }
-  parents = Parents { mother: as_parent(@mother), father: as_parent(@father) }
-  entry = Added { name: unicode.trim(@name), parents, tree }
+  entry = Added { name: unicode.trim(@name), parents: @parents(), tree }
   if register.added_tree(id) is none { register.add(entry) } else { register.amend(entry) }
 }
 
-fn as_parent(choice: TreeId?) -> Parent {
-  if choice is some(id) { :tree(id) } else { :unknown }
+// A saved parent has the very name, parents and figures that the chosen one had.
+spec fn is_chosen(register: Register, parent: Parent, choice: Identity?) -> Bool {
+  match choice {
+    some(chosen) => parent == :tree(chosen.id) and register.added_tree(chosen.id) == chosen.record
+    none => parent == :unknown
+  }
 }
 
-fn as_choice(parent: Parent) -> TreeId? {
-  if parent is :tree(id) { id } else { none }
+fn Draft.parents(self) -> Parents {
+  Parents { mother: as_parent(@mother), father: as_parent(@father) }
+}
+
+fn as_parent(choice: Identity?) -> Parent {
+  if choice is some(tree) { :tree(tree.id) } else { :unknown }
+}
+
+fn as_choice(register: Register, parent: Parent) -> Identity? {
+  if parent is :tree(id) { register.identify(id) } else { none }
 }
 
 fn Draft.level(self, measure: Measure) -> Level? { read_level(measure, @scores[Int(measure)]) }

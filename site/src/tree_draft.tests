@@ -46,6 +46,26 @@ test "an empty draft lacks everything but its parents" {
 }
 
 test "a parent has to be on record before its seedling" {
-  problems = Draft { mother: 32, father: each(33, 34, 99) }.problems(inbred_line(3), 33)
+  register = inbred_line(3)
+  draft = Draft { mother: register.identify(32), father: register.identify(each(33, 34, 99)) }
+  problems = draft.problems(register, 33)
   expect problems.has(:father) and not problems.has(:mother)
+}
+
+// S3 comes from S1 and S2, and S1 from Sika and Kete.
+test "a parent isn't taken for one with the same record and another line" {
+  var register = inbred_line(3)
+  draft = Draft { mother: register.identify(34), father: register.identify(26) }
+  s1 = copy register.added[0]
+  (changed, is_refused) = each(
+    (Added { ..s1, name: "Other" }, true),
+    (Added { ..s1, parents: Parents { ..s1.parents, mother: :unknown } }, true),
+    (Added { ..s1, tree: Tree { ..s1.tree, flavour: 1 } }, false),
+  )
+
+  register.amend(changed)
+  register.retire(34)
+  register.rescore(Tree { ..samples.named("Sika"), flavour: 1 })
+  problems = draft.problems(register, 35)
+  expect problems.has(:mother) == is_refused and not problems.has(:father)
 }

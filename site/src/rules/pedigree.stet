@@ -16,6 +16,8 @@ pub fn Parents.get(self, role: Role) -> Parent {
   if role == :mother { @mother } else { @father }
 }
 
+pub fn Parents.has(self, id: TreeId) -> Bool { @mother == :tree(id) or @father == :tree(id) }
+
 fn Parent.is_older_than(self, child: TreeId) -> Bool {
   if self is :tree(parent) { parent < child } else { true }
 }

@@ -2,6 +2,7 @@
 import browser
 import icons { Icon }
 import ../field_sheet
+import ../rules/clause { Pair }
 import ../rules/plan { Planned, most_places }
 import ../rules/survey { Cross }
 import ../selection
@@ -34,6 +35,18 @@ fn can_suggest() -> Bool {
 }
 
 fn suggest() { session.change(work => work.fill_plan()) }
+
+fn add_to_plan(pair: Pair) {
+  if session.are_as_shown([pair.first.id, pair.second.id]) {
+    session.change(work => work.plan_cross(pair))
+  }
+}
+
+fn drop(pair: Pair) {
+  if session.are_as_shown([pair.first.id, pair.second.id]) {
+    session.change(work => work.plan.remove(pair))
+  }
+}
 
 fn download() {
   Files.download(File([field_sheet.as_csv(session.register, session.planned)], "crosses.csv"))
@@ -100,7 +113,7 @@ view PlannedCross(cross: Cross) {
       class="ghost icon small"
       aria-label="Drop {@name}"
       data-tip="Drop"
-      on.click={session.change(work => work.plan.remove(cross.pair))}
+      on.click={drop(cross.pair)}
     >
       <Icon name={icons.x}/>
     </button>
@@ -131,20 +144,12 @@ pub view PlanButton(cross: Cross) {
   live is_planned = session.plan.has(cross.pair)
   live is_full = session.plan.is_full()
 
-  fn toggle() {
-    if @is_planned {
-      session.change(work => work.plan.remove(cross.pair))
-    } else {
-      session.change(work => work.plan_cross(cross.pair))
-    }
-  }
-
   if @is_planned or cross.verdict is not :ruled_out(_) {
     <button
       class="toggle"
       class.primary={not @is_planned and not @is_full and cross.verdict == :permitted}
       disabled={@is_full and not @is_planned}
-      on.click={toggle()}
+      on.click={if @is_planned { drop(cross.pair) } else { add_to_plan(cross.pair) }}
     >
       if @is_planned {
         <Icon name={icons.calendar_minus}/>"Drop from this season"

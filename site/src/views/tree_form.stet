@@ -1,7 +1,7 @@
 // The form in which a tree is added or corrected.
 import widgets/dialog
 import widgets/toasts
-import ../register { most_added }
+import ../register { Identity, most_added }
 import ../rules/pedigree { TreeId }
 import ../rules/tree { Measure, Month }
 import ../session
@@ -19,12 +19,17 @@ data Opened { subject: TreeId?, start: Draft }
 var opened: Opened? = none
 
 pub fn start_adding(mother: TreeId? = none, father: TreeId? = none) {
-  @opened = Opened { subject: none, start: Draft { mother, father } }
+  @opened = Opened {
+    subject: none,
+    start: Draft { mother: identify(mother), father: identify(father) },
+  }
 }
 
 pub fn start_correcting(id: TreeId) {
   @opened = Opened { subject: id, start: Draft.of(session.register, id) else return }
 }
+
+fn identify(parent: TreeId?) -> Identity? { session.register.identify(try parent) }
 
 fn close() { @opened = none }
 
@@ -40,7 +45,7 @@ view TreeForm(subject: TreeId?, start: Draft) {
 
   // The id to save under. It's none if another tab has changed the tree, or taken the last place.
   live id: TreeId? = match subject {
-    some(tree) => if Draft.of(session.register, tree) == start { tree } else { none }
+    some(tree) => if start.is_record_of(session.register, tree) { tree } else { none }
     none => session.register.next_id()
   }
 
@@ -182,16 +187,28 @@ view ParentField(
   label: Str,
   problems: Problems,
   choices: [TreeId],
-  edit parent: TreeId?,
+  edit parent: Identity?,
 ) {
+  // A tree that's gone gets an option of its own, so that picking any other counts as a choice.
+  live is_gone = @parent is some(tree) and not session.register.still_has(tree)
+  live selected: Text = if @is_gone {
+    "gone"
+  } else if @parent is some(tree) {
+    "{tree.id}"
+  } else {
+    ""
+  }
+
   <Labelled field={field} label={label} problems={problems}>
     <select
       id={field_id(field)}
       aria-label={label}
       aria-describedby={note_id(field)}
       aria-invalid={problems.has(field)}
-      value={edit @parent}
+      value={@selected}
+      on.change={@parent = identify(choices.first_where(id => "{id}" == value))}
     >
+      if @is_gone { <option value="gone" disabled>"Choose again…"</option> }
       <option value="">"Unknown"</option>
       for id in choices { <option value={id}>{session.name(id)}</option> }
     </select>

@@ -97,7 +97,7 @@ test "a tree isn't added if another tab has just taken its name, its parent or t
   set_time_limit(120s)
   (count, problem) = each(
     (2, "Another tree has this name."),
-    (0, "That tree is no longer on record. Choose another."),
+    (0, "That tree has been removed or changed. Choose again."),
     (16, "No more trees can be added. The limit is 16, counting retired ones."),
   )
 
@@ -134,6 +134,21 @@ test "a parent that another tab has replaced has to be chosen again" {
   first.type(role, name)
   first.click("Save")
   expect look_up(first, "Sika", "Kid") == "20 Ruled out by clause C: 19.53% related."
+}
+
+test "a correction can go on after another tab renames its tree's parent" {
+  set_time_limit(120s)
+  first = open_with(inbred_line(2))
+  for step in ["Trees", "Change S2", "Correct"] { first.click(step) }
+  first.type("Flavour", "2")
+  correct(open_tab("/"), "S1", [("Name", "Adepa")])
+  first.click("Save")
+  expect first.texts(css("#tree-father option"))[0] == "Choose again…"
+    and first.is_focused("Father")
+  first.type("Father", "Adepa")
+  first.click("Save")
+  cells = first.texts(css("tbody tr:last-child td"))
+  expect cells[..2] == ["S2", "Kete × Adepa"] and cells[6] == "2"
 }
 
 test "a parent stays chosen if another tab only adds a tree" {

@@ -11,7 +11,7 @@ pub view TreeMenu(id: TreeId, name: Str) {
   <menus.Menu class="small" aria-label="Change {name}">
     view label() { "Change" }
     if session.register.retired.has(id) {
-      <menus.MenuItem on.click={restore(id, name)}>"Restore"</menus.MenuItem>
+      <menus.MenuItem on.click={restore(id)}>"Restore"</menus.MenuItem>
     } else {
       <menus.MenuItem on.click={tree_form.start_correcting(id)}>"Correct"</menus.MenuItem>
       <menus.MenuItem on.click={retire(id, name)}>"Retire"</menus.MenuItem>
@@ -28,7 +28,7 @@ pub view TreeMenu(id: TreeId, name: Str) {
 }
 
 fn retire(id: TreeId, name: Str) {
-  if is_gone(id, name) { return }
+  if not session.are_as_shown([id]) { return }
   if not session.register.can_spare(id) {
     return refuse("{name} can't be retired, as two trees have to stand.")
   }
@@ -36,12 +36,12 @@ fn retire(id: TreeId, name: Str) {
   session.change(work => work.register.retire(id))
 }
 
-fn restore(id: TreeId, name: Str) {
-  if not is_gone(id, name) { session.change(work => work.register.restore(id)) }
+fn restore(id: TreeId) {
+  if session.are_as_shown([id]) { session.change(work => work.register.restore(id)) }
 }
 
 fn remove(id: TreeId, name: Str) {
-  if is_gone(id, name) { return }
+  if not session.are_as_shown([id]) { return }
   if session.work.obstacle_to_removing(id) is some(obstacle) {
     return refuse("{name} can't be removed, as {explain(obstacle)}.")
   }
@@ -56,12 +56,6 @@ fn explain(obstacle: Obstacle) -> Text {
     :planned => "it's in this season's plan"
     :too_few_standing => "two trees have to stand"
   }
-}
-
-// Another tab may have only just removed the tree that's showing, and given its id to another.
-fn is_gone(id: TreeId, name: Str) -> Bool {
-  newest = session.newest_work().register
-  newest.tree(id) is none or newest.name(id) != name
 }
 
 fn refuse(reason: Str) { toasts.show(reason, kind: :error, duration: 15s) }
