@@ -129,4 +129,5 @@ test "work that an earlier page saved opens as it was" {
   tab.reload()
   expect totals(tab) == "16 permitted 5 unsure 99 ruled out" and not tab.is_checked("Use clause D")
   expect tab.texts(css(".count")) == ["1/5"] and tab.is_visible("Drop from this season")
+  expect not tab.is_visible(css(".unread"))
 }

@@ -1,7 +1,11 @@
 import json
 import test_tabs { BrowserTab, css, open_tab }
 import ../entering { add_tree, correct }
+import ../farm
+import ../lineage { Gap }
+import ../presets
 import ../reading { choose, mark_in, totals }
+import ../samples
 import ../workspace { Workspace }
 
 with test_tabs
@@ -188,4 +192,64 @@ test "the records are saved and backed up, and an earlier backup brings back the
   expect totals(tab) == "16 permitted 9 unsure 95 ruled out"
   tab.click("Trees")
   expect tab.count(css("tbody strong")) == 16 and tab.count(css(".tag")) == 0
+}
+
+// A backup of the first clauses, an average, Wawa's father and Adepa, with one part edited by hand.
+fn edited_backup(part: Str, replacement: Str) -> Text {
+  var work = Workspace.starting_with(presets.Goal.hardy_and_heavy.clauses())
+  work.add_rule(:average_at_least(:harvest, 1750))
+  work.record_parent(Gap { tree: farm.id_of("Wawa"), role: :father }, farm.id_of("Amelonado"))
+  samples.add_seedling(edit work.register, "Adepa", "Sika", "Kete")
+  text = backup.write(work)
+  if not text.contains(part) { panic("the sample has this part") }
+  text.replace(part, replacement)
+}
+
+// Reloads with the work from a backup as the browser's saved text, and returns that text.
+fn reload_with(tab: BrowserTab, file: Str) -> Text {
+  text = file[`{"cocoa_crossing_backup":`.size..file.size - 1]
+  tab.store(:local, "cocoa-crossing", text, is_heard: false)
+  tab.reload()
+  text
+}
+
+test "damaged work is refused as a backup, and offered as a download if it's what was saved" {
+  set_time_limit(120s)
+  (part, replacement) = each(
+    (`"register"`, `"registar"`),
+    (`"swollen_shoot",6]`, `"swollen_shoot",60]`),
+    (`"at_least":["swollen_shoot",6]`, `"at_most":["flavour",0]`),
+    (`1750`, `9000`),
+    (`"parent":0}`, `"parent":0},{"gap":{"tree":27,"role":"father"},"parent":6}`),
+  )
+
+  file = edited_backup(part, replacement)
+  tab = open_tab("/")
+  choose_file(tab, file)
+  is_refused = tab.is_visible(css(".toast")) and not tab.is_visible(css("dialog"))
+  expect totals(tab) == at_first and tab.stored_keys(:local).is_empty()
+  text = reload_with(tab, file)
+  expect (is_refused, tab.is_visible(css(".unread"))) == (true, true)
+  expect download(tab, "Download the unread text") == text
+}
+
+test "work opens with a level at the end of its scale, or one tree as both parents" {
+  set_time_limit(120s)
+  (part, replacement) = each(
+    (`"swollen_shoot",6]`, `"swollen_shoot",9]`),
+    (`"at_least":["swollen_shoot",6]`, `"at_most":["flavour",1]`),
+    (`1750`, `3000`),
+    (
+      `27,"role":"father"},"parent":0}`,
+      `31,"role":"mother"},"parent":6},{"gap":{"tree":31,"role":"father"},"parent":6}`,
+    ),
+  )
+
+  file = edited_backup(part, replacement)
+  tab = open_tab("/")
+  choose_file(tab, file)
+  tab.click("Replace")
+  expect download(tab, "Save a backup") == file
+  _ = reload_with(tab, file)
+  expect not tab.is_visible(css(".unread")) and download(tab, "Save a backup") == file
 }
