@@ -1,6 +1,9 @@
 import json
+import random
 import test_tabs { BrowserTab, css, open_tab }
+import ./backup
 import ./lineage { Gap }
+import ./random_work { random_work }
 import ./reading { totals }
 import ./samples { pair_of }
 import ./farm
@@ -110,6 +113,31 @@ test "the download is still the unread text if another tab has just saved over i
   tab.store(:local, "cocoa-crossing", json.encode(Workspace {}), is_heard: false)
   tab.click("Download the unread text")
   expect tab.downloads().map(it => it.text()) == [cut]
+}
+
+test "a field that the page doesn't know makes work unreadable, at any depth" {
+  set_time_limit(120s)
+  var rng = random.new(each(0..4))
+  sound = json.encode(random_work(edit rng))
+  tab = open_tab("/")
+  for at in 0..sound.size {
+    // Each object gets one more field, and each field gets one more letter.
+    extra = if sound[at] == '{' {
+      `"note":1,`
+    } else if sound[at + 1..].starts_with(`":`) {
+      "x"
+    } else {
+      continue
+    }
+
+    damaged = sound[..at + 1] + extra + sound[at + 1..]
+    tab.store(:local, "cocoa-crossing", damaged)
+    expect tab.is_visible(css(".unread"))
+    expect backup.read("\{\"cocoa_crossing_backup\":{damaged}}") is none
+  }
+
+  tab.store(:local, "cocoa-crossing", sound)
+  expect not tab.is_visible(css(".unread"))
 }
 
 // The page saved this before it had backups.

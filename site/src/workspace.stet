@@ -116,6 +116,12 @@ pub fn Workspace.parent_found_for(self, gap: Gap) -> TreeId? {
   @findings.first_where(finding => finding.gap == gap)?.parent
 }
 
+// No entry for a missing parent is hidden by another.
+pub proof fn every_finding_counts(work: Workspace) {
+  claim every finding in work.findings { work.parent_found_for(finding.gap) == finding.parent }
+  claim every finding in work.findings { work.findings.count(it => it.gap == finding.gap) == 1 }
+}
+
 // With none, the parent is unknown again.
 pub fn Workspace.record_parent(edit self, gap: Gap, parent: TreeId?) {
   claim @parent_found_for(gap) == parent

@@ -129,3 +129,44 @@ fn is_read_with_rules(count: Size) -> Bool {
 test "saved work with more clauses than letters isn't read" {
   expect is_read_with_rules(26) and not is_read_with_rules(27)
 }
+
+table scale(measure: Measure) -> (Int, Int) {
+  :harvest     => (500, 3000)
+  :bean_weight => (50, 200)
+  else         => (1, 9)
+}
+
+test "a clause is read just when its level is on its score's scale, wherever that is" {
+  (measure, is_on) = (each(Measure.all), each(true, false))
+  (lowest, highest) = scale(measure)
+  for level in [0, lowest - 1, lowest, lowest + 1, highest - 1, highest, highest + 1, 10_000] {
+    score = "[\"{measure.name}\",{level}]"
+    var clauses = List<Text>()
+    clauses.push(`{"average_at_least":SCORE}`)
+    for bound in ["at_least", "at_most"] {
+      for clause in [
+        `{"either_parent":[HERE]}`,
+        `{"both_parents":["fully_recorded",HERE]}`,
+        `{"one_and_other":[[HERE],["fully_recorded"]]}`,
+        `{"one_and_other":[["fully_recorded"],[HERE]]}`,
+      ] {
+        clauses.push(clause.replace("HERE", "\{\"{bound}\":SCORE}"))
+      }
+    }
+
+    for clause in clauses {
+      text =
+        saved.replace(`{"related_at_most":2}`, "{clause.replace("SCORE", score)},\"is_on\":{is_on}")
+      expect (json.try_decode<Workspace>(text) is not none) == (lowest <= level <= highest)
+    }
+  }
+}
+
+data Unchecked is Json { findings: List<Finding> }
+
+test "named parents are read just when each is for a gap of its own" (picks: List<(u8, u8)>) {
+  gaps = lineage.gaps(farm.records)
+  findings = picks.map(((gap, parent)) => Finding { gap: gaps[gap % 4], parent: parent % 2 })
+  is_read = json.try_decode<Workspace>(json.encode(Unchecked { findings })) is not none
+  expect is_read == (Set.of(findings.map(it => it.gap)).size == findings.size)
+}
