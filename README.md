@@ -110,7 +110,7 @@ wording.stet, wording_laws.stet and backup.stet.
 
 **A named parent counts, and so does an added tree.** The family tree is the farm's records and the
 added trees, with just the named parents filled in, so the rules above hold for added trees too.
-Naming or forgetting a parent changes no other. The missing parents that are listed for a pair are
+A missing parent has one entry at most, and naming or forgetting one changes no other. The missing parents that are listed for a pair are
 just those in its two lines.
 
 **The season's list has every planned cross,** in order, judged by the clauses and parents as they
@@ -159,16 +159,17 @@ short of running out of stack or memory. The rest isn't.
 
 ### What's checked as it runs
 
-Saved work isn't loaded if it has more than 26 clauses or two with one id, asks for the ancestry of
-a tree that's no founder, names a parent that the page wouldn't offer, or has a plan that's
-overfull, repeats a cross or uses a tree that's neither standing nor retired. Nor is it if its
-records have over 16 added trees, one out of order, a parent that's wild, missing or not older, a
-name or score that the form would refuse, a correction that changes nothing, a tree corrected or
-retired twice, or under two standing. A backup gets the same checks, and is also refused if it has a
-field that the page doesn't know.
+Saved work isn't loaded if it has a field that the page doesn't know, has more than 26 clauses or
+two with one id, asks for a level outside its score's scale or for the ancestry of a tree that's no
+founder, names a parent that the page wouldn't offer, has more than one entry for a missing parent,
+or has a plan that's overfull, repeats a cross or uses a tree that's neither standing nor retired.
+Nor is it if its records have over 16 added trees, one out of order, a parent that's wild, missing
+or not older, a name or score that the form would refuse, a correction that changes nothing, a tree
+corrected or retired twice, or under two standing. A backup gets the same checks.
 
-The rules on names, scores, two standing trees and **no planned tree going missing** are also
-checked on every change. That the page refuses such a change first, and says why, is only tested.
+The rules on names, scores, levels, two standing trees and **no planned tree going missing** are
+also checked on every change. That the page never offers such a change, or refuses it first and says
+why, is only tested.
 
 ### What's only tested
 

@@ -10,17 +10,18 @@ import ./rules/tree { Level, Measure, Month }
 import ./rules/verdict { Rule }
 import ./tree_draft { Draft }
 import ./wording
-import ./workspace { Finding, Workspace }
+import ./workspace { Workspace }
 
 pub fn random_work(edit rng: Rng) -> Workspace {
-  var work = Workspace {}
+  var work = Workspace.starting_with([])
   for id in 0..1 + rng.below(4) {
-    work.rules.push(Rule { id, clause: random_clause(edit rng), is_on: rng.below(5) > 0 })
+    work.add_rule(random_clause(edit rng))
+    work.update_rule(Rule { ..work.rules[id], is_on: rng.below(5) > 0 })
   }
 
   for gap in lineage.gaps(farm.records) {
     parent = one_of(edit rng, lineage.possible_parents(gap))
-    if rng.below(3) > 0 { work.findings.push(Finding { gap, parent }) }
+    if rng.below(3) > 0 { work.record_parent(gap, parent) }
   }
 
   changes = one_of(edit rng, [0, 3, 8, 30])

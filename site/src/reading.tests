@@ -5,7 +5,7 @@ import test_tabs { BrowserTab, css, open_tab }
 import ./farm
 import ./presets
 import ./register { Register }
-import ./workspace { Workspace }
+import ./samples
 
 pub fn totals(tab: BrowserTab) -> Text { tab.texts(css(".totals")).join("") }
 
@@ -38,9 +38,9 @@ pub fn mark_in(tab: BrowserTab, place: Str) -> Text {
 
 // Opens a page that has the first clauses, and these records.
 pub fn open_with(register: Register) -> BrowserTab {
-  work = Workspace.starting_with(presets.Goal.hardy_and_heavy.clauses())
+  work = samples.work_with(register, presets.Goal.hardy_and_heavy.clauses())
   tab = open_tab("/")
-  tab.store(:local, "cocoa-crossing", json.encode(Workspace { ..work, register }))
+  tab.store(:local, "cocoa-crossing", json.encode(work))
   tab
 }
 

@@ -1,9 +1,10 @@
 // Short ways for tests to name the farm's trees, and to add others.
 import ./farm
 import ./register { Added, Register }
-import ./rules/clause { Pair }
+import ./rules/clause { Clause, Pair }
 import ./rules/pedigree { Parent, Parents, TreeId }
 import ./rules/tree { Flowering, Tree }
+import ./workspace { Workspace }
 
 pub fn named(name: Str) -> Tree {
   farm.standing_tree(farm.id_of(name)) else panic("it's standing")
@@ -35,6 +36,12 @@ pub fn add_seedling(edit register: Register, name: Str, mother: Str, father: Str
 
   parents = Parents { mother: parent_in(register, mother), father: parent_in(register, father) }
   register.add(Added { name, parents, tree })
+}
+
+pub fn work_with(register: Register, clauses: [Clause] = []) -> Workspace {
+  var work = Workspace.starting_with(clauses)
+  work.register = register
+  work
 }
 
 // S1 is Sika × Kete, and each one after it comes from the two before.

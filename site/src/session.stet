@@ -1,5 +1,4 @@
 // The breeder's work, which is saved in the browser, and all that follows from it.
-import json
 import storage
 import extra/undo
 import ./presets
@@ -16,6 +15,7 @@ var history = undo.History<Workspace>.new()
 live store = storage.slot(
   storage_key,
   Workspace.starting_with(presets.Goal.hardy_and_heavy.clauses()),
+  from_text: Workspace.read,
   on.outside_change: forget_history(),
 )
 
@@ -130,7 +130,7 @@ pub fn keep_own_work() {
 // Work that can't be read can't be written back, and it takes a reload to offer that as a download.
 pub fn keep_saved_work() {
   @clash = none
-  saved = json.try_decode<Workspace>(saved_text() else "") else return Nav.reload()
+  saved = Workspace.read(saved_text() else "") else return Nav.reload()
   forget_history()
   @replaceable = saved_text()
   @store.set(saved)

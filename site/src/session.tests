@@ -26,9 +26,10 @@ fn save_unheard(tab: BrowserTab) -> Workspace {
 test "a change keeps what another tab has saved, even before this one hears of it" {
   tab = open_tab("/")
   tab.click("Use clause D")
-  theirs = save_unheard(tab)
+  var expected = save_unheard(tab)
+  expected.remove_rule(0)
   tab.click("Remove clause A")
-  expect saved(tab) == Workspace { ..theirs, rules: theirs.rules[1..] }
+  expect saved(tab) == expected
   expect tab.texts(css(".count")) == ["1/5"]
 }
 
@@ -110,7 +111,7 @@ test "the download is still the unread text if another tab has just saved over i
   tab = open_tab("/")
   cut = cut_saved_text(tab)
   tab.store(:local, "cocoa-crossing.unread", cut, is_heard: false)
-  tab.store(:local, "cocoa-crossing", json.encode(Workspace {}), is_heard: false)
+  tab.store(:local, "cocoa-crossing", json.encode(Workspace.starting_with([])), is_heard: false)
   tab.click("Download the unread text")
   expect tab.downloads().map(it => it.text()) == [cut]
 }

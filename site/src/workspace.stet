@@ -1,5 +1,6 @@
 // Everything that the breeder has made, as one value that can be saved and undone.
 import json { Json }
+import extra/sortable/moves { Move }
 import ./farm
 import ./lineage { Gap }
 import ./register { Register }
@@ -16,15 +17,25 @@ pub const max_rules = 26
 // A parent that the farm's records lack, but that the breeder has identified.
 pub data Finding { gap: Gap, parent: TreeId } where is_possible(gap, parent)
 
-// The conditions keep out saved text that was damaged, or written by hand.
-pub data Workspace {
-  rules: List<Rule> = [],
-  findings: List<Finding> = [],
-  plan: Plan = Plan(),
-  register: Register = Register(),
+// The conditions and claims keep out saved text that was damaged, or written by hand.
+pub type Workspace {
+  pub readonly rules: List<Rule> = [],
+  pub readonly findings: List<Finding> = [],
+  pub plan: Plan = Plan(),
+  pub register: Register = Register(),
 } where are_usable(rules) and is_in_orchard(plan, register)
+  claim every rule in @rules { is_on_scale(rule.clause) }
+  // allow(slow-guard): the farm has four gaps, so the fifth finding is a repeat.
+  claim every later in 0..@findings.size {
+    every earlier in 0..later { @findings[earlier].gap != @findings[later].gap }
+  }
 
 pub Workspace is Json
+
+// It refuses a field that it doesn't know, since skipping that would lose part of the work.
+pub fn Workspace.read(text: Str) -> Workspace? {
+  json.decode_saved<Workspace>(text) catch _ { return none }
+}
 
 fn is_possible(gap: Gap, parent: TreeId) -> Bool {
   farm.has(gap.tree)
@@ -58,6 +69,14 @@ fn names_only_founders(quality: Quality) -> Bool {
   }
 }
 
+fn is_on_scale(clause: Clause) -> Bool {
+  if clause is :average_at_least(measure, level) { return measure.allows(level) }
+  qualities(clause).all(quality => match quality {
+    :at_least(measure, level) | :at_most(measure, level) => measure.allows(level)
+    else => true
+  })
+}
+
 pub fn Workspace.starting_with(clauses: [Clause]) -> Workspace {
   var work = Workspace {}
   work.replace_rules(clauses)
@@ -65,6 +84,8 @@ pub fn Workspace.starting_with(clauses: [Clause]) -> Workspace {
 }
 
 pub fn Workspace.replace_rules(edit self, clauses: [Clause]) {
+  require clauses.all(clause => is_on_scale(clause))
+
   claim @rules.map(rule => rule.clause) == clauses and @rules.all(rule => rule.is_on)
   claim @findings == old @findings and @plan == old @plan and @register == old @register
 
@@ -82,6 +103,8 @@ pub fn Workspace.unused_id(self) -> Int {
 }
 
 pub fn Workspace.add_rule(edit self, clause: Clause) {
+  require is_on_scale(clause)
+
   spec kept = old @rules
   claim @rules.size == min(kept.size + 1, 26) and @rules[..kept.size] == kept
   claim every added in @rules[kept.size..] { added.clause == clause and added.is_on }
@@ -92,6 +115,8 @@ pub fn Workspace.add_rule(edit self, clause: Clause) {
 
 // It does nothing if no rule has this one's id, as when another tab has removed it.
 pub fn Workspace.update_rule(edit self, rule: Rule) {
+  require is_on_scale(rule.clause)
+
   claim @rules.size == old @rules.size
   claim every at, was in old @rules {
     @rules[at] == if was.id == rule.id { rule } else { was }
@@ -108,6 +133,8 @@ pub fn Workspace.remove_rule(edit self, id: Int) {
 
   @rules.retain(rule => rule.id != id)
 }
+
+pub fn Workspace.move_rule(edit self, move: Move<Int>) { move.apply(edit @rules, rule => rule.id) }
 
 pub fn Workspace.parent_found_for(self, gap: Gap) -> TreeId? {
   claim if result is not none { farm.records.parents(gap.tree).get(gap.role) == :unknown }

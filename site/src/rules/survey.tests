@@ -53,7 +53,7 @@ test "switching a rule off permits just as many more as it held back" (first: Ru
 
 test "naming its parents can rescue a cross that only lacked full records" {
   rules = [Rule { id: 0, clause: :both_parents([:fully_recorded]) }]
-  var work = Workspace {}
+  var work = Workspace.starting_with([])
   work.record_parent(Gap { tree: farm.id_of("Wawa"), role: :father }, farm.id_of("Mako"))
   expect verdict_on(rules, "Wawa", "Aya") == :ruled_out(0)
   expect judge(rules, work.pedigree(), pair_of("Wawa", "Aya")) == :permitted

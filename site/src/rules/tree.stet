@@ -13,6 +13,8 @@ pub table Measure | label: Str                | lowest: Level | highest: Level |
   flavour         | "flavour"                 | 1             | 9              | 1           | 7
 }
 
+pub fn Measure.allows(self, level: Level) -> Bool { @lowest <= level <= @highest }
+
 pub table Month | label: Str {
   january       | "January"
   february      | "February"

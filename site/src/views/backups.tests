@@ -119,7 +119,7 @@ test "a backup has the newest work, even if it's another tab's or couldn't be sa
   expect backup.read(download(tab, "Save a backup")) == theirs
   tab.set_storage_full(true)
   tab.click("Remove clause A")
-  expect backup.read(download(tab, "Save a backup")) == Workspace {}
+  expect backup.read(download(tab, "Save a backup")) == Workspace.starting_with([])
 }
 
 fn expect_on_screen(tab: BrowserTab, target: Str) {

@@ -44,7 +44,7 @@ pub view ClauseList() {
       name={card => "clause {wording.letter(card.at)}"}
       label="Clauses, in the order they're tried"
       by_handle_only={true}
-      on.move={session.change(work => value.apply(edit work.rules, rule => rule.id))}
+      on.move={session.change(work => work.move_rule(value))}
     >
       view row(card) { <ClauseCard at={card.at} rule={card.rule}/> }
     </Sortable>

@@ -68,7 +68,7 @@ test "whatever another tab removes and adds, a tree is saved just when its chose
     begin_tree(tab, "Kid", mother.0, father.0)
   }
 
-  theirs = Workspace { register: replace_at_random(edit rng, first_trees()) }
+  theirs = samples.work_with(replace_at_random(edit rng, first_trees()))
   tab.store(:local, "cocoa-crossing", json.encode(theirs), is_heard: seed % 2 == 0)
   tab.click("Save")
 

@@ -14,7 +14,7 @@ import ../rules/pedigree { Role, TreeId }
 import ../rules/tree { Tree }
 import ../rules/verdict { Rule, Verdict }
 import ../samples { pair_of }
-import ../workspace { Finding, Workspace }
+import ../workspace { Workspace }
 
 with test_tabs
 
@@ -32,25 +32,24 @@ test "every view follows parents that close some gaps and leave another" {
     :related_at_most(4),
     :either_parent([:free_of(farm.id_of("Criollo"))]),
   ])
-  work.findings = [
-    found("Afram", :father, "Criollo"), found("Wawa", :father, "Owia"),
-    found("Hene", :mother, "Mako"),
-  ]
+  name_parent(edit work, "Afram", :father, "Criollo")
+  name_parent(edit work, "Wawa", :father, "Owia")
+  name_parent(edit work, "Hene", :mother, "Mako")
   for partner in ["Owia", "Hene", "Aya"] { work.plan.add(pair_of("Wawa", partner)) }
   expect_views_of(work, pair_of("Wawa", "Owia"))
 }
 
 test "every view holds for twelve crosses in an inbred line" {
   set_time_limit(120s)
-  var work = Workspace { register: samples.inbred_line(16) }
+  var work = samples.work_with(samples.inbred_line(16))
   trees = work.register.standing()
   work.plan.set_places(12)
   for first in trees[20..31] { work.plan.add(Pair { first, second: trees[31] }) }
   expect_views_of(work, Pair { first: trees[30], second: trees[31] })
 }
 
-fn found(tree: Str, role: Role, parent: Str) -> Finding {
-  Finding { gap: Gap { tree: farm.id_of(tree), role }, parent: farm.id_of(parent) }
+fn name_parent(edit work: Workspace, tree: Str, role: Role, parent: Str) {
+  work.record_parent(Gap { tree: farm.id_of(tree), role }, farm.id_of(parent))
 }
 
 data Expected { family: Family, rules: List<Rule> }

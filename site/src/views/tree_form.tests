@@ -4,7 +4,6 @@ import ../entering { add_tree, begin_tree, correct, plan_by_name, type_seedling 
 import ../reading { look_up, open_with, sheet_rows, totals }
 import ../register { Register }
 import ../samples { inbred_line }
-import ../workspace { Workspace }
 import ../farm
 
 with test_tabs
@@ -88,7 +87,7 @@ test "after the sixteenth tree, the page says why there can't be another" {
 }
 
 fn save_unheard(tab: BrowserTab, register: Register) -> Text {
-  theirs = json.encode(Workspace { register })
+  theirs = json.encode(samples.work_with(register))
   tab.store(:local, "cocoa-crossing", theirs, is_heard: false)
   theirs
 }

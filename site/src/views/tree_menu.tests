@@ -139,7 +139,7 @@ test "one of the last two standing trees can't be removed, but a retired one can
 test "a button does nothing to the tree that another tab has put in its tree's place" {
   tab = open_with(inbred_line(1))
   tab.click("Trees")
-  theirs = Workspace { register: each(Register(), samples.long_names("W")) }
+  theirs = samples.work_with(each(Register(), samples.long_names("W")))
   tab.store(:local, "cocoa-crossing", json.encode(theirs), is_heard: false)
   tab.click("Change S1")
   tab.click(each("Remove", "Retire"))
