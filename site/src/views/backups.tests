@@ -4,7 +4,7 @@ import ../entering { add_tree, correct }
 import ../farm
 import ../lineage { Gap }
 import ../presets
-import ../reading { choose, mark_in, totals }
+import ../reading { choose, mark_in, sheet_rows, totals }
 import ../samples
 import ../workspace { Workspace }
 
@@ -252,4 +252,36 @@ test "work opens with a level at the end of its scale, or one tree as both paren
   expect download(tab, "Save a backup") == file
   _ = reload_with(tab, file)
   expect not tab.is_visible(css(".unread")) and download(tab, "Save a backup") == file
+}
+
+// The page wrote this while a name could end in a zero-width space. Fofo × that tree is planned.
+const backup_with_hidden_space = """
+  \{"cocoa_crossing_backup":\{"rules":[],"findings":[],
+  "plan":\{"places":5,"crosses":[\{"older":20,"younger":32}]},
+  "register":\{"added":[\{"name":"Sika\u{200b}","parents":\{"mother":\{"tree":22},"father":\{"tree":25}},
+    "tree":\{"id":32,"black_pod":8,"swollen_shoot":7,"harvest":2175,"bean_weight":132,"flavour":7,
+    "flowering":\{"first":"april","last":"august"}}}],"corrected":[],"retired":[]}}}
+  """
+
+test "work with a name that's now refused still opens, and the tree can be renamed" {
+  set_time_limit(120s)
+  tab = open_tab("/")
+  if each(true, false) {
+    choose_file(tab, backup_with_hidden_space)
+    tab.click("Replace")
+  } else {
+    _ = reload_with(tab, backup_with_hidden_space)
+  }
+
+  tab.click("Trees")
+  expect tab.texts(css("tbody tr:last-child td"))[1] == "Nsaa × Dua"
+  expect sheet_rows(tab)[0][..4]
+    == ["Fofo", "Sika\u{200b}", "April, May, June, July and August", "7.81% related"]
+  tab.click("Trees")
+  tab.click(css("tbody tr:last-child button[aria-label^=Change]"))
+  tab.click("Correct")
+  tab.type("Name", "Sika 2")
+  tab.click("Save")
+  tab.click(css("[role=tab]:has(.count)"))
+  expect tab.texts(css(".planned-cross :is(.link, small)")) == ["Fofo × Sika 2", "7.81% related"]
 }

@@ -64,6 +64,38 @@ test "a slip is explained beside its field, keeps what was typed, and changes no
   expect tab.texts(css("tbody tr:last-child td"))[4..6] == ["3,000 kg/ha", "0.50 g"]
 }
 
+test "a name with a hidden character is refused, and one in any script is accepted" {
+  set_time_limit(120s)
+  tab = open_with(inbred_line(1))
+  if each(true, false) {
+    begin_tree(tab, "Adepa", "Sika", "Kete")
+  } else {
+    for step in ["Trees", "Change S1", "Correct"] { tab.click(step) }
+  }
+
+  before = tab.stored(:local, "cocoa-crossing")
+  for name in [
+    "A\u{7f}B",
+    "A\u{85}B",
+    "A\u{2028}B",
+    "Sika\u{200b}",
+    "\u{200b}",
+    "Si\u{ad}ka",
+    "Adepa\u{202e}",
+  ] {
+    tab.type("Name", name)
+    tab.click("Save")
+    expect tab.stored(:local, "cocoa-crossing") == before
+    expect tab.has_text(css("#tree-name-note.problem"), "invisible") and tab.value("Name") == name
+  }
+
+  tab.type("Name", "Ɔdɔ")
+  tab.click("Save")
+  names: List<Text> = ["Ɔdɔ", "Kɔ́kɔ̀", "T60/887", "Seedling 16", "שלום"]
+  for at in 1..names.size { correct(tab, names[at - 1], [("Name", names[at])]) }
+  expect tab.texts(css("tbody tr:last-child strong")) == ["שלום"]
+}
+
 test "cancelling changes nothing, and the next form starts empty" {
   tab = open_tab("/")
   begin_tree(tab, "Adepa", "Sika", "Kete")
