@@ -164,8 +164,9 @@ two with one id, asks for a level outside its score's scale or for the ancestry 
 founder, names a parent that the page wouldn't offer, has more than one entry for a missing parent,
 or has a plan that's overfull, repeats a cross or uses a tree that's neither standing nor retired.
 Nor is it if its records have over 16 added trees, one out of order, a parent that's wild, missing
-or not older, a name or score that the form would refuse, a correction that changes nothing, a tree
-corrected or retired twice, or under two standing. A backup gets the same checks.
+or not older, a score that the form would refuse, a name that the form has never allowed, a
+correction that changes nothing, a tree corrected or retired twice, or under two standing. A backup
+gets the same checks.
 
 The rules on names, scores, levels, two standing trees and **no planned tree going missing** are
 also checked on every change. That the page never offers such a change, or refuses it first and says
@@ -234,9 +235,16 @@ why, is only tested.
   exact half has its "½". A lower limit is still rounded down and keeps its plus, as in "12+" or
   "<1+". In words, the smallest figures are "less than 0.01%", or such as "at least 0.003%".
 - **A name's characters** are counted as a reader sees them, so a letter with its accents is one.
-  It can't have a tab, a line break or another control character. On the field sheet, a name that a
-  spreadsheet would run as a formula, such as "=A1", gets a ' before it. A sheet that isn't all
-  ASCII starts with a byte order mark, for Excel.
+  Spaces, tabs, line breaks and byte order marks at either end are dropped.
+- **The form refuses a name** with a control character, a line break, or a character that's
+  invisible or sets the direction of text. That takes in any space but the ordinary one, and the
+  joiners and selectors in some Persian words and emoji. Accents, letters such as ɛ and ɔ, and
+  right-to-left scripts are allowed. Look-alike letters from other alphabets aren't caught, so
+  "Sika" with a Cyrillic "а" is a name of its own.
+- **Work that already has such a name still opens,** and the name is shown as it was. "Correct"
+  saves that tree only under a name that's allowed.
+- **On the field sheet,** a name that a spreadsheet would run as a formula, such as "=A1", gets a '
+  before it. A sheet that isn't all ASCII starts with a byte order mark, for Excel.
 - **In the family tree,** added trees go in rows of three under the farm's four generations.
 - **A yield** may be typed as 2175 or 2,175, and a bean weight as 1.32 or 1,32. The months start
   empty, as the scores do.

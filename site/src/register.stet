@@ -80,7 +80,8 @@ pub type NameFault = empty | too_long | unprintable | reserved | taken
 
 fn are_alike(a: Str, b: Str) -> Bool { unicode.name_key(a) == unicode.name_key(b) }
 
-// What's wrong with a name, whichever trees have been added.
+// What's wrong with a name, whichever trees have been added. Saved work is held to this, so a
+// stricter rule goes in `name_fault`, or work that the page once made would no longer open.
 fn fault_in(name: Str) -> NameFault? {
   if name.is_empty() { return :empty }
   if unicode.grapheme_count(name) > longest_name { return :too_long }
@@ -89,8 +90,17 @@ fn fault_in(name: Str) -> NameFault? {
   if farm.all_ids.any(id => are_alike(name, farm.name(id))) { :taken } else { none }
 }
 
-// Why the tree with this id can't have this name.
+// Braille's blank, the stand-in for an object and music's null notehead are symbols with no ink.
+fn is_hidden(character: Char) -> Bool {
+  unicode.category(character) is :control | :format
+    or unicode.is_default_ignorable(character)
+    or (character.is_space() and character != ' ')
+    or character is '\u{2800}' | '\u{fffc}' | '\u{1d159}'
+}
+
+// Why the tree with this id can't be given this name.
 pub fn Register.name_fault(self, id: TreeId, name: Str) -> NameFault? {
+  if name.chars.any(character => is_hidden(character)) { return :unprintable }
   if @added.any(it => it.tree.id != id and are_alike(it.name, name)) { return :taken }
   fault_in(name)
 }

@@ -73,10 +73,12 @@ fn can_choose(register: Register, choice: Identity?, child: TreeId) -> Bool {
   register.still_has(parent) and register.possible_parents(child).has(parent.id)
 }
 
+const no_hidden_characters = "A name can't have a control character, a line break, or a character that's invisible or changes the direction of text. If you pasted it, type it afresh."
+
 table explain(fault: NameFault) -> Text {
   :empty       => "Give the tree a name."
   :too_long    => "A name can have {longest_name} characters at most."
-  :unprintable => "A name can't have a tab or another control character."
+  :unprintable => no_hidden_characters
   :reserved    => "A tree can't be called “unknown” or “wild”."
   :taken       => "Another tree has this name."
 }
