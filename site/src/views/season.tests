@@ -1,5 +1,6 @@
 import csv
 import test_tabs { BrowserTab, css, open_tab }
+import ../entering
 import ../reading { choose, chosen_pair, mark_in, totals }
 import ../register { Register }
 import ../samples
@@ -276,4 +277,30 @@ test "the field sheet spells any name in full, and doesn't let one run as a form
   tab.click("Plan for this season")
   expect reading.sheet_rows(tab)[0][..2] == ["Dua", cell]
   expect tab.downloads()[0].body.starts_with("\u{feff}") == is_marked
+}
+
+test "the field sheet marks seedling codes in both parents' columns, and nowhere else" {
+  set_time_limit(120s)
+  var register = Register()
+  samples.add_seedling(edit register, "007", "Sika", "Kete")
+  samples.add_seedling(edit register, "3-4", "Nsaa", "Bese")
+  samples.add_seedling(edit register, "MAR12", "Nsaa", "Dua")
+  tab = reading.open_with(register)
+  for (first, second) in [("Sankofa", "007"), ("Akoma", "3-4"), ("Fofo", "MAR12")] {
+    entering.plan_by_name(tab, first, second)
+  }
+
+  expect reading.sheet_rows(tab) == [
+    ["Sankofa", "'007", "May, June, July and August", "12.5% related", ""],
+    ["Akoma", "'3-4", "April, May, June, July and August", "9.38% related", ""],
+    ["Fofo", "'MAR12", "April, May, June, July and August", "7.81% related", ""],
+    ["Average of the plan", "", "", "9.9% related", ""],
+  ]
+
+  tab.click("Use clause C")
+  entering.plan_by_name(tab, "3-4", "MAR12")
+  for step in ["Trees", "Change 007", "Retire"] { tab.click(step) }
+  rows = reading.sheet_rows(tab)
+  expect rows[3][..2] == ["'3-4", "'MAR12"] and rows[0][4] == "007 is retired"
+  expect listed(tab) == ["Sankofa × 007", "Akoma × 3-4", "Fofo × MAR12", "3-4 × MAR12"]
 }
