@@ -243,8 +243,10 @@ why, is only tested.
   "Sika" with a Cyrillic "а" is a name of its own.
 - **Work that already has such a name still opens,** and the name is shown as it was. "Correct"
   saves that tree only under a name that's allowed.
-- **On the field sheet,** a name that a spreadsheet would run as a formula, such as "=A1", gets a '
-  before it. A sheet that isn't all ASCII starts with a byte order mark, for Excel.
+- **On the field sheet,** every name with a digit from 0 to 9 gets a ' before it in both parents'
+  columns, so that a spreadsheet doesn't read 007, 3-4 or MAR12 as a number or a date. So do "true"
+  and "false", and a name that would run as a formula, such as "=A1". A sheet that isn't all ASCII
+  starts with a byte order mark, for Excel.
 - **In the family tree,** added trees go in rows of three under the farm's four generations.
 - **A yield** may be typed as 2175 or 2,175, and a bean weight as 1.32 or 1,32. The months start
   empty, as the scores do.

@@ -7,12 +7,12 @@ import ./rules/tree { shared_months }
 import ./wording
 
 pub fn as_csv(register: Register, crosses: [Cross]) -> Text {
-  var sheet = csv.Writer.for_people(',')
+  var sheet = csv.Writer.for_people(',', [:codes, :codes])
   sheet.write_row(["Parent", "Other parent", "Pollinate in", "Relatedness", "Concerns"])
   for cross in crosses {
     (first, second) = (cross.pair.first, cross.pair.second)
-    sheet.write_cell(register.name(first.id))
-    sheet.write_cell(register.name(second.id))
+    sheet.write_cell(as_code(register.name(first.id)))
+    sheet.write_cell(as_code(register.name(second.id)))
     sheet.write_cell(wording.listed(shared_months(first, second).map(month => Text(month.label))))
     sheet.write_cell(wording.how_related(cross.relatedness))
     sheet.write_cell(wording.concerns(register, cross).join(". "))
@@ -27,4 +27,10 @@ pub fn as_csv(register: Register, crosses: [Cross]) -> Text {
   // Without a byte order mark, Excel garbles letters such as ɛ and ɔ in a name.
   text = sheet.take_text()
   if text.bytes.any(byte => byte > 127) { "\u{feff}{text}" } else { text }
+}
+
+// A column of codes marks every name with a digit, except a plain number of up to 11 digits.
+fn as_code(name: Str) -> Text {
+  is_left_bare = name.size <= 11 and name.parse_digits(10) is some(number) and "{number}" == name
+  if is_left_bare { "'{name}" } else { name }
 }

@@ -177,8 +177,11 @@ fn Expected.name_of(self, a: TreeId, b: TreeId) -> Text {
   "{@family.names[a]} × {@family.names[b]}"
 }
 
-fn Expected.tree_named(self, name: Str) -> Tree {
-  @family.trees.first_where(it => @family.names[it.id] == name) else panic("it's on record")
+// The field sheet puts a ' before every name with a digit.
+fn Expected.tree_in_cell(self, cell: Str) -> Tree {
+  mark = if cell.bytes.any(byte => byte.is_digit()) { "'" } else { "" }
+  @family.trees.first_where(it => "{mark}{@family.names[it.id]}" == cell)
+    else panic("it's on record")
 }
 
 // Fills the plan with suggestions, and then reads the list, its summary and the field sheet.
@@ -203,9 +206,9 @@ fn expect_season(tab: BrowserTab, expected: Expected, work: Workspace) {
   tab.click("Field sheet")
   rows = csv.rows(tab.downloads()[0].text(), ',')
   sheet = rows[1..rows.size - 1]
-  pairs = sheet.map(row => (expected.tree_named(row[0]), expected.tree_named(row[1])))
+  pairs = sheet.map(row => (expected.tree_in_cell(row[0]), expected.tree_in_cell(row[1])))
   expect_summary(tab, expected.family, pairs, rows[rows.size - 1])
-  expect sheet.map(row => "{row[0]} × {row[1]}") == listed
+  expect pairs.map(((a, b)) => expected.name_of(a.id, b.id)) == listed
   for at, row in sheet {
     (a, b) = pairs[at]
     expect mark_in(tab, ".planned-cross:nth-child({at + 1})") == expected.mark(a, b)

@@ -262,11 +262,17 @@ test "close kin alone turn the count amber" {
   expect tab.texts(css(".count.warning")) == ["2/5"]
 }
 
-test "the field sheet spells any name in full, and doesn't let one run as a formula" {
+test "the field sheet spells any name in full, and doesn't let a spreadsheet run or convert one" {
   (name, cell, is_marked) = each(
-    (`T85/799, "B"*`, `T85/799, "B"*`, false),
+    (`T85/799, "B"*`, `'T85/799, "B"*`, false),
     ("Ɔdɛɛfo", "Ɔdɛɛfo", true),
     ("=A1", "'=A1", false),
+    ("=A", "'=A", false),
+    ("12", "'12", false),
+    ("0", "'0", false),
+    ("12345678901", "'12345678901", false),
+    ("123456789012", "'123456789012", false),
+    ("True", "'True", false),
   )
 
   var register = Register()
