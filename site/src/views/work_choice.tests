@@ -90,6 +90,19 @@ test "what another tab saves while the question is open isn't erased by an answe
   expect work_in(first) == "BD on, 1 of 16 added, 5/5" and work_in(second) == work_in(first)
 }
 
+test "undoing a tab's only unsaved change asks too, and the change can still be redone" {
+  set_time_limit(120s)
+  (first, second) = (open_tab("/"), open_tab("/"))
+  first.click("Use clause A")
+  fail_to_save(first)
+  second.click("Use clause B")
+  first.click("Undo")
+  expect is_asking(first)
+  for step in ["Decide later", "Redo", "Decide later"] { first.click(step) }
+  expect work_in(first) == "BC on, 0 of 16 added, 0/5"
+  expect work_in(second) == "CD on, 0 of 16 added, 0/5"
+}
+
 test "saved work that can't be read is kept too, and offered as a download" {
   tab = open_tab("/")
   fail_to_save(tab)
@@ -152,9 +165,7 @@ test "whichever saves fail, a tab saves over work that it hasn't shown only when
     is_behind = it.has_unsaved and before != it.began_on
     it.tab.set_storage_full(is_full)
     change_at_random(edit rng, it.tab)
-
-    // There's nothing to choose between if the change has made this tab's work the same as that.
-    if is_behind and (is_asking(it.tab) or shown(it.tab) != before) {
+    if is_behind {
       questions += 1
       expect saved(it.tab) == before and is_asking(it.tab)
       answer = ["Decide later", "Keep the saved work", "Keep this tab's work"][rng.below(3)]
