@@ -19,7 +19,10 @@ live store = storage.slot(
   on.outside_change: forget_history(),
 )
 
-pub live work = @store.value
+// This tab's work, while saving it would erase what another tab has saved.
+var held_back: Workspace? = none
+
+pub live work = @held_back else @store.value
 pub live is_unreadable = @store.is_unreadable
 pub live rules = @work.rules
 pub live register = @work.register
@@ -97,18 +100,18 @@ pub fn are_as_shown(ids: [TreeId]) -> Bool {
 // The saved text that this tab's work is meant to replace.
 var replaceable: Text? = none
 
-// Another tab's saved text, while the breeder is being asked whether to keep that or this tab's
-// work.
+// Another tab's saved text, while the breeder is asked whether to keep that or this tab's work.
 pub data Clash { saved_text: Text, is_repeat: Bool = false }
 
 pub var clash: Clash? = none
 
-// Unlike the slot's `set`, its `change` goes on failing rather than erase what this tab has missed.
 fn save(changed: Workspace) {
-  if not @store.has_failed { @replaceable = saved_text() }
-  @store.change(it => it = copy changed)
-  if @store.has_failed and @clash is none and saved_text() is some(text) and text != @replaceable {
-    @clash = Clash { saved_text: text }
+  if not @store.has_failed and @held_back is none { @replaceable = saved_text() }
+  if saved_text() is some(text) and text != @replaceable {
+    @held_back = changed
+    if @clash is none { @clash = Clash { saved_text: text } }
+  } else {
+    replace_saved(changed)
   }
 }
 
@@ -116,24 +119,27 @@ pub fn leave_clash() { @clash = none }
 
 // If another tab has saved again meanwhile, the answer wasn't about that work.
 pub fn keep_own_work() {
-  asked = @clash.take() else return
+  asked = @clash else return
   if saved_text() is some(text) and text != asked.saved_text {
     @clash = Clash { saved_text: text, is_repeat: true }
-    return
+  } else {
+    replace_saved(copy @work)
   }
-
-  @replaceable = saved_text()
-  @store.set(@work)
 }
 
 // The slot only follows other tabs again after a save, so what's saved is written back as it is.
 // Work that can't be read can't be written back, and it takes a reload to offer that as a download.
 pub fn keep_saved_work() {
-  @clash = none
   saved = Workspace.read(saved_text() else "") else return Nav.reload()
   forget_history()
+  replace_saved(saved)
+}
+
+fn replace_saved(kept: Workspace) {
   @replaceable = saved_text()
-  @store.set(saved)
+  @store.set(kept)
+  @held_back = none
+  @clash = none
 }
 
 fn saved_text() -> Text? { Storage.get(:local, storage_key) }
