@@ -41,8 +41,8 @@ whose pages are experimental.
   backup" asks, and then replaces all the work as one step to undo. Any other file is refused.
 
 Your work is saved in the browser, and the last 1,000 changes can be undone until the page is closed
-or reloaded, or another tab changes it. If two tabs change one clause at once, the later change wins.
-If saved work can't be read, the page says so and offers its text as a download.
+or reloaded, or another tab changes it. If two tabs change one clause at once, the later change
+wins. If saved work can't be read, the page says so and offers its text as a download.
 
 If a save fails, the tab says so, keeps its changes and tries again at the next one. If another tab
 has saved meanwhile, it first asks which work to keep. Nothing is merged, and the work that isn't
@@ -110,8 +110,8 @@ wording.stet, wording_laws.stet and backup.stet.
 
 **A named parent counts, and so does an added tree.** The family tree is the farm's records and the
 added trees, with just the named parents filled in, so the rules above hold for added trees too.
-A missing parent has one entry at most, and naming or forgetting one changes no other. The missing parents that are listed for a pair are
-just those in its two lines.
+A missing parent has one entry at most, and naming or forgetting one changes no other. The missing
+parents that are listed for a pair are just those in its two lines.
 
 **The season's list has every planned cross,** in order, judged by the clauses and parents as they
 are now, and by any correction to a farm tree. That the list and its summary use an added tree's own
@@ -126,9 +126,9 @@ founder: unless both of its parents are known, all its crosses are flagged. Ther
 at most.
 
 **A tree is saved only with the parents that were chosen.** Each is unknown, the chosen farm tree,
-or an added tree with just the name, parents and figures that it had when it was chosen. That the
-form notes your choice rightly, compares the parent's ancestors too, and accepts a parent that
-hasn't changed, is only tested.
+or an added tree with just the name, parents and figures that it had when it was chosen. This rests
+on a check that runs at every save. That the form notes your choice rightly, says why it refuses,
+compares the parent's ancestors too, and accepts a parent that hasn't changed, is only tested.
 
 **A retired tree is never suggested,** or put in the chosen pair.
 
@@ -188,6 +188,8 @@ why, is only tested.
 - That a failed save never costs you another tab's work unless you agree. views/work_choice.tests
   has three tabs make drawn changes while saves fail. A claim in app.stet only shows that nothing is
   saved except by a change or by an answer to the question.
+- Which characters a name may have, which names the field sheet marks, that an unknown field is
+  noticed at any depth, and that work from earlier versions of the page still opens.
 - How the summary's means are rounded and written. They're compared with the plain version for
   generated plans of up to 12 crosses.
 - That the standing trees are all those that aren't retired, with their corrected figures.

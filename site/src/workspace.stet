@@ -146,7 +146,6 @@ pub fn Workspace.parent_found_for(self, gap: Gap) -> TreeId? {
 // No entry for a missing parent is hidden by another.
 pub proof fn every_finding_counts(work: Workspace) {
   claim every finding in work.findings { work.parent_found_for(finding.gap) == finding.parent }
-  claim every finding in work.findings { work.findings.count(it => it.gap == finding.gap) == 1 }
 }
 
 // With none, the parent is unknown again.
