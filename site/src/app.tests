@@ -1,6 +1,7 @@
 import test_tabs { css, open_tab, wait }
-import ./reading { choose, grid_row, open_with, totals }
+import ./reading { choose, grid_row, totals }
 import ./samples
+import ./storing { open_with }
 
 with test_tabs
 

@@ -1,6 +1,7 @@
 import random
 import ./random_work { random_work }
 import ./register { Register }
+import ./samples { work_in_backup }
 
 // A backup as the page first wrote them, which has to go on opening.
 const sample = """
@@ -53,6 +54,5 @@ test "a damaged backup opens only as work that would load if it were saved" (see
   digits = List.filled_by(text.size, at => at).filter(at => text[at].is_digit())
   at = digits[rng.below(digits.size)]
   damaged = "{text[..at]}{digit % 10}{text[at + 1..]}"
-  as_saved = damaged[`{"cocoa_crossing_backup":`.size..damaged.size - 1]
-  expect read(damaged) == json.try_decode<Workspace>(as_saved)
+  expect read(damaged) == json.try_decode<Workspace>(work_in_backup(damaged))
 }

@@ -1,11 +1,7 @@
 // Reads back what the page shows.
 import csv
-import json
-import test_tabs { BrowserTab, css, open_tab }
+import test_tabs { BrowserTab, css }
 import ./farm
-import ./presets
-import ./register { Register }
-import ./samples
 
 pub fn totals(tab: BrowserTab) -> Text { tab.texts(css(".totals")).join("") }
 
@@ -34,14 +30,6 @@ pub fn choose(tab: BrowserTab, first: Str, second: Str) {
 pub fn mark_in(tab: BrowserTab, place: Str) -> Text {
   flag = if tab.count(css("{place} .mark.flagged")) > 0 { "!" } else { "" }
   tab.texts(css("{place} .mark")).map(it => square(it)).join("") + flag
-}
-
-// Opens a page that has the first clauses, and these records.
-pub fn open_with(register: Register) -> BrowserTab {
-  work = samples.work_with(register, presets.Goal.hardy_and_heavy.clauses())
-  tab = open_tab("/")
-  tab.store(:local, "cocoa-crossing", json.encode(work))
-  tab
 }
 
 // Picks a pair by name, and gives its square of relatedness, its verdict and its figure.

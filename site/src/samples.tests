@@ -1,4 +1,4 @@
-// Short ways for tests to name the farm's trees, and to add others.
+// Short ways for tests to name the farm's trees, to add others, and to make saved text.
 import ./farm
 import ./register { Added, Register }
 import ./rules/clause { Clause, Pair }
@@ -69,3 +69,6 @@ pub fn long_names(letter: Str) -> Register {
 
   register
 }
+
+// The text that the browser would have saved for the work in this backup.
+pub fn work_in_backup(file: Str) -> Text { file[`{"cocoa_crossing_backup":`.size..file.size - 1] }

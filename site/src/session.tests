@@ -7,26 +7,23 @@ import ./random_work { random_work }
 import ./reading { totals }
 import ./samples { pair_of }
 import ./farm
+import ./storing { reload_with, saved, store_text, store_work, text_in_storage }
 
 with test_tabs
 
-fn saved(tab: BrowserTab) -> Workspace {
-  json.decode<Workspace>(tab.stored(:local, "cocoa-crossing") else panic("some work is saved"))
-}
-
 // Another tab plans a cross and names a parent, and this one hasn't yet been told.
-fn save_unheard(tab: BrowserTab) -> Workspace {
+fn plan_and_name_elsewhere(tab: BrowserTab) -> Workspace {
   var theirs = saved(tab)
   theirs.plan.add(pair_of("Bese", "Kete"))
   theirs.record_parent(Gap { tree: farm.id_of("Wawa"), role: :father }, farm.id_of("Fofo"))
-  tab.store(:local, "cocoa-crossing", json.encode(theirs), is_heard: false)
+  store_work(tab, theirs, is_heard: false)
   theirs
 }
 
 test "a change keeps what another tab has saved, even before this one hears of it" {
   tab = open_tab("/")
   tab.click("Use clause D")
-  var expected = save_unheard(tab)
+  var expected = plan_and_name_elsewhere(tab)
   expected.remove_rule(0)
   tab.click("Remove clause A")
   expect saved(tab) == expected
@@ -49,7 +46,7 @@ test "no control erases work that this tab hasn't heard of, and nor does undoing
     tab.click(step)
   }
 
-  theirs = save_unheard(tab)
+  theirs = plan_and_name_elsewhere(tab)
   if choice.is_empty() { tab.click(control) } else { tab.type(control, choice) }
   expect saved(tab).plan.has(pair_of("Bese", "Kete"))
   expect saved(tab).findings.has(theirs.findings[0])
@@ -80,7 +77,7 @@ test "undoing a drag doesn't erase what another tab saved in the middle of it" {
   length = tab.bounding_box(slider).width
   tab.point_at(slider, length - 8.0, 8.0)
   tab.pointer_down()
-  theirs = save_unheard(tab)
+  theirs = plan_and_name_elsewhere(tab)
   tab.point_at(slider, 8.0, 8.0)
   tab.pointer_up()
   expect saved(tab).rules[1].clause == :flower_together(1)
@@ -88,30 +85,32 @@ test "undoing a drag doesn't erase what another tab saved in the middle of it" {
   expect saved(tab) == theirs and tab.is_disabled("Undo")
 }
 
+// Where unread text is put when a save replaces it.
+const unread_key = "{storing.storage_key}.unread"
+
 // Damages the work that's saved, reloads, and returns the damaged text.
 fn cut_saved_text(tab: BrowserTab) -> Text {
   tab.click("Use clause D")
-  text = tab.stored(:local, "cocoa-crossing") else panic("some work is saved")
-  tab.store(:local, "cocoa-crossing", text[..text.size - 3], is_heard: false)
-  tab.reload()
+  text = text_in_storage(tab)
+  reload_with(tab, text[..text.size - 3])
   text[..text.size - 3]
 }
 
 test "saved text that can't be read is offered as a download, just as it is" {
   tab = open_tab("/")
-  tab.store(:local, "cocoa-crossing.unread", "what was unread some other time")
+  tab.store(:local, unread_key, "what was unread some other time")
   cut = cut_saved_text(tab)
   expect tab.has_text(css(".alert"), "Your saved work couldn't be read")
   tab.press_in("Download the unread text", "enter")
   expect tab.downloads().map(it => it.text()) == [cut]
-  expect tab.stored(:local, "cocoa-crossing") == cut
+  expect text_in_storage(tab) == cut
 }
 
 test "the download is still the unread text if another tab has just saved over it" {
   tab = open_tab("/")
   cut = cut_saved_text(tab)
-  tab.store(:local, "cocoa-crossing.unread", cut, is_heard: false)
-  tab.store(:local, "cocoa-crossing", json.encode(Workspace.starting_with([])), is_heard: false)
+  tab.store(:local, unread_key, cut, is_heard: false)
+  store_work(tab, Workspace.starting_with([]), is_heard: false)
   tab.click("Download the unread text")
   expect tab.downloads().map(it => it.text()) == [cut]
 }
@@ -132,12 +131,12 @@ test "a field that the page doesn't know makes work unreadable, at any depth" {
     }
 
     damaged = sound[..at + 1] + extra + sound[at + 1..]
-    tab.store(:local, "cocoa-crossing", damaged)
+    store_text(tab, damaged)
     expect tab.is_visible(css(".unread"))
     expect backup.read("\{\"cocoa_crossing_backup\":{damaged}}") is none
   }
 
-  tab.store(:local, "cocoa-crossing", sound)
+  store_text(tab, sound)
   expect not tab.is_visible(css(".unread"))
 }
 
@@ -154,8 +153,7 @@ const earlier_work = """
 
 test "work that an earlier page saved opens as it was" {
   tab = open_tab("/")
-  tab.store(:local, "cocoa-crossing", earlier_work, is_heard: false)
-  tab.reload()
+  reload_with(tab, earlier_work)
   expect totals(tab) == "16 permitted 5 unsure 99 ruled out" and not tab.is_checked("Use clause D")
   expect tab.texts(css(".count")) == ["1/5"] and tab.is_visible("Drop from this season")
   expect not tab.is_visible(css(".unread"))

@@ -1,11 +1,11 @@
-import json
 import test_tabs { BrowserTab, css, open_tab }
 import ../entering { add_tree, correct }
 import ../farm
 import ../lineage { Gap }
 import ../presets
 import ../reading { choose, mark_in, sheet_rows, totals }
-import ../samples
+import ../samples { work_in_backup }
+import ../storing { reload_with, store_work }
 import ../workspace { Workspace }
 
 with test_tabs
@@ -115,7 +115,7 @@ test "a file that isn't a sound backup is refused, and changes nothing" {
 test "a backup has the newest work, even if it's another tab's or couldn't be saved" {
   tab = open_tab("/")
   theirs = Workspace.starting_with([:flower_together(1)])
-  tab.store(:local, "cocoa-crossing", json.encode(theirs), is_heard: false)
+  store_work(tab, theirs, is_heard: false)
   expect backup.read(download(tab, "Save a backup")) == theirs
   tab.set_storage_full(true)
   tab.click("Remove clause A")
@@ -205,14 +205,6 @@ fn edited_backup(part: Str, replacement: Str) -> Text {
   text.replace(part, replacement)
 }
 
-// Reloads with the work from a backup as the browser's saved text, and returns that text.
-fn reload_with(tab: BrowserTab, file: Str) -> Text {
-  text = file[`{"cocoa_crossing_backup":`.size..file.size - 1]
-  tab.store(:local, "cocoa-crossing", text, is_heard: false)
-  tab.reload()
-  text
-}
-
 test "damaged work is refused as a backup, and offered as a download if it's what was saved" {
   set_time_limit(120s)
   (part, replacement) = each(
@@ -228,7 +220,8 @@ test "damaged work is refused as a backup, and offered as a download if it's wha
   choose_file(tab, file)
   is_refused = tab.is_visible(css(".toast")) and not tab.is_visible(css("dialog"))
   expect totals(tab) == at_first and tab.stored_keys(:local).is_empty()
-  text = reload_with(tab, file)
+  text = work_in_backup(file)
+  reload_with(tab, text)
   expect (is_refused, tab.is_visible(css(".unread"))) == (true, true)
   expect download(tab, "Download the unread text") == text
 }
@@ -250,7 +243,7 @@ test "work opens with a level at the end of its scale, or one tree as both paren
   choose_file(tab, file)
   tab.click("Replace")
   expect download(tab, "Save a backup") == file
-  _ = reload_with(tab, file)
+  reload_with(tab, work_in_backup(file))
   expect not tab.is_visible(css(".unread")) and download(tab, "Save a backup") == file
 }
 
@@ -270,7 +263,7 @@ test "work with a name that's now refused still opens, and the tree can be renam
     choose_file(tab, backup_with_hidden_space)
     tab.click("Replace")
   } else {
-    _ = reload_with(tab, backup_with_hidden_space)
+    reload_with(tab, work_in_backup(backup_with_hidden_space))
   }
 
   tab.click("Trees")

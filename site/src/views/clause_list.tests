@@ -1,7 +1,7 @@
-import json
 import test_tabs { BrowserTab, css, open_tab }
 import ../reading { totals }
 import ../rules/clause { Clause }
+import ../storing { store_text, store_work, text_in_storage }
 import ../workspace { Workspace }
 
 with test_tabs
@@ -85,9 +85,9 @@ test "the page goes on working when nothing can be saved" {
 test "saved clauses that name a tree which doesn't exist aren't loaded" {
   tab = open_tab("/")
   saved = `{"rules":[{"id":0,"clause":{"both_parents":[{"free_of":6}]}}]}`
-  tab.store(:local, "cocoa-crossing", saved)
+  store_text(tab, saved)
   expect tab.texts(css(".sentence")) == ["Both parents have no Criollo ancestry."]
-  tab.store(:local, "cocoa-crossing", saved.replace("6", "600"))
+  store_text(tab, saved.replace("6", "600"))
   tab.reload()
   expect totals(tab) == at_first
   expect tab.has_text(css(".alert"), "Your saved work couldn't be read")
@@ -98,7 +98,7 @@ test "saved clauses that name a tree which doesn't exist aren't loaded" {
 test "clauses can be added until the alphabet runs out" {
   tab = open_tab("/")
   all_but_one = Workspace.starting_with(List.filled(25, Clause.flower_together(1)))
-  tab.store(:local, "cocoa-crossing", json.encode(all_but_one))
+  store_work(tab, all_but_one)
   add(tab, "The pair's flowering")
   expect tab.is_visible("Remove clause Z") and tab.is_disabled("Every letter is taken")
 }
@@ -177,23 +177,23 @@ test "starting from a list asks before it replaces the breeder's own clauses" {
 test "Escape at the question leaves the work, its history and the open editor" {
   tab = open_tab("/")
   for step in ["Use clause D", "Use clause A", "Undo", "Edit clause C"] { tab.click(step) }
-  before = (tab.screen(), tab.stored(:local, "cocoa-crossing"))
+  before = (tab.screen(), text_in_storage(tab))
   _ = start_from(tab, "Replanting")
   expect question(tab) == "Replace 4 clauses?"
   tab.press("escape")
-  expect (tab.screen(), tab.stored(:local, "cocoa-crossing")) == before
+  expect (tab.screen(), text_in_storage(tab)) == before
   expect tab.is_focused("Start from")
 }
 
 test "the question is about the newest clauses, even those of a tab that this one hasn't heard" {
   tab = open_tab("/")
   var theirs = Workspace.starting_with([:flower_together(1)])
-  tab.store(:local, "cocoa-crossing", json.encode(theirs), is_heard: false)
+  store_work(tab, theirs, is_heard: false)
   _ = start_from(tab, "Blank")
   expect question(tab) == "Replace 1 clause?"
 
   theirs.add_rule(:related_at_most(1))
-  tab.store(:local, "cocoa-crossing", json.encode(theirs), is_heard: false)
+  store_work(tab, theirs, is_heard: false)
   tab.click("Replace")
   expect question(tab) == "Replace 2 clauses?" and tab.count(css(".clause")) == 2
   tab.click("Replace")

@@ -1,7 +1,7 @@
 import test_tabs { BrowserTab, css, open_tab }
-import ../reading { open_with }
 import ../register { Register }
 import ../samples { add_seedling, inbred_line }
+import ../storing { open_with }
 
 with test_tabs
 

@@ -1,6 +1,7 @@
 import test_tabs { css }
-import ../reading { open_with }
+import ../reading { chosen_pair }
 import ../samples { inbred_line, long_names }
+import ../storing { open_with }
 
 with test_tabs
 
@@ -37,5 +38,5 @@ test "the arrow keys keep the chosen square clear of the names, as the grid scro
       .overlaps(tab.bounding_box(css("tbody th.chosen")))
   }
 
-  expect reading.chosen_pair(tab) == "Denkyem × S4"
+  expect chosen_pair(tab) == "Denkyem × S4"
 }

@@ -1,7 +1,8 @@
 import test_tabs { css, open_tab, role }
-import ../reading { look_up, open_with, totals }
+import ../reading { look_up, totals }
 import ../register { Register }
 import ../samples { add_seedling, inbred_line }
+import ../storing { open_with }
 
 with test_tabs
 

@@ -1,14 +1,13 @@
 // A removed tree's id goes to the next one that's added, and so may its name. Here every tree has a
 // yield of its own, which tells which it really is.
-import json
 import random { Rng }
 import test_tabs { BrowserTab, css }
 import ../entering { begin_tree, plan_by_name, type_seedling }
-import ../reading { open_with }
 import ../register { Added, Register }
 import ../rules/pedigree { Parent }
 import ../rules/tree { Level, Tree }
 import ../samples
+import ../storing { open_with, saved, store_work }
 import ../workspace { Workspace }
 
 with test_tabs
@@ -41,10 +40,6 @@ fn replace_at_random(edit rng: Rng, take register: Register) -> Register {
   register
 }
 
-fn saved(tab: BrowserTab) -> Workspace {
-  json.decode<Workspace>(tab.stored(:local, "cocoa-crossing") else panic("some work is saved"))
-}
-
 fn yield_of(register: Register, parent: Parent) -> Level? {
   if parent is :tree(id) { register.tree(id)?.harvest } else { none }
 }
@@ -69,7 +64,7 @@ test "whatever another tab removes and adds, a tree is saved just when its chose
   }
 
   theirs = samples.work_with(replace_at_random(edit rng, first_trees()))
-  tab.store(:local, "cocoa-crossing", json.encode(theirs), is_heard: seed % 2 == 0)
+  store_work(tab, theirs, is_heard: seed % 2 == 0)
   tab.click("Save")
 
   remaining = theirs.register.trees().map(it => it.harvest)
@@ -99,7 +94,7 @@ test "no button acts on a tree that has only just taken the place of the one tha
   var theirs = saved(tab)
   theirs.register.remove(33)
   add_with_yield(edit theirs.register, each("Boa", "Other"), 2001)
-  tab.store(:local, "cocoa-crossing", json.encode(theirs), is_heard: false)
+  store_work(tab, theirs, is_heard: false)
   for step in steps { tab.click(step) }
   expect saved(tab) == theirs
 }

@@ -1,7 +1,6 @@
 // Reads back every view of some work, and compares it with the plain version of the rules. Each
 // view finds its own way to the clauses and the named parents, so any one could fall behind.
 import csv
-import json
 import random
 import test_tabs { BrowserTab, css, open_tab }
 import ../farm
@@ -14,6 +13,7 @@ import ../rules/pedigree { Role, TreeId }
 import ../rules/tree { Tree }
 import ../rules/verdict { Rule, Verdict }
 import ../samples { pair_of }
+import ../storing { store_work }
 import ../workspace { Workspace }
 
 with test_tabs
@@ -85,7 +85,7 @@ fn Expected.count(self, is_counted: fn(Verdict) -> Bool) -> Int {
 
 fn expect_views_of(work: Workspace, chosen: Pair) {
   tab = open_tab("/")
-  tab.store(:local, "cocoa-crossing", json.encode(work))
+  store_work(tab, work)
   expected = Expected { family: Family.of(work), rules: work.rules }
   tab.click(css("#cell-{chosen.first.id}-{chosen.second.id}"))
 

@@ -4,6 +4,7 @@ import ../entering
 import ../reading { choose, chosen_pair, mark_in, totals }
 import ../register { Register }
 import ../samples
+import ../storing { open_with }
 
 with test_tabs
 
@@ -277,7 +278,7 @@ test "the field sheet spells any name in full, and doesn't let a spreadsheet run
 
   var register = Register()
   samples.add_seedling(edit register, name, "Sika", "Kete")
-  tab = reading.open_with(register)
+  tab = open_with(register)
   tab.type("First parent", name)
   tab.click("Use clause C")
   tab.click("Plan for this season")
@@ -291,7 +292,7 @@ test "the field sheet marks seedling codes in both parents' columns, and nowhere
   samples.add_seedling(edit register, "007", "Sika", "Kete")
   samples.add_seedling(edit register, "3-4", "Nsaa", "Bese")
   samples.add_seedling(edit register, "MAR12", "Nsaa", "Dua")
-  tab = reading.open_with(register)
+  tab = open_with(register)
   for (first, second) in [("Sankofa", "007"), ("Akoma", "3-4"), ("Fofo", "MAR12")] {
     entering.plan_by_name(tab, first, second)
   }

@@ -1,10 +1,11 @@
 import json
 import test_tabs { BrowserTab, css, open_tab }
 import ../entering { add_tree, begin_tree, correct, plan_by_name, type_seedling }
-import ../reading { look_up, open_with, sheet_rows, totals }
+import ../reading { look_up, sheet_rows, totals }
 import ../register { Register }
 import ../samples { inbred_line }
 import ../farm
+import ../storing { open_with, store_text, store_work, text_in_storage }
 
 with test_tabs
 
@@ -73,7 +74,7 @@ test "a name with a hidden character is refused, and one in any script is accept
     for step in ["Trees", "Change S1", "Correct"] { tab.click(step) }
   }
 
-  before = tab.stored(:local, "cocoa-crossing")
+  before = text_in_storage(tab)
   for name in [
     "A\u{7f}B",
     "A\u{85}B",
@@ -85,7 +86,7 @@ test "a name with a hidden character is refused, and one in any script is accept
   ] {
     tab.type("Name", name)
     tab.click("Save")
-    expect tab.stored(:local, "cocoa-crossing") == before
+    expect text_in_storage(tab) == before
     expect tab.has_text(css("#tree-name-note.problem"), "invisible") and tab.value("Name") == name
   }
 
@@ -118,12 +119,6 @@ test "after the sixteenth tree, the page says why there can't be another" {
   expect tab.is_disabled("Record a seedling of Fofo × Dua") and tab.is_visible(no_room)
 }
 
-fn save_unheard(tab: BrowserTab, register: Register) -> Text {
-  theirs = json.encode(samples.work_with(register))
-  tab.store(:local, "cocoa-crossing", theirs, is_heard: false)
-  theirs
-}
-
 test "a tree isn't added if another tab has just taken its name, its parent or the last place" {
   set_time_limit(120s)
   (count, problem) = each(
@@ -134,10 +129,11 @@ test "a tree isn't added if another tab has just taken its name, its parent or t
 
   tab = open_with(inbred_line(1))
   begin_tree(tab, "S2", "S1", "Kete")
-  theirs = save_unheard(tab, inbred_line(count))
+  theirs = samples.work_with(inbred_line(count))
+  store_work(tab, theirs, is_heard: false)
   tab.click("Save")
   expect tab.texts(css("dialog .problem, dialog .alert")) == [problem]
-  expect tab.stored(:local, "cocoa-crossing") == theirs and tab.value("Name") == "S2"
+  expect text_in_storage(tab) == json.encode(theirs) and tab.value("Name") == "S2"
 }
 
 // The first tab has Kid's form filled in, with Adepa as one parent and Dua as the other.
@@ -281,16 +277,16 @@ test "a correction isn't saved over a tree that another tab has removed or repla
   tab = open_with(inbred_line(1))
   for step in ["Trees", "Change S1", "Correct"] { tab.click(step) }
   tab.type("Flavour", "2")
-  theirs = save_unheard(tab, each(Register(), samples.long_names("W")))
+  theirs = samples.work_with(each(Register(), samples.long_names("W")))
+  store_work(tab, theirs, is_heard: false)
   tab.click("Save")
   expect tab.is_visible(out_of_date) and tab.value("Flavour") == "2"
-  expect tab.stored(:local, "cocoa-crossing") == theirs
+  expect text_in_storage(tab) == json.encode(theirs)
 }
 
 test "saved work in which a tree is its own mother isn't loaded" {
   tab = open_with(inbred_line(1))
-  saved = tab.stored(:local, "cocoa-crossing") else panic("some work is saved")
-  tab.store(:local, "cocoa-crossing", saved.replace(`{"tree":26}`, `{"tree":32}`))
+  store_text(tab, text_in_storage(tab).replace(`{"tree":26}`, `{"tree":32}`))
   tab.reload()
   expect tab.has_text(css(".alert"), "Your saved work couldn't be read") and totals(tab) == at_first
 }
@@ -311,8 +307,7 @@ test "three tabs have forms open at once, and each one's entry is kept" {
 test "a tree with the highest id that can be saved still works, and leaves no room" {
   set_time_limit(120s)
   tab = open_with(inbred_line(1))
-  saved = tab.stored(:local, "cocoa-crossing") else panic("some work is saved")
-  tab.store(:local, "cocoa-crossing", saved.replace(`"id":32`, "\"id\":{1 << 56}"))
+  store_text(tab, text_in_storage(tab).replace(`"id":32`, "\"id\":{1 << 56}"))
   correct(tab, "S1", [("Name", "Adepa")])
   expect tab.is_disabled("Add a tree")
   expect look_up(tab, "Sankofa", "Adepa") == "12½ Permitted: 12.5% related."

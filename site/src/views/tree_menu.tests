@@ -1,11 +1,10 @@
-import json
 import test_tabs { BrowserTab, css, open_tab }
 import ../entering { add_tree, plan_by_name }
 import ../farm
-import ../reading { chosen_pair, look_up, open_with, sheet_rows, totals }
+import ../reading { chosen_pair, look_up, sheet_rows, totals }
 import ../register { Register }
 import ../samples { inbred_line }
-import ../workspace { Workspace }
+import ../storing { open_with, saved, store_work }
 
 with test_tabs
 
@@ -80,16 +79,12 @@ test "the last two standing trees can't be retired" {
   expect tab.texts(css("tbody th")) == ["Kete", "Hene"] and chosen_pair(tab) == "Hene × Kete"
 }
 
-fn saved(tab: BrowserTab) -> Workspace {
-  json.decode<Workspace>(tab.stored(:local, "cocoa-crossing") else panic("some work is saved"))
-}
-
 test "a tree that another tab has only just retired isn't planned or suggested" {
   tab = open_with(Register())
   tab.click(css("[role=tab]:has(.count)"))
   var theirs = saved(tab)
   theirs.register.retire(farm.id_of("Fofo"))
-  tab.store(:local, "cocoa-crossing", json.encode(theirs), is_heard: false)
+  store_work(tab, theirs, is_heard: false)
   (button, count) = each(("Plan for this season", 0), ("Suggest crosses", 5))
   tab.click(button)
   expect saved(tab).plan.crosses.size == count and tab.count(css(".concern")) == 0
@@ -140,7 +135,7 @@ test "a button does nothing to the tree that another tab has put in its tree's p
   tab = open_with(inbred_line(1))
   tab.click("Trees")
   theirs = samples.work_with(each(Register(), samples.long_names("W")))
-  tab.store(:local, "cocoa-crossing", json.encode(theirs), is_heard: false)
+  store_work(tab, theirs, is_heard: false)
   tab.click("Change S1")
   tab.click(each("Remove", "Retire"))
   expect saved(tab) == theirs and not tab.is_visible("Change S1")

@@ -1,8 +1,8 @@
-import json
 import random { Rng }
 import test_tabs { BrowserTab, css, open_tab, wait }
 import ../backup
 import ../entering { add_tree }
+import ../storing { saved_if_any, store_text }
 import ../workspace { Workspace }
 
 with test_tabs
@@ -106,7 +106,7 @@ test "undoing a tab's only unsaved change asks too, and the change can still be 
 test "saved work that can't be read is kept too, and offered as a download" {
   tab = open_tab("/")
   fail_to_save(tab)
-  tab.store(:local, "cocoa-crossing", "what a later page saved")
+  store_text(tab, "what a later page saved")
   for step in ["Use clause B", "Keep the saved work", "Download the unread text"] {
     tab.click(step)
   }
@@ -122,10 +122,6 @@ test "the question fits a small phone, and a stray Enter loses nothing" {
   first.press("enter")
   expect not is_asking(first) and not first.is_checked("Use clause B")
   expect work_in(second) == theirs
-}
-
-fn saved(tab: BrowserTab) -> Workspace? {
-  json.try_decode(try tab.stored(:local, "cocoa-crossing"))
 }
 
 // It waits first, since a browser drops any download after the tenth in one burst.
@@ -161,24 +157,25 @@ test "whichever saves fail, a tab saves over work that it hasn't shown only when
   for it in tabs { it.tab.click("Edit clause B") }
   for _ in 0..30 {
     edit it = tabs[rng.below(3)]
-    (before, is_full) = (saved(it.tab), rng.below(3) == 0)
+    (before, is_full) = (saved_if_any(it.tab), rng.below(3) == 0)
     is_behind = it.has_unsaved and before != it.began_on
     it.tab.set_storage_full(is_full)
     change_at_random(edit rng, it.tab)
     if is_behind {
       questions += 1
-      expect saved(it.tab) == before and is_asking(it.tab)
+      expect saved_if_any(it.tab) == before and is_asking(it.tab)
       answer = ["Decide later", "Keep the saved work", "Keep this tab's work"][rng.below(3)]
       it.tab.click(answer)
       if answer != "Keep this tab's work" {
         it.has_unsaved = answer == "Decide later"
-        expect saved(it.tab) == before and (it.has_unsaved or shown(it.tab) == before)
+        expect saved_if_any(it.tab) == before and (it.has_unsaved or shown(it.tab) == before)
         continue
       }
     }
 
-    expect not is_asking(it.tab) and saved(it.tab) == if is_full { before } else { shown(it.tab) }
-    it.has_unsaved = shown(it.tab) != saved(it.tab)
+    expect not is_asking(it.tab)
+      and saved_if_any(it.tab) == if is_full { before } else { shown(it.tab) }
+    it.has_unsaved = shown(it.tab) != saved_if_any(it.tab)
     it.began_on = before
   }
 
