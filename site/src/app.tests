@@ -1,5 +1,6 @@
 import test_tabs { css, open_tab, wait }
-import ./reading { choose, grid_row, totals }
+import ./clicking { choose }
+import ./reading { at_first, grid_row, totals }
 import ./samples
 import ./storing { open_with }
 
@@ -27,7 +28,7 @@ const first_grid = """
 
 test "the first screen shows a verdict on every pairing" {
   tab = open_tab("/")
-  expect totals(tab) == "13 permitted 7 unsure 100 ruled out"
+  expect totals(tab) == at_first
   for row, expected in first_grid.lines() { expect grid_row(tab, row) == expected }
 
   names =

@@ -1,5 +1,5 @@
 // Fills in the form for a tree, as a breeder would.
-import test_tabs { BrowserTab, css }
+import test_tabs { BrowserTab }
 
 // Every seedling here has the same figures.
 pub fn type_seedling(tab: BrowserTab, name: Str) {
@@ -24,12 +24,6 @@ pub fn begin_tree(tab: BrowserTab, name: Str, mother: Str, father: Str) {
 pub fn add_tree(tab: BrowserTab, name: Str, mother: Str, father: Str) {
   begin_tree(tab, name, mother, father)
   tab.click("Save")
-}
-
-pub fn plan_by_name(tab: BrowserTab, first: Str, second: Str) {
-  tab.click("Crosses")
-  tab.click(css(".cell[aria-label^='{first} × {second}:']"))
-  tab.click(css(".toggle"))
 }
 
 pub fn correct(tab: BrowserTab, name: Str, entries: [(Str, Str)]) {

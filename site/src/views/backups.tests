@@ -1,37 +1,28 @@
 import test_tabs { BrowserTab, css, open_tab }
+import ../clicking {
+  choose, choose_file, download, open_season, plan_cross, sheet_rows, sheet_text,
+}
 import ../entering { add_tree, correct }
 import ../farm
 import ../lineage { Gap }
 import ../presets
-import ../reading { choose, mark_in, sheet_rows, totals }
+import ../reading { at_first, listed, mark_in, totals }
 import ../samples { work_in_backup }
 import ../storing { reload_with, store_work }
 import ../workspace { Workspace }
 
 with test_tabs
 
-const at_first = "13 permitted 7 unsure 100 ruled out"
 const in_backup = "16 permitted 5 unsure 99 ruled out"
-
-fn download(tab: BrowserTab, button: Str) -> Text {
-  tab.click(button)
-  tab.downloads()[tab.downloads().size - 1].text()
-}
 
 // Does some work in a browser of its own, and saves a backup of it.
 fn make_backup() -> Text {
   tab = open_tab("/", browser: "office")
   tab.click("Use clause D")
-  choose(tab, "Bese", "Kete")
-  tab.click("Plan for this season")
+  plan_cross(tab, "Bese", "Kete")
   tab.click("Family tree")
   tab.type("Wawa's father", "Fofo")
   download(tab, "Save a backup")
-}
-
-fn choose_file(tab: BrowserTab, contents: [u8], name: Str = "work.json") {
-  tab.add_file(name, "application/json", contents)
-  tab.type(css("input[type=file]"), name)
 }
 
 fn expect_work_of_backup(tab: BrowserTab) {
@@ -40,8 +31,8 @@ fn expect_work_of_backup(tab: BrowserTab) {
   choose(tab, "Wawa", "Kete")
   expect tab.texts(css(".kinship strong")) == ["12.5% related."]
   expect not mark_in(tab, ".ruling").ends_with("!")
-  tab.click(css("[role=tab]:has(.count)"))
-  expect tab.texts(css(".planned-cross .link")) == ["Bese × Kete"]
+  open_season(tab)
+  expect listed(tab) == ["Bese × Kete"]
   expect tab.texts(css(".count")) == ["1/5"]
 }
 
@@ -93,10 +84,9 @@ test "a file that isn't a sound backup is refused, and changes nothing" {
   set_time_limit(120s)
   file = make_backup()
   office = open_tab("/", browser: "office")
-  office.click(css("[role=tab]:has(.count)"))
   refused: List<(Text, List<u8>)> = [
     ("empty", []),
-    ("sheet", download(office, "Field sheet").into_bytes()),
+    ("sheet", sheet_text(office).into_bytes()),
     ("cut", file[..file.size - 3].bytes),
     ("sika", file.replace(`"parent":20`, `"parent":26`).into_bytes()),
     ("object", `{}`.bytes),
@@ -275,6 +265,6 @@ test "work with a name that's now refused still opens, and the tree can be renam
   tab.click("Correct")
   tab.type("Name", "Sika 2")
   tab.click("Save")
-  tab.click(css("[role=tab]:has(.count)"))
+  open_season(tab)
   expect tab.texts(css(".planned-cross :is(.link, small)")) == ["Fofo × Sika 2", "7.81% related"]
 }

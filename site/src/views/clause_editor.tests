@@ -1,7 +1,7 @@
 import random
 import test_tabs { BrowserTab, css, open_tab }
 import ../farm
-import ../reading { totals }
+import ../reading { at_first, totals }
 
 with test_tabs
 
@@ -135,7 +135,7 @@ test "a look at Either and Both doesn't lose the second half" {
   for step in ["Edit clause A", "Either", "Both", "One and the other"] { tab.click(step) }
   expect sentence(tab, 0)
     == "One parent has black pod resistance of 7 or more, and the other has yield of 1,700 kg/ha or more."
-  expect totals(tab) == "13 permitted 7 unsure 100 ruled out"
+  expect totals(tab) == at_first
 }
 
 // What the first clause asks of one tree, and of the other if it has a second half.

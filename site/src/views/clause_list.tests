@@ -1,12 +1,11 @@
 import test_tabs { BrowserTab, css, open_tab }
-import ../reading { totals }
+import ../clicking { start_from }
+import ../reading { at_first, totals }
 import ../rules/clause { Clause }
 import ../storing { store_text, store_work, text_in_storage }
 import ../workspace { Workspace }
 
 with test_tabs
-
-const at_first = "13 permitted 7 unsure 100 ruled out"
 
 fn add(tab: BrowserTab, kind: Str) {
   tab.click("Add a clause")
@@ -103,18 +102,17 @@ test "clauses can be added until the alphabet runs out" {
   expect tab.is_visible("Remove clause Z") and tab.is_disabled("Every letter is taken")
 }
 
-fn start_from(tab: BrowserTab, goal: Str) -> Text {
-  tab.click("Start from")
-  tab.click(goal)
+fn totals_from(tab: BrowserTab, goal: Str) -> Text {
+  start_from(tab, goal)
   totals(tab)
 }
 
 test "each goal replaces the clauses, in one step that can be undone" {
   tab = open_tab("/")
-  expect start_from(tab, "Fine flavour") == "7 permitted 1 unsure 112 ruled out"
-  expect start_from(tab, "Replanting") == "7 permitted 6 unsure 107 ruled out"
-  expect start_from(tab, "Wide crosses") == "15 permitted 11 unsure 94 ruled out"
-  expect start_from(tab, "Blank") == "120 permitted 0 unsure 0 ruled out"
+  expect totals_from(tab, "Fine flavour") == "7 permitted 1 unsure 112 ruled out"
+  expect totals_from(tab, "Replanting") == "7 permitted 6 unsure 107 ruled out"
+  expect totals_from(tab, "Wide crosses") == "15 permitted 11 unsure 94 ruled out"
+  expect totals_from(tab, "Blank") == "120 permitted 0 unsure 0 ruled out"
   tab.click("Undo")
   expect totals(tab) == "15 permitted 11 unsure 94 ruled out"
 }
@@ -159,11 +157,11 @@ fn question(tab: BrowserTab) -> Text { tab.texts(css("dialog h2")).join("") }
 test "starting from a list asks before it replaces the breeder's own clauses" {
   tab = open_tab("/")
   tab.click("Remove clause D")
-  expect start_from(tab, "Blank") == "16 permitted 9 unsure 95 ruled out"
+  expect totals_from(tab, "Blank") == "16 permitted 9 unsure 95 ruled out"
   expect question(tab) == "Replace 3 clauses?"
   tab.click("Cancel")
   expect totals(tab) == "16 permitted 9 unsure 95 ruled out"
-  _ = start_from(tab, "Blank")
+  start_from(tab, "Blank")
   tab.click("Replace")
   expect totals(tab) == "120 permitted 0 unsure 0 ruled out"
   tab.click("Undo")
@@ -171,14 +169,14 @@ test "starting from a list asks before it replaces the breeder's own clauses" {
 
   // An empty list has nothing to lose.
   tab.click("Redo")
-  expect start_from(tab, "Hardy and heavy") == at_first and question(tab) == ""
+  expect totals_from(tab, "Hardy and heavy") == at_first and question(tab) == ""
 }
 
 test "Escape at the question leaves the work, its history and the open editor" {
   tab = open_tab("/")
   for step in ["Use clause D", "Use clause A", "Undo", "Edit clause C"] { tab.click(step) }
   before = (tab.screen(), text_in_storage(tab))
-  _ = start_from(tab, "Replanting")
+  start_from(tab, "Replanting")
   expect question(tab) == "Replace 4 clauses?"
   tab.press("escape")
   expect (tab.screen(), text_in_storage(tab)) == before
@@ -189,7 +187,7 @@ test "the question is about the newest clauses, even those of a tab that this on
   tab = open_tab("/")
   var theirs = Workspace.starting_with([:flower_together(1)])
   store_work(tab, theirs, is_heard: false)
-  _ = start_from(tab, "Blank")
+  start_from(tab, "Blank")
   expect question(tab) == "Replace 1 clause?"
 
   theirs.add_rule(:related_at_most(1))

@@ -1,6 +1,7 @@
 import test_tabs { BrowserTab, css, open_tab }
+import ../clicking { choose }
 import ../entering
-import ../reading { choose, totals }
+import ../reading { at_first, ruling, totals }
 
 with test_tabs
 
@@ -10,8 +11,6 @@ fn look_into(first: Str, second: Str) -> BrowserTab {
   tab.click("Family tree")
   tab
 }
-
-fn ruling(tab: BrowserTab) -> Text { tab.texts(css(".ruling strong, .kinship strong")).join(": ") }
 
 test "naming a parent settles an unsure cross, one way or the other" {
   tab = look_into("Owia", "Denkyem")
@@ -27,7 +26,7 @@ test "naming a parent settles an unsure cross, one way or the other" {
 
   tab.type("Afram's father", "Unknown")
   expect ruling(tab) == "Unsure on clause C: Relatedness unknown."
-  expect totals(tab) == "13 permitted 7 unsure 100 ruled out"
+  expect totals(tab) == at_first
 }
 
 test "a parent with unknown ancestry passes the flag on" {

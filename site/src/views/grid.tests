@@ -1,4 +1,5 @@
 import test_tabs { css }
+import ../clicking { choose }
 import ../reading { chosen_pair }
 import ../samples { inbred_line, long_names }
 import ../storing { open_with }
@@ -31,7 +32,7 @@ test "the arrow keys keep the chosen square clear of the names, as the grid scro
   set_time_limit(120s)
   tab = open_with(inbred_line(16))
   tab.resize(360, 800)
-  tab.click(css("#cell-16-47"))
+  choose(tab, "Denkyem", "S16")
   for _ in 0..12 {
     tab.press("left")
     expect not tab.bounding_box(css(".cell:focus"))

@@ -1,5 +1,6 @@
 import test_tabs { BrowserTab, css, open_tab, role }
-import ../reading { chosen_pair, choose }
+import ../clicking { choose }
+import ../reading { chosen_pair }
 
 with test_tabs
 

@@ -1,5 +1,6 @@
 import test_tabs { css, open_tab, role }
-import ../reading { look_up, totals }
+import ../clicking { look_up }
+import ../reading { totals }
 import ../register { Register }
 import ../samples { add_seedling, inbred_line }
 import ../storing { open_with }

@@ -1,12 +1,13 @@
 import test_tabs { BrowserTab, css, open_tab }
-import ../entering { add_tree, correct, plan_by_name }
-import ../reading { summary_of }
+import ../clicking { choose, open_season, plan_cross, sheet_text, summary_of }
+import ../entering { add_tree, correct }
 
 with test_tabs
 
 fn open_with_suggestions() -> BrowserTab {
   tab = open_tab("/")
-  for step in [css("[role=tab]:has(.count)"), "Suggest crosses"] { tab.click(step) }
+  open_season(tab)
+  tab.click("Suggest crosses")
   tab
 }
 
@@ -46,7 +47,7 @@ test "a tree counts once for each cross that it's in, and a free place doesn't c
     "6.6",
   ]
 
-  plan_by_name(tab, "Sika", "Kete")
+  plan_cross(tab, "Sika", "Kete")
   swapped = summary_of(tab)
   expect swapped
     == ["On average, these 5 crosses are 5% related.", "5.9", "5.9", "1,765 kg/ha", "1.26 g", "6.6"]
@@ -58,7 +59,7 @@ test "a tree counts once for each cross that it's in, and a free place doesn't c
 
 test "one cross is summed up by itself" {
   tab = open_tab("/")
-  plan_by_name(tab, "Sika", "Kete")
+  plan_cross(tab, "Sika", "Kete")
   expect summary_of(tab)
     == ["This cross is 10.94% related.", "6", "6.5", "1,925 kg/ha", "1.30 g", "6.5"]
 }
@@ -66,9 +67,9 @@ test "one cross is summed up by itself" {
 test "the mean is taken before any rounding" {
   tab = open_tab("/")
   tab.click("Use clause D")
-  plan_by_name(tab, "Akoma", "Nsaa")
+  plan_cross(tab, "Akoma", "Nsaa")
   expect summary_of(tab)[0] == "This cross is unrelated."
-  plan_by_name(tab, "Akoma", "Kete")
+  plan_cross(tab, "Akoma", "Kete")
   expect summary_of(tab) == [
     "On average, these 2 crosses are 1.56% related.",
     "5.8",
@@ -85,7 +86,7 @@ test "a cross counts in any order, with its newest figures, and whatever its con
   tab = open_tab("/")
   pairs = [("Fofo", "Dua"), ("Sika", "Kete")]
   first = each(0, 1)
-  for (a, b) in [pairs[first], pairs[1 - first]] { plan_by_name(tab, a, b) }
+  for (a, b) in [pairs[first], pairs[1 - first]] { plan_cross(tab, a, b) }
   headline = "On average, these 2 crosses are 10.16% related."
   expect summary_of(tab) == [headline, "6.3", "6.3", "1,813 kg/ha", "1.18 g", "5.8"]
 
@@ -99,8 +100,8 @@ test "the summary follows an added tree's parents" {
   set_time_limit(120s)
   tab = open_tab("/")
   add_tree(tab, "Adepa", "Sika", "Kete")
-  plan_by_name(tab, "Sankofa", "Adepa")
-  plan_by_name(tab, "Nsaa", "Sika")
+  plan_cross(tab, "Sankofa", "Adepa")
+  plan_cross(tab, "Nsaa", "Sika")
   means: List<Text> = ["6.5", "5.8", "1,869 kg/ha", "1.27 g", "7"]
   expect summary_of(tab) == [Text("On average, these 2 crosses are 7.81% related.")] + means
   correct(tab, "Adepa", [("Father", "Sankofa")])
@@ -109,10 +110,10 @@ test "the summary follows an added tree's parents" {
 
 test "unknown ancestry is flagged in the summary, until the missing parent is named" {
   tab = open_tab("/")
-  plan_by_name(tab, "Denkyem", "Owia")
+  plan_cross(tab, "Denkyem", "Owia", button: "Plan it anyway")
   expect summary_of(tab)[0] == "The relatedness of this cross is unknown."
   expect tab.has_text(css(".doubt"), "Some ancestry is unknown")
-  plan_by_name(tab, "Sika", "Kete")
+  plan_cross(tab, "Sika", "Kete")
   expect summary_of(tab)[0] == "On average, these 2 crosses are at least 5.46% related."
   expect tab.is_visible(css(".doubt"))
 
@@ -123,32 +124,27 @@ test "unknown ancestry is flagged in the summary, until the missing parent is na
   expect not tab.is_visible(css(".doubt"))
 }
 
-// Goes to the season, and gives the lines of the field sheet.
-fn sheet_lines(tab: BrowserTab) -> List<Text> {
-  for step in [css("[role=tab]:has(.count)"), "Field sheet"] { tab.click(step) }
-  tab.downloads()[tab.downloads().size - 1].text().lines().map(line => Text(line))
-}
-
 test "the field sheet ends with the mean of the plan as it is now" {
   tab = open_with_suggestions()
-  expect sheet_lines(tab)[6..] == ["Average of the plan,,,4.06% related,"]
+  expect sheet_text(tab).lines()[6..] == ["Average of the plan,,,4.06% related,"]
   tab.click("Drop Denkyem × Fofo")
-  expect sheet_lines(tab)[5..] == ["Average of the plan,,,3.52% related,"]
+  expect sheet_text(tab).lines()[5..] == ["Average of the plan,,,3.52% related,"]
 }
 
 test "the field sheet calls a plan unrelated only if none of its ancestry is unknown" {
   tab = open_tab("/")
   tab.click("Use clause D")
-  plan_by_name(tab, "Akoma", "Nsaa")
-  expect sheet_lines(tab).last() == "Average of the plan,,,unrelated,"
-  plan_by_name(tab, "Denkyem", "Owia")
-  expect sheet_lines(tab).last() == "Average of the plan,,,relatedness unknown,"
+  plan_cross(tab, "Akoma", "Nsaa")
+  expect sheet_text(tab).lines().last() == "Average of the plan,,,unrelated,"
+  plan_cross(tab, "Denkyem", "Owia", button: "Plan it anyway")
+  expect sheet_text(tab).lines().last() == "Average of the plan,,,relatedness unknown,"
   expect summary_of(tab)[0] == "The average relatedness of these 2 crosses is unknown."
 }
 
 test "the summary follows another tab's change to the plan" {
   (watcher, planner) = (open_with_suggestions(), open_tab("/"))
-  plan_by_name(planner, "Denkyem", "Fofo")
+  choose(planner, "Denkyem", "Fofo")
+  planner.click("Drop from this season")
   expect watcher.texts(css(".headline")) == ["On average, these 4 crosses are 3.52% related."]
 }
 
@@ -156,8 +152,9 @@ test "the summary fits a narrow phone, with each mean under its label" {
   set_time_limit(120s)
   tab = open_tab("/")
   tab.resize(320, 740)
-  plan_by_name(tab, "Denkyem", "Owia")
-  for step in [css("[role=tab]:has(.count)"), "Suggest crosses"] { tab.click(step) }
+  plan_cross(tab, "Denkyem", "Owia", button: "Plan it anyway")
+  open_season(tab)
+  tab.click("Suggest crosses")
   for part in ["html", ".summary"] { expect not tab.overflows_horizontally(css(part)) }
 
   (labels, means) = (tab.bounding_boxes(css(".summary dt")), tab.bounding_boxes(css(".summary dd")))

@@ -2,7 +2,8 @@
 // yield of its own, which tells which it really is.
 import random { Rng }
 import test_tabs { BrowserTab, css }
-import ../entering { begin_tree, plan_by_name, type_seedling }
+import ../clicking { open_season, plan_cross }
+import ../entering { begin_tree, type_seedling }
 import ../register { Added, Register }
 import ../rules/pedigree { Parent }
 import ../rules/tree { Level, Tree }
@@ -55,8 +56,8 @@ test "whatever another tab removes and adds, a tree is saved just when its chose
   if first < second {
     tab.click("Use clause C")
     tab.click("Use clause A")
-    plan_by_name(tab, mother.0, father.0)
-    tab.click(css("[role=tab]:has(.count)"))
+    plan_cross(tab, mother.0, father.0)
+    open_season(tab)
     tab.click("Record a seedling of {mother.0} × {father.0}")
     type_seedling(tab, "Kid")
   } else {

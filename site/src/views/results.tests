@@ -1,8 +1,8 @@
 // Reads back every view of some work, and compares it with the plain version of the rules. Each
 // view finds its own way to the clauses and the named parents, so any one could fall behind.
-import csv
 import random
 import test_tabs { BrowserTab, css, open_tab }
+import ../clicking { choose, open_season, sheet_rows }
 import ../farm
 import ../lineage { Gap }
 import ../plain { Family }
@@ -87,7 +87,7 @@ fn expect_views_of(work: Workspace, chosen: Pair) {
   tab = open_tab("/")
   store_work(tab, work)
   expected = Expected { family: Family.of(work), rules: work.rules }
-  tab.click(css("#cell-{chosen.first.id}-{chosen.second.id}"))
+  choose(tab, expected.family.names[chosen.first.id], expected.family.names[chosen.second.id])
 
   expect_counts(tab, expected)
   expect_chosen_cross(tab, expected, chosen.first, chosen.second)
@@ -98,7 +98,7 @@ fn expect_views_of(work: Workspace, chosen: Pair) {
   expect_lines(tab, expected.family, chosen.first, chosen.second)
   tab.click("Trees")
   expect_trees(tab, expected)
-  tab.click(css("[role=tab]:has(.count)"))
+  open_season(tab)
   expect_season(tab, expected, work)
 }
 
@@ -203,9 +203,8 @@ fn expect_season(tab: BrowserTab, expected: Expected, work: Workspace) {
   )
   if listed.is_empty() { return }
 
-  tab.click("Field sheet")
-  rows = csv.rows(tab.downloads()[0].text(), ',')
-  sheet = rows[1..rows.size - 1]
+  rows = sheet_rows(tab)
+  sheet = rows[..rows.size - 1]
   pairs = sheet.map(row => (expected.tree_in_cell(row[0]), expected.tree_in_cell(row[1])))
   expect_summary(tab, expected.family, pairs, rows[rows.size - 1])
   expect pairs.map(((a, b)) => expected.name_of(a.id, b.id)) == listed

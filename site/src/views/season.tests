@@ -1,21 +1,15 @@
-import csv
 import test_tabs { BrowserTab, css, open_tab }
-import ../entering
-import ../reading { choose, chosen_pair, mark_in, totals }
+import ../clicking { choose, open_season, plan_cross, sheet_rows, start_from }
+import ../reading { chosen_pair, listed, mark_in, totals }
 import ../register { Register }
 import ../samples
 import ../storing { open_with }
 
 with test_tabs
 
-fn open_season(tab: BrowserTab) { tab.click(css("[role=tab]:has(.count)")) }
-
-fn listed(tab: BrowserTab) -> List<Text> { tab.texts(css(".planned-cross .link")) }
-
 test "a cross is planned once, and both of its squares show it" {
   tab = open_tab("/")
-  choose(tab, "Kete", "Bese")
-  tab.click("Plan for this season")
+  plan_cross(tab, "Kete", "Bese")
   choose(tab, "Bese", "Kete")
   expect tab.is_visible("Drop from this season") and tab.count(css("td .planned")) == 2
   expect tab.is_visible("Kete × Bese: permitted, 6.25% related, planned")
@@ -38,8 +32,7 @@ test "a cross that's ruled out can't be planned, and an unsure one stays flagged
     expect tab.count(css(".toggle")) == 0
   }
 
-  choose(tab, "Owia", "Wawa")
-  tab.click("Plan it anyway")
+  plan_cross(tab, "Owia", "Wawa", button: "Plan it anyway")
   open_season(tab)
   expect tab.texts(css(".concern")) == ["Unsure on clause C", "Unknown ancestry"]
 }
@@ -93,15 +86,13 @@ test "the field sheet lists the plan, with its concerns" {
   tab.type("First parent", "Wawa")
   tab.type("Second parent", "Tabono")
   tab.click("Plan for this season")
-  tab.click("Field sheet")
 
-  expect tab.downloads()[0].name == "crosses.csv"
-  expect csv.rows(tab.downloads()[0].text(), ',') == [
-    ["Parent", "Other parent", "Pollinate in", "Relatedness", "Concerns"],
+  expect sheet_rows(tab) == [
     ["Fofo", "Dua", "April, May, June and July", "9.38% related", ""],
     ["Wawa", "Tabono", "", "at least 6.25% related", "Unknown ancestry. Never in flower together"],
     ["Average of the plan", "", "", "at least 7.81% related", ""],
   ]
+  expect tab.downloads()[0].name == "crosses.csv"
 }
 
 // The marks of the planned crosses and then of the chosen one, with ! for a flag.
@@ -113,8 +104,7 @@ fn marks(tab: BrowserTab) -> List<Text> {
 test "the mark of a planned or chosen cross carries its flag, whatever its verdict" {
   tab = open_tab("/")
   tab.click("Plan for this season")
-  choose(tab, "Owia", "Wawa")
-  tab.click("Plan it anyway")
+  plan_cross(tab, "Owia", "Wawa", button: "Plan it anyway")
   open_season(tab)
   expect marks(tab) == ["*", "C?!", "C?!"]
   tab.click("Use clause C")
@@ -128,8 +118,7 @@ test "the mark of a planned or chosen cross carries its flag, whatever its verdi
 
 test "a named parent that makes a planned pair close kin reaches the list and the field sheet" {
   tab = open_tab("/")
-  choose(tab, "Owia", "Wawa")
-  tab.click("Plan it anyway")
+  plan_cross(tab, "Owia", "Wawa", button: "Plan it anyway")
   tab.click("Family tree")
   tab.type("Wawa's father", "Owia")
   open_season(tab)
@@ -143,8 +132,7 @@ test "a named parent that makes a planned pair close kin reaches the list and th
   expect tab.texts(css(".planned-cross small"))
     == ["50% related", "Ruled out by clause C", "Close kin"]
   expect marks(tab) == ["C", "C"] and tab.is_visible(css(".count.warning"))
-  tab.click("Field sheet")
-  expect csv.rows(tab.downloads()[0].text(), ',')[1..] == [
+  expect sheet_rows(tab) == [
     [
       "Owia",
       "Wawa",
@@ -173,20 +161,17 @@ test "the count warns of one flagged cross among others, though it's permitted" 
   tab.click("Use clause C")
   tab.click("Plan for this season")
   expect not tab.is_visible(css(".count.warning"))
-  choose(tab, "Owia", "Wawa")
-  tab.click("Plan for this season")
+  plan_cross(tab, "Owia", "Wawa")
   expect tab.texts(css(".count.warning")) == ["2/5"]
 }
 
 test "three tabs take turns, and none loses what another did" {
   (planner, tester, editor) = (open_tab("/"), open_tab("/"), open_tab("/"))
   tester.click("Family tree")
-  choose(planner, "Owia", "Wawa")
-  planner.click("Plan it anyway")
+  plan_cross(planner, "Owia", "Wawa", button: "Plan it anyway")
   tester.type("Wawa's father", "Owia")
   editor.click("Plan for this season")
-  editor.click("Start from")
-  editor.click("Replanting")
+  start_from(editor, "Replanting")
   tester.type("Afram's father", "Criollo")
   planner.click("Remove clause A")
   for tab in [planner, tester, editor] {
@@ -208,42 +193,23 @@ test "a tree is suggested once its missing ancestor has been named" {
   expect not listed(tab).any(name => name.contains("Wawa") or name.contains("Hene"))
 }
 
-fn start_blank(tab: BrowserTab) {
-  for step in ["Start from", "Blank"] { tab.click(step) }
-}
-
-fn plan_cross(tab: BrowserTab, first: Str, second: Str) {
-  choose(tab, first, second)
-  tab.click("Plan for this season")
-}
-
-// Downloads the field sheet, and reads one of its columns.
-fn sheet_column(tab: BrowserTab, heading: Str) -> List<Text> {
-  tab.click("Field sheet")
-  rows = csv.rows(tab.downloads()[0].text(), ',')
-  at = rows[0].find(heading) else panic("the sheet has this column")
-  rows[1..].map(row => copy row[at])
-}
-
 test "the field sheet lists a spell over the new year from its start" {
   tab = open_tab("/")
-  start_blank(tab)
+  start_from(tab, "Blank")
   plan_cross(tab, "Tabono", "Hene")
-  open_season(tab)
-  expect sheet_column(tab, "Pollinate in") == ["November, December, January and February", ""]
+  expect sheet_rows(tab).map(row => copy row[2]) == ["November, December, January and February", ""]
 }
 
 test "close kin are a concern from 25% up, though they're permitted" {
   tab = open_tab("/")
-  start_blank(tab)
+  start_from(tab, "Blank")
   for (first, second) in [
     ("Akoma", "Dua"), ("Bese", "Fofo"), ("Fofo", "Owia"), ("Denkyem", "Sika"),
   ] {
     plan_cross(tab, first, second)
   }
 
-  open_season(tab)
-  expect sheet_column(tab, "Concerns")
+  expect sheet_rows(tab).map(row => copy row[4])
     == ["Close kin", "Close kin", "Close kin. Unknown ancestry", "", ""]
   expect tab.texts(css(".planned-cross div:has(> small)")) == [
     "Akoma × Dua 68.75% related Close kin",
@@ -256,7 +222,7 @@ test "close kin are a concern from 25% up, though they're permitted" {
 
 test "close kin alone turn the count amber" {
   tab = open_tab("/")
-  start_blank(tab)
+  start_from(tab, "Blank")
   plan_cross(tab, "Denkyem", "Sika")
   expect not tab.is_visible(css(".count.warning"))
   plan_cross(tab, "Bese", "Fofo")
@@ -282,7 +248,7 @@ test "the field sheet spells any name in full, and doesn't let a spreadsheet run
   tab.type("First parent", name)
   tab.click("Use clause C")
   tab.click("Plan for this season")
-  expect reading.sheet_rows(tab)[0][..2] == ["Dua", cell]
+  expect sheet_rows(tab)[0][..2] == ["Dua", cell]
   expect tab.downloads()[0].body.starts_with("\u{feff}") == is_marked
 }
 
@@ -294,10 +260,10 @@ test "the field sheet marks seedling codes in both parents' columns, and nowhere
   samples.add_seedling(edit register, "MAR12", "Nsaa", "Dua")
   tab = open_with(register)
   for (first, second) in [("Sankofa", "007"), ("Akoma", "3-4"), ("Fofo", "MAR12")] {
-    entering.plan_by_name(tab, first, second)
+    plan_cross(tab, first, second)
   }
 
-  expect reading.sheet_rows(tab) == [
+  expect sheet_rows(tab) == [
     ["Sankofa", "'007", "May, June, July and August", "12.5% related", ""],
     ["Akoma", "'3-4", "April, May, June, July and August", "9.38% related", ""],
     ["Fofo", "'MAR12", "April, May, June, July and August", "7.81% related", ""],
@@ -305,9 +271,9 @@ test "the field sheet marks seedling codes in both parents' columns, and nowhere
   ]
 
   tab.click("Use clause C")
-  entering.plan_by_name(tab, "3-4", "MAR12")
+  plan_cross(tab, "3-4", "MAR12")
   for step in ["Trees", "Change 007", "Retire"] { tab.click(step) }
-  rows = reading.sheet_rows(tab)
+  rows = sheet_rows(tab)
   expect rows[3][..2] == ["'3-4", "'MAR12"] and rows[0][4] == "007 is retired"
   expect listed(tab) == ["Sankofa × 007", "Akoma × 3-4", "Fofo × MAR12", "3-4 × MAR12"]
 }

@@ -1,7 +1,8 @@
 import json
 import test_tabs { BrowserTab, css, open_tab }
-import ../entering { add_tree, begin_tree, correct, plan_by_name, type_seedling }
-import ../reading { look_up, sheet_rows, totals }
+import ../clicking { look_up, open_season, plan_cross, sheet_rows }
+import ../entering { add_tree, begin_tree, correct, type_seedling }
+import ../reading { at_first, chosen_pair, listed, totals }
 import ../register { Register }
 import ../samples { inbred_line }
 import ../farm
@@ -9,18 +10,16 @@ import ../storing { open_with, store_text, store_work, text_in_storage }
 
 with test_tabs
 
-const at_first = "13 permitted 7 unsure 100 ruled out"
-
 test "a planned cross's seedling is recorded, as one step to undo" {
   set_time_limit(120s)
   tab = open_tab("/")
-  plan_by_name(tab, "Sika", "Kete")
-  tab.click(css("[role=tab]:has(.count)"))
+  plan_cross(tab, "Sika", "Kete")
+  open_season(tab)
   tab.click("Record a seedling of Sika × Kete")
   type_seedling(tab, "Adepa")
   tab.click("Save")
   expect totals(tab) == "15 permitted 8 unsure 113 ruled out"
-  expect tab.texts(css(".planned-cross .link")) == ["Sika × Kete"]
+  expect listed(tab) == ["Sika × Kete"]
   tab.click("Trees")
   expect tab.texts(css("tbody tr:last-child td"))[..8]
     == ["Adepa", "Sika × Kete", "8", "7", "2,175 kg/ha", "1.32 g", "7", "Apr–Aug"]
@@ -29,7 +28,7 @@ test "a planned cross's seedling is recorded, as one step to undo" {
   expect look_up(tab, "Wawa", "Adepa") == "7+! Unsure on clause C: At least 7.03% related."
   tab.click("Undo")
   expect totals(tab) == at_first and tab.texts(css(".count")) == ["1/5"]
-  expect reading.chosen_pair(tab) == "Wawa × Denkyem"
+  expect chosen_pair(tab) == "Wawa × Denkyem"
 }
 
 test "a slip is explained beside its field, keeps what was typed, and changes nothing" {
@@ -115,7 +114,7 @@ test "after the sixteenth tree, the page says why there can't be another" {
   add_tree(tab, "S16", "S14", "S15")
   expect totals(tab) == "83 permitted 23 unsure 390 ruled out"
   expect tab.is_disabled("Add a tree") and tab.is_visible(no_room)
-  tab.click(css("[role=tab]:has(.count)"))
+  open_season(tab)
   expect tab.is_disabled("Record a seedling of Fofo × Dua") and tab.is_visible(no_room)
 }
 

@@ -1,14 +1,13 @@
 import test_tabs { BrowserTab, css, open_tab }
-import ../entering { add_tree, plan_by_name }
+import ../clicking { choose, look_up, open_season, plan_cross, sheet_rows }
+import ../entering { add_tree }
 import ../farm
-import ../reading { chosen_pair, look_up, sheet_rows, totals }
+import ../reading { at_first, chosen_pair, listed, totals }
 import ../register { Register }
 import ../samples { inbred_line }
 import ../storing { open_with, saved, store_work }
 
 with test_tabs
-
-const at_first = "13 permitted 7 unsure 100 ruled out"
 
 test "a retired tree isn't crossed, but is still an ancestor and stays in the plan" {
   set_time_limit(120s)
@@ -28,7 +27,7 @@ test "a retired tree isn't crossed, but is still an ancestor and stays in the pl
   ]
 
   tab.click("Suggest crosses")
-  expect tab.texts(css(".planned-cross .link"))
+  expect listed(tab)
     == ["Fofo × Dua", "Akoma × Kete", "Mako × Sankofa", "Nsaa × Sika", "Aya × Nsoroma"]
   expect tab.texts(css(".concern")) == ["Fofo is retired"]
   for step in ["Trees", "Change Fofo", "Restore"] { tab.click(step) }
@@ -57,7 +56,7 @@ test "a retired tree is marked, can be given as a parent, and comes back with on
 
 test "each retired tree comes before a cross's other concerns" {
   tab = open_tab("/")
-  reading.choose(tab, "Owia", "Wawa")
+  choose(tab, "Owia", "Wawa")
   for step in ["Plan it anyway", "Trees", "Change Wawa", "Retire", "Change Owia", "Retire"] {
     tab.click(step)
   }
@@ -81,7 +80,7 @@ test "the last two standing trees can't be retired" {
 
 test "a tree that another tab has only just retired isn't planned or suggested" {
   tab = open_with(Register())
-  tab.click(css("[role=tab]:has(.count)"))
+  open_season(tab)
   var theirs = saved(tab)
   theirs.register.retire(farm.id_of("Fofo"))
   store_work(tab, theirs, is_heard: false)
@@ -97,14 +96,14 @@ test "an added tree is removed only if it's no parent and isn't planned, and the
   add_tree(tab, "Boa", "Dua", "Nsaa")
   add_tree(tab, "Cedi", "Boa", "Fofo")
   expect totals(tab) == "16 permitted 11 unsure 144 ruled out"
-  plan_by_name(tab, "Denkyem", "Adepa")
+  plan_cross(tab, "Denkyem", "Adepa")
   expect look_up(tab, "Dua", "Cedi") == "34 Ruled out by clause C: 34.38% related."
   for step in ["Trees", "Change Boa", "Remove", "Change Adepa", "Remove"] { tab.click(step) }
   expect tab.has_text(css(".toast"), "Boa can't be removed, as it's Cedi's mother.")
   expect tab.has_text(css(".toast"), "Adepa can't be removed, as it's in this season's plan.")
   expect totals(tab) == "16 permitted 11 unsure 144 ruled out"
 
-  tab.click(css("[role=tab]:has(.count)"))
+  open_season(tab)
   for step in ["Drop Denkyem × Adepa", "Trees", "Change Adepa", "Remove"] { tab.click(step) }
   expect totals(tab) == "14 permitted 10 unsure 129 ruled out"
   expect tab.texts(css("tbody tr:last-child td"))[..2] == ["Cedi", "Boa × Fofo"]
@@ -144,7 +143,7 @@ test "a button does nothing to the tree that another tab has put in its tree's p
 test "every view lets go of the trees that another tab removes" {
   set_time_limit(120s)
   tab = open_with(inbred_line(3))
-  plan_by_name(tab, "Dua", "S3")
+  plan_cross(tab, "Dua", "S3")
   tab.click("Edit clause A")
   tab.click(css("[role=tab]:nth-of-type({each(1..6)})"))
   expect tab.screen().contains("S3")

@@ -1,6 +1,7 @@
 import random { Rng }
 import test_tabs { BrowserTab, css, open_tab, wait }
 import ../backup
+import ../clicking { download, open_season }
 import ../entering { add_tree }
 import ../storing { saved_if_any, store_text }
 import ../workspace { Workspace }
@@ -27,7 +28,7 @@ fn fail_to_save(tab: BrowserTab) {
 
 fn add_and_plan(tab: BrowserTab) {
   add_tree(tab, "Adepa", "Sika", "Kete")
-  tab.click(css("[role=tab]:has(.count)"))
+  open_season(tab)
   tab.click("Suggest crosses")
 }
 
@@ -127,9 +128,7 @@ test "the question fits a small phone, and a stray Enter loses nothing" {
 // It waits first, since a browser drops any download after the tenth in one burst.
 fn shown(tab: BrowserTab) -> Workspace? {
   wait(2s)
-  earlier = tab.downloads().size
-  tab.click("Save a backup")
-  backup.read(tab.downloads()[earlier].text())
+  backup.read(download(tab, "Save a backup"))
 }
 
 // Each of these changes the work, whatever it was.
