@@ -28,26 +28,6 @@ test "a backup that's cut short anywhere is refused" {
   for size in 0..sample.size { expect read(sample[..size]) is none }
 }
 
-fn is_read_with(part: Str, replacement: Str) -> Bool {
-  if not sample.contains(part) { panic("the sample has this part") }
-  read(sample.replace(part, replacement)) is not none
-}
-
-test is_read_with {
-  `"parent":20`, `"parent":21`             => true
-  `"parent":20`, `"parent":26`             => false  // It's of Wawa's own generation.
-  `"tree":27`, `"tree":30`                 => false  // Kete's father is on record.
-  `"descends_from":6`, `"descends_from":8` => false  // Pra isn't a founder.
-  `[{"descends_from":6}]`, `[]`            => false
-  `"id":1`, `"id":0`                       => false
-  `"older":17`, `"older":15`               => false  // Afram no longer stands.
-  `17,"younger":18`, `19,"younger":30`     => false
-  `"places":2`, `"places":1`               => false
-  `"places":2`, `"places":13`              => false
-  `"findings"`, `"findinfs"`               => false  // It would open with no named parents.
-  `"is_on":false`, `"is_om":false`         => false  // It would open with the clause switched on.
-}
-
 test "a damaged backup opens only as work that would load if it were saved" (seed: u32, digit: u8) {
   var rng = random.new(seed)
   text = write(random_work(edit rng))

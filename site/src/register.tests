@@ -1,4 +1,4 @@
-import ./samples { inbred_line }
+import ./samples { edited, inbred_line }
 
 // S1 has the id 32, and S2 has 33.
 fn fault_for_s2(name: Str) -> NameFault? { inbred_line(2).name_fault(33, name) }
@@ -38,9 +38,7 @@ fn is_read_with(part: Str, replacement: Str) -> Bool {
   register.rescore(Tree { ..samples.named("Dua"), harvest: 1699 })
   register.rescore(Tree { ..samples.named("Aya"), flavour: 1 })
   register.retire(20)
-  saved = json.encode(register)
-  if not saved.contains(part) { panic("the sample has this part") }
-  json.try_decode<Register>(saved.replace(part, replacement)) is not none
+  json.try_decode<Register>(edited(json.encode(register), part, replacement)) is not none
 }
 
 test is_read_with {

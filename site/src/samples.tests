@@ -70,5 +70,13 @@ pub fn long_names(letter: Str) -> Register {
   register
 }
 
+// The text with one part of it changed, as if by hand.
+pub fn edited(text: Str, part: Str, replacement: Str) -> Text {
+  if not text.contains(part) { panic("the sample has this part") }
+  text.replace(part, replacement)
+}
+
+pub fn as_backup(saved: Str) -> Text { "\{\"cocoa_crossing_backup\":{saved}}" }
+
 // The text that the browser would have saved for the work in this backup.
 pub fn work_in_backup(file: Str) -> Text { file[`{"cocoa_crossing_backup":`.size..file.size - 1] }

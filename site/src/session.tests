@@ -5,7 +5,7 @@ import ./backup
 import ./lineage { Gap }
 import ./random_work { random_work }
 import ./reading { totals }
-import ./samples { pair_of }
+import ./samples { as_backup, pair_of }
 import ./farm
 import ./storing { reload_with, saved, store_text, store_work, text_in_storage }
 
@@ -133,7 +133,7 @@ test "a field that the page doesn't know makes work unreadable, at any depth" {
     damaged = sound[..at + 1] + extra + sound[at + 1..]
     store_text(tab, damaged)
     expect tab.is_visible(css(".unread"))
-    expect backup.read("\{\"cocoa_crossing_backup\":{damaged}}") is none
+    expect backup.read(as_backup(damaged)) is none
   }
 
   store_text(tab, sound)

@@ -1,4 +1,5 @@
 import random
+import ./backup
 import ./plain { Family }
 import ./random_work { change_records, random_pair, random_work }
 import ./rules/pedigree { Role }
@@ -6,6 +7,7 @@ import ./rules/relatedness { between, whole }
 import ./rules/summary { Summary }
 import ./rules/survey { survey }
 import ./rules/tree { Measure }
+import ./samples { as_backup, edited }
 import ./wording
 
 test "every cross agrees with the plain version, whatever the work" (seed: u32) {
@@ -73,9 +75,11 @@ const saved = """
   "plan":\{"places":2,"crosses":[\{"older":17,"younger":18},\{"older":19,"younger":20}]}}
   """
 
+// The answer has to be the same for saved work and for a backup of it.
 fn is_read_with(part: Str, replacement: Str) -> Bool {
-  if not saved.contains(part) { panic("the sample has this part") }
-  json.try_decode<Workspace>(saved.replace(part, replacement)) is not none
+  text = edited(saved, part, replacement)
+  expect backup.read(as_backup(text)) == Workspace.read(text)
+  Workspace.read(text) is not none
 }
 
 test is_read_with {
@@ -84,15 +88,22 @@ test is_read_with {
   `"parent":22`, `"parent":99`             => false
   `"tree":31`, `"tree":30`                 => false  // Kete's father is on record.
   `"tree":31`, `"tree":99`                 => false
+  `31,"role":"father"},"parent":22`, `27,"role":"father"},"parent":21` => true
+  `31,"role":"father"},"parent":22`, `27,"role":"father"},"parent":26` => false  // Wawa's generation.
   `"descends_from":6`, `"descends_from":8` => false  // Pra isn't a founder.
   `"free_of":7`, `"free_of":8`             => false
+  `[{"descends_from":6}]`, `[]`            => false
   `[{"free_of":7}]`, `[]`                  => false
   `"id":1`, `"id":0`                       => false
-  `"older":17`, `"older":15`               => false  // Afram no longer stands.
+  `"older":17`, `"older":15`               => false  // Afram has no figures.
   `"older":17`, `"older":18`               => false
+  `17,"younger":18`, `19,"younger":20`     => false  // The plan has this cross already.
   `"places":2`, `"places":1`               => false
   `"places":2`, `"places":12`              => true
   `"places":2`, `"places":13`              => false
+  `"findings"`, `"findinfs"`               => false  // It would open with no named parents.
+  `"id":1`, `"id":1,"is_on":false`         => true
+  `"id":1`, `"id":1,"is_om":false`         => false  // It would open with the clause switched on.
 }
 
 test "the findings that can be saved are those that the first page allowed" {

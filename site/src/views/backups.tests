@@ -190,9 +190,7 @@ fn edited_backup(part: Str, replacement: Str) -> Text {
   work.add_rule(:average_at_least(:harvest, 1750))
   work.record_parent(Gap { tree: farm.id_of("Wawa"), role: :father }, farm.id_of("Amelonado"))
   samples.add_seedling(edit work.register, "Adepa", "Sika", "Kete")
-  text = backup.write(work)
-  if not text.contains(part) { panic("the sample has this part") }
-  text.replace(part, replacement)
+  samples.edited(backup.write(work), part, replacement)
 }
 
 test "damaged work is refused as a backup, and offered as a download if it's what was saved" {
