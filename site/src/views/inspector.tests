@@ -1,5 +1,6 @@
 import test_tabs { BrowserTab, css, open_tab, role }
 import ../clicking { choose }
+import ../entering { correct }
 import ../reading { chosen_pair }
 
 with test_tabs
@@ -25,6 +26,19 @@ test "a square shows its pair, clause by clause" {
   ]
   expect tab.texts(css(".kinship")) == ["6.25% related. Their nearest shared ancestor is Parinari."]
   expect not tab.is_visible(css(".flag"))
+}
+
+test "a pair's average keeps its half, and follows a correction" {
+  set_time_limit(120s)
+  tab = open_tab("/")
+  correct(tab, "Dua", [("Yield", "1,699")])
+  for step in ["Crosses", "Add a clause", "The pair's average"] { tab.click(step) }
+  choose(tab, "Fofo", "Dua")
+  expect tab.texts(css(".reason"))[4]
+    == "Their yield averages 1,424.5 kg/ha, and needs 1,700 kg/ha."
+  tab.type("What's averaged", "Bean weight")
+  choose(tab, "Fofo", "Akoma")
+  expect tab.texts(css(".reason"))[4] == "Their bean weight averages 1.025 g, and needs 1.10 g."
 }
 
 test "the two trees' scores and flowering are drawn side by side" {

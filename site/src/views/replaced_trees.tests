@@ -1,10 +1,10 @@
-// A removed tree's id goes to the next one that's added, and so may its name. Here every tree has a
-// yield of its own, which tells which it really is.
+// A removed tree's id goes to the next one that's added, and so may its name.
 import random { Rng }
-import test_tabs { BrowserTab, css }
+import test_tabs { css, open_tab }
 import ../clicking { open_season, plan_cross }
-import ../entering { begin_tree, type_seedling }
+import ../entering { add_tree, begin_tree, type_seedling }
 import ../register { Added, Register }
+import ../rules/clause { Pair }
 import ../rules/pedigree { Parent }
 import ../rules/tree { Level, Tree }
 import ../samples
@@ -13,6 +13,7 @@ import ../workspace { Workspace }
 
 with test_tabs
 
+// A yield of its own tells which tree it really is.
 fn add_with_yield(edit register: Register, name: Str, harvest: Level) {
   samples.add_seedling(edit register, name, "Sika", "Kete")
   latest = copy register.added[register.added.size - 1]
@@ -98,4 +99,41 @@ test "no button acts on a tree that has only just taken the place of the one tha
   store_work(tab, theirs, is_heard: false)
   for step in steps { tab.click(step) }
   expect saved(tab) == theirs
+}
+
+test "Restore doesn't act on a retired tree that has only just taken its tree's place" {
+  set_time_limit(120s)
+  tab = open_tab("/")
+  add_tree(tab, "Boa", "Sika", "Kete")
+  for step in ["Change Boa", "Retire"] { tab.click(step) }
+  var theirs = saved(tab)
+  theirs.remove_tree(32)
+  samples.add_seedling(edit theirs.register, "Other", "Nsaa", "Bese")
+  theirs.register.retire(32)
+  store_work(tab, theirs, is_heard: false)
+  for step in ["Change Boa", "Restore"] { tab.click(step) }
+  expect saved(tab) == theirs
+  expect tab.texts(css("tbody tr:last-child :is(strong, .tag)")) == ["Other", "Retired"]
+}
+
+// Denkyem, and the first added tree.
+fn with_denkyem(register: Register) -> Pair {
+  Pair { first: samples.named("Denkyem"), second: register.added[0].tree }
+}
+
+test "Drop doesn't act on a cross whose tree has only just taken another's place" {
+  set_time_limit(120s)
+  tab = open_tab("/")
+  add_tree(tab, "Boa", "Sika", "Kete")
+  plan_cross(tab, "Denkyem", "Boa")
+  open_season(tab)
+  var theirs = saved(tab)
+  theirs.plan.remove(with_denkyem(theirs.register))
+  theirs.remove_tree(32)
+  samples.add_seedling(edit theirs.register, "Other", "Mako", "Kete")
+  theirs.plan.add(with_denkyem(theirs.register))
+  store_work(tab, theirs, is_heard: false)
+  tab.click("Drop Denkyem × Boa")
+  expect saved(tab) == theirs
+  expect tab.texts(css(".planned-cross :is(.link, small)")) == ["Denkyem × Other", "Unrelated"]
 }

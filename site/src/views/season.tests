@@ -1,5 +1,8 @@
 import test_tabs { BrowserTab, css, open_tab }
-import ../clicking { choose, open_season, plan_cross, sheet_rows, start_from }
+import ../clicking {
+  choose, open_season, plan_cross, sheet_rows, sheet_text, start_from, summary_of,
+}
+import ../entering { add_tree }
 import ../reading { chosen_pair, listed, mark_in, totals }
 import ../register { Register }
 import ../samples
@@ -276,4 +279,50 @@ test "the field sheet marks seedling codes in both parents' columns, and nowhere
   rows = sheet_rows(tab)
   expect rows[3][..2] == ["'3-4", "'MAR12"] and rows[0][4] == "007 is retired"
   expect listed(tab) == ["Sankofa × 007", "Akoma × 3-4", "Fofo × MAR12", "3-4 × MAR12"]
+}
+
+test "the field sheet marks a name that a spreadsheet would run or take for a truth value" {
+  set_time_limit(120s)
+  tab = open_tab("/")
+  for name in ["false", "-5", "@home", "Adepa\u{a0}"] { add_tree(tab, name, "Sika", "Kete") }
+  for name in ["false", "-5", "@home", "Adepa"] { plan_cross(tab, "Sankofa", name) }
+  for step in ["Trees", "Change @home", "Retire"] { tab.click(step) }
+  rows = sheet_rows(tab)
+  expect rows[..4].map(row => copy row[1]) == ["'false", "'-5", "'@home", "Adepa"]
+  expect rows[2][4] == "'@home is retired"
+}
+
+test "a season is planned from a ready-made list, through to its field sheet" {
+  tab = open_tab("/")
+  start_from(tab, "Fine flavour")
+  expect totals(tab) == "7 permitted 1 unsure 112 ruled out"
+  choose(tab, "Akoma", "Nsaa")
+  expect tab.texts(css(".reason")) == [
+    "Nsaa has flavour of 9 and Criollo ancestry. Akoma has black pod resistance of 8.",
+    "Their bean weight averages 1.30 g, and needs 1.25 g.",
+    "They flower together for 3 months, and need 2.",
+    "Unrelated. The limit is 12.5%.",
+  ]
+
+  open_season(tab)
+  tab.click("Suggest crosses")
+  expect listed(tab)
+    == ["Akoma × Nsaa", "Sankofa × Kete", "Nsaa × Sika", "Akoma × Kete", "Bese × Nsaa"]
+  expect summary_of(tab) == [
+    "On average, these 5 crosses are 3.13% related.",
+    "5.5",
+    "5.2",
+    "1,650 kg/ha",
+    "1.29 g",
+    "7.2",
+  ]
+  expect sheet_text(tab).lines() == [
+    `Parent,Other parent,Pollinate in,Relatedness,Concerns`,
+    `Akoma,Nsaa,"April, May and June",unrelated,`,
+    `Sankofa,Kete,"May, June, July and August",3.13% related,`,
+    `Nsaa,Sika,"March, April, May and June",3.13% related,`,
+    `Akoma,Kete,"April, May, June, July and August",3.13% related,`,
+    `Bese,Nsaa,"March, April, May and June",6.25% related,`,
+    `Average of the plan,,,3.13% related,`,
+  ]
 }

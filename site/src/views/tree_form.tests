@@ -283,6 +283,19 @@ test "a correction isn't saved over a tree that another tab has removed or repla
   expect text_in_storage(tab) == json.encode(theirs)
 }
 
+test "a correction isn't saved once another tab has retired its tree" {
+  (first, second) = (open_tab("/"), open_tab("/"))
+  for step in ["Trees", "Change Dua", "Correct"] { first.click(step) }
+  first.type("Yield", "1,699")
+  for step in ["Trees", "Change Dua", "Retire"] { second.click(step) }
+  first.click("Save")
+  expect first.is_visible("Another tab has changed this tree. Cancel, to see it as it is now.")
+  expect first.value("Yield") == "1,699"
+  for tab in [first, second] {
+    expect tab.texts(css("td:has(.tag) :is(strong, .tag)")) == ["Dua", "Retired"]
+  }
+}
+
 test "saved work in which a tree is its own mother isn't loaded" {
   tab = open_with(inbred_line(1))
   store_text(tab, text_in_storage(tab).replace(`{"tree":26}`, `{"tree":32}`))

@@ -1,8 +1,9 @@
 import random { Rng }
 import test_tabs { BrowserTab, css, open_tab, wait }
 import ../backup
-import ../clicking { download, open_season }
+import ../clicking { choose_file, download, open_season }
 import ../entering { add_tree }
+import ../reading { at_first, totals }
 import ../storing { saved_if_any, store_text }
 import ../workspace { Workspace }
 
@@ -68,6 +69,34 @@ test "a tab's unsaved work replaces another's if the breeder says so" {
     expect work_in(tab) == "AC on, 0 of 16 added, 0/5"
     tab.reload()
     expect work_in(tab) == "AC on, 0 of 16 added, 0/5"
+  }
+}
+
+test "a slider asks too, and goes back if the saved work is kept" {
+  set_time_limit(120s)
+  (first, second) = (open_tab("/"), open_tab("/"))
+  fail_to_save(first)
+  add_tree(second, "Adepa", "Sika", "Kete")
+  first.click("Edit clause B")
+  first.type("Least months together", "5")
+  expect is_asking(first)
+  first.click("Keep the saved work")
+  expect first.value("Least months together") == "3" and first.is_disabled("Undo")
+  for tab in [first, second] { expect totals(tab) == "15 permitted 8 unsure 113 ruled out" }
+}
+
+test "opening a backup asks too, before it replaces what another tab has saved" {
+  set_time_limit(120s)
+  (first, second) = (open_tab("/"), open_tab("/"))
+  file = download(first, "Save a backup")
+  fail_to_save(first)
+  add_tree(second, "Adepa", "Sika", "Kete")
+  choose_file(first, file)
+  first.click("Replace")
+  expect is_asking(first) and work_in(open_tab("/")) == "ABCD on, 1 of 16 added, 0/5"
+  first.click("Keep this tab's work")
+  for tab in [first, second] {
+    expect work_in(tab) == "ABCD on, 0 of 16 added, 0/5" and totals(tab) == at_first
   }
 }
 
