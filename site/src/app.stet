@@ -6,6 +6,8 @@ import widgets/shortcuts { Command }
 import widgets/toasts
 import widgets/tooltips
 import ./backup
+import ./history
+import ./saving
 import ./session
 import ./views/backups { BackupButtons }
 import ./views/clause_list { ClauseList }
@@ -19,7 +21,10 @@ claim before backups.replace_work(saved) {
 }
 
 // Every save either looks for work that this tab has missed, or follows the breeder's answer.
-claim never uses Storage.set except [session.save, session.keep_own_work, session.keep_saved_work]
+claim never uses Storage.set except [saving.save, saving.keep_own_work, saving.keep_saved_work]
+
+// Only these call it, and each starts from the newest work.
+claim never uses saving.save except [session.change_if_as_shown, session.undo, session.redo]
 
 type Shortcut = undo | redo
 
@@ -33,8 +38,8 @@ view Page() {
 
   fn run_shortcut(key: KeyEvent) {
     match (@listener.press(key, commands) else return) {
-      :undo => session.step_back()
-      :redo => session.step_forward()
+      :undo => session.undo()
+      :redo => session.redo()
     }
   }
 
@@ -77,8 +82,8 @@ view Masthead() {
         class="ghost icon"
         aria-label="Undo"
         data-tip="Undo"
-        disabled={not session.can_undo}
-        on.click={session.step_back()}
+        disabled={not history.can_undo}
+        on.click={session.undo()}
       >
         <Icon name={icons.undo_2}/>
       </button>
@@ -86,8 +91,8 @@ view Masthead() {
         class="ghost icon"
         aria-label="Redo"
         data-tip="Redo"
-        disabled={not session.can_redo}
-        on.click={session.step_forward()}
+        disabled={not history.can_redo}
+        on.click={session.redo()}
       >
         <Icon name={icons.redo_2}/>
       </button>

@@ -8,6 +8,7 @@ import ./reading { totals }
 import ./samples { as_backup, pair_of }
 import ./farm
 import ./storing { reload_with, saved, store_text, store_work, text_in_storage }
+import ./workspace { Workspace }
 
 with test_tabs
 

@@ -251,7 +251,7 @@ pub fn Workspace.fill_plan(edit self) {
   @plan.fill(survey(@rules, @pedigree(), @register.standing()))
 }
 
-// Why an added tree can't be removed.
+// Why a tree can't be removed. The last also stops one from being retired.
 pub type Obstacle = parent_of(TreeId, Role) | planned | too_few_standing
 
 pub fn Workspace.obstacle_to_removing(self, id: TreeId) -> Obstacle? {

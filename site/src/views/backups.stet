@@ -5,6 +5,7 @@ import uploads
 import widgets/dialog
 import widgets/toasts
 import ../backup
+import ../saving
 import ../session
 import ../workspace { Workspace }
 import ./clause_list
@@ -24,7 +25,8 @@ pub view BackupButtons() {
 }
 
 fn save() {
-  Files.download(File([backup.write(session.newest_work())], "cocoa-crossing-backup.json"))
+  saving.catch_up()
+  Files.download(File([backup.write(session.work)], "cocoa-crossing-backup.json"))
 }
 
 action open(file: File) {

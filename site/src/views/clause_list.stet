@@ -7,6 +7,7 @@ import widgets/menus
 import ../presets { Goal, Kind }
 import ../rules/survey { effect }
 import ../rules/verdict { Rule }
+import ../saving
 import ../session
 import ../wording
 import ./clause_editor { ClauseEditor }
@@ -32,7 +33,7 @@ pub view ClauseList() {
 
   <section class="clauses" aria-label="Clauses" tabindex="-1">
     <header><h2>"A cross is permitted if…"</h2><GoalMenu/></header>
-    if session.is_unreadable { <UnreadNotice/> }
+    if saving.is_unreadable { <UnreadNotice/> }
     if @cards.is_empty() {
       <p class="empty">
         "There are no clauses, so every cross is permitted, even between close kin."
@@ -60,7 +61,8 @@ pub view ClauseList() {
 
 view UnreadNotice() {
   fn download() {
-    text = session.unread_text() else return
+    saving.catch_up()
+    text = saving.unread_text() else return
     Files.download(File([text], "cocoa-crossing-unread.txt"))
   }
 
@@ -147,7 +149,8 @@ view GoalMenu() {
     // If another tab changes the clauses meanwhile, the answer wasn't about those.
     var agreed = List<Rule>()
     loop {
-      rules = session.newest_work().rules
+      saving.catch_up()
+      rules = copy session.rules
       if rules == agreed or not presets.is_own_work(rules) { break }
       is_agreed = await dialog.confirm(
         "Replace {rules.size.with_noun("clause")}?",

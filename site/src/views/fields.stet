@@ -1,6 +1,6 @@
 // The fields that the editors of clauses and of qualities share.
+import ../history
 import ../rules/tree { Level, Measure }
-import ../session
 import ../wording
 
 // `reading` is the slider's position in words.
@@ -11,9 +11,9 @@ pub view Slider(at: Int, reading: Str, on.move: Int, ...input) {
       ...
       value={at}
       aria-valuetext={reading}
-      on.input={session.as_part_of_slide(() => on.move(value))}
-      on.change={session.end_slide()}
-      on.blur={session.end_slide()}
+      on.input={history.as_part_of_slide(() => on.move(value))}
+      on.change={history.end_slide()}
+      on.blur={history.end_slide()}
     />
     <span aria-hidden="true">{reading}</span>
   </div>

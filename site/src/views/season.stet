@@ -37,15 +37,11 @@ fn can_suggest() -> Bool {
 fn suggest() { session.change(work => work.fill_plan()) }
 
 fn add_to_plan(pair: Pair) {
-  if session.are_as_shown([pair.first.id, pair.second.id]) {
-    session.change(work => work.plan_cross(pair))
-  }
+  session.change_if_as_shown([pair.first.id, pair.second.id], work => work.plan_cross(pair))
 }
 
 fn drop(pair: Pair) {
-  if session.are_as_shown([pair.first.id, pair.second.id]) {
-    session.change(work => work.plan.remove(pair))
-  }
+  session.change_if_as_shown([pair.first.id, pair.second.id], work => work.plan.remove(pair))
 }
 
 fn download() {

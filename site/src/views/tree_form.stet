@@ -4,6 +4,7 @@ import widgets/toasts
 import ../register { Identity, most_added }
 import ../rules/pedigree { TreeId }
 import ../rules/tree { Measure, Month }
+import ../saving
 import ../session
 import ../tree_draft { Draft, Field, Problems }
 import ../wording
@@ -63,7 +64,7 @@ view TreeForm(subject: TreeId?, start: Draft) {
 
   fn save() {
     // The entry is checked against what another tab may have only just saved.
-    _ = session.newest_work()
+    saving.catch_up()
     @was_sent = true
     tree = @id else return
     if @problems.keys().first() is some(field) { return Window.focus(field_id(field)) }

@@ -28,26 +28,27 @@ pub view TreeMenu(id: TreeId, name: Str) {
 }
 
 fn retire(id: TreeId, name: Str) {
-  if not session.are_as_shown([id]) { return }
-  if not session.register.can_spare(id) {
-    return refuse("{name} can't be retired, as two trees have to stand.")
+  _ = session.change_if_as_shown([id], work => {
+    if not work.register.can_spare(id) { fail Obstacle.too_few_standing }
+    work.register.retire(id)
+  }) catch obstacle {
+    return refuse("{name} can't be retired, as {explain(obstacle)}.")
   }
-
-  session.change(work => work.register.retire(id))
 }
 
 fn restore(id: TreeId) {
-  if session.are_as_shown([id]) { session.change(work => work.register.restore(id)) }
+  session.change_if_as_shown([id], work => work.register.restore(id))
 }
 
 fn remove(id: TreeId, name: Str) {
-  if not session.are_as_shown([id]) { return }
-  if session.work.obstacle_to_removing(id) is some(obstacle) {
+  is_removed = session.change_if_as_shown([id], work => {
+    if work.obstacle_to_removing(id) is some(obstacle) { fail obstacle }
+    work.remove_tree(id)
+  }) catch obstacle {
     return refuse("{name} can't be removed, as {explain(obstacle)}.")
   }
 
-  session.change(work => work.remove_tree(id))
-  toasts.show("{name} was removed. Undo brings it back.")
+  if is_removed { toasts.show("{name} was removed. Undo brings it back.") }
 }
 
 fn explain(obstacle: Obstacle) -> Text {

@@ -1,18 +1,18 @@
 // Asks which work to keep, when this tab's unsaved changes would replace what another tab has
 // saved.
 import widgets/dialog
-import ../session
+import ../saving
 
 // It isn't a yes-or-no question, since closing it mustn't count as either answer.
 pub view WorkChoice() {
-  clash = session.clash else return
+  clash = saving.clash else return
 
   <dialog.AlertDialog
     key={clash}
     class="work-choice"
     aria-labelledby="work-choice-title"
     aria-describedby="work-choice-detail"
-    on.close={session.leave_clash()}
+    on.close={saving.decide_later()}
   >
     <h2 id="work-choice-title">"Which work do you want to keep?"</h2>
     <div id="work-choice-detail">
@@ -27,9 +27,9 @@ pub view WorkChoice() {
       </p>
     </div>
     <footer>
-      <button autofocus on.click={session.leave_clash()}>"Decide later"</button>
-      <button on.click={session.keep_saved_work()}>"Keep the saved work"</button>
-      <button on.click={session.keep_own_work()}>"Keep this tab's work"</button>
+      <button autofocus on.click={saving.decide_later()}>"Decide later"</button>
+      <button on.click={saving.keep_saved_work()}>"Keep the saved work"</button>
+      <button on.click={saving.keep_own_work()}>"Keep this tab's work"</button>
     </footer>
   </dialog.AlertDialog>
 }
