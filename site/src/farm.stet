@@ -3,7 +3,7 @@ import ./rules/pedigree { Parent, Parents, Pedigree, TreeId }
 import ./rules/tree { Flowering, Level, Month, Tree }
 
 // Founders are named for their wild populations, the first crosses for Ghana's rivers, and the
-// trees that still stand for Adinkra symbols. Parents are listed before their seedlings.
+// orchard's trees for Adinkra symbols. Parents are listed before their seedlings.
 table Entry | label: Str  | generation: Size | mother: Str | father: Str {
   amelonado | "Amelonado" | 0                | "wild"      | "wild"
   nanay     | "Nanay"     | 0                | "wild"      | "wild"
@@ -53,22 +53,22 @@ pub const founders: List<TreeId> = all_ids.filter(id => generation(id) == 0)
 // The orchard's original trees and figures. Their scores are for black pod, swollen shoot, yield,
 // bean weight and flavour, in that order.
 pub const orchard: List<Tree> = [
-  standing(:denkyem, (4, 3, 1900, 105, 6), :march, :july),
-  standing(:akoma, (8, 5, 1450, 110, 5), :april, :august),
-  standing(:aya, (5, 7, 1850, 125, 4), :may, :september),
-  standing(:bese, (7, 4, 1300, 100, 7), :march, :june),
-  standing(:fofo, (9, 6, 1150, 95, 6), :april, :september),
-  standing(:mako, (5, 8, 1750, 135, 7), :june, :october),
-  standing(:nsaa, (3, 5, 1700, 150, 9), :february, :june),
-  standing(:owia, (7, 7, 1400, 120, 6), :may, :august),
-  standing(:sankofa, (7, 4, 1550, 110, 7), :may, :september),
-  standing(:dua, (4, 6, 2250, 115, 4), :april, :july),
-  standing(:sika, (8, 7, 2050, 115, 5), :march, :august),
-  standing(:wawa, (5, 3, 2100, 130, 6), :april, :august),
-  standing(:tabono, (6, 9, 1600, 125, 5), :october, :february),
-  standing(:nsoroma, (8, 5, 1250, 120, 8), :march, :july),
-  standing(:kete, (4, 6, 1800, 145, 8), :april, :august),
-  standing(:hene, (7, 8, 1350, 90, 5), :november, :april),
+  scored(:denkyem, (4, 3, 1900, 105, 6), :march, :july),
+  scored(:akoma, (8, 5, 1450, 110, 5), :april, :august),
+  scored(:aya, (5, 7, 1850, 125, 4), :may, :september),
+  scored(:bese, (7, 4, 1300, 100, 7), :march, :june),
+  scored(:fofo, (9, 6, 1150, 95, 6), :april, :september),
+  scored(:mako, (5, 8, 1750, 135, 7), :june, :october),
+  scored(:nsaa, (3, 5, 1700, 150, 9), :february, :june),
+  scored(:owia, (7, 7, 1400, 120, 6), :may, :august),
+  scored(:sankofa, (7, 4, 1550, 110, 7), :may, :september),
+  scored(:dua, (4, 6, 2250, 115, 4), :april, :july),
+  scored(:sika, (8, 7, 2050, 115, 5), :march, :august),
+  scored(:wawa, (5, 3, 2100, 130, 6), :april, :august),
+  scored(:tabono, (6, 9, 1600, 125, 5), :october, :february),
+  scored(:nsoroma, (8, 5, 1250, 120, 8), :march, :july),
+  scored(:kete, (4, 6, 1800, 145, 8), :april, :august),
+  scored(:hene, (7, 8, 1350, 90, 5), :november, :april),
 ]
 
 pub fn has(id: TreeId) -> Bool { id < all_ids.size }
@@ -84,7 +84,9 @@ pub fn name(id: TreeId) -> Str { Entry.all[id].label }
 // The founders are generation 0.
 pub fn generation(id: TreeId) -> Size { Entry.all[id].generation }
 
-pub fn standing_tree(id: TreeId) -> Tree? { orchard.first_where(it => it.id == id) }
+// One of the orchard's trees as it was first recorded, even if it's since been corrected or
+// retired.
+pub fn original_tree(id: TreeId) -> Tree? { orchard.first_where(it => it.id == id) }
 
 pub fn id_of(tree_name: Str) -> TreeId {
   Entry.all.find_where(entry => entry.label == tree_name) else panic("no tree has this name")
@@ -98,7 +100,7 @@ fn parent(word: Str) -> Parent {
   }
 }
 
-fn standing(
+fn scored(
   entry: Entry,
   levels: (Level, Level, Level, Level, Level),
   first: Month,

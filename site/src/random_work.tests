@@ -1,8 +1,9 @@
 // Makes up a breeder's work from a seed, out of the choices that the page offers.
 import random { Rng }
 import ./farm
+import ./identity { Identity }
 import ./lineage
-import ./register { Identity, Register }
+import ./register { Register }
 import ./rules/clause { Clause, Pair }
 import ./rules/pedigree { TreeId }
 import ./rules/quality { Profile, Quality }
@@ -55,8 +56,8 @@ fn random_parent(edit rng: Rng, register: Register) -> Identity? {
   ids = register.ids()
   match rng.below(8) {
     0 => none
-    1..=3 => register.identify(one_of(edit rng, ids))
-    else => register.identify(one_of(edit rng, ids[ids.size - 2..]))
+    1..=3 => Identity.of(register, one_of(edit rng, ids))
+    else => Identity.of(register, one_of(edit rng, ids[ids.size - 2..]))
   }
 }
 

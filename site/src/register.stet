@@ -2,16 +2,16 @@
 import json { Json }
 import unicode
 import ./farm
+import ./names { NameFault, are_alike, fault_in_saved_name }
 import ./rules/clause { Pair }
 import ./rules/pedigree { Parent, Parents, Role, TreeId }
 import ./rules/tree { Measure, Tree }
 
 pub const most_added = 16
-pub const longest_name = 16
 
 // A tree that the breeder has added.
 pub data Added { name: Text, parents: Parents, tree: Tree }
-  where name == unicode.trim(name) and fault_in(name) is none and is_in_range(tree)
+  where name == unicode.trim(name) and fault_in_saved_name(name) is none and is_in_range(tree)
 
 // Its claims are also tested whenever one is read from saved work or a backup. The `where` lets an
 // empty list through first, as the proof that a backup reads back needs the default to be plain.
@@ -39,7 +39,7 @@ pub Register is Json
 pub fn Register.new() -> Register { Register { added: [] } }
 
 fn is_in_range(tree: Tree) -> Bool {
-  Measure.all.all(measure => measure.lowest <= tree.level(measure) <= measure.highest)
+  Measure.all.all(measure => measure.allows(tree.level(measure)))
 }
 
 // It doesn't compare the names of a list that's too long, which could take minutes.
@@ -53,13 +53,13 @@ fn are_corrections(trees: [Tree]) -> Bool {
 }
 
 fn is_correction(tree: Tree) -> Bool {
-  is_in_range(tree) and farm.standing_tree(tree.id) is some(original) and tree != original
+  is_in_range(tree) and farm.original_tree(tree.id) is some(original) and tree != original
 }
 
 // Two trees have to stand, or there'd be no pair to choose.
 fn can_be_retired(added: [Added], retired: [TreeId]) -> Bool {
   retired.size + 2 <= farm.orchard.size + added.size
-    and retired.all(id => farm.standing_tree(id) is not none or added.any(it => it.tree.id == id))
+    and retired.all(id => farm.original_tree(id) is not none or added.any(it => it.tree.id == id))
     and retired.all(id => retired.count(it => it == id) == 1)
 }
 
@@ -76,58 +76,14 @@ fn can_be_parent(added: [Added], parent: Parent, child: TreeId) -> Bool {
   }
 }
 
-pub type NameFault = empty | too_long | unprintable | reserved | taken
-
-fn are_alike(a: Str, b: Str) -> Bool { unicode.name_key(a) == unicode.name_key(b) }
-
-// What's wrong with a name, whichever trees have been added. Saved work is held to this, so a
-// stricter rule goes in `name_fault`, or work that the page once made would no longer open.
-fn fault_in(name: Str) -> NameFault? {
-  if name.is_empty() { return :empty }
-  if unicode.grapheme_count(name) > longest_name { return :too_long }
-  if name.bytes.any(byte => byte < ' ') { return :unprintable }
-  if are_alike(name, "unknown") or are_alike(name, "wild") { return :reserved }
-  if farm.all_ids.any(id => are_alike(name, farm.name(id))) { :taken } else { none }
-}
-
-// Braille's blank, the stand-in for an object and music's null notehead are symbols with no ink.
-fn is_hidden(character: Char) -> Bool {
-  unicode.category(character) is :control | :format
-    or unicode.is_default_ignorable(character)
-    or (character.is_space() and character != ' ')
-    or character is '\u{2800}' | '\u{fffc}' | '\u{1d159}'
-}
-
 // Why the tree with this id can't be given this name.
-pub fn Register.name_fault(self, id: TreeId, name: Str) -> NameFault? {
-  if name.chars.any(character => is_hidden(character)) { return :unprintable }
-  if @added.any(it => it.tree.id != id and are_alike(it.name, name)) { return :taken }
-  fault_in(name)
+pub fn Register.fault_in_new_name(self, id: TreeId, name: Str) -> NameFault? {
+  names.fault_in_new_name(name, @added.filter(it => it.tree.id != id).map(it => it.name))
 }
 
 pub fn Register.added_tree(self, id: TreeId) -> Added? {
   @added.first_where(it => it.tree.id == id)
 }
-
-// Which tree an id stood for when it was chosen. A removed tree's id goes to the next one that's
-// added, so it takes a record to know a tree again. Its parents' ids can pass on too, and so `line`
-// has the name and parents of each added tree in its line.
-pub data Identity { id: TreeId, record: Added?, line: List<(Text, Parents)> }
-
-pub fn Register.identify(self, id: TreeId) -> Identity {
-  claim result.id == id and result.record == @added_tree(id)
-
-  var line = List<(Text, Parents)>()
-  for _, it in reverse @added {
-    if it.tree.id == id or line.any(((_, parents)) => parents.has(it.tree.id)) {
-      line.push((it.name, it.parents))
-    }
-  }
-
-  Identity { id, record: @added_tree(id), line }
-}
-
-pub fn Register.still_has(self, tree: Identity) -> Bool { @identify(tree.id) == tree }
 
 // Every tree on record, from the founders on.
 pub fn Register.ids(self) -> List<TreeId> {
@@ -165,7 +121,7 @@ pub spec fn Register.keeps_parents_of(self, earlier: Register) -> Bool {
   }
 }
 
-// The trees that can be crossed.
+// The trees that can be crossed, which are those with figures that aren't retired.
 pub fn Register.standing(self) -> List<Tree> {
   claim every it in result { not @retired.has(it.id) }
 
@@ -182,21 +138,21 @@ pub fn Register.correction(self, id: TreeId) -> Tree? { @corrected.first_where(i
 // It's none for an ancestor that has no figures, and for a tree that isn't on record.
 pub fn Register.tree(self, id: TreeId) -> Tree? {
   if @added_tree(id) is some(it) { return it.tree }
-  @correction(id) else farm.standing_tree(id)
+  @correction(id) else farm.original_tree(id)
 }
 
 pub fn Register.pair(self, first: TreeId, second: TreeId) -> Pair? {
   Pair.of(try @tree(first), try @tree(second))
 }
 
-// The id for one more tree. It's none if there's no room.
+// The id for one more tree, which may be that of a removed one. It's none if there's no room.
 pub fn Register.next_id(self) -> TreeId? {
   if @added.size == most_added { return none }
   if @added.last() is some(latest) { TreeId.of(latest.tree.id + 1) } else { farm.all_ids.size }
 }
 
 pub fn Register.add(edit self, entry: Added) {
-  require @next_id() == entry.tree.id and @name_fault(entry.tree.id, entry.name) is none
+  require @next_id() == entry.tree.id and @fault_in_new_name(entry.tree.id, entry.name) is none
   require can_be_parents(@added, entry.parents, entry.tree.id)
 
   claim self == Register { ..old self, added: @added } and @added == old @added + [entry]
@@ -208,23 +164,9 @@ pub fn Register.add(edit self, entry: Added) {
   @added.push(entry)
 }
 
-// These two trees, with the first that stands in the place of one that doesn't.
-pub fn Register.standing_pair(self, first: TreeId, second: TreeId) -> Pair {
-  claim @standing().has(result.first) and @standing().has(result.second)
-
-  trees = @standing()
-  kept = nearest_choice(trees, first, second)
-  Pair { first: kept, second: nearest_choice(trees, second, kept.id) }
-}
-
-fn nearest_choice(trees: [Tree], wanted: TreeId, partner: TreeId) -> Tree {
-  others = trees.filter(it => it.id != partner)
-  others.first_where(it => it.id == wanted) else others.first() else panic("two trees stand")
-}
-
 // Corrects an added tree's name, parents and figures.
 pub fn Register.amend(edit self, entry: Added) {
-  require @name_fault(entry.tree.id, entry.name) is none
+  require @fault_in_new_name(entry.tree.id, entry.name) is none
   require can_be_parents(@added, entry.parents, entry.tree.id)
 
   claim self == Register { ..old self, added: @added } and @added.size == old @added.size
@@ -243,20 +185,20 @@ pub fn Register.amend(edit self, entry: Added) {
 
 // Corrects the figures of one of the farm's trees. The original ones leave no correction.
 pub fn Register.rescore(edit self, tree: Tree) {
-  require farm.standing_tree(tree.id) is not none and is_in_range(tree)
+  require farm.original_tree(tree.id) is not none and is_in_range(tree)
 
   claim self == Register { ..old self, corrected: @corrected }
   claim @keeps_parents_of(old self)
   claim @tree(tree.id) == tree
-  claim (@correction(tree.id) is none) == (farm.standing_tree(tree.id) == tree)
+  claim (@correction(tree.id) is none) == (farm.original_tree(tree.id) == tree)
   claim every other: TreeId { other == tree.id or @tree(other) == (old self).tree(other) }
 
   if @correction(tree.id) == tree { return }
   @corrected.retain(it => it.id != tree.id)
-  if farm.standing_tree(tree.id) != tree { @corrected.push(tree) }
+  if farm.original_tree(tree.id) != tree { @corrected.push(tree) }
 }
 
-pub fn Register.put_back(edit self, id: TreeId) { @rescore(farm.standing_tree(id) else return) }
+pub fn Register.put_back(edit self, id: TreeId) { @rescore(farm.original_tree(id) else return) }
 
 // Whether two trees would still stand without this one.
 pub fn Register.can_spare(self, id: TreeId) -> Bool { @standing().count(it => it.id != id) >= 2 }

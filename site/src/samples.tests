@@ -7,7 +7,7 @@ import ./rules/tree { Flowering, Tree }
 import ./workspace { Workspace }
 
 pub fn named(name: Str) -> Tree {
-  farm.standing_tree(farm.id_of(name)) else panic("it's standing")
+  farm.original_tree(farm.id_of(name)) else panic("it has figures")
 }
 
 pub fn pair_of(first: Str, second: Str) -> Pair {

@@ -3,10 +3,11 @@ import ./farm
 import ./rules/pedigree { TreeId }
 import ./rules/survey { assess }
 import ./session
+import ./stand_in
 
 var chosen = (farm.id_of("Fofo"), farm.id_of("Dua"))
 
-pub live pair = session.register.standing_pair(@chosen.0, @chosen.1)
+pub live pair = stand_in.standing_pair(session.register, @chosen.0, @chosen.1)
 pub live cross = assess(session.rules, session.pedigree, @pair)
 
 // A tree that the pair has lost is forgotten, since the next to be added may get its id.

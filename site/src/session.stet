@@ -1,5 +1,6 @@
 // The breeder's work, all that follows from it, and the ways to change it.
 import ./history
+import ./identity { Identity }
 import ./rules/pedigree { TreeId }
 import ./rules/summary { Summary }
 import ./rules/survey { survey, tally }
@@ -29,9 +30,9 @@ pub fn change_if_as_shown<E>(
   trees: [TreeId],
   make_change: fn(edit Workspace) fails E,
 ) -> ignorable Bool fails E {
-  shown = trees.map(id => @register.identify(id))
+  shown = trees.map(id => Identity.of(@register, id))
   saving.catch_up()
-  if not shown.all(tree => @register.still_has(tree)) { return false }
+  if not shown.all(tree => tree.is_still_in(@register)) { return false }
 
   var changed = copy @work
   make_change(edit changed)

@@ -1,7 +1,9 @@
 // What's been typed about a tree, and what's wrong with it.
 import unicode
 import ./farm
-import ./register { Added, Identity, NameFault, Register, longest_name }
+import ./identity { Identity }
+import ./names { NameFault, longest_name }
+import ./register { Added, Register }
 import ./rules/pedigree { Parent, Parents, TreeId }
 import ./rules/tree { Flowering, Level, Measure, Month, Tree }
 import ./wording
@@ -50,7 +52,7 @@ pub fn Draft.problems(self, register: Register, id: TreeId) -> Problems {
   }
 
   var found = Problems()
-  if not farm.has(id) and register.name_fault(id, unicode.trim(@name)) is some(fault) {
+  if not farm.has(id) and register.fault_in_new_name(id, unicode.trim(@name)) is some(fault) {
     found[:name] = explain(fault)
   }
 
@@ -70,17 +72,17 @@ const choose_again = "That tree has been removed or changed. Choose again."
 
 fn can_choose(register: Register, choice: Identity?, child: TreeId) -> Bool {
   parent = choice else return true
-  register.still_has(parent) and register.possible_parents(child).has(parent.id)
+  parent.is_still_in(register) and register.possible_parents(child).has(parent.id)
 }
 
 const no_hidden_characters = "A name can't have a control character, a line break, or a character that's invisible or changes the direction of text. If you pasted it, type it afresh."
 
 table explain(fault: NameFault) -> Text {
-  :empty       => "Give the tree a name."
-  :too_long    => "A name can have {longest_name} characters at most."
-  :unprintable => no_hidden_characters
-  :reserved    => "A tree can't be called “unknown” or “wild”."
-  :taken       => "Another tree has this name."
+  :empty            => "Give the tree a name."
+  :too_long         => "A name can have {longest_name} characters at most."
+  :hidden_character => no_hidden_characters
+  :reserved         => "A tree can't be called “unknown” or “wild”."
+  :taken            => "Another tree has this name."
 }
 
 table what_to_enter(measure: Measure) -> Text {
@@ -133,7 +135,7 @@ fn as_parent(choice: Identity?) -> Parent {
 }
 
 fn as_choice(register: Register, parent: Parent) -> Identity? {
-  if parent is :tree(id) { register.identify(id) } else { none }
+  if parent is :tree(id) { Identity.of(register, id) } else { none }
 }
 
 fn Draft.level(self, measure: Measure) -> Level? { read_level(measure, @scores[Int(measure)]) }

@@ -47,7 +47,11 @@ test "an empty draft lacks everything but its parents" {
 
 test "a parent has to be on record before its seedling" {
   register = inbred_line(3)
-  draft = Draft { mother: register.identify(32), father: register.identify(each(33, 34, 99)) }
+  draft = Draft {
+    mother: Identity.of(register, 32),
+    father: Identity.of(register, each(33, 34, 99)),
+  }
+
   problems = draft.problems(register, 33)
   expect problems.has(:father) and not problems.has(:mother)
 }
@@ -55,7 +59,7 @@ test "a parent has to be on record before its seedling" {
 // S3 comes from S1 and S2, and S1 from Sika and Kete.
 test "a parent isn't taken for one with the same record and another line" {
   var register = inbred_line(3)
-  draft = Draft { mother: register.identify(34), father: register.identify(26) }
+  draft = Draft { mother: Identity.of(register, 34), father: Identity.of(register, 26) }
   s1 = copy register.added[0]
   (changed, is_refused) = each(
     (Added { ..s1, name: "Other" }, true),

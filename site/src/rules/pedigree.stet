@@ -1,7 +1,8 @@
 // The family tree: who each tree's parents are, as far as the records go.
 import ./relatedness { Shares }
 
-// A tree that came on record later has a higher id. A tree that's removed leaves its id unused.
+// Of two trees on record, the one that came later has the higher id. A removed tree's id can go to
+// a new one, so an id that's been kept across a change may stand for another tree.
 pub type TreeId = Size
 
 // A founder was collected from a wild population of its own, so its parents are `wild`, and are

@@ -1,4 +1,4 @@
-// What's recorded about a tree that stands in the orchard.
+// What's recorded about a tree in the orchard, whether it stands or is retired.
 import ./pedigree { TreeId }
 
 // A measurement, in the steps that its Measure is recorded in.

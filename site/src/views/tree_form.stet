@@ -1,7 +1,8 @@
 // The form in which a tree is added or corrected.
 import widgets/dialog
 import widgets/toasts
-import ../register { Identity, most_added }
+import ../identity { Identity }
+import ../register { most_added }
 import ../rules/pedigree { TreeId }
 import ../rules/tree { Measure, Month }
 import ../saving
@@ -30,7 +31,7 @@ pub fn start_correcting(id: TreeId) {
   @opened = Opened { subject: id, start: Draft.of(session.register, id) else return }
 }
 
-fn identify(parent: TreeId?) -> Identity? { session.register.identify(try parent) }
+fn identify(parent: TreeId?) -> Identity? { Identity.of(session.register, try parent) }
 
 fn close() { @opened = none }
 
@@ -191,7 +192,7 @@ view ParentField(
   edit parent: Identity?,
 ) {
   // A tree that's gone gets an option of its own, so that picking any other counts as a choice.
-  live is_gone = @parent is some(tree) and not session.register.still_has(tree)
+  live is_gone = @parent is some(tree) and not tree.is_still_in(session.register)
   live selected: Text = if @is_gone {
     "gone"
   } else if @parent is some(tree) {
