@@ -8,6 +8,14 @@ import ./rules/pedigree { Parent, Parents, TreeId }
 import ./rules/tree { Flowering, Level, Measure, Month, Tree }
 import ./wording
 
+// Whose record a draft is. Of a farm tree, only the figures can be corrected.
+pub type Subject = new_tree | added_tree(TreeId) | farm_tree(TreeId)
+
+pub fn Subject.of(register: Register, id: TreeId) -> Subject {
+  if farm.has(id) { return :farm_tree(id) }
+  if register.added_tree(id) is none { :new_tree } else { :added_tree(id) }
+}
+
 // A parent that's none is unknown. The scores are in the order of the measures.
 pub data Draft {
   name: Text = "",
@@ -36,10 +44,15 @@ pub fn Draft.of(register: Register, id: TreeId) -> Draft? {
   draft
 }
 
-// Whether the tree's own record still reads as this does, whatever has become of its parents'.
+// Whether the tree still stands, and its own record still reads as this does.
 pub fn Draft.is_record_of(self, register: Register, id: TreeId) -> Bool {
-  now = Draft.of(register, id) else return false
-  now.parents() == @parents() and Draft { ..now, mother: @mother, father: @father } == self
+  Draft.of(register, id) is some(now) and now.own_record() == @own_record()
+}
+
+// It has only the parents' ids, and not their records. A parent that has changed can be chosen
+// again, so that's no reason to give up the whole correction.
+fn Draft.own_record(self) -> (Text, Parents, [Text; 5], Month?, Month?) {
+  (@name, @parents(), @scores, @first_month, @last_month)
 }
 
 pub type Field = name | mother | father | score(Measure) | first_month | last_month
@@ -52,7 +65,8 @@ pub fn Draft.problems(self, register: Register, id: TreeId) -> Problems {
   }
 
   var found = Problems()
-  if not farm.has(id) and register.fault_in_new_name(id, unicode.trim(@name)) is some(fault) {
+  has_name_field = Subject.of(register, id) is :new_tree | :added_tree(_)
+  if has_name_field and register.fault_in_new_name(id, unicode.trim(@name)) is some(fault) {
     found[:name] = explain(fault)
   }
 
@@ -85,10 +99,13 @@ table explain(fault: NameFault) -> Text {
   :taken            => "Another tree has this name."
 }
 
-table what_to_enter(measure: Measure) -> Text {
-  :harvest     => "Enter a whole number from 500 to 3,000."
-  :bean_weight => "Enter 0.50 to 2.00, with two decimals at most."
-  else         => "Enter a whole number from 1 to 9."
+fn what_to_enter(measure: Measure) -> Text {
+  scale = "{wording.number(measure, measure.lowest)} to {wording.number(measure, measure.highest)}"
+  if measure == :bean_weight {
+    "Enter {scale}, with two decimals at most."
+  } else {
+    "Enter a whole number from {scale}."
+  }
 }
 
 // It's none if a score or a month is wrong.
@@ -104,7 +121,7 @@ fn Draft.tree(self, id: TreeId) -> Tree? {
   }
 }
 
-// Adds or corrects the tree with this id. A farm tree takes only the figures.
+// Adds or corrects the tree with this id.
 pub fn Draft.enter(self, edit register: Register, id: TreeId) {
   require @problems(register, id).is_empty()
 
@@ -113,9 +130,15 @@ pub fn Draft.enter(self, edit register: Register, id: TreeId) {
       and is_chosen(register, register.parents(id).father, @father))
 
   tree = @tree(id) else panic("the figures have been checked")
-  if farm.has(id) { return register.rescore(tree) }
-  entry = Added { name: unicode.trim(@name), parents: @parents(), tree }
-  if register.added_tree(id) is none { register.add(entry) } else { register.amend(entry) }
+  match Subject.of(register, id) {
+    :new_tree => register.add(@as_added(tree))
+    :added_tree(_) => register.amend(@as_added(tree))
+    :farm_tree(_) => register.rescore(tree)
+  }
+}
+
+fn Draft.as_added(self, tree: Tree) -> Added {
+  Added { name: unicode.trim(@name), parents: @parents(), tree }
 }
 
 // A saved parent has the very name, parents and figures that the chosen one had.
@@ -144,8 +167,9 @@ fn read_level(measure: Measure, typed: Str) -> Level? {
   claim if result is some(level) { measure.lowest <= level <= measure.highest }
 
   text = unicode.trim(typed)
-  level = try (if measure == :bean_weight { read_hundredths(text) } else { read_whole(text) })
-  if measure.lowest <= level <= measure.highest { level } else { none }
+  number = try (if measure == :bean_weight { read_hundredths(text) } else { read_whole(text) })
+  level = try Level.of(number)
+  if measure.allows(level) { level } else { none }
 }
 
 // It may have a comma after its thousands, as the page writes it.

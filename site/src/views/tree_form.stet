@@ -7,28 +7,28 @@ import ../rules/pedigree { TreeId }
 import ../rules/tree { Measure, Month }
 import ../saving
 import ../session
-import ../tree_draft { Draft, Field, Problems }
+import ../tree_draft { Draft, Field, Problems, Subject }
 import ../wording
-import ../farm
 
 pub const no_room = "No more trees can be added. The limit is {most_added}, counting retired ones."
 
 const out_of_date = "Another tab has changed this tree. Cancel, to see it as it is now."
 
-// The tree that's being corrected, or none for a new one, and what the form began with.
-data Opened { subject: TreeId?, start: Draft }
+// `start` is what the form began with.
+data Opened { subject: Subject, start: Draft }
 
 var opened: Opened? = none
 
 pub fn start_adding(mother: TreeId? = none, father: TreeId? = none) {
   @opened = Opened {
-    subject: none,
+    subject: :new_tree,
     start: Draft { mother: identify(mother), father: identify(father) },
   }
 }
 
 pub fn start_correcting(id: TreeId) {
-  @opened = Opened { subject: id, start: Draft.of(session.register, id) else return }
+  start = Draft.of(session.register, id) else return
+  @opened = Opened { subject: Subject.of(session.register, id), start }
 }
 
 fn identify(parent: TreeId?) -> Identity? { Identity.of(session.register, try parent) }
@@ -41,40 +41,38 @@ pub view TreeDialog() {
   }
 }
 
-view TreeForm(subject: TreeId?, start: Draft) {
+// The id that the form would save under, or else what another tab has done to stop it: taken the
+// last place, or changed the tree.
+type Target = id(TreeId) | no_room | out_of_date
+
+view TreeForm(subject: Subject, start: Draft) {
   var draft = start
   var was_sent = false
 
-  // The id to save under. It's none if another tab has changed the tree, or taken the last place.
-  live id: TreeId? = match subject {
-    some(tree) => if start.is_record_of(session.register, tree) { tree } else { none }
-    none => session.register.next_id()
+  live target: Target = match subject {
+    :new_tree => if session.register.next_id() is some(id) { :id(id) } else { :no_room }
+    :added_tree(id) | :farm_tree(id) => if start.is_record_of(session.register, id) {
+      :id(id)
+    } else {
+      :out_of_date
+    }
   }
 
-  live problems: Problems = if @was_sent and @id is some(id) {
+  live problems: Problems = if @was_sent and @target is :id(id) {
     @draft.problems(session.register, id)
   } else {
     Map()
-  }
-
-  live parents = if subject is some(tree) {
-    session.register.possible_parents(tree)
-  } else {
-    session.register.ids()
   }
 
   fn save() {
     // The entry is checked against what another tab may have only just saved.
     saving.catch_up()
     @was_sent = true
-    tree = @id else return
+    :id(id) = @target else return
     if @problems.keys().first() is some(field) { return Window.focus(field_id(field)) }
     checked = copy @draft
-    session.change(work => checked.enter(edit work.register, tree))
-    if subject is none {
-      toasts.show("{session.name(tree)} was added.", kind: :success)
-    }
-
+    session.change(work => checked.enter(edit work.register, id))
+    if subject == :new_tree { toasts.show("{session.name(id)} was added.", kind: :success) }
     close()
   }
 
@@ -82,24 +80,20 @@ view TreeForm(subject: TreeId?, start: Draft) {
   <dialog.AlertDialog aria-labelledby="tree-form-title" on.close={close()}>
     <form class="tree-form" autocomplete="off" on.submit={save()}>
       <h2 id="tree-form-title">
-        if subject is none { "Add a tree" } else { "Correct {start.name}" }
+        if subject == :new_tree { "Add a tree" } else { "Correct {start.name}" }
       </h2>
-      if not (subject is some(tree) and farm.has(tree)) {
-        <TextField field={:name} label="Name" problems={@problems} text={edit @draft.name}/>
-        <ParentField
-          field={:mother}
-          label="Mother"
+      match subject {
+        :new_tree => <NameAndParents
+          choices={session.register.ids()}
           problems={@problems}
-          choices={@parents}
-          parent={edit @draft.mother}
+          draft={edit @draft}
         />
-        <ParentField
-          field={:father}
-          label="Father"
+        :added_tree(id) => <NameAndParents
+          choices={session.register.possible_parents(id)}
           problems={@problems}
-          choices={@parents}
-          parent={edit @draft.father}
+          draft={edit @draft}
         />
+        :farm_tree(_) => {}
       }
       for at, measure in Measure.all key at {
         <TextField
@@ -123,10 +117,10 @@ view TreeForm(subject: TreeId?, start: Draft) {
         problems={@problems}
         month={edit @draft.last_month}
       />
-      if @id is none {
-        <p class="alert danger" role="alert">
-          {if subject is none { no_room } else { out_of_date }}
-        </p>
+      match @target {
+        :id(_) => {}
+        :no_room => <p class="alert danger" role="alert">{no_room}</p>
+        :out_of_date => <p class="alert danger" role="alert">{out_of_date}</p>
       }
       <footer>
         <button type="button" on.click={close()}>"Cancel"</button>
@@ -134,6 +128,25 @@ view TreeForm(subject: TreeId?, start: Draft) {
       </footer>
     </form>
   </dialog.AlertDialog>
+}
+
+// `choices` are the trees that can be its parents.
+view NameAndParents(choices: [TreeId], problems: Problems, edit draft: Draft) {
+  <TextField field={:name} label="Name" problems={problems} text={edit @draft.name}/>
+  <ParentField
+    field={:mother}
+    label="Mother"
+    problems={problems}
+    choices={choices}
+    parent={edit @draft.mother}
+  />
+  <ParentField
+    field={:father}
+    label="Father"
+    problems={problems}
+    choices={choices}
+    parent={edit @draft.father}
+  />
 }
 
 fn range_of(measure: Measure) -> Text {
