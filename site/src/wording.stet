@@ -31,11 +31,20 @@ pub fn capitalized(text: Str) -> Text { text[..1].upper_ascii() + text[1..] }
 
 pub fn unstressed(sentence: Str) -> Text { sentence.replace("*", "") }
 
-// Writes hundredths as a decimal, without zeros at its end.
-fn decimal(hundredths: Int) -> Text {
-  (units, rest) = ((hundredths / 100).with_commas(), hundredths % 100)
-  if rest == 0 { return units }
-  if rest % 10 == 0 { "{units}.{rest / 10}" } else { "{units}.{rest.zero_pad(2)}" }
+// Writes a count of the last decimal place, so that 110 with two places is "1.10".
+fn decimal(count: Int, places: Size) -> Text {
+  (units, rest) = ((count / 10.pow(places)).with_commas(), count % 10.pow(places))
+  if places == 0 { units } else { "{units}.{rest.zero_pad(places)}" }
+}
+
+// The same, without the zeros that its decimals end in.
+fn short_decimal(take count: Int, take places: Size) -> Text {
+  while places > 0 and count % 10 == 0 {
+    count /= 10
+    places -= 1
+  }
+
+  decimal(count, places)
 }
 
 // Divides to the nearest whole number, and rounds a half up.
@@ -47,33 +56,41 @@ fn nearest(dividend: Int, divisor: Int) -> Int {
   (dividend + divisor / 2) / divisor
 }
 
-pub fn percent(share: Share) -> Text { mean_percent(Mean.of_one(share)) }
+pub fn percent(share: Share) -> Text { nearest_percent(share, whole) }
 
-fn mean_percent(share: Mean) -> Text {
-  hundredths = nearest(share.total * 10_000, share.count * whole)
-  if hundredths == 0 and share.total > 0 { "less than 0.01%" } else { "{decimal(hundredths)}%" }
+// A percentage's second decimal is one ten-thousandth.
+const percent_steps = 10_000
+
+fn nearest_percent(parts: Size, out_of: Int) -> Text {
+  steps = nearest(parts * percent_steps, out_of)
+  if steps == 0 and parts > 0 { "less than 0.01%" } else { "{short_decimal(steps, 2)}%" }
 }
 
 // It has two decimals at most, or as many as it takes not to come out as 0%.
-fn percent_rounded_down(share: Mean) -> Text {
-  require share.total > 0
+fn percent_rounded_down(parts: Size, out_of: Int) -> Text {
+  require parts > 0
 
-  divisor = share.count * whole
-  var scaled = share.total * 10_000, zeros = "0"
-  if scaled >= divisor { return "{decimal(scaled / divisor)}%" }
-  while scaled < divisor {
+  var scaled = parts * percent_steps, places: Size = 2
+  while scaled < out_of {
     scaled *= 10
-    zeros += "0"
+    places += 1
   }
 
-  "0.{zeros}{scaled / divisor}%"
+  "{short_decimal(scaled / out_of, places)}%"
 }
 
 pub fn how_related(related: Relatedness) -> Text {
-  how_related_on_average(MeanRelatedness.of_one(related))
+  claim (result == "unrelated") == (related == :exactly(0))
+  claim if related is :at_least(_) {
+    result == "relatedness unknown" or result.starts_with("at least ")
+  }
+
+  match related {
+    :exactly(share) => exactly_related(share, whole)
+    :at_least(share) => at_least_related(share, whole)
+  }
 }
 
-// A lower limit is rounded down, so that "at least" stays true.
 pub fn how_related_on_average(related: MeanRelatedness) -> Text {
   claim (result == "unrelated") == (related is :exactly(share) and share.total == 0)
   claim if related is :at_least(_) {
@@ -81,11 +98,19 @@ pub fn how_related_on_average(related: MeanRelatedness) -> Text {
   }
 
   match related {
-    :exactly(share) if share.total == 0 => "unrelated"
-    :exactly(share) => "{mean_percent(share)} related"
-    :at_least(share) if share.total == 0 => "relatedness unknown"
-    :at_least(share) => "at least {percent_rounded_down(share)} related"
+    :exactly(share) => exactly_related(share.total, share.count * whole)
+    :at_least(share) => at_least_related(share.total, share.count * whole)
   }
+}
+
+fn exactly_related(parts: Size, out_of: Int) -> Text {
+  if parts == 0 { "unrelated" } else { "{nearest_percent(parts, out_of)} related" }
+}
+
+// A lower limit is rounded down, so that "at least" stays true.
+fn at_least_related(parts: Size, out_of: Int) -> Text {
+  if parts == 0 { return "relatedness unknown" }
+  "at least {percent_rounded_down(parts, out_of)} related"
 }
 
 // The sentence that a plan's summary begins with.
@@ -114,24 +139,36 @@ pub fn how_related_briefly(related: Relatedness) -> Text {
   }
 }
 
-pub fn amount(measure: Measure, level: Level) -> Text { average(measure, level, level) }
+// Bean weight is recorded in centigrams, and written in grams.
+table decimal_places(measure: Measure) -> Size {
+  :bean_weight => 2
+  else         => 0
+}
 
-// An amount without its unit.
-pub fn number(measure: Measure, level: Level) -> Text { amount(measure, level).cut(' ').0 }
-
-pub fn average(measure: Measure, a: Level, b: Level) -> Text {
+fn with_unit(measure: Measure, figure: Str) -> Text {
   match measure {
-    :harvest => "{decimal((a + b) * 50)} kg/ha"
-    :bean_weight => "{(F64(a + b) / 200.0).to_fixed(if (a + b) % 2 == 0 { 2 } else { 3 })} g"
-    else => decimal((a + b) * 50)
+    :harvest => "{figure} kg/ha"
+    :bean_weight => "{figure} g"
+    else => figure
   }
+}
+
+pub fn number(measure: Measure, level: Level) -> Text { decimal(level, decimal_places(measure)) }
+
+pub fn amount(measure: Measure, level: Level) -> Text { with_unit(measure, number(measure, level)) }
+
+// A pair's average is exact, so one that falls between two levels takes one more decimal place.
+pub fn average(measure: Measure, a: Level, b: Level) -> Text {
+  if (a + b) % 2 == 0 { return amount(measure, (a + b) / 2) }
+  tenths = (a + b) * 10 / 2
+  with_unit(measure, decimal(tenths, decimal_places(measure) + 1))
 }
 
 // A plan's mean is rounded: to a whole kg/ha, a whole centigram, or a tenth of a point.
 pub fn mean_amount(measure: Measure, level: Mean) -> Text {
   match measure {
     :harvest | :bean_weight => amount(measure, nearest(level.total, level.count))
-    else => decimal(nearest(level.total * 10, level.count) * 10)
+    else => short_decimal(nearest(level.total * 10, level.count), 1)
   }
 }
 

@@ -52,6 +52,9 @@ test "amounts and averages" {
   expect amount(:bean_weight, 110) == "1.10 g"
   expect average(:bean_weight, 110, 125) == "1.175 g"
   expect average(:black_pod, 7, 8) == "7.5"
+  expect average(:bean_weight, 95, 105) == "1.00 g"
+  expect average(:harvest, 999, 1000) == "999.5 kg/ha"
+  expect number(:harvest, 1700) == "1,700" and number(:bean_weight, 50) == "0.50"
 }
 
 test "clauses read as sentences" {

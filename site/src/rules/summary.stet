@@ -1,22 +1,12 @@
 // What a plan's crosses come to on average: how related they are, and how their parents score.
-import ./relatedness { Relatedness }
 import ./survey { Cross }
 import ./tree { Measure }
 
 // A mean is kept as a fraction, so that nothing is rounded before it's shown.
 pub data Mean { total: Size, count: Size } where count > 0
 
-pub fn Mean.of_one(value: Size) -> Mean { Mean { total: value, count: 1 } }
-
 // If any of the figures is only a lower limit, then so is their mean.
 pub type MeanRelatedness = exactly(Mean) | at_least(Mean)
-
-pub fn MeanRelatedness.of_one(related: Relatedness) -> MeanRelatedness {
-  match related {
-    :exactly(share) => :exactly(Mean.of_one(share))
-    :at_least(share) => :at_least(Mean.of_one(share))
-  }
-}
 
 // `levels` has a mean for each of Measure.all.
 pub data Summary { count: Size, relatedness: MeanRelatedness, levels: List<Mean> }
