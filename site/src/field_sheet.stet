@@ -11,8 +11,8 @@ pub fn as_csv(register: Register, crosses: [Cross]) -> Text {
   sheet.write_row(["Parent", "Other parent", "Pollinate in", "Relatedness", "Concerns"])
   for cross in crosses {
     (first, second) = (cross.pair.first, cross.pair.second)
-    sheet.write_cell(as_code(register.name(first.id)))
-    sheet.write_cell(as_code(register.name(second.id)))
+    write_name(edit sheet, register.name(first.id))
+    write_name(edit sheet, register.name(second.id))
     sheet.write_cell(wording.listed(shared_months(first, second).map(month => Text(month.label))))
     sheet.write_cell(wording.how_related(cross.relatedness))
     sheet.write_cell(wording.concerns(register, cross).join(". "))
@@ -29,8 +29,14 @@ pub fn as_csv(register: Register, crosses: [Cross]) -> Text {
   if text.bytes.any(byte => byte > 127) { "\u{feff}{text}" } else { text }
 }
 
-// A column of codes marks every name with a digit, except a plain number of up to 11 digits.
-fn as_code(name: Str) -> Text {
-  is_left_bare = name.size <= 11 and name.parse_digits(10) is some(number) and "{number}" == name
-  if is_left_bare { "'{name}" } else { name }
+// Every name with a digit gets a ' before it, or a spreadsheet could read 007, 3-4 or MAR12 as a
+// number or a date. The writer adds most of these marks, and would double one that we had added.
+fn write_name(edit sheet: csv.Writer, name: Str) {
+  needs_mark = name.bytes.any(byte => byte.is_digit())
+  sheet.write_cell(if needs_mark and is_left_bare(name) { "'{name}" } else { name })
+}
+
+// In a column of codes, the writer doesn't mark a plain number of up to 11 digits.
+fn is_left_bare(code: Str) -> Bool {
+  code.size <= 11 and code.parse_digits(10) is some(number) and "{number}" == code
 }
