@@ -1,7 +1,7 @@
 // The farm's family tree, with the two lines of the chosen pair traced through it.
 import unicode
 import extra/zoomable { Zoomable }
-import ../family_layout { Point, added_column_width, column_width, row_height, width }
+import ../family_layout { Point, added_column_width, column_width, pod_radius, row_height, width }
 import ../farm
 import ../lineage { Gap, Side }
 import ../rules/pedigree { Role, TreeId }
@@ -69,7 +69,7 @@ view ParentLink(child: TreeId, role: Role) {
 
 // It runs from under the parent's name to the top of the seedling's pod.
 fn curve(parent: Point, child: Point) -> Text {
-  (top, bottom) = (parent.y + 40, child.y - 19)
+  (top, bottom) = (parent.y + 40, child.y - pod_radius)
   middle = (top + bottom) / 2
 
   // One that skips a generation bows out, so that it doesn't seem to come from the tree between.
@@ -96,7 +96,7 @@ view MissingParent(gap: Gap) {
 
   <g class="missing" transform="translate({@at.x} {@at.y})">
     <title>"{wording.gap_name(session.register, gap)} is unknown"</title>
-    <path d="M0 -19L{@offset} -34"/>
+    <path d="M0 -{pod_radius}L{@offset} -34"/>
     <circle cx={@offset} cy="-34" r="9"/>
     <text x={@offset} y="-30">"?"</text>
   </g>
@@ -141,7 +141,7 @@ view Picture(id: TreeId) {
   // Sixteen letters fit, but characters of double width have to be squeezed.
   live is_too_wide = unicode.display_width(@name) > 22
 
-  <circle r="19"/>
+  <circle r={pod_radius}/>
   <g transform="scale(1.25)"><PodShape/></g>
   <text
     y="34"
