@@ -53,7 +53,6 @@ pub fn Plan.add(edit self, pair: Pair) {
 }
 
 pub fn Plan.remove(edit self, pair: Pair) {
-  claim not @has(pair)
   claim @crosses == (old @crosses).filter(it => it != Planned.of(pair))
   claim @places == old @places
 

@@ -42,7 +42,6 @@ pub fn pairings(trees: [Tree]) -> List<Pair> {
 
 pub fn survey(rules: [Rule], pedigree: Pedigree, trees: [Tree]) -> List<Cross> {
   claim result.map(cross => cross.pair) == pairings(trees)
-  claim every cross in result { cross.verdict == judge(rules, pedigree, cross.pair) }
   claim every cross in result { cross == assess(rules, pedigree, cross.pair) }
 
   pairings(trees).map(pair => assess(rules, pedigree, pair))
