@@ -292,6 +292,7 @@ test "the field sheet marks a name that a spreadsheet would run or take for a tr
   expect rows[2][4] == "'@home is retired"
 }
 
+// This is the example in README.md.
 test "a season is planned from a ready-made list, through to its field sheet" {
   tab = open_tab("/")
   start_from(tab, "Fine flavour")
